@@ -1,0 +1,124 @@
+// One minute of heat loss, dew and freezing on a square meter of bed, on one possible night.
+//
+// Units are degrees Celsius, watts, joules, kilograms, kilopascals and meters a second. Nothing
+// here skips work or calls the math library, so that a loop over nights becomes vector code.
+
+const step_seconds: F32 = 60.0
+const kelvin: F32 = 273.15
+const stefan_boltzmann: F32 = 5.67e-8
+const vine_emissivity: F32 = 0.97
+const psychrometric_constant: F32 = 0.066
+const heat_of_vaporization: F32 = 2.5e6
+const heat_of_fusion: F32 = 3.34e5
+const most_water_held: F32 = 0.5  // Any more drips off the vines.
+
+// What stays the same all through one possible night.
+pub data Traits {
+  sunset_air: F32,
+  lowest_air: F32,
+  dew_point: F32,
+  soil_temperature: F32,
+  soil_conductance: F32,
+  calm_conductance: F32,  // to the air, when there's no wind
+  heat_capacity: F32,
+}
+
+// What changes by chance.
+pub data Weather {
+  cloud: F32,  // from 0 to 1
+  wind: F32,
+  stray_heat: F32,  // from all that the model leaves out, such as cold air draining into the bed
+}
+
+pub data Vines { temperature: F32, water: F32 = 0.0, ice: F32 = 0.0 }
+
+// What all the nights share at one minute.
+pub data Hour {
+  warmth_left: F32,  // The air is at `sunset_air` when this is 1, and at `lowest_air` when it's 0.
+  morning_warming: F32 = 0.0,
+  sunshine: F32 = 0.0,  // under a clear sky
+}
+
+// The air cools quickly at first and then slowly, as in Parton and Logan's model.
+pub fn Hour.at(minute: Int, sunrise: Int) -> Hour {
+  require sunrise > 0
+
+  if minute >= sunrise {
+    daylight = F32(minute - sunrise)
+    return Hour { warmth_left: 0.0, morning_warming: 0.03 * daylight, sunshine: 2.0 * daylight }
+  }
+
+  at_sunrise = F32(-2.2).exp()
+  decay = (-2.2 * F32(minute) / F32(sunrise)).exp()
+  Hour { warmth_left: (decay - at_sunrise) / (1.0 - at_sunrise) }
+}
+
+// Unlike `min` and `max`, which look for NaNs, these are one instruction each.
+pub inline fn lesser(a: F32, b: F32) -> F32 {
+  if a < b { a } else { b }
+}
+
+inline fn greater(a: F32, b: F32) -> F32 {
+  if a > b { a } else { b }
+}
+
+// Magnus's formula, with exp(x) worked out as a short series for exp(x / 8), squared three times.
+inline fn saturation_pressure(temperature: F32) -> F32 {
+  x = (17.62 / 8.0) * temperature / (243.12 + temperature)
+  eighth_root = 1.0 + x * (1.0 + x * (0.5 + x * (1.0 / 6.0 + x * (1.0 / 24.0))))
+  fourth_root = eighth_root * eighth_root
+  square_root = fourth_root * fourth_root
+  0.6112 * square_root * square_root
+}
+
+inline fn black_body(temperature: F32) -> F32 {
+  squared = (temperature + kelvin) * (temperature + kelvin)
+  stefan_boltzmann * squared * squared
+}
+
+// Berdahl and Martin's clear sky, with cloud closing most of the gap to a black body.
+inline fn sky_emissivity(dew_point: F32, cloud: F32) -> F32 {
+  clear = 0.711 + dew_point * (0.0056 + dew_point * 0.000073)
+  clear + (1.0 - clear) * 0.9 * cloud
+}
+
+// A light wind hardly stirs the cold air that lies on a bed, and a fresh one mixes it all away.
+inline fn wind_conductance(wind: F32) -> F32 { 30.0 * wind * wind / (wind * wind + 16.0) }
+
+// Freezing water holds the vines at 0°C until it's all ice, and melting ice does the same.
+inline fn freeze_or_melt(vines: Vines, heat_capacity: F32) -> Vines {
+  enough = -vines.temperature * heat_capacity * (1.0 / heat_of_fusion)
+  frozen = lesser(greater(enough, -vines.ice), vines.water)
+  Vines {
+    temperature: vines.temperature + frozen * heat_of_fusion / heat_capacity,
+    water: lesser(vines.water - frozen, most_water_held),
+    ice: vines.ice + frozen,
+  }
+}
+
+pub inline fn after_minute(vines: Vines, traits: Traits, weather: Weather, hour: Hour) -> Vines {
+  cooling_left = (traits.sunset_air - traits.lowest_air) * hour.warmth_left
+  air = traits.lowest_air + cooling_left + hour.morning_warming
+  dew_point = lesser(traits.dew_point, air)
+  sunshine = hour.sunshine * (1.0 - 0.7 * weather.cloud)
+  conductance = traits.calm_conductance + wind_conductance(weather.wind) + 0.04 * sunshine
+
+  // Dew gives up heat as it forms. Drying takes heat, but only while the vines are wet.
+  vapor_excess = saturation_pressure(dew_point) - saturation_pressure(vines.temperature)
+  dew_rate = step_seconds / (psychrometric_constant * heat_of_vaporization)
+  dew = greater(conductance * vapor_excess * dew_rate, -vines.water)
+
+  sky = sky_emissivity(dew_point, weather.cloud) * black_body(air)
+  watts = vine_emissivity * (sky - black_body(vines.temperature))
+    + conductance * (air - vines.temperature)
+    + traits.soil_conductance * (traits.soil_temperature - vines.temperature)
+    + sunshine
+    + weather.stray_heat
+
+  joules = watts * step_seconds + dew * heat_of_vaporization
+  temperature = vines.temperature + joules / traits.heat_capacity
+  freeze_or_melt(
+    Vines { temperature, water: vines.water + dew, ice: vines.ice },
+    traits.heat_capacity,
+  )
+}
