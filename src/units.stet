@@ -1,13 +1,30 @@
 // The quantities that the watcher enters, and the ranges in which the model holds.
 
-// Degrees Fahrenheit, to a tenth.
-pub type Degrees = Decimal(1)
+pub type Tenths = Decimal(1)
+
+// Degrees Fahrenheit.
+pub type Degrees = Tenths
 
 // A temperature that the watcher enters.
 pub type Temperature = Degrees where -40 <= it <= 100
 
 // Minutes since sunset, which are negative before it.
 pub type Minute = Int
+
+pub data Range { low: Tenths, high: Tenths } where low <= high
+
+pub type TemperatureRange = Range where -40 <= it.low and it.high <= 100
+pub type CloudRange = Range where 0 <= it.low and it.high <= 100  // percent of the sky
+pub type WindRange = Range where 0 <= it.low and it.high <= 100   // miles an hour
+
+pub data Forecast {
+  sunrise: Minute,
+  sunset_air: Temperature,
+  lowest_air: TemperatureRange,
+  dew_point: TemperatureRange,
+  cloud: CloudRange,
+  wind: WindRange,
+} where 0 < sunrise <= 25 * 60
 
 // The simulation works in degrees Celsius.
 pub fn celsius(degrees: Degrees) -> F32 { F32(degrees.units - 320) / 18.0 }

@@ -1,0 +1,89 @@
+// What's left to chance: how each possible night begins, and how its weather changes.
+import random
+import ./heat { Traits, Vines, Weather }
+import ./units { Forecast, Range, celsius }
+
+const meters_a_second_per_mph: F32 = 0.44704
+
+// The chances in 256 that the cloud or the wind changes in a given minute.
+const cloud_changes: u32 = 2
+const wind_changes: u32 = 4
+
+// Stray heat wanders around zero by about 8 W/m², and forgets where it was in about three hours.
+const stray_heat_spread: F32 = 8.0
+const stray_heat_kept: F32 = 1.0 - 1.0 / 180.0
+const stray_heat_step: F32 = 2.9
+
+pub data Night { traits: Traits, weather: Weather, vines: Vines }
+
+data Span { low: F32, high: F32 }
+
+inline fn Span.at(self, fraction: F32) -> F32 { @low + (@high - @low) * fraction }
+
+fn scaled(range: Range, scale: F32) -> Span {
+  Span { low: F32(range.low) * scale, high: F32(range.high) * scale }
+}
+
+// The cloud and wind that the forecast allows.
+pub type Sky { cloud: Span, wind: Span }
+
+pub fn Sky.of(forecast: Forecast) -> Sky {
+  Sky { cloud: scaled(forecast.cloud, 0.01), wind: scaled(forecast.wind, meters_a_second_per_mph) }
+}
+
+fn between(edit rng: random.Rng, low: F32, high: F32) -> F32 {
+  Span { low, high }.at(F32(rng.float()))
+}
+
+fn temperature_in(edit rng: random.Rng, range: Range) -> F32 {
+  between(edit rng, celsius(range.low), celsius(range.high))
+}
+
+// The ranges here cover both sheltered, dry beds and open, wet ones. Readings then tell them apart.
+pub fn Night.at_sunset(forecast: Forecast, edit rng: random.Rng) -> Night {
+  sunset_air = celsius(forecast.sunset_air) + between(edit rng, -1.0, 1.0)
+  lowest_air = temperature_in(edit rng, forecast.lowest_air) + between(edit rng, -1.0, 1.0)
+  traits = Traits {
+    sunset_air,
+    lowest_air,
+    dew_point: temperature_in(edit rng, forecast.dew_point),
+    soil_temperature: (sunset_air + lowest_air) / 2.0 + between(edit rng, 0.0, 5.0),
+    soil_conductance: between(edit rng, 1.0, 4.0),
+    calm_conductance: between(edit rng, 1.0, 4.0),
+    heat_capacity: between(edit rng, 20_000.0, 50_000.0),
+  }
+
+  sky = Sky.of(forecast)
+  weather = Weather {
+    cloud: sky.cloud.at(F32(rng.float())),
+    wind: sky.wind.at(F32(rng.float())),
+    stray_heat: stray_heat_spread * F32(rng.normal()),
+  }
+
+  Night { traits, weather, vines: Vines { temperature: sunset_air + between(edit rng, -6.0, 1.0) } }
+}
+
+// The state of an xorshift generator, which needs only shifts and so suits a vector lane. It must
+// not be zero.
+pub fn first_dice(edit rng: random.Rng) -> u32 { u32(rng.between(1, 0xffff_ffff)) }
+
+pub inline fn rolled(dice: u32) -> u32 {
+  first = dice ^ (dice <<% 13)
+  second = first ^ (first >> 17)
+  second ^ (second <<% 5)
+}
+
+inline fn twelve_bit_fraction(bits: u32) -> F32 { F32(i32(bits & 0xfff)) * (1.0 / 4095.0) }
+
+// Cloud and wind jump and don't drift, since a sudden clearing or lull is what catches a watcher
+// out.
+pub inline fn Sky.next_weather(self, weather: Weather, dice: u32) -> Weather {
+  event = dice & 0xff
+  level = twelve_bit_fraction(dice >> 8)
+  nudge = twelve_bit_fraction(dice >> 20) - 0.5
+  Weather {
+    cloud: if event < cloud_changes { @cloud.at(level) } else { weather.cloud },
+    wind: if event > 255 - wind_changes { @wind.at(level) } else { weather.wind },
+    stray_heat: weather.stray_heat * stray_heat_kept + nudge * stray_heat_step,
+  }
+}
