@@ -1,0 +1,108 @@
+// Thousands of possible nights on one bed, stepped side by side with one night in each SIMD lane.
+import random
+import ./chance { Night, Sky }
+import ./heat { Hour, Traits, Vines, Weather }
+import ./units { Forecast, Minute }
+
+pub const lanes = 16
+
+// The upper limit keeps a bed's nights within a few hundred megabytes.
+pub type NightCount = Int where lanes <= it <= 1 << 20 and it % lanes == 0
+
+type Row = [F32; lanes]
+const zeros: Row = [0.0; lanes]
+
+// Each field of a Night has its own row, so that it loads as a vector.
+type Block {
+  temperature: Row = zeros,
+  water: Row = zeros,
+  ice: Row = zeros,
+  cloud: Row = zeros,
+  wind: Row = zeros,
+  stray_heat: Row = zeros,
+  sunset_air: Row = zeros,
+  lowest_air: Row = zeros,
+  dew_point: Row = zeros,
+  soil_temperature: Row = zeros,
+  soil_conductance: Row = zeros,
+  calm_conductance: Row = zeros,
+  heat_capacity: Row = zeros,
+
+  // The dice belong to the lane and not to its night, so that copies of a night soon go their own
+  // ways.
+  dice: [u32; lanes] = [0; lanes],
+}
+
+type Lane = Int where 0 <= it < lanes
+
+inline fn Block.night(self, k: Lane) -> Night {
+  Night {
+    vines: Vines { temperature: @temperature[k], water: @water[k], ice: @ice[k] },
+    weather: Weather { cloud: @cloud[k], wind: @wind[k], stray_heat: @stray_heat[k] },
+    traits: Traits {
+      sunset_air: @sunset_air[k],
+      lowest_air: @lowest_air[k],
+      dew_point: @dew_point[k],
+      soil_temperature: @soil_temperature[k],
+      soil_conductance: @soil_conductance[k],
+      calm_conductance: @calm_conductance[k],
+      heat_capacity: @heat_capacity[k],
+    },
+  }
+}
+
+inline fn Block.set_state(edit self, k: Lane, vines: Vines, weather: Weather) {
+  @temperature[k] = vines.temperature
+  @water[k] = vines.water
+  @ice[k] = vines.ice
+  @cloud[k] = weather.cloud
+  @wind[k] = weather.wind
+  @stray_heat[k] = weather.stray_heat
+}
+
+fn Block.set_night(edit self, k: Lane, night: Night) {
+  @set_state(k, night.vines, night.weather)
+  @sunset_air[k] = night.traits.sunset_air
+  @lowest_air[k] = night.traits.lowest_air
+  @dew_point[k] = night.traits.dew_point
+  @soil_temperature[k] = night.traits.soil_temperature
+  @soil_conductance[k] = night.traits.soil_conductance
+  @calm_conductance[k] = night.traits.calm_conductance
+  @heat_capacity[k] = night.traits.heat_capacity
+}
+
+simd fn step_blocks(edit blocks: [Block], sky: Sky, hour: Hour) {
+  for edit block in blocks {
+    for k in 0..lanes {
+      night = block.night(k)
+      dice = chance.rolled(block.dice[k])
+      vines = heat.after_minute(night.vines, night.traits, night.weather, hour)
+      block.set_state(k, vines, sky.next_weather(night.weather, dice))
+      block.dice[k] = dice
+    }
+  }
+}
+
+pub type Nights { blocks: List<Block>, forecast: Forecast, pub readonly minute: Minute = 0 }
+
+pub fn Nights.at_sunset(forecast: Forecast, count: NightCount, seed: Int) -> Nights {
+  var rng = random.new(seed), blocks = List.filled(count / lanes, Block {})
+  for edit block in blocks {
+    for k in 0..lanes {
+      block.set_night(k, Night.at_sunset(forecast, edit rng))
+      block.dice[k] = chance.first_dice(edit rng)
+    }
+  }
+
+  Nights { blocks, forecast }
+}
+
+pub fn Nights.count(self) -> Int { @blocks.size * lanes }
+
+fn Nights.night(self, index: Size) -> Night { @blocks[index / lanes].night(index % lanes) }
+
+// Moves every night on by a minute.
+pub fn Nights.step(edit self) {
+  step_blocks(edit @blocks, Sky.of(@forecast), Hour.at(@minute, @forecast.sunrise))
+  @minute += 1
+}
