@@ -2,7 +2,7 @@
 import random
 import ./chance { Night, Sky }
 import ./heat { Hour, Traits, Vines, Weather }
-import ./units { Forecast, Minute }
+import ./units { Degrees, Forecast, Minute, celsius }
 
 pub const lanes = 16
 
@@ -27,6 +27,9 @@ type Block {
   soil_conductance: Row = zeros,
   calm_conductance: Row = zeros,
   heat_capacity: Row = zeros,
+
+  // The lowest temperature since the last call of `forget_lows`.
+  low: Row = zeros,
 
   // The dice belong to the lane and not to its night, so that copies of a night soon go their own
   // ways.
@@ -62,6 +65,7 @@ inline fn Block.set_state(edit self, k: Lane, vines: Vines, weather: Weather) {
 
 fn Block.set_night(edit self, k: Lane, night: Night) {
   @set_state(k, night.vines, night.weather)
+  @low[k] = night.vines.temperature
   @sunset_air[k] = night.traits.sunset_air
   @lowest_air[k] = night.traits.lowest_air
   @dew_point[k] = night.traits.dew_point
@@ -78,6 +82,7 @@ simd fn step_blocks(edit blocks: [Block], sky: Sky, hour: Hour) {
       dice = chance.rolled(block.dice[k])
       vines = heat.after_minute(night.vines, night.traits, night.weather, hour)
       block.set_state(k, vines, sky.next_weather(night.weather, dice))
+      block.low[k] = heat.lesser(block.low[k], vines.temperature)
       block.dice[k] = dice
     }
   }
@@ -105,4 +110,42 @@ fn Nights.night(self, index: Size) -> Night { @blocks[index / lanes].night(index
 pub fn Nights.step(edit self) {
   step_blocks(edit @blocks, Sky.of(@forecast), Hour.at(@minute, @forecast.sunrise))
   @minute += 1
+}
+
+pub fn Nights.forget_lows(edit self) {
+  for edit block in @blocks { block.low = block.temperature }
+}
+
+// What to rank the nights by: their temperature at this minute, or their lowest one so far.
+pub type Measure = temperature | low
+
+simd fn count_below(blocks: [Block], measure: Measure, limit: F32) -> Int {
+  var counts = [u32(0); lanes]
+  for block in blocks {
+    row = if measure is :low { block.low } else { block.temperature }
+    for k in 0..lanes {
+      counts[k] = counts[k] +% if row[k] < limit { 1 } else { 0 }
+    }
+  }
+
+  counts.sum(count => Int(count))
+}
+
+// Returns the measure of the night that's `rank`th from the coldest, rounded down to a tenth.
+//
+// It walks there from `guess`, and counts the nights at each tenth. The answer hardly moves in a
+// minute, so with the last one as the guess, that's two or three passes in place of a sort.
+pub fn Nights.ranked(self, measure: Measure, rank: Int, guess: Degrees) -> Degrees {
+  require 1 <= rank <= @count()
+
+  var level = guess
+  while count_below(@blocks, measure, celsius(level)) >= rank { level -= 0.1 }
+  while count_below(@blocks, measure, celsius(level + 0.1)) < rank {
+    level += 0.1
+    if level > 1000 {
+      panic("a night's temperature has run away, or isn't a number")
+    }
+  }
+
+  level
 }

@@ -24,3 +24,28 @@ test "each lane follows exactly the night that the plain version does" (seed: u1
   for _ in 0..650 { nights.step() }
   for index in 0..32 { expect nights.night(index) == plain_night(seed, index, 650) }
 }
+
+fn Nights.temperatures(self) -> List<F32> {
+  List.filled_by(@count(), index => @night(index).vines.temperature)
+}
+
+fn rounds_down_to(temperature: F32, level: Degrees) -> Bool {
+  celsius(level) <= temperature < celsius(level + 0.1)
+}
+
+test "ranking agrees with a sort, from any guess" (seed: u16, place: u8, guess: units.Temperature) {
+  var nights = Nights.at_sunset(spring_forecast, 32, seed)
+  for _ in 0..60 { nights.step() }
+
+  nights.forget_lows()
+  var lows = nights.temperatures()
+  for _ in 0..600 {
+    nights.step()
+    for index, temperature in nights.temperatures() { lows[index] = min(lows[index], temperature) }
+  }
+
+  rank = 1 + Int(place) % 32
+  temperatures = nights.temperatures().sorted_by(temperature => temperature)
+  expect rounds_down_to(temperatures[rank - 1], nights.ranked(:temperature, rank, guess))
+  expect rounds_down_to(lows.sorted_by(low => low)[rank - 1], nights.ranked(:low, rank, guess))
+}
