@@ -2,7 +2,7 @@
 import random
 import ./chance { Night, Sky }
 import ./heat { Hour, Traits, Vines, Weather }
-import ./units { Degrees, Forecast, Minute, celsius }
+import ./units { Degrees, Forecast, Minute, Temperature, celsius }
 
 pub const lanes = 16
 
@@ -148,4 +148,68 @@ pub fn Nights.ranked(self, measure: Measure, rank: Int, guess: Degrees) -> Degre
   }
 
   level
+}
+
+// A night matches a reading that's within 1.5°F of it. This is in degrees Celsius.
+const match_distance: F32 = 1.5 / 1.8
+
+// A night's weight falls smoothly with its distance from the reading, and is zero exactly when it
+// doesn't match.
+simd fn weights_for(blocks: [Block], reading: F32) -> List<u32> {
+  var weights = List<u32>()
+  for block in blocks {
+    var row = [u32(0); lanes]
+    for k in 0..lanes {
+      miss = (block.temperature[k] - reading) * (1.0 / match_distance)
+      closeness = 1.0 - miss * miss
+      weight = 1 + u32((closeness * closeness * 65_535.0).to_int_clamped(0, 65_535))
+      row[k] = if closeness > 0.0 { weight } else { 0 }
+    }
+
+    weights.extend(row)
+  }
+
+  weights
+}
+
+// Chooses as many nights as there are weights, each in proportion to its weight. It lays the
+// weights end to end, and takes the nights at evenly spaced points along them.
+fn choose_by_weight(weights: [u32]) -> List<Size> {
+  require weights.any(weight => weight > 0)
+
+  total = weights.sum(weight => Int(weight))
+  var chosen = List<Size>(), reached = 0
+  for index, weight in weights {
+    reached += weight
+    while (2 * chosen.size + 1) * total < 2 * weights.size * reached { chosen.push(index) }
+  }
+
+  chosen
+}
+
+// How a reading compares with the nights.
+pub table Fit | is_match: Bool {
+  usual       | true
+  surprising  | true  // Fewer than 1 night in 100 matches it.
+  too_cold    | false
+  too_warm    | false
+}
+
+// Gives more weight to the nights that match a reading taken at this minute. Weight takes the form
+// of copies: a night that matches well is copied into the lanes of those that don't, so no lane is
+// spent on a night that's been ruled out. If no night matches, nothing changes.
+pub fn Nights.learn(edit self, reading: Temperature) -> Fit {
+  weights = weights_for(@blocks, celsius(reading))
+  matches = weights.count(weight => weight > 0)
+  if matches == 0 {
+    colder_nights = count_below(@blocks, :temperature, celsius(reading))
+    return if 2 * colder_nights > @count() { :too_warm } else { :too_cold }
+  }
+
+  before = self
+  for index, source in choose_by_weight(weights) {
+    @blocks[index / lanes].set_night(index % lanes, before.night(source))
+  }
+
+  if 100 * matches < @count() { :surprising } else { :usual }
 }
