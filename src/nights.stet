@@ -2,7 +2,7 @@
 import random
 import ./chance { Night, Sky }
 import ./heat { Hour, Traits, Vines, Weather }
-import ./units { Degrees, Forecast, Minute, Temperature, celsius }
+import ./units { Degrees, Forecast, Minute, celsius }
 
 pub const lanes = 16
 
@@ -198,7 +198,7 @@ pub table Fit | is_match: Bool {
 // Gives more weight to the nights that match a reading taken at this minute. Weight takes the form
 // of copies: a night that matches well is copied into the lanes of those that don't, so no lane is
 // spent on a night that's been ruled out. If no night matches, nothing changes.
-pub fn Nights.learn(edit self, reading: Temperature) -> Fit {
+pub fn Nights.learn(edit self, reading: Degrees) -> Fit {
   weights = weights_for(@blocks, celsius(reading))
   matches = weights.count(weight => weight > 0)
   if matches == 0 {

@@ -103,7 +103,7 @@ test "a closer night never weighs less" (seed: u16, reading: Plausible) {
   }
 }
 
-fn fit_of(nights: Nights, reading: Temperature) -> Fit {
+fn fit_of(nights: Nights, reading: Degrees) -> Fit {
   var trial = copy nights
   trial.learn(reading)
 }

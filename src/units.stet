@@ -26,6 +26,11 @@ pub data Forecast {
   wind: WindRange,
 } where 0 < sunrise <= 25 * 60
 
+// The simulation goes on for three hours after sunrise, by when a bed has usually thawed.
+pub fn Forecast.last_minute(self) -> Minute { @sunrise + 180 }
+
+pub data Reading { minute: Minute, temperature: Temperature }
+
 // The simulation works in degrees Celsius.
 pub fn celsius(degrees: Degrees) -> F32 { F32(degrees.units - 320) / 18.0 }
 

@@ -1,0 +1,72 @@
+import ./samples { spring_forecast }
+import ./units { Range, Temperature }
+
+fn outlook_after(readings: [(Minute, Temperature)]) -> Outlook {
+  taken = readings.map(((minute, temperature)) => Reading { minute, temperature })
+  simulate_bed(spring_forecast, taken, 128)
+}
+
+fn Outlook.cold_at(self, minute: Minute) -> Degrees { @cold[minute - @from] }
+fn Outlook.likely_at(self, minute: Minute) -> Degrees { @likely[minute - @from] }
+
+test "the forecast alone gives curves from sunset until three hours after sunrise" {
+  outlook = outlook_after([])
+  expect outlook.from == 0 and outlook.cold.size == 751
+  expect outlook.cold.reversed().is_sorted()
+  expect every i in 0..751 { outlook.cold[i] <= outlook.likely[i] }
+  expect outlook.cold_at(570) < 27 and 27 < outlook.likely_at(570) < 34
+  expect outlook.likely_at(750) > 40
+}
+
+test "an overcast, windy night stays near the forecast" {
+  forecast = Forecast {
+    ..spring_forecast,
+    cloud: Range { low: 90, high: 100 },
+    wind: Range { low: 10, high: 15 },
+  }
+
+  expect simulate_bed(forecast, [], 128).cold_at(570) > 33
+}
+
+test "readings narrow the outlook, and colder ones lower it" {
+  unknown = outlook_after([])
+  warm = outlook_after([(60, 43), (120, 40), (180, 38)])
+  cold = outlook_after([(60, 39), (120, 35), (180, 32)])
+  expect warm.unmatched == [] and cold.unmatched == []
+  expect warm.from == 180 and (warm.likely_at(180) - 38).abs() < 1
+  expect warm.likely_at(210) - warm.cold_at(210) < unknown.likely_at(210) - unknown.cold_at(210)
+  expect cold.cold_at(400) < warm.cold_at(400) and cold.likely_at(400) < warm.likely_at(400)
+}
+
+test "the order in which readings were written doesn't matter" {
+  expect outlook_after([(120, 36), (60, 41), (120, 37)])
+    == outlook_after([(60, 41), (120, 37), (120, 36)])
+}
+
+test "a reading that's too warm to believe is reported, and changes nothing else" {
+  minute = each(30, 60, 200)
+  outlook = outlook_after([(60, 41), (minute, 83)])
+  expect outlook
+    == Outlook { ..outlook_after([(60, 41)]), unmatched: [Reading { minute, temperature: 83 }] }
+}
+
+test "a reading that's colder than every night is reported, and the curves start from it" {
+  outlook = outlook_after([(60, 41), (90, 25)])
+  expect outlook.unmatched == [Reading { minute: 90, temperature: 25 }]
+  expect outlook.from == 90 and outlook.likely_at(90) == 25
+  expect 23 <= outlook.cold_at(90) <= 25 and outlook.cold_at(200) < 23
+}
+
+test "a reading at the very last minute leaves curves of one minute" {
+  expect outlook_after([(750, 20)]).likely == [20]
+}
+
+type NightMinute = Minute where 0 <= it <= 750
+
+test "the cold curve never starts above the latest reading" (
+  minute: NightMinute,
+  temperature: Temperature,
+) {
+  outlook = simulate_bed(spring_forecast, [Reading { minute, temperature }], 16)
+  expect outlook.cold_at(minute) <= temperature
+}
