@@ -1,5 +1,7 @@
 // What several modules' tests share.
-import ./units { Forecast, Range }
+import ./bed { Bed }
+import ./outlook { Outlook }
+import ./units { Degrees, Forecast, Range }
 
 // The forecast stays above freezing, but the sky may be clear and the air still.
 pub const spring_forecast = Forecast {
@@ -9,4 +11,14 @@ pub const spring_forecast = Forecast {
   dew_point: Range { low: 28, high: 32 },
   cloud: Range { low: 0, high: 40 },
   wind: Range { low: 0, high: 6 },
+}
+
+pub const north = Bed { name: "North", damage: 29.5, startup: 12 * 60, flow: 250 }
+
+// From minute 100, both curves fall by a tenth a minute, from 40°F to 20°F. The likely one rises
+// again from sunrise, at the same rate, until minute 750.
+pub fn falling_outlook() -> Outlook {
+  cold = List.filled_by(651, index => Degrees.units(max(400 - index, 200)))
+  likely = List.filled_by(651, index => cold[index] + Degrees.units(max(index - 470, 0)))
+  Outlook { from: 100, cold, likely }
 }

@@ -1,0 +1,32 @@
+// What the watcher knows about one bed.
+import ./units { Reading, Temperature }
+
+pub type StartupSeconds = Int where 0 <= it <= 24 * 60 * 60
+pub type GallonsAMinute = Int where 1 <= it <= 1_000_000
+
+pub data Bed {
+  name: Text,
+  damage: Temperature,
+  startup: StartupSeconds,  // from starting the pump until every sprinkler is spraying
+  flow: GallonsAMinute,
+  readings: List<Reading> = [],
+}
+
+// Of two readings at the same minute, this is the colder.
+pub fn latest(readings: [Reading]) -> Reading? {
+  claim (result is none) == readings.is_empty()
+  claim if result is some(last) {
+    readings.has(last) and every other in readings {
+      other.minute < last.minute
+        or (other.minute == last.minute and other.temperature >= last.temperature)
+    }
+  }
+
+  var last = try readings.first()
+  for reading in readings {
+    is_colder_tie = reading.minute == last.minute and reading.temperature < last.temperature
+    if reading.minute > last.minute or is_colder_tie { last = reading }
+  }
+
+  last
+}
