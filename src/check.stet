@@ -1,0 +1,53 @@
+// When to read a bed's thermometer again.
+import ./bed { latest }
+import ./outlook { Outlook }
+import ./units { Minute, Reading }
+
+pub const stale_minutes = 60
+const shortest_wait = 10
+
+pub type Reason = unmatched(Reading) | stale(Reading) | no_reading | due
+
+pub type Check = now(Reason) | at(Minute)
+
+// Halfway to the start, so that checks come closer together as it nears.
+fn wait_after(reading: Reading, outlook: Outlook, start: Minute?) -> Int {
+  if outlook.is_surprising { return shortest_wait }
+  at = start else return stale_minutes
+  ((at - reading.minute) / 2).clamp(shortest_wait, stale_minutes)
+}
+
+pub fn next_check(readings: [Reading], outlook: Outlook, start: Minute?, now: Minute) -> Check {
+  // A stale reading, an unmatched one, or none at all after sunset, means a check now.
+  claim if now >= 0 and every reading in readings { now - reading.minute >= 60 } {
+    result is :now(_)
+  }
+
+  claim if outlook.unmatched.size > 0 { result is :now(_) }
+
+  // A later check is in the future, and comes by the time that a start does or the readings go
+  // stale.
+  claim if result is :at(minute) { minute > now }
+  claim if result is :at(minute) and start is some(at) and at > now { minute <= at }
+  claim if result is :at(minute) {
+    minute <= 0 or any reading in readings { minute <= reading.minute + 60 }
+  }
+
+  // A watcher who has just taken a good reading isn't sent straight back.
+  claim if outlook.unmatched.is_empty() and any reading in readings { now - reading.minute < 10 } {
+    result is :at(_)
+  }
+
+  if outlook.unmatched.last() is some(reading) { return :now(:unmatched(reading)) }
+
+  var due = 0  // The first reading is due at sunset.
+  if latest(readings) is some(reading) {
+    if now - reading.minute >= stale_minutes { return :now(:stale(reading)) }
+    due = reading.minute + wait_after(reading, outlook, start)
+  } else if now >= 0 {
+    return :now(:no_reading)
+  }
+
+  if start is some(at) and at > now { due = min(due, at) }
+  if due <= now { :now(:due) } else { :at(due) }
+}

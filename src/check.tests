@@ -1,0 +1,46 @@
+import ./samples { falling_outlook }
+
+const reading = Reading { minute: 100, temperature: 40 }
+
+fn check_after_reading(start: Minute?, now: Minute) -> Check {
+  next_check([reading], falling_outlook(), start, now)
+}
+
+test "the next check is halfway to the start, and from 10 to 60 minutes after the reading" {
+  expect check_after_reading(none, 100) == :at(160)
+  expect check_after_reading(400, 100) == :at(160)
+  expect check_after_reading(171, 100) == :at(135)
+  expect check_after_reading(112, 100) == :at(110)
+  expect check_after_reading(90, 100) == :at(110)
+}
+
+test "a start that comes sooner brings the check forward" {
+  expect check_after_reading(104, 100) == :at(104)
+}
+
+test "running the command again doesn't put a check off" {
+  expect check_after_reading(171, 134) == :at(135)
+  expect check_after_reading(171, 135) == :now(:due)
+}
+
+test "a reading goes stale at 60 minutes" {
+  expect check_after_reading(none, 159) == :at(160)
+  expect check_after_reading(none, 160) == :now(:stale(reading))
+}
+
+test "the first reading is due at sunset, or at an earlier start" {
+  expect next_check([], falling_outlook(), 200, -90) == :at(0)
+  expect next_check([], falling_outlook(), -13, -90) == :at(-13)
+  expect next_check([], falling_outlook(), 200, 0) == :now(:no_reading)
+}
+
+test "an unmatched reading asks for a check, even after one that matched" {
+  odd = Reading { minute: 70, temperature: 83 }
+  outlook = Outlook { ..falling_outlook(), unmatched: [odd] }
+  expect next_check([odd, reading], outlook, none, 100) == :now(:unmatched(odd))
+}
+
+test "a surprising reading is soon checked again" {
+  outlook = Outlook { ..falling_outlook(), is_surprising: true }
+  expect next_check([reading], outlook, none, 100) == :at(110)
+}
