@@ -1,5 +1,5 @@
 // What the watcher knows about one bed.
-import ./units { Reading, Temperature }
+import ./units { Degrees, Reading, Temperature }
 
 pub type StartupSeconds = Int where 0 <= it <= 24 * 60 * 60
 pub type GallonsAMinute = Int where 1 <= it <= 1_000_000
@@ -10,6 +10,13 @@ pub data Bed {
   startup: StartupSeconds,  // from starting the pump until every sprinkler is spraying
   flow: GallonsAMinute,
   readings: List<Reading> = [],
+}
+
+// Whether a reading that no other comes after is at or below `limit`.
+pub spec fn Bed.reads_at_most(self, limit: Degrees) -> Bool {
+  any reading in @readings {
+    reading.temperature <= limit and every other in @readings { other.minute <= reading.minute }
+  }
 }
 
 // Of two readings at the same minute, this is the colder.

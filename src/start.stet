@@ -31,26 +31,19 @@ pub fn start_minute(bed: Bed, outlook: Outlook) -> Minute? {
 
   // While the latest reading is warmer than that, there's a start only if the curve calls for one,
   // and a minute later would be too late.
-  claim if result is some(start) and not reads_at_most(bed, bed.damage + 2) {
+  claim if result is some(start) and not bed.reads_at_most(bed.damage + 2) {
     any index, low in outlook.cold {
       low <= bed.damage + 2 and 60 * (start + 1) + bed.startup > 60 * (outlook.from + index - 1)
     }
   }
 
   // Whatever the simulation says, a bed that reads too cold has no time to wait.
-  claim if reads_at_most(bed, bed.damage + 2) {
+  claim if bed.reads_at_most(bed.damage + 2) {
     result is some(start) and any reading in bed.readings { start <= reading.minute }
   }
 
   due = try water_due(bed, outlook)
   due - bed.startup.ceil_div(60)
-}
-
-// Whether a reading that no other comes after is at or below `limit`.
-pub spec fn reads_at_most(bed: Bed, limit: Degrees) -> Bool {
-  any reading in bed.readings {
-    reading.temperature <= limit and every other in bed.readings { other.minute <= reading.minute }
-  }
 }
 
 pub proof fn tender_buds_never_start_later(hardy: Bed, tender: Bed, outlook: Outlook) {

@@ -1,0 +1,68 @@
+import random
+import ./chance { Night, Sky }
+import ./heat { Hour }
+import ./samples { north, spring_forecast }
+import ./units { Reading, Temperature, celsius }
+
+test "a start that has passed counts its water from now" {
+  bed = Bed { ..north, readings: [Reading { minute: 200, temperature: 30 }] }
+  plan = plan_bed(spring_forecast, bed, 128, 205)
+  expect plan.start == 187 and plan.check == :at(210)
+  expect plan.watering is some(watering) and watering.gallons == (watering.until - 205) * 250
+}
+
+test "a reading that no night matches asks for a check now" {
+  reading = Reading { minute: 60, temperature: each(Temperature(-40), 20, 70, 100) }
+  plan = plan_bed(spring_forecast, Bed { ..north, readings: [reading] }, 128, 60)
+  expect plan.check == :now(:unmatched(reading))
+}
+
+// The temperature at each minute of a night that isn't among the simulated ones.
+fn true_night(seed: Int) -> List<F32> {
+  var rng = random.new(seed)
+  var night = Night.at_sunset(spring_forecast, edit rng), dice = chance.first_dice(edit rng)
+  var temperatures = List<F32>()
+  for minute in 0..=spring_forecast.last_minute() {
+    temperatures.push(night.vines.temperature)
+    hour = Hour.at(minute, spring_forecast.sunrise)
+    dice = chance.rolled(dice)
+    night.vines = heat.after_minute(night.vines, night.traits, night.weather, hour)
+    night.weather = Sky.of(spring_forecast).next_weather(night.weather, dice)
+  }
+
+  temperatures
+}
+
+// Plays a watcher who does just as the plan says, and returns when the pump was started.
+fn follow_advice(temperatures: [F32], damage: Temperature) -> Minute? {
+  var bed = Bed { ..north, damage }, now = 0
+  while now <= spring_forecast.sunrise {
+    tenths = (temperatures[now] * 18.0 + 320.0).round().to_int() else panic("it's a number")
+    bed.readings.push(Reading { minute: now, temperature: Degrees.units(tenths) })
+    plan = plan_bed(spring_forecast, bed, 128, now)
+    next = if plan.check is :at(minute) { minute } else { now + 5 }
+    if plan.start is some(start) and start <= next { return max(start, now) }
+    now = next
+  }
+
+  none
+}
+
+test "a watcher who follows the advice loses no buds, and doesn't water on mild nights" {
+  set_time_limit(120s)
+  var frosts = 0, mild_nights = 0
+  for seed in 100..160 {
+    damage: Temperature = if seed % 2 == 0 { 27 } else { 22 }
+    temperatures = true_night(seed)
+    started = follow_advice(temperatures, damage)
+    if temperatures.find_where(temperature => temperature <= celsius(damage)) is some(frost) {
+      frosts += 1
+      expect started is some(minute) and minute + 12 < frost
+    } else if temperatures.all(temperature => temperature > celsius(damage + 5)) {
+      mild_nights += 1
+      expect started is none
+    }
+  }
+
+  expect frosts >= 5 and mild_nights >= 3
+}
