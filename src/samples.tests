@@ -1,4 +1,5 @@
 // What several modules' tests share.
+import zone
 import ./bed { Bed }
 import ./outlook { Outlook }
 import ./units { Degrees, Forecast, Range }
@@ -21,4 +22,8 @@ pub fn falling_outlook() -> Outlook {
   cold = List.filled_by(651, index => Degrees.units(max(400 - index, 200)))
   likely = List.filled_by(651, index => cold[index] + Degrees.units(max(index - 470, 0)))
   Outlook { from: 100, cold, likely }
+}
+
+pub fn eastern() -> zone.Zone {
+  zone.parse_posix("EST5EDT,M3.2.0,M11.1.0") else panic("that's a zone")
 }

@@ -24,7 +24,7 @@ pub data Forecast {
   dew_point: TemperatureRange,
   cloud: CloudRange,
   wind: WindRange,
-} where 0 < sunrise <= 25 * 60
+} where sunrise > 0
 
 // The simulation goes on for three hours after sunrise, by when a bed has usually thawed.
 pub fn Forecast.last_minute(self) -> Minute { @sunrise + 180 }
