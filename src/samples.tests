@@ -27,3 +27,19 @@ pub fn falling_outlook() -> Outlook {
 pub fn eastern() -> zone.Zone {
   zone.parse_posix("EST5EDT,M3.2.0,M11.1.0") else panic("that's a zone")
 }
+
+// This has `spring_forecast` and `north` in it, and ends at line 12.
+pub const north_file = """
+  night 2027-05-12
+  sunset 19:55
+  sunrise 05:25
+  air 50
+  low 36 to 40
+  dew-point 28 to 32
+  cloud 0 to 40
+  wind 0 to 6
+  bed North
+    damage 29.5
+    startup 12m
+    flow 250
+  """

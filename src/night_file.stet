@@ -1,0 +1,149 @@
+// Reads the file in which the watcher keeps a night's forecast, beds and readings.
+import time
+import unicode
+import zone { Zone }
+import ./bed { Bed, GallonsAMinute, StartupSeconds }
+import ./entries { Entry, Mistake, only, read_entries }
+import ./units {
+  CloudRange, Forecast, Minute, Reading, Temperature, TemperatureRange, Tenths, WindRange,
+}
+import ./wall_clock { WallClock }
+
+pub data Watch { clock: WallClock, now: Minute, forecast: Forecast, beds: List<Bed> }
+
+// The time to plan from: the machine's, or one that the watcher gave as HH:MM.
+pub type Now = actual(Moment) | given(Text)
+
+// Fails with a Mistake, or with a BadTime if the time that was given is at fault.
+pub fn read_watch(text: Str, local: Zone, at: Now) -> Watch {
+  lines = read_entries(text)
+  clock = read_clock(lines, local)
+  now = clock.minute_at(match at {
+    :actual(moment) => moment
+    :given(word) => clock.moment_of(word)
+  })
+
+  var watch = Watch { clock, now, forecast: read_forecast(lines, clock), beds: [] }
+  var places = Map<Text, Int>()
+  for (heading, details) in bed_sections(lines) {
+    key = unicode.name_key(heading.value)
+    if places.has(key) {
+      fail heading.mistake("there's already a bed named {heading.value}")
+    }
+
+    places[key] = watch.beds.size
+    watch.beds.push(read_bed(heading, details))
+  }
+
+  if watch.beds.is_empty() {
+    fail Mistake { line: none, message: "there's no line such as 'bed North'" }
+  }
+
+  for entry in lines {
+    if entry.key is :reading { watch.add_reading(entry, places) }
+  }
+
+  watch
+}
+
+fn read_clock(lines: [Entry], local: Zone) -> WallClock {
+  night = only(lines, :night, "the forecast")
+  evening = time.Date.parse(night.value) else fail night.bad_value()
+  sunset = only(lines, :sunset, "the forecast")
+  WallClock(local, evening, sunset.value) catch e { fail sunset.mistake(e.message) }
+}
+
+fn read_minute(entry: Entry, word: Str, clock: WallClock) -> Minute {
+  clock.minute_at(clock.moment_of(word)) catch e { fail entry.mistake(e.message) }
+}
+
+fn read_temperature(entry: Entry, word: Str) -> Temperature {
+  degrees = Tenths.read(word) else fail entry.bad_value()
+  Temperature.of(degrees) else fail entry.bad_value()
+}
+
+fn read_forecast(lines: [Entry], clock: WallClock) -> Forecast {
+  dawn = only(lines, :sunrise, "the forecast")
+  sunrise = read_minute(dawn, dawn.value, clock)
+  if sunrise <= 0 { fail dawn.bad_value() }
+
+  air = only(lines, :air, "the forecast")
+  low = only(lines, :low, "the forecast")
+  dew_point = only(lines, :dew_point, "the forecast")
+  cloud = only(lines, :cloud, "the forecast")
+  wind = only(lines, :wind, "the forecast")
+  Forecast {
+    sunrise,
+    sunset_air: read_temperature(air, air.value),
+    lowest_air: TemperatureRange.of(low.range()) else fail low.bad_value(),
+    dew_point: TemperatureRange.of(dew_point.range()) else fail dew_point.bad_value(),
+    cloud: CloudRange.of(cloud.range()) else fail cloud.bad_value(),
+    wind: WindRange.of(wind.range()) else fail wind.bad_value(),
+  }
+}
+
+// Each bed's line, with the details that follow it.
+fn bed_sections(lines: [Entry]) -> List<(Entry, List<Entry>)> {
+  var sections = List<(Entry, List<Entry>)>()
+  for entry in lines {
+    if entry.key is :bed { sections.push((entry, [])) }
+    if entry.key is :damage | :startup | :flow {
+      if sections.is_empty() {
+        fail entry.mistake("{entry.key.word} belongs below a bed's line")
+      }
+
+      sections[sections.size - 1].1.push(entry)
+    }
+  }
+
+  sections
+}
+
+fn read_bed(heading: Entry, details: [Entry]) -> Bed {
+  if heading.value.is_empty() { fail heading.bad_value() }
+
+  owner = "bed {heading.value}"
+  damage = only(details, :damage, owner)
+  startup = only(details, :startup, owner)
+  flow = only(details, :flow, owner)
+  gallons = flow.value.to_int() else fail flow.bad_value()
+  Bed {
+    name: heading.value,
+    damage: read_temperature(damage, damage.value),
+    startup: startup_seconds(startup.value) else fail startup.bad_value(),
+    flow: GallonsAMinute.of(gallons) else fail flow.bad_value(),
+  }
+}
+
+// Part of a second counts as a second, so that none of the startup is lost.
+fn startup_seconds(text: Str) -> StartupSeconds? {
+  length = try time.parse_duration(text)
+  if length < 0s { return none }
+  StartupSeconds.of(length.micros().ceil_div(1_000_000))
+}
+
+fn Watch.add_reading(edit self, entry: Entry, places: Map<Text, Int>) {
+  (rest, some(degrees)) = entry.value.cut_last(' ') else fail entry.bad_value()
+  (name, some(when)) = rest.cut_last(' ') else fail entry.bad_value()
+  temperature = read_temperature(entry, degrees)
+  place = places.get(unicode.name_key(name)) else fail entry.mistake("no bed is named {name}")
+  minute = @past_minute(entry, when)
+  @beds[place].readings.push(Reading { minute, temperature })
+}
+
+// A time that's still to come is refused, since a reading with that slip in it would never go
+// stale.
+fn Watch.past_minute(self, entry: Entry, when: Str) -> Minute {
+  minute = read_minute(entry, when, @clock)
+  last = @forecast.last_minute()
+  if minute < 0 or minute > last {
+    fail entry.mistake("{when} is outside the watch, from {@clock.show(0)} to {@clock.show(last)}")
+  }
+
+  if minute > @now {
+    today = "{@clock.show(@now)} on {@clock.show_date(@now)}"
+    fail entry.mistake("{when} on {@clock.show_date(minute)} is still to come, since it's {today}")
+  }
+
+  minute
+}

@@ -1,0 +1,76 @@
+import ./samples { eastern, north, north_file, spring_forecast }
+
+fn watch_in(text: Str) -> Watch { read_watch(text, eastern(), :given("23:00")) }
+
+fn mistake_in(text: Str) -> Text {
+  _ = watch_in(text) catch Mistake(mistake) { return "{mistake.line else 0}: {mistake.message}" }
+  "no mistake"
+}
+
+test "a file gives a forecast, beds and their readings" {
+  watch = watch_in(
+    north_file + """
+
+      reading bog #3 22:55 -1.5
+      bed Bog #3
+        flow 90
+        startup 7m30.1s
+        damage 24
+      reading North 23:00 38.2 # by the flume
+      """
+  )
+
+  expect watch.now == 185 and watch.forecast == spring_forecast
+  expect watch.beds == [
+    Bed { ..north, readings: [Reading { minute: 185, temperature: 38.2 }] },
+    Bed {
+      name: "Bog #3",
+      damage: 24,
+      startup: 451,
+      flow: 90,
+      readings: [Reading { minute: 180, temperature: -1.5 }],
+    },
+  ]
+}
+
+test "a value that's wrong is refused at its line" {
+  (good, bad, line) = each(
+    ("2027-05-12", "2027-02-30", 1),
+    ("19:55", "7:55pm", 2),
+    ("19:55", "7:55", 3),
+    ("05:25", "19:55", 3),
+    ("air 50", "air 100.1", 4),
+    ("36 to 40", "-40.1 to 40", 5),
+    ("28 to 32", "32 to 28", 6),
+    ("0 to 40", "0 to 101", 7),
+    ("0 to 6", "-1 to 6", 8),
+    ("bed North", "bed", 9),
+    ("29.5", "29.55", 10),
+    ("12m", "12", 11),
+    ("12m", "-0.5s", 11),
+    ("12m", "25h", 11),
+    ("250", "0", 12),
+  )
+
+  expect watch_in(north_file.replace(good, bad)) fails Mistake { line: some(at), .. } and at == line
+}
+
+fn mistake_after(line: Str) -> Text { mistake_in("{north_file}\n{line}") }
+
+test mistake_after {
+  "reading Nort 22:00 38"  => "13: no bed is named Nort"
+  "reading North 23:01 38" => "13: 23:01 on Wed 12 May 2027 is still to come, since it's 23:00 on Wed 12 May 2027"
+  "reading North 19:54 38" => "13: 19:54 is outside the watch, from 19:55 to 08:25"
+  "reading North 9:30 38"  => "13: 9:30 is outside the watch, from 19:55 to 08:25"
+  "reading North 38"       => "13: reading needs a bed, a time and °F from -40 to 100, to a tenth, as in 'reading North 21:30 38.2'"
+  "reading North 19:55 38" => "no mistake"
+  "bed NORTH"              => "13: there's already a bed named NORTH"
+  "bed South"              => "0: bed South needs a line such as 'damage 29.5'"
+  "damage 25"              => "13: bed North already has damage, on line 10"
+}
+
+test "a file needs a bed, and a bed's details come after it" {
+  (forecast, _) = north_file.cut_text("bed")
+  expect mistake_in(forecast) == "0: there's no line such as 'bed North'"
+  expect mistake_in("flow 9\n" + north_file) == "1: flow belongs below a bed's line"
+}
