@@ -7,7 +7,8 @@ import ./units { Degrees, Forecast, Minute, celsius }
 pub const lanes = 16
 
 // The upper limit keeps a bed's nights within a few hundred megabytes.
-pub type NightCount = Int where lanes <= it <= 1 << 20 and it % lanes == 0
+pub type NightCount = Int
+  where lanes <= it <= 1 << 20 and it % lanes == 0, "has to be a multiple of 16, from 16 to 1048576"
 
 type Row = [F32; lanes]
 const zeros: Row = [0.0; lanes]

@@ -1,0 +1,62 @@
+import ./night_file { read_watch }
+import ./samples { eastern, north_file }
+import ./units { Reading }
+import ./water { Watering }
+
+const quiet = Plan { start: none, check: :at(240), watering: none, likely_low: 35, cold_low: 32.1 }
+
+// It's 23:00, which is minute 185.
+fn report_for(north: Plan, south: Plan) -> Report {
+  more = "\nbed Süd\u{1b}\ndamage 27\nstartup 5m\nflow 9\nreading North 22:55 38.2"
+  report(read_watch(north_file + more, eastern(), :given("23:00")), [north, south])
+}
+
+test "a plan with nothing to do yet" {
+  watering = Watering { until: 600, gallons: 88_750, has_thawed: true }
+  shown = report_for(Plan { ..quiet, start: 245, check: :at(212), watering }, quiet)
+  expect not shown.needs_action
+  expect shown.text == """
+    Wed 12 May 2027, 23:00
+
+                         Latest         Damage  Likely  1-in-20  Water   Likely
+    Bed    Start  Check  reading         at °F     low      low  until  gallons
+    North  00:00  23:27  38.2 at 22:55    29.5    35.0     32.1  05:55   88,800
+    Süd\u{fffd}   none   23:55  none             27.0    35.0     32.1  -            0
+
+    Next start:   00:00, in 1 h 0 min (North)
+    Next check:   23:27, in 27 min (North)
+    Likely water: 88,800 gallons
+
+    """
+}
+
+test "a start is urgent from its own minute on" {
+  expect not report_for(Plan { ..quiet, start: 186 }, quiet).needs_action
+  shown = report_for(Plan { ..quiet, start: 185 }, Plan { ..quiet, start: 170 })
+  expect shown.needs_action
+  expect shown.text.contains("START NOW  North: its start was due at 23:00.\n")
+  expect shown.text.contains("START NOW  Süd\u{fffd}: its start was due at 22:45.\n")
+  expect shown.text.contains("\nNorth  NOW    23:55")
+  expect shown.text.contains("Next start:   now (North, Süd\u{fffd})\n")
+}
+
+test "each reason to check now is urgent, and is explained" {
+  reading = Reading { minute: 100, temperature: 83 }
+  (reason, words) = each(
+    (Reason.stale(reading), "its last reading is stale (1 h 25 min old)."),
+    (Reason.unmatched(reading), "no simulated night matches 83.0°F at 21:35."),
+    (Reason.no_reading, "it has no reading yet."),
+    (Reason.due, "its next reading is due."),
+  )
+
+  shown = report_for(Plan { ..quiet, check: :now(reason) }, quiet)
+  expect shown.needs_action and shown.text.contains("CHECK NOW  North: {words}")
+  expect shown.text.contains("Next start:   none expected\nNext check:   now (North)\n")
+}
+
+test "water is added up, and marked if a bed hasn't thawed by the end" {
+  north = Plan { ..quiet, watering: Watering { until: 750, gallons: 1000, has_thawed: false } }
+  south = Plan { ..quiet, watering: Watering { until: 600, gallons: 201, has_thawed: true } }
+  text = report_for(north, south).text
+  expect text.contains("08:25+   1,000+\n") and text.ends_with("at least 1,300 gallons\n")
+}
