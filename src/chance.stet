@@ -51,6 +51,7 @@ pub fn Night.at_sunset(forecast: Forecast, edit rng: random.Rng) -> Night {
     soil_conductance: between(edit rng, 1.0, 4.0),
     calm_conductance: between(edit rng, 1.0, 4.0),
     heat_capacity: between(edit rng, 20_000.0, 50_000.0),
+    spray_temperature: between(edit rng, 2.0, 20.0),
   }
 
   sky = Sky.of(forecast)

@@ -10,7 +10,12 @@ const vine_emissivity: F32 = 0.97
 const psychrometric_constant: F32 = 0.066
 const heat_of_vaporization: F32 = 2.5e6
 const heat_of_fusion: F32 = 3.34e5
+const specific_heat_of_water: F32 = 4186.0
 const most_water_held: F32 = 0.5  // Any more drips off the vines.
+const most_ice_held: F32 = 0.5    // Any more lies below the buds.
+
+// What sprinklers put down in a minute, at 0.15 inches an hour.
+pub const sprinkler_spray: F32 = 0.0635
 
 // What stays the same all through one possible night.
 pub data Traits {
@@ -21,6 +26,7 @@ pub data Traits {
   soil_conductance: F32,
   calm_conductance: F32,  // to the air, when there's no wind
   heat_capacity: F32,
+  spray_temperature: F32,
 }
 
 // What changes by chance.
@@ -37,6 +43,7 @@ pub data Hour {
   warmth_left: F32,  // The air is at `sunset_air` when this is 1, and at `lowest_air` when it's 0.
   morning_warming: F32 = 0.0,
   sunshine: F32 = 0.0,  // under a clear sky
+  spray: F32 = 0.0,
 }
 
 // The air cools quickly at first and then slowly, as in Parton and Logan's model.
@@ -92,7 +99,7 @@ inline fn freeze_or_melt(vines: Vines, heat_capacity: F32) -> Vines {
   Vines {
     temperature: vines.temperature + frozen * heat_of_fusion / heat_capacity,
     water: lesser(vines.water - frozen, most_water_held),
-    ice: vines.ice + frozen,
+    ice: lesser(vines.ice + frozen, most_ice_held),
   }
 }
 
@@ -115,10 +122,11 @@ pub inline fn after_minute(vines: Vines, traits: Traits, weather: Weather, hour:
     + sunshine
     + weather.stray_heat
 
-  joules = watts * step_seconds + dew * heat_of_vaporization
+  from_spray = hour.spray * specific_heat_of_water * (traits.spray_temperature - vines.temperature)
+  joules = watts * step_seconds + dew * heat_of_vaporization + from_spray
   temperature = vines.temperature + joules / traits.heat_capacity
   freeze_or_melt(
-    Vines { temperature, water: vines.water + dew, ice: vines.ice },
+    Vines { temperature, water: vines.water + dew + hour.spray, ice: vines.ice },
     traits.heat_capacity,
   )
 }

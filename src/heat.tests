@@ -10,6 +10,7 @@ const spring = Traits {
   soil_conductance: 2.5,
   calm_conductance: 2.5,
   heat_capacity: 30_000.0,
+  spray_temperature: 5.0,
 }
 
 fn vines_at(minute: Int, traits: Traits, weather: Weather) -> Vines {
@@ -52,6 +53,17 @@ test "wet vines stay at freezing until their water is ice" {
   }
 
   expect 15 < minutes < 60
+}
+
+test "sprinklers hold a bed at freezing through a clear, still night" {
+  var vines = Vines { temperature: 1.0 }
+  for minute in 200..sunrise {
+    hour = Hour { ..Hour.at(minute, sunrise), spray: sprinkler_spray }
+    vines = after_minute(vines, spring, calm_and_clear, hour)
+    expect vines.temperature > -0.001
+  }
+
+  expect vines.temperature < 0.001 and vines.ice == most_ice_held
 }
 
 test "the morning sun thaws a bed" {

@@ -16,11 +16,11 @@ fn run_at(now: Str, text: Str) -> CommandResult {
 
 test "the example night gets a plan, and the same one each time" with scenarios {
   with_tool(() => {
-    first = run_command("night.txt --now 22:00 --nights 64")
+    first = run_command("night.txt --now 22:00")
     expect first.exit_code == 0 and first.stderr == ""
     expect first.stdout.starts_with("Wed 12 May 2027, 22:00\n")
     expect first.stdout.contains("\nUpland     none   22:55  43.1 at 21:55    20.0")
-    expect run_command("night.txt --now 22:00 --nights 64") == first
+    expect run_command("night.txt --now 22:00") == first
   })
 }
 

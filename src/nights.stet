@@ -28,6 +28,7 @@ type Block {
   soil_conductance: Row = zeros,
   calm_conductance: Row = zeros,
   heat_capacity: Row = zeros,
+  spray_temperature: Row = zeros,
 
   // The lowest temperature since the last call of `forget_lows`.
   low: Row = zeros,
@@ -51,6 +52,7 @@ inline fn Block.night(self, k: Lane) -> Night {
       soil_conductance: @soil_conductance[k],
       calm_conductance: @calm_conductance[k],
       heat_capacity: @heat_capacity[k],
+      spray_temperature: @spray_temperature[k],
     },
   }
 }
@@ -74,6 +76,7 @@ fn Block.set_night(edit self, k: Lane, night: Night) {
   @soil_conductance[k] = night.traits.soil_conductance
   @calm_conductance[k] = night.traits.calm_conductance
   @heat_capacity[k] = night.traits.heat_capacity
+  @spray_temperature[k] = night.traits.spray_temperature
 }
 
 simd fn step_blocks(edit blocks: [Block], sky: Sky, hour: Hour) {
@@ -108,8 +111,10 @@ pub fn Nights.count(self) -> Int { @blocks.size * lanes }
 fn Nights.night(self, index: Size) -> Night { @blocks[index / lanes].night(index % lanes) }
 
 // Moves every night on by a minute.
-pub fn Nights.step(edit self) {
-  step_blocks(edit @blocks, Sky.of(@forecast), Hour.at(@minute, @forecast.sunrise))
+pub fn Nights.step(edit self, is_sprinkled: Bool = false) {
+  var hour = Hour.at(@minute, @forecast.sunrise)
+  if is_sprinkled { hour.spray = heat.sprinkler_spray }
+  step_blocks(edit @blocks, Sky.of(@forecast), hour)
   @minute += 1
 }
 

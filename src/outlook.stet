@@ -1,4 +1,4 @@
-// How cold a bed may get for the rest of the night, given its readings.
+// How cold a bed may get without water for the rest of the night, given its readings.
 //
 // Nothing here sees a bed's damage temperature. That's what keeps a higher one from ever making a
 // start later, so leave it out.
@@ -23,7 +23,14 @@ pub data Outlook {
 // The curves start from the latest reading that isn't too warm to believe, or else from sunset.
 type Origin { nights: Nights, reading: Reading? = none, fit: Fit = :usual }
 
-pub fn simulate_bed(forecast: Forecast, readings: [Reading], count: NightCount) -> Outlook {
+// If the sprinklers have been on since `water_on`, that explains the readings. The curves still
+// show what would happen without them, which says how long they're needed.
+pub fn simulate_bed(
+  forecast: Forecast,
+  readings: [Reading],
+  count: NightCount,
+  water_on: Minute? = none,
+) -> Outlook {
   require readings.all(reading => 0 <= reading.minute <= forecast.last_minute())
 
   var nights = Nights.at_sunset(forecast, count, seed)
@@ -31,7 +38,10 @@ pub fn simulate_bed(forecast: Forecast, readings: [Reading], count: NightCount) 
 
   // Of two readings at one minute, the colder comes last, and so has the last word.
   for reading in readings.sorted_by(reading => (reading.minute, -reading.temperature.units)) {
-    while nights.minute < reading.minute { nights.step() }
+    while nights.minute < reading.minute {
+      nights.step(is_sprinkled: water_on is some(since) and since <= nights.minute)
+    }
+
     fit = nights.learn(reading.temperature)
     if not fit.is_match { unmatched.push(reading) }
     if fit is not :too_warm { origin = Origin { nights, reading, fit } }

@@ -70,3 +70,11 @@ test "the cold curve never starts above the latest reading" (
   outlook = simulate_bed(spring_forecast, [Reading { minute, temperature }], 16)
   expect outlook.cold_at(minute) <= temperature
 }
+
+test "under sprinklers, readings near freezing match, and a bed that goes on cooling doesn't" {
+  before = [Reading { minute: 60, temperature: 39 }, Reading { minute: 150, temperature: 33 }]
+  later = Reading { minute: 300, temperature: each(Temperature(27), 31, 32, 35) }
+  outlook = simulate_bed(spring_forecast, before + [later], 256, water_on: 165)
+  expect outlook.unmatched.is_empty() == (later.temperature > 27)
+  expect outlook.cold_at(570) < 28
+}

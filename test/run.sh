@@ -29,7 +29,7 @@ bed() {
 
 { forecast; bed North 29.5; } > night
 expect_exit 0 night --now 22:00
-expect_text out 'North  23:08  22:26  38.2 at 21:45    29.5    30.6     25.0  05:57  102,300'
+expect_text out 'North  23:09  22:27  38.2 at 21:45    29.5    30.6     25.2  05:58  102,300'
 expect_exit 1 night --now 22:45
 expect_text out 'CHECK NOW  North: its last reading is stale'
 expect_exit 2 missing
