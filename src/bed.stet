@@ -1,5 +1,5 @@
 // What the watcher knows about one bed.
-import ./units { Degrees, Reading, Temperature }
+import ./units { Degrees, Minute, Reading, Temperature }
 
 pub type StartupSeconds = Int where 0 <= it <= 24 * 60 * 60
 pub type GallonsAMinute = Int where 1 <= it <= 1_000_000
@@ -10,7 +10,13 @@ pub data Bed {
   startup: StartupSeconds,  // from starting the pump until every sprinkler is spraying
   flow: GallonsAMinute,
   readings: List<Reading> = [],
+  started: Minute? = none,  // when the watcher started the pump
 }
+
+pub fn Bed.startup_minutes(self) -> Int { @startup.ceil_div(60) }
+
+// The minute from which the sprinklers have been spraying, if the pump was started.
+pub fn Bed.water_on(self) -> Minute? { (try @started) + @startup_minutes() }
 
 // Whether a reading that no other comes after is at or below `limit`.
 pub spec fn Bed.reads_at_most(self, limit: Degrees) -> Bool {

@@ -1,25 +1,31 @@
 // When to read a bed's thermometer again.
-import ./bed { latest }
+import ./bed { Bed, latest }
 import ./outlook { Outlook }
 import ./units { Minute, Reading }
 
 pub const stale_minutes = 60
 const shortest_wait = 10
+const wait_under_sprinklers = 30
 
 pub type Reason = unmatched(Reading) | stale(Reading) | no_reading | due
 
 pub type Check = now(Reason) | at(Minute)
 
 // Halfway to the start, so that checks come closer together as it nears.
-fn wait_after(reading: Reading, outlook: Outlook, start: Minute?) -> Int {
+fn wait_after(bed: Bed, reading: Reading, outlook: Outlook, start: Minute?) -> Int {
   if outlook.is_surprising { return shortest_wait }
+  if bed.water_on() is some(since) {
+    is_protected = since <= reading.minute and reading.temperature > bed.damage
+    return if is_protected { wait_under_sprinklers } else { shortest_wait }
+  }
+
   at = start else return stale_minutes
   ((at - reading.minute) / 2).clamp(shortest_wait, stale_minutes)
 }
 
-pub fn next_check(readings: [Reading], outlook: Outlook, start: Minute?, now: Minute) -> Check {
+pub fn next_check(bed: Bed, outlook: Outlook, start: Minute?, now: Minute) -> Check {
   // A stale reading, an unmatched one, or none at all after sunset, means a check now.
-  claim if now >= 0 and every reading in readings { now - reading.minute >= 60 } {
+  claim if now >= 0 and every reading in bed.readings { now - reading.minute >= 60 } {
     result is :now(_)
   }
 
@@ -30,20 +36,21 @@ pub fn next_check(readings: [Reading], outlook: Outlook, start: Minute?, now: Mi
   claim if result is :at(minute) { minute > now }
   claim if result is :at(minute) and start is some(at) and at > now { minute <= at }
   claim if result is :at(minute) {
-    minute <= 0 or any reading in readings { minute <= reading.minute + 60 }
+    minute <= 0 or any reading in bed.readings { minute <= reading.minute + 60 }
   }
 
   // A watcher who has just taken a good reading isn't sent straight back.
-  claim if outlook.unmatched.is_empty() and any reading in readings { now - reading.minute < 10 } {
+  claim if outlook.unmatched.is_empty()
+      and any reading in bed.readings { now - reading.minute < 10 } {
     result is :at(_)
   }
 
   if outlook.unmatched.last() is some(reading) { return :now(:unmatched(reading)) }
 
   var due = 0  // The first reading is due at sunset.
-  if latest(readings) is some(reading) {
+  if latest(bed.readings) is some(reading) {
     if now - reading.minute >= stale_minutes { return :now(:stale(reading)) }
-    due = reading.minute + wait_after(reading, outlook, start)
+    due = reading.minute + wait_after(bed, reading, outlook, start)
   } else if now >= 0 {
     return :now(:no_reading)
   }

@@ -17,6 +17,7 @@ pub table Key | word: Str   | needs: Str                                  | exam
   startup     | "startup"   | "a length of time up to 24h, with its unit" | "7m30s"
   flow        | "flow"      | "whole gallons a minute, from 1 to 1000000" | "250"
   reading     | "reading"   | "a bed, a time and °F from -40 to 100, to a tenth" | "North 21:30 38.2"
+  started     | "started"   | "a bed and a time"                          | "North 23:05"
 }
 
 pub data Entry { line: Int, key: Key, value: Text }

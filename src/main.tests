@@ -38,6 +38,17 @@ test "a cold, stale or unmatched reading needs action" with scenarios {
   })
 }
 
+test "a running pump needs no start, but a bed that cools under it needs a check" with scenarios {
+  log = "{north_file}\nreading North 22:30 33\nstarted North 22:35\nreading North 01:00"
+  with_tool(() => {
+    working = run_at("01:00", "{log} 32")
+    expect working.exit_code == 0
+      and working.stdout.contains("North  running  01:30  32.0 at 01:00")
+    failed = run_at("01:00", "{log} 28")
+    expect failed.exit_code == 1 and failed.stdout.contains("CHECK NOW  North: no simulated night")
+  })
+}
+
 test "without --now, the time is the machine's, in its own zone" with scenarios {
   text = north_file.replace("2027-05-12", "2027-02-28") + "\nreading North 03:55 36"
   with_tool(() => {

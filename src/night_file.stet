@@ -41,6 +41,7 @@ pub fn read_watch(text: Str, local: Zone, at: Now) -> Watch {
 
   for entry in lines {
     if entry.key is :reading { watch.add_reading(entry, places) }
+    if entry.key is :started { watch.add_start(entry, places) }
   }
 
   watch
@@ -126,24 +127,35 @@ fn Watch.add_reading(edit self, entry: Entry, places: Map<Text, Int>) {
   (rest, some(degrees)) = entry.value.cut_last(' ') else fail entry.bad_value()
   (name, some(when)) = rest.cut_last(' ') else fail entry.bad_value()
   temperature = read_temperature(entry, degrees)
-  place = places.get(unicode.name_key(name)) else fail entry.mistake("no bed is named {name}")
-  minute = @past_minute(entry, when)
-  @beds[place].readings.push(Reading { minute, temperature })
-}
-
-// A time that's still to come is refused, since a reading with that slip in it would never go
-// stale.
-fn Watch.past_minute(self, entry: Entry, when: Str) -> Minute {
+  place = find_bed(entry, name, places)
   minute = read_minute(entry, when, @clock)
   last = @forecast.last_minute()
   if minute < 0 or minute > last {
     fail entry.mistake("{when} is outside the watch, from {@clock.show(0)} to {@clock.show(last)}")
   }
 
-  if minute > @now {
-    today = "{@clock.show(@now)} on {@clock.show_date(@now)}"
-    fail entry.mistake("{when} on {@clock.show_date(minute)} is still to come, since it's {today}")
-  }
+  @refuse_future(entry, minute)
+  @beds[place].readings.push(Reading { minute, temperature })
+}
 
-  minute
+fn Watch.add_start(edit self, entry: Entry, places: Map<Text, Int>) {
+  (name, some(when)) = entry.value.cut_last(' ') else fail entry.bad_value()
+  place = find_bed(entry, name, places)
+  minute = read_minute(entry, when, @clock)
+  @refuse_future(entry, minute)
+  if @beds[place].started is not none { fail entry.mistake("{name} was already started") }
+  @beds[place].started = minute
+}
+
+fn find_bed(entry: Entry, name: Str, places: Map<Text, Int>) -> Int {
+  places.get(unicode.name_key(name)) else fail entry.mistake("no bed is named {name}")
+}
+
+// With a time that's still to come, an old reading would pass as fresh, or an idle pump as running.
+fn Watch.refuse_future(self, entry: Entry, minute: Minute) {
+  if minute <= @now { return }
+  written = "{@clock.show(minute)} on {@clock.show_date(minute)}"
+  fail entry.mistake(
+    "{written} is still to come, since it's {@clock.show(@now)} on {@clock.show_date(@now)}"
+  )
 }

@@ -58,15 +58,18 @@ test "a value that's wrong is refused at its line" {
 fn mistake_after(line: Str) -> Text { mistake_in("{north_file}\n{line}") }
 
 test mistake_after {
-  "reading Nort 22:00 38"  => "13: no bed is named Nort"
-  "reading North 23:01 38" => "13: 23:01 on Wed 12 May 2027 is still to come, since it's 23:00 on Wed 12 May 2027"
-  "reading North 19:54 38" => "13: 19:54 is outside the watch, from 19:55 to 08:25"
-  "reading North 9:30 38"  => "13: 9:30 is outside the watch, from 19:55 to 08:25"
-  "reading North 38"       => "13: reading needs a bed, a time and °F from -40 to 100, to a tenth, as in 'reading North 21:30 38.2'"
-  "reading North 19:55 38" => "no mistake"
-  "bed NORTH"              => "13: there's already a bed named NORTH"
-  "bed South"              => "0: bed South needs a line such as 'damage 29.5'"
-  "damage 25"              => "13: bed North already has damage, on line 10"
+  "reading Nort 22:00 38"                    => "13: no bed is named Nort"
+  "reading North 23:01 38"                   => "13: 23:01 on Wed 12 May 2027 is still to come, since it's 23:00 on Wed 12 May 2027"
+  "reading North 19:54 38"                   => "13: 19:54 is outside the watch, from 19:55 to 08:25"
+  "reading North 9:30 38"                    => "13: 9:30 is outside the watch, from 19:55 to 08:25"
+  "reading North 38"                         => "13: reading needs a bed, a time and °F from -40 to 100, to a tenth, as in 'reading North 21:30 38.2'"
+  "reading North 19:55 38"                   => "no mistake"
+  "started North 19:40"                      => "no mistake"
+  "started North 23:01"                      => "13: 23:01 on Wed 12 May 2027 is still to come, since it's 23:00 on Wed 12 May 2027"
+  "started North 22:00\nstarted North 22:30" => "14: North was already started"
+  "bed NORTH"                                => "13: there's already a bed named NORTH"
+  "bed South"                                => "0: bed South needs a line such as 'damage 29.5'"
+  "damage 25"                                => "13: bed North already has damage, on line 10"
 }
 
 test "a file needs a bed, and a bed's details come after it" {

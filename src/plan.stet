@@ -23,17 +23,18 @@ pub fn plan_bed(forecast: Forecast, bed: Bed, count: NightCount, now: Minute) ->
   }
 
   // The rules of `start_minute` and `next_check` hold for the simulation's own outlook.
-  claim if simulate_bed(forecast, bed.readings, count) returns simulated {
+  claim if simulate_bed(forecast, bed.readings, count, bed.water_on()) returns simulated {
     result.start == start_minute(bed, simulated)
-      and result.check == next_check(bed.readings, simulated, result.start, now)
+      and result.check == next_check(bed, simulated, result.start, now)
   }
 
-  outlook = simulate_bed(forecast, bed.readings, count)
+  outlook = simulate_bed(forecast, bed.readings, count, bed.water_on())
   start = start_minute(bed, outlook)
+  running_from: Minute? = bed.started else start.map(at => max(at, now))
   Plan {
     start,
-    check: next_check(bed.readings, outlook, start, now),
-    watering: start.map(at => likely_watering(bed, outlook, max(at, now), forecast.sunrise)),
+    check: next_check(bed, outlook, start, now),
+    watering: running_from.map(at => likely_watering(bed, outlook, at, forecast.sunrise)),
     likely_low: outlook.likely.min() else panic("a curve isn't empty"),
     cold_low: outlook.cold[outlook.cold.size - 1],
   }

@@ -11,6 +11,12 @@ test "a start that has passed counts its water from now" {
   expect plan.watering is some(watering) and watering.gallons == (watering.until - 205) * 250
 }
 
+test "a running pump counts its water from when it was started" {
+  bed = Bed { ..north, readings: [Reading { minute: 300, temperature: 32 }], started: 180 }
+  watering = plan_bed(spring_forecast, bed, 128, 305).watering
+  expect watering is some(likely) and likely.gallons == (likely.until - 180) * 250
+}
+
 test "a reading that no night matches asks for a check now" {
   reading = Reading { minute: 60, temperature: each(Temperature(-40), 20, 70, 100) }
   plan = plan_bed(spring_forecast, Bed { ..north, readings: [reading] }, 128, 60)

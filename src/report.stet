@@ -36,11 +36,15 @@ fn as_lines(lines: [Text]) -> Text {
   lines.map(line => "{printf.replace_control_chars(line)}\n").join("")
 }
 
+fn start_to_make(bed: Bed, plan: Plan) -> Minute? {
+  if bed.started is none { plan.start } else { none }
+}
+
 fn urgent_actions(watch: Watch, plans: [Plan]) -> List<Text> {
   var starts = List<Text>(), checks = List<Text>()
   for index, plan in plans {
     name = watch.beds[index].name
-    if plan.start is some(start) and start <= watch.now {
+    if start_to_make(watch.beds[index], plan) is some(start) and start <= watch.now {
       starts.push("START NOW  {name}: its start was due at {watch.clock.show(start)}.")
     }
 
@@ -77,8 +81,8 @@ fn bed_table(watch: Watch, plans: [Plan]) -> Text {
 }
 
 fn bed_row(watch: Watch, bed: Bed, plan: Plan) -> List<Text> {
-  start: Text = match plan.start {
-    none => "none"
+  start: Text = match start_to_make(bed, plan) {
+    none => if bed.started is none { "none" } else { "running" }
     some(minute) => if minute <= watch.now { "NOW" } else { watch.clock.show(minute) }
   }
 
@@ -100,7 +104,7 @@ fn bed_row(watch: Watch, bed: Bed, plan: Plan) -> List<Text> {
 fn round_gallons(gallons: Int) -> Int { gallons.round_up(100) }
 
 fn summary(watch: Watch, plans: [Plan]) -> List<Text> {
-  starts = plans.map(plan => plan.start)
+  starts = List.filled_by(plans.size, index => start_to_make(watch.beds[index], plans[index]))
   checks = plans.map(plan => if plan.check is :at(minute) { some(minute) } else { some(watch.now) })
   waterings = plans.filter_map(plan => plan.watering)
   gallons = waterings.sum(watering => round_gallons(watering.gallons))

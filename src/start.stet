@@ -43,7 +43,7 @@ pub fn start_minute(bed: Bed, outlook: Outlook) -> Minute? {
   }
 
   due = try water_due(bed, outlook)
-  due - bed.startup.ceil_div(60)
+  due - bed.startup_minutes()
 }
 
 pub proof fn tender_buds_never_start_later(hardy: Bed, tender: Bed, outlook: Outlook) {

@@ -15,7 +15,7 @@ pub data Watering {
 // A pump runs until after sunrise, when the middle night has thawed and is out of danger.
 pub fn likely_watering(bed: Bed, outlook: Outlook, start: Minute, sunrise: Minute) -> Watering {
   safe = max(thawed, bed.damage + margin)
-  earliest = max(sunrise, start + bed.startup.ceil_div(60) + 1)
+  earliest = max(sunrise, start + bed.startup_minutes() + 1)
   for index, temperature in outlook.likely {
     until = outlook.from + index
     if until >= earliest and temperature > safe {
