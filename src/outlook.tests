@@ -78,3 +78,21 @@ test "under sprinklers, readings near freezing match, and a bed that goes on coo
   expect outlook.unmatched.is_empty() == (later.temperature > 27)
   expect outlook.cold_at(570) < 28
 }
+
+test "the most extreme forecasts give curves that stay within reason" {
+  (air, low, dew_point) =
+    (each(Temperature(-40), 100), each(Temperature(-40), 100), each(Temperature(-40), 100))
+  forecast = Forecast {
+    sunrise: each(1, 1439),
+    sunset_air: air,
+    lowest_air: Range { low, high: low },
+    dew_point: Range { low: dew_point, high: dew_point },
+    cloud: Range { low: 0, high: 100 },
+    wind: Range { low: 0, high: each(Degrees(0), 100) },
+  }
+
+  reading = Reading { minute: forecast.sunrise + 170, temperature: 100 }
+  outlook = simulate_bed(forecast, [reading], 16, water_on: each(0, 2000))
+  expect outlook.cold.all(degrees => degrees > -100)
+    and outlook.likely.all(degrees => degrees < 180)
+}

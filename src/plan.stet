@@ -28,6 +28,7 @@ pub fn plan_bed(forecast: Forecast, bed: Bed, count: NightCount, now: Minute) ->
       and result.check == next_check(bed, simulated, result.start, now)
   }
 
+  // allow(slow-guard): One pass over the readings is nothing beside the simulation.
   outlook = simulate_bed(forecast, bed.readings, count, bed.water_on())
   start = start_minute(bed, outlook)
   running_from: Minute? = bed.started else start.map(at => max(at, now))

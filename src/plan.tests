@@ -23,6 +23,16 @@ test "a reading that no night matches asks for a check now" {
   expect plan.check == :now(:unmatched(reading))
 }
 
+type Plausible = Temperature where 20 <= it <= 45
+
+test "a reading that's too warm to believe never delays a start" (temperature: Plausible) {
+  believed = Bed { ..north, readings: [Reading { minute: 200, temperature }] }
+  slip = Reading { minute: each(200, 215), temperature: 83 }
+  with_slip = Bed { ..believed, readings: believed.readings + [slip] }
+  expect plan_bed(spring_forecast, with_slip, 32, 215).start
+    == plan_bed(spring_forecast, believed, 32, 215).start
+}
+
 // The temperature at each minute of a night that isn't among the simulated ones.
 fn true_night(seed: Int) -> List<F32> {
   var rng = random.new(seed)
