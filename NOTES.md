@@ -5,6 +5,9 @@
   minutes old. After sunset, a bed with no reading is treated the same way.
 - **Does a later reading clear one that no night matched?** SPEC.md says "always", so it doesn't.
   The request to check stays until that reading is corrected or removed, or the forecast is widened.
+- **What happens once a pump is running?** SPEC.md doesn't say. The watcher adds a `started` line, and
+  later readings are matched against sprinkled nights. The command never says to stop a pump: "Water
+  until" is only what the water estimate assumes.
 - **How much risk is acceptable?** Water is due when 1 night in 20 has come within 2°F of the damage
   temperature. A grower should confirm both numbers.
 - **Is the heat model right for these beds?** Its constants are textbook values with wide ranges.
@@ -19,3 +22,24 @@
 6. A reading gives more weight to the nights that match it, and one that's too warm to believe never
    delays a start.
 7. A mistake in my file is pointed out, and never quietly skipped or guessed at.
+
+## Other rules
+- A night matches a reading that's within 1.5°F of it. A bed's readings don't affect the other beds.
+- If a reading is colder than every night, the plan follows the coldest nights down from that reading.
+- Of two readings at the same minute, both count, and the colder is the latest.
+- The next check is halfway from the latest reading to the start, but 10 to 60 minutes after that
+  reading, and never after a start that's still ahead. The first is at sunset.
+- The wait is 10 minutes after a reading that fewer than 1 night in 100 matches.
+- With the pump running, the wait is 30 minutes after a reading that was taken under the spray and is
+  above the damage temperature, and otherwise 10.
+- Water is counted from the start (from now, if that's overdue and the pump is off) until, after
+  sunrise, the middle night is above both 33°F and the damage temperature plus 2°F. It's rounded up to
+  100 gallons, and has a + if the watch ends first.
+- Once the watch is over, the file gets only a request to check now, and no plan.
+- Any mistake in the file stops the whole plan. That includes a reading before sunset, a reading or a
+  start that's in the future, and a temperature outside -40 to 100°F or finer than a tenth.
+- A time before noon is on the morning after the night's date. One that comes twice when the clocks
+  go back is written and shown with its zone, as in 01:30EST.
+- Keys and bed names ignore case. A comment is a line that begins with #, or follows a # that stands
+  alone, so "Bog #3" is a name.
+- The same file and time always give the same plan.
