@@ -1,3 +1,6 @@
+import sim
+import ./generated { any_bed, any_forecast }
+import ./plain
 import ./samples { spring_forecast }
 import ./units { Range, Temperature }
 
@@ -95,4 +98,13 @@ test "the most extreme forecasts give curves that stay within reason" {
   outlook = simulate_bed(forecast, [reading], 16, water_on: each(0, 2000))
   expect outlook.cold.all(degrees => degrees > -100)
     and outlook.likely.all(degrees => degrees < 180)
+}
+
+test "any bed gets exactly the plain version's outlook" (_run: u16) {
+  forecast = any_forecast()
+  bed = any_bed(forecast)
+  count = sim.one_of([16, 48])
+  trace((forecast, bed, count))
+  expect simulate_bed(forecast, bed.readings, count, bed.water_on())
+    == plain.simulate_bed(forecast, bed.readings, count, bed.water_on())
 }

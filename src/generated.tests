@@ -1,0 +1,54 @@
+// Forecasts and beds that are made up at random, for comparing the fast code with the plain.
+import sim
+import ./bed { Bed }
+import ./plain
+import ./units { Degrees, Forecast, Range, Reading }
+
+fn degrees_between(low: Degrees, high: Degrees) -> Degrees {
+  low + Degrees.units(Sim.below((high - low).units + 1))
+}
+
+fn range_within(low: Degrees, high: Degrees) -> Range {
+  (first, second) = (degrees_between(low, high), degrees_between(low, high))
+  Range { low: min(first, second), high: max(first, second) }
+}
+
+// Most are of a night that's near freezing, which may be dry or damp. The rest can be anything.
+pub fn any_forecast() -> Forecast {
+  is_wild = Sim.below(4) == 3
+  (low, high) = if is_wild { (Degrees(-40), Degrees(100)) } else { (Degrees(22), Degrees(46)) }
+  Forecast {
+    sunrise: 1 + Sim.below(sim.one_of([60, 300, 700])),
+    sunset_air: if is_wild { degrees_between(low, high) } else { degrees_between(30, 60) },
+    lowest_air: range_within(low, high),
+    dew_point: range_within(max(low - 10, -40), high),
+    cloud: range_within(0, sim.one_of([Degrees(40), 100])),
+    wind: range_within(0, if is_wild { 100 } else { 10 }),
+  }
+}
+
+// Its readings follow a possible night, with some slips and some ties.
+pub fn any_bed(forecast: Forecast) -> Bed {
+  last = Sim.below(forecast.last_minute() + 1)
+  var bed = Bed {
+    name: "Any",
+    damage: if Sim.below(8) == 7 { degrees_between(-40, 100) } else { degrees_between(15, 36) },
+    startup: Sim.below(sim.one_of([1200, 24 * 60 * 60 + 1])),
+    flow: 250,
+    started: if Sim.below(3) == 2 { Sim.below(last + 30) - 29 } else { none },
+  }
+
+  var night = plain.Nights.at_sunset(forecast, 1, Sim.below(1000)), minute = Sim.below(60)
+  while minute <= last {
+    while night.minute < minute {
+      night.step(is_sprinkled: bed.water_on() is some(since) and since <= night.minute)
+    }
+
+    slip: Degrees = sim.one_of([Degrees(0), 0, 0, 0, 0, 0, 0.7, -1.4, -12, 25])
+    temperature = (plain.ranked(night.temperatures(), 1) + slip).clamp(-40, 100)
+    bed.readings.insert(Sim.below(bed.readings.size + 1), Reading { minute, temperature })
+    minute += sim.one_of([0, 1, 1]) * Sim.below(90)
+  }
+
+  bed
+}
