@@ -78,13 +78,14 @@ inline fn twelve_bit_fraction(bits: u32) -> F32 { F32(i32(bits & 0xfff)) * (1.0 
 
 // Cloud and wind jump and don't drift, since a sudden clearing or lull is what catches a watcher
 // out.
-pub inline fn Sky.next_weather(self, weather: Weather, dice: u32) -> Weather {
-  event = dice & 0xff
-  level = twelve_bit_fraction(dice >> 8)
-  nudge = twelve_bit_fraction(dice >> 20) - 0.5
-  Weather {
-    cloud: if event < cloud_changes { @cloud.at(level) } else { weather.cloud },
-    wind: if event > 255 - wind_changes { @wind.at(level) } else { weather.wind },
-    stray_heat: weather.stray_heat * stray_heat_kept + nudge * stray_heat_step,
-  }
+pub inline fn changes_cloud(dice: u32) -> Bool { (dice & 0xff) < cloud_changes }
+pub inline fn changes_wind(dice: u32) -> Bool { (dice & 0xff) > 255 - wind_changes }
+
+pub inline fn Sky.new_cloud(self, dice: u32) -> F32 { @cloud.at(twelve_bit_fraction(dice >> 8)) }
+pub inline fn Sky.new_wind(self, dice: u32) -> F32 { @wind.at(twelve_bit_fraction(dice >> 8)) }
+
+pub inline fn nudge(dice: u32) -> F32 { (twelve_bit_fraction(dice >> 20) - 0.5) * stray_heat_step }
+
+pub inline fn next_stray_heat(stray_heat: F32, nudge: F32) -> F32 {
+  stray_heat * stray_heat_kept + nudge
 }

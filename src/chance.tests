@@ -1,3 +1,4 @@
+import ./plain
 import ./samples { spring_forecast }
 
 fn weather_of_minutes(minutes: Int, forecast: Forecast, seed: u32) -> List<Weather> {
@@ -7,7 +8,7 @@ fn weather_of_minutes(minutes: Int, forecast: Forecast, seed: u32) -> List<Weath
   for _ in 0..minutes {
     history.push(weather)
     dice = rolled(dice)
-    weather = Sky.of(forecast).next_weather(weather, dice)
+    weather = plain.next_weather(forecast, weather, dice)
   }
 
   history

@@ -1,14 +1,15 @@
-// One minute of heat loss, dew and freezing on a square meter of bed, on one possible night.
+// The parts of a minute's heat loss, dew and freezing on a square meter of bed. src/tile.stet puts
+// them together for speed, and `after_minute` in src/plain.tests is the whole minute in one place.
 //
 // Units are degrees Celsius, watts, joules, kilograms, kilopascals and meters a second. Nothing
 // here skips work or calls the math library, so that a loop over nights becomes vector code.
 
-const step_seconds: F32 = 60.0
+pub const step_seconds: F32 = 60.0
 const kelvin: F32 = 273.15
 const stefan_boltzmann: F32 = 5.67e-8
 const vine_emissivity: F32 = 0.97
 const psychrometric_constant: F32 = 0.066
-const heat_of_vaporization: F32 = 2.5e6
+pub const heat_of_vaporization: F32 = 2.5e6
 const heat_of_fusion: F32 = 3.34e5
 const specific_heat_of_water: F32 = 4186.0
 const most_water_held: F32 = 0.5  // Any more drips off the vines.
@@ -69,10 +70,29 @@ inline fn greater(a: F32, b: F32) -> F32 {
   if a > b { a } else { b }
 }
 
+// The air at this hour, on a night that cools by `air_range` down to `lowest_air`.
+pub inline fn Hour.air(self, lowest_air: F32, air_range: F32) -> F32 {
+  lowest_air + air_range * @warmth_left + @morning_warming
+}
+
+pub inline fn Hour.sunshine_under(self, cloud: F32) -> F32 { @sunshine * (1.0 - 0.7 * cloud) }
+
+// The sun stirs the air.
+pub inline fn conductance_in_sun(conductance: F32, sunshine: F32) -> F32 {
+  conductance + 0.04 * sunshine
+}
+
 // Magnus's formula, with exp(x) worked out as a short series for exp(x / 8), squared three times.
-inline fn saturation_pressure(temperature: F32) -> F32 {
+pub inline fn saturation_pressure(temperature: F32) -> F32 {
+  pressure_from_root(pressure_root(temperature))
+}
+
+pub inline fn pressure_root(temperature: F32) -> F32 {
   x = (17.62 / 8.0) * temperature / (243.12 + temperature)
-  eighth_root = 1.0 + x * (1.0 + x * (0.5 + x * (1.0 / 6.0 + x * (1.0 / 24.0))))
+  1.0 + x * (1.0 + x * (0.5 + x * (1.0 / 6.0 + x * (1.0 / 24.0))))
+}
+
+pub inline fn pressure_from_root(eighth_root: F32) -> F32 {
   fourth_root = eighth_root * eighth_root
   square_root = fourth_root * fourth_root
   0.6112 * square_root * square_root
@@ -83,50 +103,50 @@ inline fn black_body(temperature: F32) -> F32 {
   stefan_boltzmann * squared * squared
 }
 
-// Berdahl and Martin's clear sky, with cloud closing most of the gap to a black body.
-inline fn sky_emissivity(dew_point: F32, cloud: F32) -> F32 {
-  clear = 0.711 + dew_point * (0.0056 + dew_point * 0.000073)
-  clear + (1.0 - clear) * 0.9 * cloud
+// Berdahl and Martin's formula.
+pub inline fn clear_emissivity(dew_point: F32) -> F32 {
+  0.711 + dew_point * (0.0056 + dew_point * 0.000073)
 }
 
+// Cloud closes most of the gap to a black body.
+pub inline fn sky_emissivity(clear: F32, cloud: F32) -> F32 { clear + (1.0 - clear) * 0.9 * cloud }
+
 // A light wind hardly stirs the cold air that lies on a bed, and a fresh one mixes it all away.
-inline fn wind_conductance(wind: F32) -> F32 { 30.0 * wind * wind / (wind * wind + 16.0) }
+pub inline fn wind_conductance(wind: F32) -> F32 { 30.0 * wind * wind / (wind * wind + 16.0) }
+
+// What the vines exchange heat with.
+pub data Surroundings {
+  air: F32,
+  air_conductance: F32,
+  sky_emissivity: F32,
+  soil: F32,
+  soil_conductance: F32,
+}
+
+pub inline fn Surroundings.watts_into(self, temperature: F32) -> F32 {
+  vine_emissivity * (@sky_emissivity * black_body(@air) - black_body(temperature))
+    + @air_conductance * (@air - temperature)
+    + @soil_conductance * (@soil - temperature)
+}
+
+// The dew that forms in a minute. It's negative as the vines dry, which stops when the water's
+// gone.
+pub inline fn dew_formed(conductance: F32, vapor_excess: F32, water: F32) -> F32 {
+  dew_rate = step_seconds / (psychrometric_constant * heat_of_vaporization)
+  greater(conductance * vapor_excess * dew_rate, -water)
+}
+
+pub inline fn joules_from_spray(spray: F32, warmer_by: F32) -> F32 {
+  spray * specific_heat_of_water * warmer_by
+}
 
 // Freezing water holds the vines at 0°C until it's all ice, and melting ice does the same.
-inline fn freeze_or_melt(vines: Vines, heat_capacity: F32) -> Vines {
-  enough = -vines.temperature * heat_capacity * (1.0 / heat_of_fusion)
+pub inline fn freeze_or_melt(vines: Vines, heat_capacity: F32) -> Vines {
+  enough = vines.temperature * heat_capacity * (-1.0 / heat_of_fusion)
   frozen = lesser(greater(enough, -vines.ice), vines.water)
   Vines {
     temperature: vines.temperature + frozen * heat_of_fusion / heat_capacity,
     water: lesser(vines.water - frozen, most_water_held),
     ice: lesser(vines.ice + frozen, most_ice_held),
   }
-}
-
-pub inline fn after_minute(vines: Vines, traits: Traits, weather: Weather, hour: Hour) -> Vines {
-  cooling_left = (traits.sunset_air - traits.lowest_air) * hour.warmth_left
-  air = traits.lowest_air + cooling_left + hour.morning_warming
-  dew_point = lesser(traits.dew_point, air)
-  sunshine = hour.sunshine * (1.0 - 0.7 * weather.cloud)
-  conductance = traits.calm_conductance + wind_conductance(weather.wind) + 0.04 * sunshine
-
-  // Dew gives up heat as it forms. Drying takes heat, but only while the vines are wet.
-  vapor_excess = saturation_pressure(dew_point) - saturation_pressure(vines.temperature)
-  dew_rate = step_seconds / (psychrometric_constant * heat_of_vaporization)
-  dew = greater(conductance * vapor_excess * dew_rate, -vines.water)
-
-  sky = sky_emissivity(dew_point, weather.cloud) * black_body(air)
-  watts = vine_emissivity * (sky - black_body(vines.temperature))
-    + conductance * (air - vines.temperature)
-    + traits.soil_conductance * (traits.soil_temperature - vines.temperature)
-    + sunshine
-    + weather.stray_heat
-
-  from_spray = hour.spray * specific_heat_of_water * (traits.spray_temperature - vines.temperature)
-  joules = watts * step_seconds + dew * heat_of_vaporization + from_spray
-  temperature = vines.temperature + joules / traits.heat_capacity
-  freeze_or_melt(
-    Vines { temperature, water: vines.water + dew + hour.spray, ice: vines.ice },
-    traits.heat_capacity,
-  )
 }

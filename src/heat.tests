@@ -1,3 +1,5 @@
+import ./plain { after_minute }
+
 const sunrise = 570
 const calm_and_clear = Weather { cloud: 0.0, wind: 0.0, stray_heat: 0.0 }
 

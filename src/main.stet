@@ -6,6 +6,7 @@ import zone
 import ./entries { Mistake }
 import ./night_file { Now, Watch, read_watch }
 import ./nights { NightCount }
+import ./outlook { common_for }
 import ./plan { plan_bed }
 import ./report { Report, report, watch_is_over }
 import ./wall_clock { BadTime }
@@ -36,7 +37,8 @@ fn load(options: Options) -> Watch {
 
 fn advise(watch: Watch, count: NightCount) -> Report {
   if watch.now > watch.forecast.last_minute() { return watch_is_over(watch) }
-  report(watch, parallel.map(watch.beds, bed => plan_bed(watch.forecast, bed, count, watch.now)))
+  common = common_for(watch.forecast, count, watch.beds.size)
+  report(watch, parallel.map(watch.beds, bed => plan_bed(common, bed, watch.now)))
 }
 
 fn stop(exit: Exit, message: Str) -> u8 {

@@ -1,134 +1,129 @@
 // Thousands of possible nights on one bed, stepped side by side with one night in each SIMD lane.
+import parallel
 import random
 import ./chance { Night, Sky }
-import ./heat { Hour, Traits, Vines, Weather }
+import ./heat { Hour }
+import ./luck { Dice, Luck }
+import ./rows { Row, lanes, tile_rows }
+import ./tile { Block, Step, step_tile }
 import ./units { Degrees, Forecast, Minute, celsius }
-
-pub const lanes = 16
 
 // The upper limit keeps a bed's nights within a few hundred megabytes.
 pub type NightCount = Int
   where lanes <= it <= 1 << 20 and it % lanes == 0, "has to be a multiple of 16, from 16 to 1048576"
 
-type Row = [F32; lanes]
-const zeros: Row = [0.0; lanes]
-
-// Each field of a Night has its own row, so that it loads as a vector.
-type Block {
-  temperature: Row = zeros,
-  water: Row = zeros,
-  ice: Row = zeros,
-  cloud: Row = zeros,
-  wind: Row = zeros,
-  stray_heat: Row = zeros,
-  sunset_air: Row = zeros,
-  lowest_air: Row = zeros,
-  dew_point: Row = zeros,
-  soil_temperature: Row = zeros,
-  soil_conductance: Row = zeros,
-  calm_conductance: Row = zeros,
-  heat_capacity: Row = zeros,
-  spray_temperature: Row = zeros,
-
-  // The lowest temperature since the last call of `forget_lows`.
-  low: Row = zeros,
-
-  // The dice belong to the lane and not to its night, so that copies of a night soon go their own
-  // ways.
-  dice: [u32; lanes] = [0; lanes],
+// What's the same for every bed: the nights at sunset, and all that then happens to them by chance.
+pub type Common {
+  pub readonly forecast: Forecast,
+  at_sunset: List<Block>,
+  steps: List<Step>,  // one for each minute of the watch
+  stored_minutes: Size,
+  stored_luck: List<Luck>,  // one for each tile
+  later_dice: List<Dice>,   // as they lie after the stored minutes
 }
 
-type Lane = Int where 0 <= it < lanes
-
-inline fn Block.night(self, k: Lane) -> Night {
-  Night {
-    vines: Vines { temperature: @temperature[k], water: @water[k], ice: @ice[k] },
-    weather: Weather { cloud: @cloud[k], wind: @wind[k], stray_heat: @stray_heat[k] },
-    traits: Traits {
-      sunset_air: @sunset_air[k],
-      lowest_air: @lowest_air[k],
-      dew_point: @dew_point[k],
-      soil_temperature: @soil_temperature[k],
-      soil_conductance: @soil_conductance[k],
-      calm_conductance: @calm_conductance[k],
-      heat_capacity: @heat_capacity[k],
-      spray_temperature: @spray_temperature[k],
-    },
-  }
-}
-
-inline fn Block.set_state(edit self, k: Lane, vines: Vines, weather: Weather) {
-  @temperature[k] = vines.temperature
-  @water[k] = vines.water
-  @ice[k] = vines.ice
-  @cloud[k] = weather.cloud
-  @wind[k] = weather.wind
-  @stray_heat[k] = weather.stray_heat
-}
-
-fn Block.set_night(edit self, k: Lane, night: Night) {
-  @set_state(k, night.vines, night.weather)
-  @low[k] = night.vines.temperature
-  @sunset_air[k] = night.traits.sunset_air
-  @lowest_air[k] = night.traits.lowest_air
-  @dew_point[k] = night.traits.dew_point
-  @soil_temperature[k] = night.traits.soil_temperature
-  @soil_conductance[k] = night.traits.soil_conductance
-  @calm_conductance[k] = night.traits.calm_conductance
-  @heat_capacity[k] = night.traits.heat_capacity
-  @spray_temperature[k] = night.traits.spray_temperature
-}
-
-simd fn step_blocks(edit blocks: [Block], sky: Sky, hour: Hour) {
-  for edit block in blocks {
-    for k in 0..lanes {
-      night = block.night(k)
-      dice = chance.rolled(block.dice[k])
-      vines = heat.after_minute(night.vines, night.traits, night.weather, hour)
-      block.set_state(k, vines, sky.next_weather(night.weather, dice))
-      block.low[k] = heat.lesser(block.low[k], vines.temperature)
-      block.dice[k] = dice
-    }
-  }
-}
-
-pub type Nights { blocks: List<Block>, forecast: Forecast, pub readonly minute: Minute = 0 }
-
-pub fn Nights.at_sunset(forecast: Forecast, count: NightCount, seed: Int) -> Nights {
-  var rng = random.new(seed), blocks = List.filled(count / lanes, Block {})
-  for edit block in blocks {
+// The luck of the first `stored_minutes` is rolled here, at 4 bytes a night for each minute. Each
+// bed rolls the rest for itself, so this changes only the speed.
+pub fn Common.new(
+  forecast: Forecast,
+  count: NightCount,
+  seed: Int,
+  stored_minutes: Size,
+) -> Common {
+  var rng = random.new(seed)
+  var blocks = List.filled(count / lanes, Block {})
+  var dice = List.filled(blocks.size, [u32(0); lanes])
+  for row, edit block in blocks {
     for k in 0..lanes {
       block.set_night(k, Night.at_sunset(forecast, edit rng))
-      block.dice[k] = chance.first_dice(edit rng)
+      dice[row][k] = chance.first_dice(edit rng)
     }
   }
 
-  Nights { blocks, forecast }
+  var luck = List.filled(blocks.size.ceil_div(tile_rows), Luck())
+  parallel.each_index(luck.size, tile => {
+    luck[tile].roll(edit dice.chunk_up_to(tile, tile_rows), Sky.of(forecast), stored_minutes)
+  })
+
+  Common {
+    forecast,
+    steps: steps_of_watch(forecast, blocks),
+    at_sunset: blocks,
+    stored_minutes,
+    stored_luck: luck,
+    later_dice: dice,
+  }
+}
+
+fn steps_of_watch(forecast: Forecast, blocks: [Block]) -> List<Step> {
+  // How far the air is above its dew point on the dampest night, at sunset and at its lowest. At
+  // other hours, no night's is less than the same blend of the two as the air is.
+  var at_sunset = F32.infinity(), at_lowest = F32.infinity()
+  for block in blocks {
+    for k in 0..lanes {
+      at_lowest = min(at_lowest, block.lowest_air[k] - block.dew_point[k])
+      at_sunset = min(at_sunset, block.lowest_air[k] + block.air_range[k] - block.dew_point[k])
+    }
+  }
+
+  var steps = List<Step>(), was_damp = false
+  for minute in 0..forecast.last_minute() {
+    hour = Hour.at(minute, forecast.sunrise)
+    is_damp = hour.air(at_lowest, at_sunset - at_lowest) < 0.01  // That's far more than rounding.
+    steps.push(Step { hour, humidity_changes: is_damp or was_damp })
+    was_damp = is_damp
+  }
+
+  steps
+}
+
+pub type Nights { blocks: List<Block>, dice: List<Dice>, pub readonly minute: Minute = 0 }
+
+pub fn Nights.at_sunset(common: Common) -> Nights {
+  Nights { blocks: common.at_sunset, dice: common.later_dice }
 }
 
 pub fn Nights.count(self) -> Int { @blocks.size * lanes }
 
-fn Nights.night(self, index: Size) -> Night { @blocks[index / lanes].night(index % lanes) }
+pub fn Nights.temperatures(self) -> List<Row> { @blocks.map(block => block.temperature) }
 
-// Moves every night on by a minute.
-pub fn Nights.step(edit self, is_sprinkled: Bool = false) {
-  var hour = Hour.at(@minute, @forecast.sunrise)
-  if is_sprinkled { hour.spray = heat.sprinkler_spray }
-  step_blocks(edit @blocks, Sky.of(@forecast), hour)
-  @minute += 1
+// Luck that wasn't stored is rolled for this many minutes at a time, so that it stays in the cache.
+const rolled_minutes = 16
+
+// Moves every night on to the minute `until`. Unless `history` is empty, it gets all the nights'
+// temperatures after the first minute, then all after the second, and so on.
+pub fn Nights.advance(
+  edit self,
+  common: Common,
+  until: Minute,
+  is_sprinkled: Bool,
+  edit history: [Row],
+) {
+  from = @minute
+  stride = @blocks.size
+  var rolled = Luck()
+  while @minute < until {
+    is_stored = @minute < common.stored_minutes
+    end = min(until, if is_stored { common.stored_minutes } else { @minute + rolled_minutes })
+    steps = common.steps[@minute..end]
+    for tile, stored in common.stored_luck {
+      edit blocks = @blocks.chunk_up_to(tile, tile_rows)
+      edit kept = history[min((@minute - from) * stride + tile * tile_rows, history.size)..]
+      if is_stored {
+        step_tile(edit blocks, steps, is_sprinkled, stored, @minute, edit kept, stride)
+      } else {
+        rolled.roll(edit @dice.chunk_up_to(tile, tile_rows), Sky.of(common.forecast), steps.size)
+        step_tile(edit blocks, steps, is_sprinkled, rolled, 0, edit kept, stride)
+      }
+    }
+
+    @minute = end
+  }
 }
 
-pub fn Nights.forget_lows(edit self) {
-  for edit block in @blocks { block.low = block.temperature }
-}
-
-// What to rank the nights by: their temperature at this minute, or their lowest one so far.
-pub type Measure = temperature | low
-
-simd fn count_below(blocks: [Block], measure: Measure, limit: F32) -> Int {
+simd fn count_below(temperatures: [Row], limit: F32) -> Int {
   var counts = [u32(0); lanes]
-  for block in blocks {
-    row = if measure is :low { block.low } else { block.temperature }
+  for row in temperatures {
     for k in 0..lanes {
       counts[k] = counts[k] +% if row[k] < limit { 1 } else { 0 }
     }
@@ -137,16 +132,16 @@ simd fn count_below(blocks: [Block], measure: Measure, limit: F32) -> Int {
   counts.sum(count => Int(count))
 }
 
-// Returns the measure of the night that's `rank`th from the coldest, rounded down to a tenth.
+// Returns the temperature that's `rank`th from the coldest, rounded down to a tenth.
 //
 // It walks there from `guess`, and counts the nights at each tenth. The answer hardly moves in a
 // minute, so with the last one as the guess, that's two or three passes in place of a sort.
-pub fn Nights.ranked(self, measure: Measure, rank: Int, guess: Degrees) -> Degrees {
-  require 1 <= rank <= @count()
+pub fn ranked(temperatures: [Row], rank: Int, guess: Degrees) -> Degrees {
+  require 1 <= rank <= temperatures.size * lanes
 
   var level = guess
-  while count_below(@blocks, measure, celsius(level)) >= rank { level -= 0.1 }
-  while count_below(@blocks, measure, celsius(level + 0.1)) < rank {
+  while count_below(temperatures, celsius(level)) >= rank { level -= 0.1 }
+  while count_below(temperatures, celsius(level + 0.1)) < rank {
     level += 0.1
     if level > 1000 {
       panic("a night's temperature has run away, or isn't a number")
@@ -154,6 +149,14 @@ pub fn Nights.ranked(self, measure: Measure, rank: Int, guess: Degrees) -> Degre
   }
 
   level
+}
+
+pub simd fn lower(edit lows: [Row], temperatures: [Row]) {
+  require lows.size == temperatures.size
+
+  for row, edit low in lows {
+    for k in 0..lanes { low[k] = heat.lesser(low[k], temperatures[row][k]) }
+  }
 }
 
 // A night matches a reading that's within 1.5°F of it. This is in degrees Celsius.
@@ -208,13 +211,13 @@ pub fn Nights.learn(edit self, reading: Degrees) -> Fit {
   weights = weights_for(@blocks, celsius(reading))
   matches = weights.count(weight => weight > 0)
   if matches == 0 {
-    colder_nights = count_below(@blocks, :temperature, celsius(reading))
+    colder_nights = count_below(@temperatures(), celsius(reading))
     return if 2 * colder_nights > @count() { :too_warm } else { :too_cold }
   }
 
-  before = self
+  before = @blocks
   for index, source in choose_by_weight(weights) {
-    @blocks[index / lanes].set_night(index % lanes, before.night(source))
+    @blocks[index / lanes].copy_night(index % lanes, before[source / lanes], source % lanes)
   }
 
   if 100 * matches < @count() { :surprising } else { :usual }

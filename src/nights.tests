@@ -1,32 +1,37 @@
+import sim
+import ./generated { any_forecast }
+import ./plain
+import ./rows { zeros }
 import ./samples { spring_forecast }
 
-// The plain version follows one night by itself, with no rows.
-fn plain_night(seed: Int, index: Int, minutes: Int) -> Night {
-  var rng = random.new(seed)
-  for _ in 0..index {
-    _ = Night.at_sunset(spring_forecast, edit rng)
-    _ = chance.first_dice(edit rng)
-  }
-
-  var night = Night.at_sunset(spring_forecast, edit rng), dice = chance.first_dice(edit rng)
-  for minute in 0..minutes {
-    hour = Hour.at(minute, spring_forecast.sunrise)
-    dice = chance.rolled(dice)
-    night.vines = heat.after_minute(night.vines, night.traits, night.weather, hour)
-    night.weather = Sky.of(spring_forecast).next_weather(night.weather, dice)
-  }
-
-  night
+fn Nights.pass(edit self, common: Common, until: Minute, is_sprinkled: Bool = false) {
+  var no_history = List<Row>()
+  @advance(common, until, is_sprinkled, edit no_history)
 }
 
+fn flat(rows: [Row]) -> List<F32> { rows.flat_map(row => row.list()) }
+
+// 272 nights fill one tile and begin another.
 test "each lane follows exactly the night that the plain version does" (seed: u16) {
-  var nights = Nights.at_sunset(spring_forecast, 32, seed)
-  for _ in 0..650 { nights.step() }
-  for index in 0..32 { expect nights.night(index) == plain_night(seed, index, 650) }
-}
+  forecast = any_forecast()
+  count = sim.one_of([16, 16, 32, 272])
+  last = if count == 272 { 60 } else { forecast.last_minute() }
+  common = Common(forecast, count, seed, Sim.below(last + 1))
+  var nights = Nights.at_sunset(common), model = plain.Nights.at_sunset(forecast, count, seed)
+  while nights.minute < last {
+    minutes = min(1 + Sim.below(70), last - nights.minute)
+    is_sprinkled = Sim.below(5) == 4
+    var history = List.filled(minutes * count / lanes, zeros)
+    nights.advance(common, nights.minute + minutes, is_sprinkled, edit history)
+    for temperatures in history.chunks(count / lanes) {
+      model.step(is_sprinkled)
+      expect flat(temperatures) == model.temperatures()
+    }
 
-fn Nights.temperatures(self) -> List<F32> {
-  List.filled_by(@count(), index => @night(index).vines.temperature)
+    expect flat(nights.blocks.map(block => block.water))
+      == model.nights.map(night => night.vines.water)
+    expect flat(nights.blocks.map(block => block.ice)) == model.nights.map(night => night.vines.ice)
+  }
 }
 
 fn rounds_down_to(temperature: F32, level: Degrees) -> Bool {
@@ -34,20 +39,22 @@ fn rounds_down_to(temperature: F32, level: Degrees) -> Bool {
 }
 
 test "ranking agrees with a sort, from any guess" (seed: u16, place: u8, guess: units.Temperature) {
-  var nights = Nights.at_sunset(spring_forecast, 32, seed)
-  for _ in 0..60 { nights.step() }
-
-  nights.forget_lows()
-  var lows = nights.temperatures()
-  for _ in 0..600 {
-    nights.step()
-    for index, temperature in nights.temperatures() { lows[index] = min(lows[index], temperature) }
+  common = Common(spring_forecast, 32, seed, 0)
+  var nights = Nights.at_sunset(common)
+  nights.pass(common, 60)
+  var lows = nights.temperatures(), plain_lows = flat(lows)
+  for minute in 61..=660 {
+    nights.pass(common, minute)
+    lower(edit lows, nights.temperatures())
+    for index, temperature in flat(nights.temperatures()) {
+      plain_lows[index] = min(plain_lows[index], temperature)
+    }
   }
 
   rank = 1 + Int(place) % 32
-  temperatures = nights.temperatures().sorted_by(temperature => temperature)
-  expect rounds_down_to(temperatures[rank - 1], nights.ranked(:temperature, rank, guess))
-  expect rounds_down_to(lows.sorted_by(low => low)[rank - 1], nights.ranked(:low, rank, guess))
+  temperatures = flat(nights.temperatures()).sorted_by(temperature => temperature)
+  expect rounds_down_to(temperatures[rank - 1], ranked(nights.temperatures(), rank, guess))
+  expect rounds_down_to(plain_lows.sorted_by(low => low)[rank - 1], ranked(lows, rank, guess))
 }
 
 test "each night gets its share of the copies, to within one" (weights: List<u16>, last: u16) {
@@ -62,9 +69,17 @@ test "each night gets its share of the copies, to within one" (weights: List<u16
 }
 
 fn nights_at(minute: Minute, count: NightCount, seed: Int) -> Nights {
-  var nights = Nights.at_sunset(spring_forecast, count, seed)
-  for _ in 0..minute { nights.step() }
+  common = Common(spring_forecast, count, seed, 0)
+  var nights = Nights.at_sunset(common)
+  nights.pass(common, minute)
   nights
+}
+
+// All that's known of one night, in every lane.
+fn Nights.night(self, index: Size) -> Block {
+  var block = Block {}
+  for k in 0..lanes { block.copy_night(k, @blocks[index / lanes], index % lanes) }
+  block
 }
 
 fn fahrenheit_away(temperature: F32, reading: Degrees) -> F64 {
@@ -81,12 +96,13 @@ test "a reading keeps only the nights within 1.5°F, or none matches and nothing
   var after = copy before
   fit = after.learn(reading)
   if fit.is_match {
-    for index, temperature in after.temperatures() {
+    for index, temperature in flat(after.temperatures()) {
       expect fahrenheit_away(temperature, reading) < 1.501
       expect any source in 0..64 { before.night(source) == after.night(index) }
     }
   } else {
-    expect before.temperatures().all(temperature => fahrenheit_away(temperature, reading) > 1.499)
+    expect flat(before.temperatures())
+      .all(temperature => fahrenheit_away(temperature, reading) > 1.499)
     expect after == before
   }
 }
@@ -94,7 +110,7 @@ test "a reading keeps only the nights within 1.5°F, or none matches and nothing
 test "a closer night never weighs less" (seed: u16, reading: Plausible) {
   nights = nights_at(60, 32, seed)
   weights = weights_for(nights.blocks, celsius(reading))
-  distances = nights.temperatures().map(temperature => fahrenheit_away(temperature, reading))
+  distances = flat(nights.temperatures()).map(temperature => fahrenheit_away(temperature, reading))
   for a in 0..32 {
     for b in 0..32 {
       if distances[a] + 0.001 < distances[b] { expect weights[a] >= weights[b] }
@@ -110,9 +126,9 @@ fn fit_of(nights: Nights, reading: Degrees) -> Fit {
 
 test "a reading is usual, surprising, too cold or too warm" {
   nights = nights_at(60, 512, 1)
-  coldest = nights.ranked(:temperature, 1, 40)
-  warmest = nights.ranked(:temperature, 512, 40)
-  expect fit_of(nights, nights.ranked(:temperature, 256, 40)) == :usual
+  coldest = ranked(nights.temperatures(), 1, 40)
+  warmest = ranked(nights.temperatures(), 512, 40)
+  expect fit_of(nights, ranked(nights.temperatures(), 256, 40)) == :usual
   expect fit_of(nights, coldest - 1.3) == :surprising
   expect fit_of(nights, coldest - 1.6) == :too_cold
   expect fit_of(nights, warmest + 1.7) == :too_warm
@@ -120,7 +136,7 @@ test "a reading is usual, surprising, too cold or too warm" {
 
 test "copies of one night go their own ways" {
   var nights = nights_at(60, 64, 1)
-  expect nights.learn(nights.ranked(:temperature, 1, 40) - 1.3).is_match
-  for _ in 0..120 { nights.step() }
-  expect nights.ranked(:temperature, 64, 40) - nights.ranked(:temperature, 1, 40) > 3
+  expect nights.learn(ranked(nights.temperatures(), 1, 40) - 1.3).is_match
+  nights.pass(Common(spring_forecast, 64, 1, 0), 180)
+  expect ranked(nights.temperatures(), 64, 40) - ranked(nights.temperatures(), 1, 40) > 3
 }

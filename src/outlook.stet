@@ -2,7 +2,8 @@
 //
 // Nothing here sees a bed's damage temperature. That's what keeps a higher one from ever making a
 // start later, so leave it out.
-import ./nights { Fit, NightCount, Nights }
+import ./nights { Common, Fit, NightCount, Nights, lower, ranked }
+import ./rows { Row, zeros }
 import ./units { Degrees, Forecast, Minute, Reading }
 
 // One night in this many gets as cold as the cold curve.
@@ -23,44 +24,54 @@ pub data Outlook {
 // The curves start from the latest reading that isn't too warm to believe, or else from sunset.
 type Origin { nights: Nights, reading: Reading? = none, fit: Fit = :usual }
 
+// Storing luck only pays if several beds use it, and if it fits in the processor's largest cache.
+const fewest_beds_for_stored_luck = 8
+const most_stored_bytes = 16 << 20
+
+pub fn common_for(forecast: Forecast, count: NightCount, beds: Size) -> Common {
+  minutes = min(forecast.last_minute(), most_stored_bytes / (4 * count))
+  Common(forecast, count, seed, if beds >= fewest_beds_for_stored_luck { minutes } else { 0 })
+}
+
 // If the sprinklers have been on since `water_on`, that explains the readings. The curves still
 // show what would happen without them, which says how long they're needed.
-pub fn simulate_bed(
-  forecast: Forecast,
-  readings: [Reading],
-  count: NightCount,
-  water_on: Minute? = none,
-) -> Outlook {
-  require readings.all(reading => 0 <= reading.minute <= forecast.last_minute())
+pub fn simulate_bed(common: Common, readings: [Reading], water_on: Minute? = none) -> Outlook {
+  require readings.all(reading => 0 <= reading.minute <= common.forecast.last_minute())
 
-  var nights = Nights.at_sunset(forecast, count, seed)
-  var origin = Origin { nights }, unmatched = List<Reading>()
+  var nights = Nights.at_sunset(common)
+  var origin = Origin { nights }, unmatched = List<Reading>(), no_history = List<Row>()
 
   // Of two readings at one minute, the colder comes last, and so has the last word.
   for reading in readings.sorted_by(reading => (reading.minute, -reading.temperature.units)) {
-    while nights.minute < reading.minute {
-      nights.step(is_sprinkled: water_on is some(since) and since <= nights.minute)
-    }
-
+    nights.advance(
+      common,
+      min(reading.minute, water_on else reading.minute),
+      false,
+      edit no_history,
+    )
+    nights.advance(common, reading.minute, true, edit no_history)
     fit = nights.learn(reading.temperature)
     if not fit.is_match { unmatched.push(reading) }
     if fit is not :too_warm { origin = Origin { nights, reading, fit } }
   }
 
-  Outlook { ..look_ahead(origin, forecast.last_minute()), unmatched }
+  Outlook { ..look_ahead(common, origin), unmatched }
 }
 
-fn look_ahead(origin: Origin, last_minute: Minute) -> Outlook {
+// The nights are stepped for this many minutes, and then ranked at each of them.
+const stretch_minutes = 16
+
+fn look_ahead(common: Common, origin: Origin) -> Outlook {
   var nights = copy origin.nights
 
   // If the bed is colder than every night, the coldest ones are the best guide that there is.
-  if origin.fit is :too_cold { _ = nights.learn(nights.ranked(:temperature, 1, 32)) }
+  if origin.fit is :too_cold { _ = nights.learn(ranked(nights.temperatures(), 1, 32)) }
 
-  nights.forget_lows()
+  var lows = nights.temperatures()
   cold_rank = nights.count().ceil_div(cold_odds)
   middle_rank = nights.count() / 2
-  var cold = nights.ranked(:low, cold_rank, 32)
-  var likely = nights.ranked(:temperature, middle_rank, cold)
+  var cold = ranked(lows, cold_rank, 32)
+  var likely = ranked(lows, middle_rank, cold)
 
   // Where the thermometer is colder than the nights, it's the thermometer that is believed.
   excess: Degrees = if origin.reading is some(reading) {
@@ -70,12 +81,17 @@ fn look_ahead(origin: Origin, last_minute: Minute) -> Outlook {
   }
 
   var colds: List<Degrees> = [cold - excess], likelies: List<Degrees> = [likely - excess]
-  while nights.minute < last_minute {
-    nights.step()
-    cold = nights.ranked(:low, cold_rank, cold)
-    likely = nights.ranked(:temperature, middle_rank, likely)
-    colds.push(cold - excess)
-    likelies.push(likely - excess)
+  var history = List.filled(stretch_minutes * lows.size, zeros)
+  while nights.minute < common.forecast.last_minute() {
+    minutes = min(stretch_minutes, common.forecast.last_minute() - nights.minute)
+    nights.advance(common, nights.minute + minutes, false, edit history)
+    for temperatures in history[..minutes * lows.size].chunks(lows.size) {
+      lower(edit lows, temperatures)
+      cold = ranked(lows, cold_rank, cold)
+      likely = ranked(temperatures, middle_rank, likely)
+      colds.push(cold - excess)
+      likelies.push(likely - excess)
+    }
   }
 
   Outlook {

@@ -4,9 +4,18 @@ import ./plain
 import ./samples { spring_forecast }
 import ./units { Range, Temperature }
 
+fn outlook_of(
+  forecast: Forecast,
+  readings: [Reading],
+  count: NightCount,
+  water_on: Minute? = none,
+) -> Outlook {
+  simulate_bed(common_for(forecast, count, 1), readings, water_on)
+}
+
 fn outlook_after(readings: [(Minute, Temperature)]) -> Outlook {
   taken = readings.map(((minute, temperature)) => Reading { minute, temperature })
-  simulate_bed(spring_forecast, taken, 128)
+  outlook_of(spring_forecast, taken, 128)
 }
 
 fn Outlook.cold_at(self, minute: Minute) -> Degrees { @cold[minute - @from] }
@@ -28,7 +37,7 @@ test "an overcast, windy night stays near the forecast" {
     wind: Range { low: 10, high: 15 },
   }
 
-  expect simulate_bed(forecast, [], 128).cold_at(570) > 33
+  expect outlook_of(forecast, [], 128).cold_at(570) > 33
 }
 
 test "readings narrow the outlook, and colder ones lower it" {
@@ -70,14 +79,14 @@ test "the cold curve never starts above the latest reading" (
   minute: NightMinute,
   temperature: Temperature,
 ) {
-  outlook = simulate_bed(spring_forecast, [Reading { minute, temperature }], 16)
+  outlook = outlook_of(spring_forecast, [Reading { minute, temperature }], 16)
   expect outlook.cold_at(minute) <= temperature
 }
 
 test "under sprinklers, readings near freezing match, and a bed that goes on cooling doesn't" {
   before = [Reading { minute: 60, temperature: 39 }, Reading { minute: 150, temperature: 33 }]
   later = Reading { minute: 300, temperature: each(Temperature(27), 31, 32, 35) }
-  outlook = simulate_bed(spring_forecast, before + [later], 256, water_on: 165)
+  outlook = outlook_of(spring_forecast, before + [later], 256, water_on: 165)
   expect outlook.unmatched.is_empty() == (later.temperature > 27)
   expect outlook.cold_at(570) < 28
 }
@@ -95,7 +104,7 @@ test "the most extreme forecasts give curves that stay within reason" {
   }
 
   reading = Reading { minute: forecast.sunrise + 170, temperature: 100 }
-  outlook = simulate_bed(forecast, [reading], 16, water_on: each(0, 2000))
+  outlook = outlook_of(forecast, [reading], 16, water_on: each(0, 2000))
   expect outlook.cold.all(degrees => degrees > -100)
     and outlook.likely.all(degrees => degrees < 180)
 }
@@ -105,6 +114,9 @@ test "any bed gets exactly the plain version's outlook" (_run: u16) {
   bed = any_bed(forecast)
   count = sim.one_of([16, 48])
   trace((forecast, bed, count))
-  expect simulate_bed(forecast, bed.readings, count, bed.water_on())
-    == plain.simulate_bed(forecast, bed.readings, count, bed.water_on())
+  expect simulate_bed(
+    common_for(forecast, count, sim.one_of([1, 200])),
+    bed.readings,
+    bed.water_on(),
+  ) == plain.simulate_bed(forecast, bed.readings, count, bed.water_on())
 }

@@ -1,25 +1,27 @@
-import random
-import ./chance { Night, Sky }
-import ./heat { Hour }
+import ./plain
 import ./samples { north, spring_forecast }
 import ./units { Reading, Temperature, celsius }
 
+fn plan_for(bed: Bed, count: nights.NightCount, now: Minute) -> Plan {
+  plan_bed(outlook.common_for(spring_forecast, count, 1), bed, now)
+}
+
 test "a start that has passed counts its water from now" {
   bed = Bed { ..north, readings: [Reading { minute: 200, temperature: 30 }] }
-  plan = plan_bed(spring_forecast, bed, 128, 205)
+  plan = plan_for(bed, 128, 205)
   expect plan.start == 187 and plan.check == :at(210)
   expect plan.watering is some(watering) and watering.gallons == (watering.until - 205) * 250
 }
 
 test "a running pump counts its water from when it was started" {
   bed = Bed { ..north, readings: [Reading { minute: 300, temperature: 32 }], started: 180 }
-  watering = plan_bed(spring_forecast, bed, 128, 305).watering
+  watering = plan_for(bed, 128, 305).watering
   expect watering is some(likely) and likely.gallons == (likely.until - 180) * 250
 }
 
 test "a reading that no night matches asks for a check now" {
   reading = Reading { minute: 60, temperature: each(Temperature(-40), 20, 70, 100) }
-  plan = plan_bed(spring_forecast, Bed { ..north, readings: [reading] }, 128, 60)
+  plan = plan_for(Bed { ..north, readings: [reading] }, 128, 60)
   expect plan.check == :now(:unmatched(reading))
 }
 
@@ -29,21 +31,15 @@ test "a reading that's too warm to believe never delays a start" (temperature: P
   believed = Bed { ..north, readings: [Reading { minute: 200, temperature }] }
   slip = Reading { minute: each(200, 215), temperature: 83 }
   with_slip = Bed { ..believed, readings: believed.readings + [slip] }
-  expect plan_bed(spring_forecast, with_slip, 32, 215).start
-    == plan_bed(spring_forecast, believed, 32, 215).start
+  expect plan_for(with_slip, 32, 215).start == plan_for(believed, 32, 215).start
 }
 
 // The temperature at each minute of a night that isn't among the simulated ones.
 fn true_night(seed: Int) -> List<F32> {
-  var rng = random.new(seed)
-  var night = Night.at_sunset(spring_forecast, edit rng), dice = chance.first_dice(edit rng)
-  var temperatures = List<F32>()
-  for minute in 0..=spring_forecast.last_minute() {
-    temperatures.push(night.vines.temperature)
-    hour = Hour.at(minute, spring_forecast.sunrise)
-    dice = chance.rolled(dice)
-    night.vines = heat.after_minute(night.vines, night.traits, night.weather, hour)
-    night.weather = Sky.of(spring_forecast).next_weather(night.weather, dice)
+  var night = plain.Nights.at_sunset(spring_forecast, 1, seed), temperatures = List<F32>()
+  for _ in 0..=spring_forecast.last_minute() {
+    temperatures.append(night.temperatures())
+    night.step()
   }
 
   temperatures
@@ -55,7 +51,7 @@ fn follow_advice(temperatures: [F32], damage: Temperature) -> Minute? {
   while now <= spring_forecast.sunrise {
     tenths = (temperatures[now] * 18.0 + 320.0).round().to_int() else panic("it's a number")
     bed.readings.push(Reading { minute: now, temperature: Degrees.units(tenths) })
-    plan = plan_bed(spring_forecast, bed, 128, now)
+    plan = plan_for(bed, 128, now)
     next = if plan.check is :at(minute) { minute } else { now + 5 }
     if plan.start is some(start) and start <= next { return max(start, now) }
     now = next

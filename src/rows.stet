@@ -1,0 +1,11 @@
+// A row is a SIMD vector, with one night in each lane.
+
+pub const lanes = 16
+
+pub type Lane = Int where 0 <= it < lanes
+pub type Row = [F32; lanes]
+
+pub const zeros: Row = [0.0; lanes]
+
+// A tile is as many rows of nights as can stay in the processor's nearest cache.
+pub const tile_rows = 16
