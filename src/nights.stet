@@ -7,6 +7,7 @@ import ./luck { Dice, Luck }
 import ./rows { Row, lanes, tile_rows }
 import ./tile { Block, Step, step_tile }
 import ./units { Degrees, Forecast, Minute, celsius }
+import ./weights { Weights }
 
 // The upper limit keeps a bed's nights within a few hundred megabytes.
 pub type NightCount = Int
@@ -77,7 +78,15 @@ fn steps_of_watch(forecast: Forecast, blocks: [Block]) -> List<Step> {
   steps
 }
 
-pub type Nights { blocks: List<Block>, dice: List<Dice>, pub readonly minute: Minute = 0 }
+pub type Nights {
+  blocks: List<Block>,
+  dice: List<Dice>,
+  pub readonly minute: Minute = 0,
+
+  // Room for `learn` to work in.
+  weights: Weights = Weights(),
+  spare: List<Block> = [],
+}
 
 pub fn Nights.at_sunset(common: Common) -> Nights {
   Nights { blocks: common.at_sunset, dice: common.later_dice }
@@ -159,43 +168,6 @@ pub simd fn lower(edit lows: [Row], temperatures: [Row]) {
   }
 }
 
-// A night matches a reading that's within 1.5°F of it. This is in degrees Celsius.
-const match_distance: F32 = 1.5 / 1.8
-
-// A night's weight falls smoothly with its distance from the reading, and is zero exactly when it
-// doesn't match.
-simd fn weights_for(blocks: [Block], reading: F32) -> List<u32> {
-  var weights = List<u32>()
-  for block in blocks {
-    var row = [u32(0); lanes]
-    for k in 0..lanes {
-      miss = (block.temperature[k] - reading) * (1.0 / match_distance)
-      closeness = 1.0 - miss * miss
-      weight = 1 + u32((closeness * closeness * 65_535.0).to_int_clamped(0, 65_535))
-      row[k] = if closeness > 0.0 { weight } else { 0 }
-    }
-
-    weights.extend(row)
-  }
-
-  weights
-}
-
-// Chooses as many nights as there are weights, each in proportion to its weight. It lays the
-// weights end to end, and takes the nights at evenly spaced points along them.
-fn choose_by_weight(weights: [u32]) -> List<Size> {
-  require weights.any(weight => weight > 0)
-
-  total = weights.sum(weight => Int(weight))
-  var chosen = List<Size>(), reached = 0
-  for index, weight in weights {
-    reached += weight
-    while (2 * chosen.size + 1) * total < 2 * weights.size * reached { chosen.push(index) }
-  }
-
-  chosen
-}
-
 // How a reading compares with the nights.
 pub table Fit | is_match: Bool {
   usual       | true
@@ -208,17 +180,14 @@ pub table Fit | is_match: Bool {
 // of copies: a night that matches well is copied into the lanes of those that don't, so no lane is
 // spent on a night that's been ruled out. If no night matches, nothing changes.
 pub fn Nights.learn(edit self, reading: Degrees) -> Fit {
-  weights = weights_for(@blocks, celsius(reading))
-  matches = weights.count(weight => weight > 0)
-  if matches == 0 {
+  @weights.weigh(@blocks, celsius(reading))
+  if @weights.matches == 0 {
     colder_nights = count_below(@temperatures(), celsius(reading))
     return if 2 * colder_nights > @count() { :too_warm } else { :too_cold }
   }
 
-  before = @blocks
-  for index, source in choose_by_weight(weights) {
-    @blocks[index / lanes].copy_night(index % lanes, before[source / lanes], source % lanes)
-  }
-
-  if 100 * matches < @count() { :surprising } else { :usual }
+  @spare.grow_to(@blocks.size, Block {})
+  @weights.choose(@blocks, edit @spare)
+  swap(edit @blocks, edit @spare)
+  if 100 * @weights.matches < @count() { :surprising } else { :usual }
 }

@@ -57,17 +57,6 @@ test "ranking agrees with a sort, from any guess" (seed: u16, place: u8, guess: 
   expect rounds_down_to(plain_lows.sorted_by(low => low)[rank - 1], ranked(lows, rank, guess))
 }
 
-test "each night gets its share of the copies, to within one" (weights: List<u16>, last: u16) {
-  all = weights.map(weight => u32(weight)) + [u32(last) + 1]
-  total = all.sum(weight => Int(weight))
-  chosen = choose_by_weight(all)
-  expect chosen.size == all.size
-  for index, weight in all {
-    copies = chosen.count(source => source == index)
-    expect (copies * total - Int(weight) * all.size).abs() < total
-  }
-}
-
 fn nights_at(minute: Minute, count: NightCount, seed: Int) -> Nights {
   common = Common(spring_forecast, count, seed, 0)
   var nights = Nights.at_sunset(common)
@@ -78,7 +67,7 @@ fn nights_at(minute: Minute, count: NightCount, seed: Int) -> Nights {
 // All that's known of one night, in every lane.
 fn Nights.night(self, index: Size) -> Block {
   var block = Block {}
-  for k in 0..lanes { block.copy_night(k, @blocks[index / lanes], index % lanes) }
+  block.combine(@blocks[index / lanes], (_, row) => [row[index % lanes]; lanes])
   block
 }
 
@@ -103,19 +92,21 @@ test "a reading keeps only the nights within 1.5°F, or none matches and nothing
   } else {
     expect flat(before.temperatures())
       .all(temperature => fahrenheit_away(temperature, reading) > 1.499)
-    expect after == before
+    expect after.blocks == before.blocks
   }
 }
 
-test "a closer night never weighs less" (seed: u16, reading: Plausible) {
-  nights = nights_at(60, 32, seed)
-  weights = weights_for(nights.blocks, celsius(reading))
-  distances = flat(nights.temperatures()).map(temperature => fahrenheit_away(temperature, reading))
-  for a in 0..32 {
-    for b in 0..32 {
-      if distances[a] + 0.001 < distances[b] { expect weights[a] >= weights[b] }
-      if distances[a] + 0.1 < distances[b] < 1.4 { expect weights[a] > weights[b] }
-    }
+test "a reading keeps exactly the nights that the plain version does" (
+  seed: u16,
+  reading: Plausible,
+) {
+  var nights = nights_at(20, 96, seed), model = plain.Nights.at_sunset(spring_forecast, 96, seed)
+  for _ in 0..20 { model.step() }
+  expect nights.learn(reading) == model.learn(reading)
+  for index, night in model.nights {
+    var expected = Block {}
+    for k in 0..lanes { expected.set_night(k, night) }
+    expect nights.night(index) == expected
   }
 }
 

@@ -21,9 +21,6 @@ pub data Outlook {
   is_surprising: Bool = false,  // whether few nights matched the reading at `from`
 } where cold.size > 0 and likely.size == cold.size
 
-// The curves start from the latest reading that isn't too warm to believe, or else from sunset.
-type Origin { nights: Nights, reading: Reading? = none, fit: Fit = :usual }
-
 // Storing luck only pays if several beds use it, and if it fits in the processor's largest cache.
 const fewest_beds_for_stored_luck = 8
 const most_stored_bytes = 16 << 20
@@ -38,31 +35,52 @@ pub fn common_for(forecast: Forecast, count: NightCount, beds: Size) -> Common {
 pub fn simulate_bed(common: Common, readings: [Reading], water_on: Minute? = none) -> Outlook {
   require readings.all(reading => 0 <= reading.minute <= common.forecast.last_minute())
 
-  var nights = Nights.at_sunset(common)
-  var origin = Origin { nights }, unmatched = List<Reading>(), no_history = List<Row>()
-
   // Of two readings at one minute, the colder comes last, and so has the last word.
-  for reading in readings.sorted_by(reading => (reading.minute, -reading.temperature.units)) {
-    nights.advance(
-      common,
-      min(reading.minute, water_on else reading.minute),
-      false,
-      edit no_history,
-    )
-    nights.advance(common, reading.minute, true, edit no_history)
-    fit = nights.learn(reading.temperature)
-    if not fit.is_match { unmatched.push(reading) }
-    if fit is not :too_warm { origin = Origin { nights, reading, fit } }
+  in_order = readings.sorted_by(reading => (reading.minute, -reading.temperature.units))
+  var nights = Nights.at_sunset(common)
+  fits = follow(edit nights, common, in_order, water_on)
+  var unmatched = List<Reading>()
+  for index, fit in fits {
+    if not fit.is_match { unmatched.push(in_order[index]) }
   }
 
-  Outlook { ..look_ahead(common, origin), unmatched }
+  // The curves start from the latest reading that isn't too warm to believe, or else from sunset.
+  // That's nearly always the last, so going back costs less than keeping a copy at each reading.
+  believed = fits.find_last_where(fit => fit is not :too_warm).map(index => index + 1) else 0
+  if believed < fits.size {
+    nights = Nights.at_sunset(common)
+    _ = follow(edit nights, common, in_order[..believed], water_on)
+  }
+
+  origin = Origin { reading: in_order.get(believed - 1), fit: fits.get(believed - 1) else :usual }
+  Outlook { ..look_ahead(edit nights, common, origin), unmatched }
+}
+
+type Origin { reading: Reading?, fit: Fit }
+
+// Takes the nights through the readings, and says how each one fit.
+fn follow(
+  edit nights: Nights,
+  common: Common,
+  readings: [Reading],
+  water_on: Minute?,
+) -> List<Fit> {
+  var fits = List<Fit>(), no_history = List<Row>()
+  for reading in readings {
+    dry_until = min(reading.minute, water_on else reading.minute)
+    nights.advance(common, dry_until, false, edit no_history)
+    nights.advance(common, reading.minute, true, edit no_history)
+    fits.push(nights.learn(reading.temperature))
+  }
+
+  fits
 }
 
 // The nights are stepped for this many minutes, and then ranked at each of them.
 const stretch_minutes = 16
 
-fn look_ahead(common: Common, origin: Origin) -> Outlook {
-  var nights = copy origin.nights
+fn look_ahead(edit nights: Nights, common: Common, origin: Origin) -> Outlook {
+  from = nights.minute
 
   // If the bed is colder than every night, the coldest ones are the best guide that there is.
   if origin.fit is :too_cold { _ = nights.learn(ranked(nights.temperatures(), 1, 32)) }
@@ -94,10 +112,5 @@ fn look_ahead(common: Common, origin: Origin) -> Outlook {
     }
   }
 
-  Outlook {
-    from: origin.nights.minute,
-    cold: colds,
-    likely: likelies,
-    is_surprising: origin.fit is :surprising,
-  }
+  Outlook { from, cold: colds, likely: likelies, is_surprising: origin.fit is :surprising }
 }

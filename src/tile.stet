@@ -47,24 +47,25 @@ pub fn Block.set_night(edit self, k: Lane, night: Night) {
   @set_humidity(k, night.traits.dew_point)
 }
 
-pub inline fn Block.copy_night(edit self, k: Lane, from: Block, source: Lane) {
-  @temperature[k] = from.temperature[source]
-  @stray_heat[k] = from.stray_heat[source]
-  @lowest_air[k] = from.lowest_air[source]
-  @air_range[k] = from.air_range[source]
-  @emissivity[k] = from.emissivity[source]
-  @conductance[k] = from.conductance[source]
-  @soil_temperature[k] = from.soil_temperature[source]
-  @soil_conductance[k] = from.soil_conductance[source]
-  @heat_capacity[k] = from.heat_capacity[source]
-  @dew_point[k] = from.dew_point[source]
-  @vapor_pressure[k] = from.vapor_pressure[source]
-  @water[k] = from.water[source]
-  @ice[k] = from.ice[source]
-  @cloud[k] = from.cloud[source]
-  @clear_emissivity[k] = from.clear_emissivity[source]
-  @calm_conductance[k] = from.calm_conductance[source]
-  @spray_temperature[k] = from.spray_temperature[source]
+// Sets each row from itself and the same row of another block.
+pub inline fn Block.combine(edit self, other: Block, new_row: fn(Row, Row) -> Row) {
+  @temperature = new_row(@temperature, other.temperature)
+  @stray_heat = new_row(@stray_heat, other.stray_heat)
+  @lowest_air = new_row(@lowest_air, other.lowest_air)
+  @air_range = new_row(@air_range, other.air_range)
+  @emissivity = new_row(@emissivity, other.emissivity)
+  @conductance = new_row(@conductance, other.conductance)
+  @soil_temperature = new_row(@soil_temperature, other.soil_temperature)
+  @soil_conductance = new_row(@soil_conductance, other.soil_conductance)
+  @heat_capacity = new_row(@heat_capacity, other.heat_capacity)
+  @dew_point = new_row(@dew_point, other.dew_point)
+  @vapor_pressure = new_row(@vapor_pressure, other.vapor_pressure)
+  @water = new_row(@water, other.water)
+  @ice = new_row(@ice, other.ice)
+  @cloud = new_row(@cloud, other.cloud)
+  @clear_emissivity = new_row(@clear_emissivity, other.clear_emissivity)
+  @calm_conductance = new_row(@calm_conductance, other.calm_conductance)
+  @spray_temperature = new_row(@spray_temperature, other.spray_temperature)
 }
 
 inline fn Block.set_humidity(edit self, k: Lane, dew_point: F32) {
