@@ -1,9 +1,10 @@
-import ./samples { falling_outlook, north }
+import ./samples { north }
 
+const usual = Outlook { danger_at: 185, cold_low: 20, likely_low: 20 }
 const reading = Reading { minute: 100, temperature: 40 }
 
 fn check_after_reading(start: Minute?, now: Minute) -> Check {
-  next_check(Bed { ..north, readings: [reading] }, falling_outlook(), start, now)
+  next_check(Bed { ..north, readings: [reading] }, usual, start, now)
 }
 
 test "the next check is halfway to the start, and from 10 to 60 minutes after the reading" {
@@ -29,27 +30,27 @@ test "a reading goes stale at 60 minutes" {
 }
 
 test "the first reading is due at sunset, or at an earlier start" {
-  expect next_check(north, falling_outlook(), 200, -90) == :at(0)
-  expect next_check(north, falling_outlook(), -13, -90) == :at(-13)
-  expect next_check(north, falling_outlook(), 200, 0) == :now(:no_reading)
+  expect next_check(north, usual, 200, -90) == :at(0)
+  expect next_check(north, usual, -13, -90) == :at(-13)
+  expect next_check(north, usual, 200, 0) == :now(:no_reading)
 }
 
 test "an unmatched reading asks for a check, even after one that matched" {
   odd = Reading { minute: 70, temperature: 83 }
-  outlook = Outlook { ..falling_outlook(), unmatched: [odd] }
+  outlook = Outlook { ..usual, unmatched: [odd] }
   expect next_check(Bed { ..north, readings: [odd, reading] }, outlook, none, 100)
     == :now(:unmatched(odd))
 }
 
 test "a surprising reading is soon checked again" {
-  outlook = Outlook { ..falling_outlook(), is_surprising: true }
+  outlook = Outlook { ..usual, is_surprising: true }
   expect next_check(Bed { ..north, readings: [reading] }, outlook, none, 100) == :at(110)
 }
 
 test "a running pump is checked every 10 minutes until a reading shows that it's working, then 30" {
   running = Bed { ..north, readings: [reading], started: 88 }
-  expect next_check(running, falling_outlook(), 90, 100) == :at(130)
-  expect next_check(Bed { ..running, started: 89 }, falling_outlook(), 90, 100) == :at(110)
-  expect next_check(Bed { ..running, damage: 40 }, falling_outlook(), 90, 100) == :at(110)
-  expect next_check(running, falling_outlook(), 90, 160) == :now(:stale(reading))
+  expect next_check(running, usual, 90, 100) == :at(130)
+  expect next_check(Bed { ..running, started: 89 }, usual, 90, 100) == :at(110)
+  expect next_check(Bed { ..running, damage: 40 }, usual, 90, 100) == :at(110)
+  expect next_check(running, usual, 90, 160) == :now(:stale(reading))
 }

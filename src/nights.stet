@@ -4,6 +4,7 @@ import random
 import ./chance { Night, Sky }
 import ./heat { Hour }
 import ./luck { Dice, Luck }
+import ./ranks { count_below }
 import ./rows { Row, lanes, tile_rows }
 import ./tile { Block, Step, step_tile }
 import ./units { Degrees, Forecast, Minute, celsius }
@@ -92,6 +93,7 @@ pub fn Nights.at_sunset(common: Common) -> Nights {
   Nights { blocks: common.at_sunset, dice: common.later_dice }
 }
 
+pub fn Nights.rows(self) -> Size { @blocks.size }
 pub fn Nights.count(self) -> Int { @blocks.size * lanes }
 
 pub fn Nights.temperatures(self) -> List<Row> { @blocks.map(block => block.temperature) }
@@ -127,44 +129,6 @@ pub fn Nights.advance(
     }
 
     @minute = end
-  }
-}
-
-simd fn count_below(temperatures: [Row], limit: F32) -> Int {
-  var counts = [u32(0); lanes]
-  for row in temperatures {
-    for k in 0..lanes {
-      counts[k] = counts[k] +% if row[k] < limit { 1 } else { 0 }
-    }
-  }
-
-  counts.sum(count => Int(count))
-}
-
-// Returns the temperature that's `rank`th from the coldest, rounded down to a tenth.
-//
-// It walks there from `guess`, and counts the nights at each tenth. The answer hardly moves in a
-// minute, so with the last one as the guess, that's two or three passes in place of a sort.
-pub fn ranked(temperatures: [Row], rank: Int, guess: Degrees) -> Degrees {
-  require 1 <= rank <= temperatures.size * lanes
-
-  var level = guess
-  while count_below(temperatures, celsius(level)) >= rank { level -= 0.1 }
-  while count_below(temperatures, celsius(level + 0.1)) < rank {
-    level += 0.1
-    if level > 1000 {
-      panic("a night's temperature has run away, or isn't a number")
-    }
-  }
-
-  level
-}
-
-pub simd fn lower(edit lows: [Row], temperatures: [Row]) {
-  require lows.size == temperatures.size
-
-  for row, edit low in lows {
-    for k in 0..lanes { low[k] = heat.lesser(low[k], temperatures[row][k]) }
   }
 }
 

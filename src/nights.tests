@@ -1,6 +1,7 @@
 import sim
 import ./generated { any_forecast }
 import ./plain
+import ./ranks { lower, ranked }
 import ./rows { zeros }
 import ./samples { spring_forecast }
 

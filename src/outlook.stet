@@ -1,8 +1,10 @@
 // How cold a bed may get without water for the rest of the night, given its readings.
 //
-// Nothing here sees a bed's damage temperature. That's what keeps a higher one from ever making a
-// start later, so leave it out.
-import ./nights { Common, Fit, NightCount, Nights, lower, ranked }
+// The cold curve is the low that 1 night in 20 has reached by each minute, and the likely curve is
+// the middle night's temperature. src/plain.tests traces both in full. A plan needs only a few
+// points of them, so those are all that's worked out here.
+import ./nights { Common, Fit, NightCount, Nights }
+import ./ranks { is_at_most, lower, ranked }
 import ./rows { Row, zeros }
 import ./units { Degrees, Forecast, Minute, Reading }
 
@@ -12,14 +14,13 @@ pub const cold_odds = 20
 // The same file always gives the same plan.
 const seed = 1
 
-// Each curve has an item for every minute, starting at `from`.
 pub data Outlook {
-  from: Minute,
-  cold: List<Degrees>,    // the low that 1 night in 20 has reached by then
-  likely: List<Degrees>,  // the middle night's temperature
+  danger_at: Minute?,  // the first minute at which the cold curve is down to the danger asked about
+  cold_low: Degrees,
+  likely_low: Degrees,
   unmatched: List<Reading> = [],
-  is_surprising: Bool = false,  // whether few nights matched the reading at `from`
-} where cold.size > 0 and likely.size == cold.size
+  is_surprising: Bool = false,  // whether few nights matched the reading that the curves start from
+}
 
 // Storing luck only pays if several beds use it, and if it fits in the processor's largest cache.
 const fewest_beds_for_stored_luck = 8
@@ -30,9 +31,28 @@ pub fn common_for(forecast: Forecast, count: NightCount, beds: Size) -> Common {
   Common(forecast, count, seed, if beds >= fewest_beds_for_stored_luck { minutes } else { 0 })
 }
 
+// The nights are stepped for this many minutes at a time, and then looked at.
+const stretch_minutes = 16
+
+// A bed's nights, on their way through the rest of the watch.
+pub type Future {
+  nights: Nights,
+  from: Minute,     // where the curves start
+  excess: Degrees,  // how much warmer the nights were than the thermometer, there
+  unmatched: List<Reading>,
+  is_surprising: Bool,
+
+  // The temperatures after each minute of the latest stretch.
+  history: List<Row> = [],
+
+  // The likely curve from sunrise, or from its start if that's later, as far as the nights have
+  // got.
+  morning: List<Degrees> = [],
+}
+
 // If the sprinklers have been on since `water_on`, that explains the readings. The curves still
 // show what would happen without them, which says how long they're needed.
-pub fn simulate_bed(common: Common, readings: [Reading], water_on: Minute? = none) -> Outlook {
+pub fn Future.after(common: Common, readings: [Reading], water_on: Minute?) -> Future {
   require readings.all(reading => 0 <= reading.minute <= common.forecast.last_minute())
 
   // Of two readings at one minute, the colder comes last, and so has the last word.
@@ -52,11 +72,20 @@ pub fn simulate_bed(common: Common, readings: [Reading], water_on: Minute? = non
     _ = follow(edit nights, common, in_order[..believed], water_on)
   }
 
-  origin = Origin { reading: in_order.get(believed - 1), fit: fits.get(believed - 1) else :usual }
-  Outlook { ..look_ahead(edit nights, common, origin), unmatched }
-}
+  // If the bed is colder than every night, the coldest ones are the best guide that there is.
+  fit = fits.get(believed - 1) else :usual
+  if fit is :too_cold { _ = nights.learn(ranked(nights.temperatures(), 1, 32)) }
 
-type Origin { reading: Reading?, fit: Fit }
+  // Where the thermometer is colder than the nights, it's the thermometer that is believed.
+  excess: Degrees = if in_order.get(believed - 1) is some(reading) {
+    middle = ranked(nights.temperatures(), nights.count() / 2, reading.temperature)
+    max(middle - reading.temperature, 0)
+  } else {
+    0
+  }
+
+  Future { from: nights.minute, nights, excess, unmatched, is_surprising: fit is :surprising }
+}
 
 // Takes the nights through the readings, and says how each one fit.
 fn follow(
@@ -76,41 +105,88 @@ fn follow(
   fits
 }
 
-// The nights are stepped for this many minutes, and then ranked at each of them.
-const stretch_minutes = 16
+fn Future.middle_rank(self) -> Int { @nights.count() / 2 }
+fn Future.cold_rank(self) -> Int { @nights.count().ceil_div(cold_odds) }
 
-fn look_ahead(edit nights: Nights, common: Common, origin: Origin) -> Outlook {
-  from = nights.minute
+// The temperatures after the stretch's minute `index`.
+fn Future.in_stretch(self, index: Size) -> [Row] { @history.chunk(index, @nights.rows()) }
 
-  // If the bed is colder than every night, the coldest ones are the best guide that there is.
-  if origin.fit is :too_cold { _ = nights.learn(ranked(nights.temperatures(), 1, 32)) }
+// Moves the nights on by a stretch, and returns its minutes.
+fn Future.advance(edit self, common: Common) -> Int {
+  from = @nights.minute
+  minutes = min(stretch_minutes, common.forecast.last_minute() - from)
+  @history.grow_to(minutes * @nights.rows(), zeros)
+  @nights.advance(common, from + minutes, false, edit @history)
+  for index in 0..minutes {
+    if from + index + 1 < common.forecast.sunrise { continue }
+    @morning.push(ranked(@in_stretch(index), @middle_rank(), @morning.last() else 32))
+  }
 
-  var lows = nights.temperatures()
-  cold_rank = nights.count().ceil_div(cold_odds)
-  middle_rank = nights.count() / 2
-  var cold = ranked(lows, cold_rank, 32)
-  var likely = ranked(lows, middle_rank, cold)
+  minutes
+}
 
-  // Where the thermometer is colder than the nights, it's the thermometer that is believed.
-  excess: Degrees = if origin.reading is some(reading) {
-    max(likely - reading.temperature, 0)
+// Looks for the curves' lows, and for when the cold curve comes down to `danger`. Call it once.
+//
+// Nothing else here sees `danger`, and the nights go the same way whatever it is. That's what keeps
+// a higher damage temperature from ever making a start later.
+pub fn Future.outlook(edit self, common: Common, danger: Degrees) -> Outlook {
+  require @nights.minute == @from
+
+  var lows = @nights.temperatures(), stretch_lows = copy lows
+  var likely_low = ranked(lows, @middle_rank(), 32)
+  if @from >= common.forecast.sunrise { @morning.push(likely_low) }
+
+  var danger_at: Minute? = if is_at_most(lows, @cold_rank(), danger + @excess) {
+    @from
   } else {
-    0
+    none
   }
 
-  var colds: List<Degrees> = [cold - excess], likelies: List<Degrees> = [likely - excess]
-  var history = List.filled(stretch_minutes * lows.size, zeros)
-  while nights.minute < common.forecast.last_minute() {
-    minutes = min(stretch_minutes, common.forecast.last_minute() - nights.minute)
-    nights.advance(common, nights.minute + minutes, false, edit history)
-    for temperatures in history[..minutes * lows.size].chunks(lows.size) {
-      lower(edit lows, temperatures)
-      cold = ranked(lows, cold_rank, cold)
-      likely = ranked(temperatures, middle_rank, likely)
-      colds.push(cold - excess)
-      likelies.push(likely - excess)
+  while @nights.minute < common.forecast.last_minute() {
+    minutes = @advance(common)
+    stretch_lows.copy_from(@in_stretch(0))
+    for index in 1..minutes { lower(edit stretch_lows, @in_stretch(index)) }
+
+    // No minute's middle night is below the middle of the stretch's lows.
+    likely_low = @lowest_middle(minutes - 1, likely_low)
+    if is_at_most(stretch_lows, @middle_rank(), likely_low - 0.1) {
+      for index in reverse 0..minutes - 1 { likely_low = @lowest_middle(index, likely_low) }
     }
+
+    lower(edit stretch_lows, lows)
+    if danger_at is none and is_at_most(stretch_lows, @cold_rank(), danger + @excess) {
+      for index in 0..minutes {
+        lower(edit lows, @in_stretch(index))
+        if is_at_most(lows, @cold_rank(), danger + @excess) {
+          danger_at = @nights.minute - minutes + index + 1
+          break
+        }
+      }
+    }
+
+    swap(edit lows, edit stretch_lows)
   }
 
-  Outlook { from, cold: colds, likely: likelies, is_surprising: origin.fit is :surprising }
+  Outlook {
+    danger_at,
+    cold_low: ranked(lows, @cold_rank(), likely_low) - @excess,
+    likely_low: likely_low - @excess,
+    unmatched: @unmatched,
+    is_surprising: @is_surprising,
+  }
+}
+
+// The middle night's temperature after the stretch's minute `index`, if it's lower than `low`.
+fn Future.lowest_middle(self, index: Size, low: Degrees) -> Degrees {
+  temperatures = @in_stretch(index)
+  if not is_at_most(temperatures, @middle_rank(), low - 0.1) { return low }
+  ranked(temperatures, @middle_rank(), low - 0.1)
+}
+
+// The likely curve at a minute after sunrise, or none if it hasn't started by then.
+pub fn Future.likely_at(edit self, common: Common, minute: Minute) -> Degrees? {
+  require common.forecast.sunrise <= minute <= common.forecast.last_minute()
+
+  while @nights.minute < minute { _ = @advance(common) }
+  (try @morning.get(minute - max(@from, common.forecast.sunrise))) - @excess
 }

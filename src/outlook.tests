@@ -1,25 +1,34 @@
 import sim
 import ./generated { any_bed, any_forecast }
-import ./plain
+import ./plain { Curves }
 import ./samples { spring_forecast }
 import ./units { Range, Temperature }
 
+// Returns the plain version's curves, after checking that the fast one finds the same points on
+// them.
 fn outlook_of(
   forecast: Forecast,
   readings: [Reading],
   count: NightCount,
   water_on: Minute? = none,
-) -> Outlook {
-  simulate_bed(common_for(forecast, count, 1), readings, water_on)
+  danger: Degrees = 29,
+  beds: Size = 1,
+) -> Curves {
+  curves = plain.simulate_bed(forecast, readings, count, water_on)
+  common = common_for(forecast, count, beds)
+  var future = Future.after(common, readings, water_on)
+  expect future.outlook(common, danger) == curves.outlook(danger)
+  for minute in forecast.sunrise..=forecast.last_minute() {
+    expect future.likely_at(common, minute) == curves.likely.get(minute - curves.from)
+  }
+
+  curves
 }
 
-fn outlook_after(readings: [(Minute, Temperature)]) -> Outlook {
+fn outlook_after(readings: [(Minute, Temperature)]) -> Curves {
   taken = readings.map(((minute, temperature)) => Reading { minute, temperature })
   outlook_of(spring_forecast, taken, 128)
 }
-
-fn Outlook.cold_at(self, minute: Minute) -> Degrees { @cold[minute - @from] }
-fn Outlook.likely_at(self, minute: Minute) -> Degrees { @likely[minute - @from] }
 
 test "the forecast alone gives curves from sunset until three hours after sunrise" {
   outlook = outlook_after([])
@@ -59,7 +68,7 @@ test "a reading that's too warm to believe is reported, and changes nothing else
   minute = each(30, 60, 200)
   outlook = outlook_after([(60, 41), (minute, 83)])
   expect outlook
-    == Outlook { ..outlook_after([(60, 41)]), unmatched: [Reading { minute, temperature: 83 }] }
+    == Curves { ..outlook_after([(60, 41)]), unmatched: [Reading { minute, temperature: 83 }] }
 }
 
 test "a reading that's colder than every night is reported, and the curves start from it" {
@@ -114,9 +123,7 @@ test "any bed gets exactly the plain version's outlook" (_run: u16) {
   bed = any_bed(forecast)
   count = sim.one_of([16, 48])
   trace((forecast, bed, count))
-  expect simulate_bed(
-    common_for(forecast, count, sim.one_of([1, 200])),
-    bed.readings,
-    bed.water_on(),
-  ) == plain.simulate_bed(forecast, bed.readings, count, bed.water_on())
+  _ = outlook_of(forecast, bed.readings, count, bed.water_on(), bed.damage + 2, sim.one_of([
+    1, 200,
+  ]))
 }

@@ -5,11 +5,15 @@
 // begin here. The order of the operations matters, since a difference in the last bit of one
 // temperature can change which nights a reading keeps.
 import random
+import ./bed { Bed }
 import ./chance { Night }
+import ./check { next_check }
 import ./heat { Hour, Traits, Vines, Weather }
 import ./nights { Fit }
 import ./outlook { Outlook }
+import ./plan { Plan }
 import ./units { Degrees, Forecast, Minute, Range, Reading, celsius }
+import ./water { Watering }
 
 fn saturation_pressure(temperature: F32) -> F32 {
   x = (17.62 / 8.0) * temperature / (243.12 + temperature)
@@ -148,6 +152,29 @@ pub fn Nights.learn(edit self, reading: Degrees) -> Fit {
   if 100 * matches < @nights.size { :surprising } else { :usual }
 }
 
+// Each curve has an item for every minute, starting at `from`.
+pub data Curves {
+  from: Minute,
+  cold: List<Degrees>,    // the low that 1 night in 20 has reached by then
+  likely: List<Degrees>,  // the middle night's temperature
+  unmatched: List<Reading> = [],
+  is_surprising: Bool = false,
+}
+
+pub fn Curves.cold_at(self, minute: Minute) -> Degrees { @cold[minute - @from] }
+pub fn Curves.likely_at(self, minute: Minute) -> Degrees { @likely[minute - @from] }
+
+pub fn Curves.outlook(self, danger: Degrees) -> Outlook {
+  Outlook {
+    danger_at: @cold.find_where(low => low <= danger).map(index => @from + index),
+    cold_low: @cold[@cold.size - 1],
+    likely_low: @likely.min() else panic("a curve isn't empty"),
+    unmatched: @unmatched,
+    is_surprising: @is_surprising,
+  }
+}
+
+// The curves start from the latest reading that isn't too warm to believe, or else from sunset.
 type Origin { nights: Nights, reading: Reading? = none, fit: Fit = :usual }
 
 pub fn simulate_bed(
@@ -155,7 +182,7 @@ pub fn simulate_bed(
   readings: [Reading],
   count: Int,
   water_on: Minute?,
-) -> Outlook {
+) -> Curves {
   var nights = Nights.at_sunset(forecast, count, 1)
   var origin = Origin { nights }, unmatched = List<Reading>()
   for reading in readings.sorted_by(reading => (reading.minute, -reading.temperature.units)) {
@@ -168,10 +195,10 @@ pub fn simulate_bed(
     if fit is not :too_warm { origin = Origin { nights, reading, fit } }
   }
 
-  Outlook { ..look_ahead(origin), unmatched }
+  Curves { ..look_ahead(origin), unmatched }
 }
 
-fn look_ahead(origin: Origin) -> Outlook {
+fn look_ahead(origin: Origin) -> Curves {
   var nights = copy origin.nights
   if origin.fit is :too_cold { _ = nights.learn(ranked(nights.temperatures(), 1)) }
 
@@ -188,5 +215,37 @@ fn look_ahead(origin: Origin) -> Outlook {
     nights.step()
   }
 
-  Outlook { from: origin.nights.minute, cold, likely, is_surprising: origin.fit is :surprising }
+  Curves { from: origin.nights.minute, cold, likely, is_surprising: origin.fit is :surprising }
+}
+
+fn watering(bed: Bed, curves: Curves, start: Minute, sunrise: Minute) -> Watering {
+  earliest = max(sunrise, start + bed.startup.ceil_div(60) + 1)
+  for index, temperature in curves.likely {
+    until = curves.from + index
+    if until >= earliest and temperature > max(33, bed.damage + 2) {
+      return Watering { until, gallons: (until - start) * bed.flow, has_thawed: true }
+    }
+  }
+
+  until = max(start, curves.from + curves.likely.size - 1)
+  Watering { until, gallons: (until - start) * bed.flow, has_thawed: false }
+}
+
+pub fn plan_bed(forecast: Forecast, bed: Bed, count: Int, now: Minute) -> Plan {
+  curves = simulate_bed(forecast, bed.readings, count, bed.water_on())
+  outlook = curves.outlook(bed.damage + 2)
+  var due = outlook.danger_at.map(minute => minute - 1)
+  if bed.readings.min_by(reading => (-reading.minute, reading.temperature.units)) is some(latest) {
+    if latest.temperature <= bed.damage + 2 { due = min(latest.minute, due else latest.minute) }
+  }
+
+  start = due.map(minute => minute - bed.startup.ceil_div(60))
+  running_from: Minute? = bed.started else start.map(at => max(at, now))
+  Plan {
+    start,
+    check: next_check(bed, outlook, start, now),
+    watering: running_from.map(at => watering(bed, curves, at, forecast.sunrise)),
+    likely_low: outlook.likely_low,
+    cold_low: outlook.cold_low,
+  }
 }

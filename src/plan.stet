@@ -2,8 +2,8 @@
 import ./bed { Bed }
 import ./check { Check, next_check }
 import ./nights { Common }
-import ./outlook { simulate_bed }
-import ./start { start_minute }
+import ./outlook { Future, Outlook }
+import ./start { margin, start_minute }
 import ./units { Degrees, Minute }
 import ./water { Watering, likely_watering }
 
@@ -16,43 +16,36 @@ pub data Plan {
 }
 
 pub fn plan_bed(common: Common, bed: Bed, now: Minute) -> Plan {
+  var future = Future.after(common, bed.readings, bed.water_on())
+  outlook = future.outlook(common, bed.damage + margin)
+  plan_from(bed, outlook, now, start => {
+    likely_watering(common.forecast, bed, start, minute => future.likely_at(common, minute))
+  })
+}
+
+fn plan_from(
+  bed: Bed,
+  outlook: Outlook,
+  now: Minute,
+  watering_from: fn(Minute) -> Watering,
+) -> Plan {
   // A bed that reads as cold as its buds can stand is never told to wait.
-  claim if bed.reads_at_most(bed.damage)
+  tested claim if bed.reads_at_most(bed.damage)
       and every reading in bed.readings { reading.minute <= now } {
     result.start is some(start) and start <= now
   }
 
-  // The rules of `start_minute` and `next_check` hold for the simulation's own outlook.
-  claim if simulate_bed(common, bed.readings, bed.water_on()) returns simulated {
-    result.start == start_minute(bed, simulated)
-      and result.check == next_check(bed, simulated, result.start, now)
-  }
+  // The rules of `start_minute` and `next_check` hold for the plan.
+  tested claim result.start == start_minute(bed, outlook.danger_at)
+  tested claim result.check == next_check(bed, outlook, result.start, now)
 
-  // allow(slow-guard): One pass over the readings is nothing beside the simulation.
-  outlook = simulate_bed(common, bed.readings, bed.water_on())
-  start = start_minute(bed, outlook)
+  start = start_minute(bed, outlook.danger_at)
   running_from: Minute? = bed.started else start.map(at => max(at, now))
   Plan {
     start,
     check: next_check(bed, outlook, start, now),
-    watering: running_from.map(at => likely_watering(bed, outlook, at, common.forecast.sunrise)),
-    likely_low: outlook.likely.min() else panic("a curve isn't empty"),
-    cold_low: outlook.cold[outlook.cold.size - 1],
-  }
-}
-
-// This covers the simulation too, whatever it computes.
-pub proof fn raising_damage_never_delays_a_start(
-  common: Common,
-  hardy: Bed,
-  tender: Bed,
-  now: Minute,
-) {
-  require tender == Bed { ..hardy, damage: tender.damage }, tender.damage >= hardy.damage
-
-  claim if plan_bed(common, hardy, now) returns before {
-    if plan_bed(common, tender, now) returns after {
-      if before.start is some(start) { after.start is some(new_start) and new_start <= start }
-    }
+    watering: running_from.map(at => watering_from(at)),
+    likely_low: outlook.likely_low,
+    cold_low: outlook.cold_low,
   }
 }

@@ -1,3 +1,5 @@
+import sim
+import ./generated { any_bed, any_forecast }
 import ./plain
 import ./samples { north, spring_forecast }
 import ./units { Reading, Temperature, celsius }
@@ -77,4 +79,24 @@ test "a watcher who follows the advice loses no buds, and doesn't water on mild 
   }
 
   expect frosts >= 5 and mild_nights >= 3
+}
+
+test "any bed gets exactly the plain version's plan" (_run: u16) {
+  forecast = any_forecast()
+  bed = any_bed(forecast)
+  now = Sim.below(forecast.last_minute() + 1)
+  trace((forecast, bed, now))
+  expect plan_bed(outlook.common_for(forecast, 32, 1), bed, now)
+    == plain.plan_bed(forecast, bed, 32, now)
+}
+
+test "raising a bed's damage temperature never delays its start, or takes it away" (_run: u16) {
+  forecast = any_forecast()
+  hardy = any_bed(forecast)
+  rise = Degrees.units(1 + Sim.below(sim.one_of([1, 20, 200])))
+  tender = Bed { ..hardy, damage: min(hardy.damage + rise, 100) }
+  common = outlook.common_for(forecast, 32, 1)
+  if plan_bed(common, hardy, 0).start is some(start) {
+    expect plan_bed(common, tender, 0).start is some(new_start) and new_start <= start
+  }
 }

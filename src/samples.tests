@@ -1,7 +1,7 @@
 // What several modules' tests share.
 import zone
 import ./bed { Bed }
-import ./outlook { Outlook }
+import ./plain { Curves }
 import ./units { Degrees, Forecast, Range }
 
 // The forecast stays above freezing, but the sky may be clear and the air still.
@@ -18,10 +18,10 @@ pub const north = Bed { name: "North", damage: 29.5, startup: 12 * 60, flow: 250
 
 // From minute 100, both curves fall by a tenth a minute, from 40°F to 20°F. The likely one rises
 // again from sunrise, at the same rate, until minute 750.
-pub fn falling_outlook() -> Outlook {
+pub fn falling_curves() -> Curves {
   cold = List.filled_by(651, index => Degrees.units(max(400 - index, 200)))
   likely = List.filled_by(651, index => cold[index] + Degrees.units(max(index - 470, 0)))
-  Outlook { from: 100, cold, likely }
+  Curves { from: 100, cold, likely }
 }
 
 pub fn eastern() -> zone.Zone {

@@ -1,8 +1,7 @@
 // How long a pump is likely to run, and how much water that takes.
 import ./bed { Bed }
-import ./outlook { Outlook }
 import ./start { margin }
-import ./units { Degrees, Minute }
+import ./units { Degrees, Forecast, Minute }
 
 const thawed: Degrees = 33
 
@@ -13,16 +12,20 @@ pub data Watering {
 }
 
 // A pump runs until after sunrise, when the middle night has thawed and is out of danger.
-pub fn likely_watering(bed: Bed, outlook: Outlook, start: Minute, sunrise: Minute) -> Watering {
+// `likely_at` gives that night's temperature, or none at a minute before the latest reading.
+pub fn likely_watering(
+  forecast: Forecast,
+  bed: Bed,
+  start: Minute,
+  likely_at: fn(Minute) -> Degrees?,
+) -> Watering {
   safe = max(thawed, bed.damage + margin)
-  earliest = max(sunrise, start + bed.startup_minutes() + 1)
-  for index, temperature in outlook.likely {
-    until = outlook.from + index
-    if until >= earliest and temperature > safe {
+  for until in max(forecast.sunrise, start + bed.startup_minutes() + 1)..=forecast.last_minute() {
+    if likely_at(until) is some(temperature) and temperature > safe {
       return Watering { until, gallons: (until - start) * bed.flow, has_thawed: true }
     }
   }
 
-  until = max(start, outlook.from + outlook.likely.size - 1)
+  until = max(start, forecast.last_minute())
   Watering { until, gallons: (until - start) * bed.flow, has_thawed: false }
 }
