@@ -13,10 +13,11 @@ const wind_changes: u32 = 4
 const stray_heat_spread: F32 = 8.0
 const stray_heat_kept: F32 = 1.0 - 1.0 / 180.0
 const stray_heat_step: F32 = 2.9
+pub const largest_nudge: F32 = stray_heat_step / 2.0
 
 pub data Night { traits: Traits, weather: Weather, vines: Vines }
 
-data Span { low: F32, high: F32 }
+pub data Span { low: F32, high: F32 }
 
 inline fn Span.at(self, fraction: F32) -> F32 { @low + (@high - @low) * fraction }
 
@@ -25,7 +26,7 @@ fn scaled(range: Range, scale: F32) -> Span {
 }
 
 // The cloud and wind that the forecast allows.
-pub type Sky { cloud: Span, wind: Span }
+pub data Sky { cloud: Span, wind: Span }
 
 pub fn Sky.of(forecast: Forecast) -> Sky {
   Sky { cloud: scaled(forecast.cloud, 0.01), wind: scaled(forecast.wind, meters_a_second_per_mph) }

@@ -8,7 +8,7 @@ pub const step_seconds: F32 = 60.0
 const kelvin: F32 = 273.15
 const stefan_boltzmann: F32 = 5.67e-8
 const vine_emissivity: F32 = 0.97
-const psychrometric_constant: F32 = 0.066
+pub const psychrometric_constant: F32 = 0.066
 pub const heat_of_vaporization: F32 = 2.5e6
 const heat_of_fusion: F32 = 3.34e5
 const specific_heat_of_water: F32 = 4186.0
@@ -47,7 +47,8 @@ pub data Hour {
   spray: F32 = 0.0,
 }
 
-// The air cools quickly at first and then slowly, as in Parton and Logan's model.
+// The air cools quickly at first and then slowly, as in Parton and Logan's model. src/morning.stet
+// relies on how the hours go after sunrise.
 pub fn Hour.at(minute: Int, sunrise: Int) -> Hour {
   require sunrise > 0
 
@@ -66,7 +67,7 @@ pub inline fn lesser(a: F32, b: F32) -> F32 {
   if a < b { a } else { b }
 }
 
-inline fn greater(a: F32, b: F32) -> F32 {
+pub inline fn greater(a: F32, b: F32) -> F32 {
   if a > b { a } else { b }
 }
 
@@ -101,6 +102,12 @@ pub inline fn pressure_from_root(eighth_root: F32) -> F32 {
 inline fn black_body(temperature: F32) -> F32 {
   squared = (temperature + kelvin) * (temperature + kelvin)
   stefan_boltzmann * squared * squared
+}
+
+// What the vines take in from a body at this temperature. A black body at their own temperature
+// gives just what they lose.
+pub inline fn radiation_absorbed(emissivity: F32, temperature: F32) -> F32 {
+  vine_emissivity * emissivity * black_body(temperature)
 }
 
 // Berdahl and Martin's formula.

@@ -4,6 +4,7 @@ import random
 import ./chance { Night, Sky }
 import ./heat { Hour }
 import ./luck { Dice, Luck }
+import ./morning { Morning }
 import ./ranks { count_below }
 import ./rows { Row, lanes, tile_rows }
 import ./tile { Block, Step, step_tile }
@@ -130,6 +131,22 @@ pub fn Nights.advance(
 
     @minute = end
   }
+}
+
+// Counts the nights that have been below `floor`, as `lows` says, or that may be before the watch
+// ends if they get no water.
+pub fn Nights.count_at_risk(self, common: Common, lows: [Row], floor: Degrees) -> Int {
+  require common.forecast.sunrise <= @minute < common.forecast.last_minute()
+
+  steps = common.steps[@minute..]
+  morning = Morning {
+    sky: Sky.of(common.forecast),
+    first: steps[0].hour,
+    last: steps[steps.size - 1].hour,
+    minutes: steps.size - 1,
+  }
+
+  morning.count_at_risk(@blocks, lows, celsius(floor))
 }
 
 // How a reading compares with the nights.

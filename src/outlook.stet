@@ -26,13 +26,19 @@ pub data Outlook {
 const fewest_beds_for_stored_luck = 8
 const most_stored_bytes = 16 << 20
 
+// Few beds have to be followed for longer than this after sunrise.
+const usual_thaw_minutes = 80
+
 pub fn common_for(forecast: Forecast, count: NightCount, beds: Size) -> Common {
-  minutes = min(forecast.last_minute(), most_stored_bytes / (4 * count))
+  minutes = min(forecast.sunrise + usual_thaw_minutes, most_stored_bytes / (4 * count))
   Common(forecast, count, seed, if beds >= fewest_beds_for_stored_luck { minutes } else { 0 })
 }
 
 // The nights are stepped for this many minutes at a time, and then looked at.
 const stretch_minutes = 16
+
+// After sunrise, any stretch may be the last that's needed.
+const morning_stretch_minutes = 8
 
 // A bed's nights, on their way through the rest of the watch.
 pub type Future {
@@ -114,7 +120,8 @@ fn Future.in_stretch(self, index: Size) -> [Row] { @history.chunk(index, @nights
 // Moves the nights on by a stretch, and returns its minutes.
 fn Future.advance(edit self, common: Common) -> Int {
   from = @nights.minute
-  minutes = min(stretch_minutes, common.forecast.last_minute() - from)
+  longest = if from < common.forecast.sunrise { stretch_minutes } else { morning_stretch_minutes }
+  minutes = min(longest, common.forecast.last_minute() - from)
   @history.grow_to(minutes * @nights.rows(), zeros)
   @nights.advance(common, from + minutes, false, edit @history)
   for index in 0..minutes {
@@ -142,7 +149,7 @@ pub fn Future.outlook(edit self, common: Common, danger: Degrees) -> Outlook {
     none
   }
 
-  while @nights.minute < common.forecast.last_minute() {
+  while not @is_past_lows(common, lows, likely_low) {
     minutes = @advance(common)
     stretch_lows.copy_from(@in_stretch(0))
     for index in 1..minutes { lower(edit stretch_lows, @in_stretch(index)) }
@@ -174,6 +181,18 @@ pub fn Future.outlook(edit self, common: Common, danger: Degrees) -> Outlook {
     unmatched: @unmatched,
     is_surprising: @is_surprising,
   }
+}
+
+// Whether it's certain that neither curve will get any lower.
+fn Future.is_past_lows(self, common: Common, lows: [Row], likely_low: Degrees) -> Bool {
+  if @nights.minute == common.forecast.last_minute() { return true }
+
+  // It isn't worth asking until the likely curve has turned.
+  if (@morning.last() else likely_low) <= likely_low { return false }
+
+  cold_low = ranked(lows, @cold_rank(), likely_low)
+  @nights.count_at_risk(common, lows, cold_low) < @cold_rank()
+    and @nights.count_at_risk(common, @nights.temperatures(), likely_low) < @middle_rank()
 }
 
 // The middle night's temperature after the stretch's minute `index`, if it's lower than `low`.

@@ -127,3 +127,10 @@ test "any bed gets exactly the plain version's outlook" (_run: u16) {
     1, 200,
   ]))
 }
+
+test "a spring night's lows are known within an hour of sunrise" {
+  common = common_for(spring_forecast, 128, 1)
+  var future = Future.after(common, [], none)
+  _ = future.outlook(common, 29)
+  expect 570 < future.nights.minute <= 630
+}
