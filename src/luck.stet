@@ -10,7 +10,7 @@ import ./rows { Row, lanes, tile_rows, zeros }
 pub type Dice = [u32; lanes]
 
 // One lane of a tile gets a new cloud cover, or a new conductance from the wind.
-pub data Change { row: u8, lane: u8, value: F32 }
+pub data Change { row: u8, lane: u8 where it < lanes, value: F32 }
 
 data Totals { clouds: u32, winds: u32 }
 

@@ -12,11 +12,12 @@ fn Nights.pass(edit self, common: Common, until: Minute, is_sprinkled: Bool = fa
 
 fn flat(rows: [Row]) -> List<F32> { rows.flat_map(row => row.list()) }
 
-// 272 nights fill one tile and begin another.
+const over_a_tile = (tile_rows + 1) * lanes
+
 test "each lane follows exactly the night that the plain version does" (seed: u16) {
   forecast = any_forecast()
-  count = sim.one_of([16, 16, 32, 272])
-  last = if count == 272 { 60 } else { forecast.last_minute() }
+  count = sim.one_of([16, 16, 32, over_a_tile])
+  last = if count == over_a_tile { 60 } else { forecast.last_minute() }
   common = Common(forecast, count, seed, Sim.below(last + 1))
   var nights = Nights.at_sunset(common), model = plain.Nights.at_sunset(forecast, count, seed)
   while nights.minute < last {

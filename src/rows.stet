@@ -15,4 +15,4 @@ pub inline fn row_by(value: fn(Lane) -> F32) -> Row {
 }
 
 // A tile is as many rows of nights as can stay in the processor's nearest cache.
-pub const tile_rows = 16
+pub const tile_rows = 32
