@@ -1,13 +1,11 @@
 import cli
 import io
-import parallel
 import system
 import zone
 import ./entries { Mistake }
 import ./night_file { Now, Watch, read_watch }
 import ./nights { NightCount }
-import ./outlook { common_for }
-import ./plan { plan_bed }
+import ./plan { plan_beds }
 import ./report { Report, report, watch_is_over }
 import ./wall_clock { BadTime }
 
@@ -37,8 +35,7 @@ fn load(options: Options) -> Watch {
 
 fn advise(watch: Watch, count: NightCount) -> Report {
   if watch.now > watch.forecast.last_minute() { return watch_is_over(watch) }
-  common = common_for(watch.forecast, count, watch.beds.size)
-  report(watch, parallel.map(watch.beds, bed => plan_bed(common, bed, watch.now)))
+  report(watch, plan_beds(watch.forecast, watch.beds, count, watch.now))
 }
 
 fn stop(exit: Exit, message: Str) -> u8 {

@@ -132,22 +132,21 @@ fn Future.advance(edit self, common: Common) -> Int {
   minutes
 }
 
-// Looks for the curves' lows, and for when the cold curve comes down to `danger`. Call it once.
+// Looks for the curves' lows, and for when the cold curve comes down to each of the dangers, which
+// go from the highest to the lowest. Call it once.
 //
-// Nothing else here sees `danger`, and the nights go the same way whatever it is. That's what keeps
-// a higher damage temperature from ever making a start later.
-pub fn Future.outlook(edit self, common: Common, danger: Degrees) -> Outlook {
-  require @nights.minute == @from
+// Nothing else here sees a danger, and the nights go the same way whatever they are. That's what
+// keeps a higher damage temperature from ever making a start later.
+pub fn Future.outlooks(edit self, common: Common, dangers: [Degrees]) -> List<Outlook> {
+  require @nights.minute == @from, dangers.is_sorted_by(danger => -danger.units)
 
   var lows = @nights.temperatures(), stretch_lows = copy lows
   var likely_low = ranked(lows, @middle_rank(), 32)
   if @from >= common.forecast.sunrise { @morning.push(likely_low) }
 
-  var danger_at: Minute? = if is_at_most(lows, @cold_rank(), danger + @excess) {
-    @from
-  } else {
-    none
-  }
+  // A minute for each danger that the cold curve has come down to.
+  var reached = List<Minute>()
+  while @has_reached(lows, dangers.get(reached.size)) { reached.push(@from) }
 
   while not @is_past_lows(common, lows, likely_low) {
     minutes = @advance(common)
@@ -161,26 +160,29 @@ pub fn Future.outlook(edit self, common: Common, danger: Degrees) -> Outlook {
     }
 
     lower(edit stretch_lows, lows)
-    if danger_at is none and is_at_most(stretch_lows, @cold_rank(), danger + @excess) {
+    if @has_reached(stretch_lows, dangers.get(reached.size)) {
       for index in 0..minutes {
         lower(edit lows, @in_stretch(index))
-        if is_at_most(lows, @cold_rank(), danger + @excess) {
-          danger_at = @nights.minute - minutes + index + 1
-          break
-        }
+        minute = @nights.minute - minutes + index + 1
+        while @has_reached(lows, dangers.get(reached.size)) { reached.push(minute) }
       }
     }
 
     swap(edit lows, edit stretch_lows)
   }
 
-  Outlook {
-    danger_at,
-    cold_low: ranked(lows, @cold_rank(), likely_low) - @excess,
+  cold_low = ranked(lows, @cold_rank(), likely_low)
+  List.filled_by(dangers.size, index => Outlook {
+    danger_at: reached.get(index),
+    cold_low: cold_low - @excess,
     likely_low: likely_low - @excess,
     unmatched: @unmatched,
     is_surprising: @is_surprising,
-  }
+  })
+}
+
+fn Future.has_reached(self, lows: [Row], danger: Degrees?) -> Bool {
+  danger is some(level) and is_at_most(lows, @cold_rank(), level + @excess)
 }
 
 // Whether it's certain that neither curve will get any lower.

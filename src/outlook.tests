@@ -17,7 +17,7 @@ fn outlook_of(
   curves = plain.simulate_bed(forecast, readings, count, water_on)
   common = common_for(forecast, count, beds)
   var future = Future.after(common, readings, water_on)
-  expect future.outlook(common, danger) == curves.outlook(danger)
+  expect future.outlooks(common, [danger]) == [curves.outlook(danger)]
   for minute in forecast.sunrise..=forecast.last_minute() {
     expect future.likely_at(common, minute) == curves.likely.get(minute - curves.from)
   }
@@ -131,6 +131,6 @@ test "any bed gets exactly the plain version's outlook" (_run: u16) {
 test "a spring night's lows are known within an hour of sunrise" {
   common = common_for(spring_forecast, 128, 1)
   var future = Future.after(common, [], none)
-  _ = future.outlook(common, 29)
+  _ = future.outlooks(common, [29])
   expect 570 < future.nights.minute <= 630
 }

@@ -1,10 +1,11 @@
 // All the advice for one bed.
+import parallel
 import ./bed { Bed }
 import ./check { Check, next_check }
-import ./nights { Common }
-import ./outlook { Future, Outlook }
+import ./nights { Common, NightCount }
+import ./outlook { Future, Outlook, common_for }
 import ./start { margin, start_minute }
-import ./units { Degrees, Minute }
+import ./units { Degrees, Forecast, Minute, Reading }
 import ./water { Watering, likely_watering }
 
 pub data Plan {
@@ -15,11 +16,29 @@ pub data Plan {
   cold_low: Degrees,
 }
 
-pub fn plan_bed(common: Common, bed: Bed, now: Minute) -> Plan {
-  var future = Future.after(common, bed.readings, bed.water_on())
-  outlook = future.outlook(common, bed.damage + margin)
-  plan_from(bed, outlook, now, start => {
-    likely_watering(common.forecast, bed, start, minute => future.likely_at(common, minute))
+// Returns a plan for each bed, in the same order.
+pub fn plan_beds(forecast: Forecast, beds: [Bed], count: NightCount, now: Minute) -> List<Plan> {
+  // Beds with the same readings and the same water have the same nights, as all do before sunset.
+  places = List
+    .filled_by(beds.size, place => place)
+    .sorted_by(place => (history(beds[place]), -beds[place].damage.units))
+  groups = places.chunks_by(place => history(beds[place]))
+  common = common_for(forecast, count, groups.size)
+  planned = parallel.map(groups, group => plan_group(common, beds, group, now)).flatten()
+  places.sorted_indexes((a, b) => a < b).map(index => planned[index])
+}
+
+fn history(bed: Bed) -> ([Reading], Minute) { (bed.readings, bed.water_on() else Int.max_value()) }
+
+// `group` has the places of beds with one history, from the most tender to the hardiest.
+fn plan_group(common: Common, beds: [Bed], group: [Int], now: Minute) -> List<Plan> {
+  var future = Future.after(common, beds[group[0]].readings, beds[group[0]].water_on())
+  outlooks = future.outlooks(common, group.map(place => beds[place].damage + margin))
+  List.filled_by(group.size, index => {
+    bed = beds[group[index]]
+    plan_from(bed, outlooks[index], now, start => {
+      likely_watering(common.forecast, bed, start, minute => future.likely_at(common, minute))
+    })
   })
 }
 

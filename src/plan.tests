@@ -5,7 +5,7 @@ import ./samples { north, spring_forecast }
 import ./units { Reading, Temperature, celsius }
 
 fn plan_for(bed: Bed, count: nights.NightCount, now: Minute) -> Plan {
-  plan_bed(outlook.common_for(spring_forecast, count, 1), bed, now)
+  plan_beds(spring_forecast, [bed], count, now)[0]
 }
 
 test "a start that has passed counts its water from now" {
@@ -81,13 +81,28 @@ test "a watcher who follows the advice loses no buds, and doesn't water on mild 
   expect frosts >= 5 and mild_nights >= 3
 }
 
-test "any bed gets exactly the plain version's plan" (_run: u16) {
+// Most of them have the same readings as another, with the same water or not.
+fn any_marsh(forecast: units.Forecast) -> List<Bed> {
+  var beds = [any_bed(forecast)].list()
+  for _ in 0..Sim.below(5) {
+    (new, earlier) = (any_bed(forecast), beds[Sim.below(beds.size)])
+    beds.push(sim.one_of([
+      new,
+      Bed { ..earlier, damage: new.damage },
+      Bed { ..new, readings: earlier.readings },
+    ]))
+  }
+
+  beds
+}
+
+test "each bed of any marsh gets exactly the plain version's plan" (_run: u16) {
   forecast = any_forecast()
-  bed = any_bed(forecast)
+  beds = any_marsh(forecast)
   now = Sim.below(forecast.last_minute() + 1)
-  trace((forecast, bed, now))
-  expect plan_bed(outlook.common_for(forecast, 32, 1), bed, now)
-    == plain.plan_bed(forecast, bed, 32, now)
+  trace((forecast, beds, now))
+  expect plan_beds(forecast, beds, 32, now)
+    == beds.map(bed => plain.plan_bed(forecast, bed, 32, now))
 }
 
 test "raising a bed's damage temperature never delays its start, or takes it away" (_run: u16) {
@@ -95,8 +110,7 @@ test "raising a bed's damage temperature never delays its start, or takes it awa
   hardy = any_bed(forecast)
   rise = Degrees.units(1 + Sim.below(sim.one_of([1, 20, 200])))
   tender = Bed { ..hardy, damage: min(hardy.damage + rise, 100) }
-  common = outlook.common_for(forecast, 32, 1)
-  if plan_bed(common, hardy, 0).start is some(start) {
-    expect plan_bed(common, tender, 0).start is some(new_start) and new_start <= start
+  if plan_beds(forecast, [hardy], 32, 0)[0].start is some(start) {
+    expect plan_beds(forecast, [tender], 32, 0)[0].start is some(new_start) and new_start <= start
   }
 }

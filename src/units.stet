@@ -31,6 +31,8 @@ pub fn Forecast.last_minute(self) -> Minute { @sunrise + 180 }
 
 pub data Reading { minute: Minute, temperature: Temperature }
 
+Reading is Ordered
+
 // The simulation works in degrees Celsius.
 pub fn celsius(degrees: Degrees) -> F32 { F32(degrees.units - 320) / 18.0 }
 
