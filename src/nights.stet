@@ -15,11 +15,16 @@ import ./weights { Weights }
 pub type NightCount = Int
   where lanes <= it <= 1 << 20 and it % lanes == 0, "has to be a multiple of 16, from 16 to 1048576"
 
-// What's the same for every bed: the nights at sunset, and all that then happens to them by chance.
+// A bed's first reading is due at sunset, and is seldom later than this.
+const last_snapshot = 48
+const snapshot_minutes = 12
+
+// What's the same for every bed: the nights until their first reading, and all that happens to them
+// by chance.
 pub type Common {
   pub readonly forecast: Forecast,
-  at_sunset: List<Block>,
-  steps: List<Step>,  // one for each minute of the watch
+  untouched: List<List<Block>>,  // with no reading or water, at each multiple of `snapshot_minutes`
+  steps: List<Step>,             // one for each minute of the watch
   stored_minutes: Size,
   stored_luck: List<Luck>,  // one for each tile
   later_dice: List<Dice>,   // as they lie after the stored minutes
@@ -48,14 +53,22 @@ pub fn Common.new(
     luck[tile].roll(edit dice.chunk_up_to(tile, tile_rows), Sky.of(forecast), stored_minutes)
   })
 
-  Common {
+  var common = Common {
     forecast,
     steps: steps_of_watch(forecast, blocks),
-    at_sunset: blocks,
+    untouched: [blocks],
     stored_minutes,
     stored_luck: luck,
     later_dice: dice,
   }
+
+  // The dice don't move while the luck is stored, so these need none of their own.
+  for minute in snapshot_minutes..=min(last_snapshot, stored_minutes) by snapshot_minutes {
+    var nights = Nights.untouched(common, minute)
+    common.untouched.push(take nights.blocks)
+  }
+
+  common
 }
 
 fn steps_of_watch(forecast: Forecast, blocks: [Block]) -> List<Step> {
@@ -90,8 +103,17 @@ pub type Nights {
   spare: List<Block> = [],
 }
 
-pub fn Nights.at_sunset(common: Common) -> Nights {
-  Nights { blocks: common.at_sunset, dice: common.later_dice }
+// The nights of a bed that has had no reading and no water before `minute`.
+pub fn Nights.untouched(common: Common, minute: Size) -> Nights {
+  snapshot = min(minute / snapshot_minutes, common.untouched.size - 1)
+  var nights = Nights {
+    blocks: common.untouched[snapshot],
+    dice: common.later_dice,
+    minute: snapshot * snapshot_minutes,
+  }
+
+  nights.pass(common, minute)
+  nights
 }
 
 pub fn Nights.rows(self) -> Size { @blocks.size }
@@ -131,6 +153,11 @@ pub fn Nights.advance(
 
     @minute = end
   }
+}
+
+pub fn Nights.pass(edit self, common: Common, until: Minute, is_sprinkled: Bool = false) {
+  var no_history = List<Row>()
+  @advance(common, until, is_sprinkled, edit no_history)
 }
 
 // Counts the nights that have been below `floor`, as `lows` says, or that may be before the watch

@@ -5,11 +5,6 @@ import ./ranks { lower, ranked }
 import ./rows { zeros }
 import ./samples { spring_forecast }
 
-fn Nights.pass(edit self, common: Common, until: Minute, is_sprinkled: Bool = false) {
-  var no_history = List<Row>()
-  @advance(common, until, is_sprinkled, edit no_history)
-}
-
 fn flat(rows: [Row]) -> List<F32> { rows.flat_map(row => row.list()) }
 
 const over_a_tile = (tile_rows + 1) * lanes
@@ -19,7 +14,9 @@ test "each lane follows exactly the night that the plain version does" (seed: u1
   count = sim.one_of([16, 16, 32, over_a_tile])
   last = if count == over_a_tile { 60 } else { forecast.last_minute() }
   common = Common(forecast, count, seed, Sim.below(last + 1))
-  var nights = Nights.at_sunset(common), model = plain.Nights.at_sunset(forecast, count, seed)
+  var nights = Nights.untouched(common, Sim.below(60))
+  var model = plain.Nights.at_sunset(forecast, count, seed)
+  for _ in 0..nights.minute { model.step() }
   while nights.minute < last {
     minutes = min(1 + Sim.below(70), last - nights.minute)
     is_sprinkled = Sim.below(5) == 4
@@ -42,8 +39,7 @@ fn rounds_down_to(temperature: F32, level: Degrees) -> Bool {
 
 test "ranking agrees with a sort, from any guess" (seed: u16, place: u8, guess: units.Temperature) {
   common = Common(spring_forecast, 32, seed, 0)
-  var nights = Nights.at_sunset(common)
-  nights.pass(common, 60)
+  var nights = Nights.untouched(common, 60)
   var lows = nights.temperatures(), plain_lows = flat(lows)
   for minute in 61..=660 {
     nights.pass(common, minute)
@@ -60,10 +56,7 @@ test "ranking agrees with a sort, from any guess" (seed: u16, place: u8, guess: 
 }
 
 fn nights_at(minute: Minute, count: NightCount, seed: Int) -> Nights {
-  common = Common(spring_forecast, count, seed, 0)
-  var nights = Nights.at_sunset(common)
-  nights.pass(common, minute)
-  nights
+  Nights.untouched(Common(spring_forecast, count, seed, 0), minute)
 }
 
 // All that's known of one night, in every lane.

@@ -63,8 +63,7 @@ pub fn Future.after(common: Common, readings: [Reading], water_on: Minute?) -> F
 
   // Of two readings at one minute, the colder comes last, and so has the last word.
   in_order = readings.sorted_by(reading => (reading.minute, -reading.temperature.units))
-  var nights = Nights.at_sunset(common)
-  fits = follow(edit nights, common, in_order, water_on)
+  var (nights, fits) = follow(common, in_order, water_on)
   var unmatched = List<Reading>()
   for index, fit in fits {
     if not fit.is_match { unmatched.push(in_order[index]) }
@@ -73,10 +72,7 @@ pub fn Future.after(common: Common, readings: [Reading], water_on: Minute?) -> F
   // The curves start from the latest reading that isn't too warm to believe, or else from sunset.
   // That's nearly always the last, so going back costs less than keeping a copy at each reading.
   believed = fits.find_last_where(fit => fit is not :too_warm).map(index => index + 1) else 0
-  if believed < fits.size {
-    nights = Nights.at_sunset(common)
-    _ = follow(edit nights, common, in_order[..believed], water_on)
-  }
+  if believed < fits.size { nights = follow(common, in_order[..believed], water_on).0 }
 
   // If the bed is colder than every night, the coldest ones are the best guide that there is.
   fit = fits.get(believed - 1) else :usual
@@ -93,22 +89,18 @@ pub fn Future.after(common: Common, readings: [Reading], water_on: Minute?) -> F
   Future { from: nights.minute, nights, excess, unmatched, is_surprising: fit is :surprising }
 }
 
-// Takes the nights through the readings, and says how each one fit.
-fn follow(
-  edit nights: Nights,
-  common: Common,
-  readings: [Reading],
-  water_on: Minute?,
-) -> List<Fit> {
-  var fits = List<Fit>(), no_history = List<Row>()
+// Takes the nights from sunset through the readings, and says how each one fit.
+fn follow(common: Common, readings: [Reading], water_on: Minute?) -> (Nights, List<Fit>) {
+  dry_until = water_on else common.forecast.last_minute()
+  first = readings.first()?.minute else 0
+  var nights = Nights.untouched(common, dry_until.clamp(0, first)), fits = List<Fit>()
   for reading in readings {
-    dry_until = min(reading.minute, water_on else reading.minute)
-    nights.advance(common, dry_until, false, edit no_history)
-    nights.advance(common, reading.minute, true, edit no_history)
+    nights.pass(common, min(reading.minute, dry_until))
+    nights.pass(common, reading.minute, is_sprinkled: true)
     fits.push(nights.learn(reading.temperature))
   }
 
-  fits
+  (nights, fits)
 }
 
 fn Future.middle_rank(self) -> Int { @nights.count() / 2 }
