@@ -22,23 +22,44 @@ pub table Key | word: Str   | needs: Str                                  | exam
 
 pub data Entry { line: Int, key: Key, value: Text }
 
+// Most of a large file is its log, which grows through the night. The rest is its setup.
+pub type Part = setup | log
+
+fn Key.part(self) -> Part {
+  if self is :reading | :started { :log } else { :setup }
+}
+
+// Visits the entries of one part, without keeping them. It checks the keys of both.
+//
 // A comment is a line that begins with #, or follows a # that stands alone. So "Bog #3" is a name.
-pub fn read_entries(text: Str) -> List<Entry> {
-  var entries = List<Entry>()
-  for index, line in text.lines() {
-    words = line.words().list()
-    first = words.first() else continue
+pub fn for_each_entry<E>(text: Str, part: Part, visit: fn(Entry) fails E) {
+  var entry = Entry { line: 0, key: :night, value: "" }
+  for line in text.trim_prefix("\u{feff}").split('\n') {
+    entry.line += 1
+    var words = line.words()
+    first = words.next() else continue
     if first.starts_with("#") { continue }
 
-    key = Key.all.first_where(key => key.word == first.lower_ascii()) else {
+    entry.key = Key.all.first_where(key => first.equals_no_case_ascii(key.word)) else {
       known = Key.all.map(key => key.word).join(", ")
-      fail Mistake { line: index + 1, message: "'{first}' isn't one of {known}" }
+      fail entry.mistake("'{first}' isn't one of {known}")
     }
 
-    end = words.find("#") else words.size
-    entries.push(Entry { line: index + 1, key, value: words[1..end].join(" ") })
-  }
+    if entry.key.part() != part { continue }
 
+    entry.value.clear()
+    while words.next() is some(word) and word != "#" {
+      if not entry.value.is_empty() { entry.value.push(' ') }
+      entry.value.add(word)
+    }
+
+    visit(entry)
+  }
+}
+
+pub fn read_entries(text: Str, part: Part) -> List<Entry> {
+  var entries = List<Entry>()
+  for_each_entry(text, part, entry => entries.push(entry))
   entries
 }
 

@@ -3,7 +3,7 @@ import time
 import unicode
 import zone { Zone }
 import ./bed { Bed, GallonsAMinute, StartupSeconds }
-import ./entries { Entry, Mistake, only, read_entries }
+import ./entries { Entry, Mistake, for_each_entry, only, read_entries }
 import ./units {
   CloudRange, Forecast, Minute, Reading, Temperature, TemperatureRange, Tenths, WindRange,
 }
@@ -16,7 +16,7 @@ pub type Now = actual(Moment) | given(Text)
 
 // Fails with a Mistake, or with a BadTime if the time that was given is at fault.
 pub fn read_watch(text: Str, local: Zone, at: Now) -> Watch {
-  lines = read_entries(text)
+  lines = read_entries(text, :setup)
   clock = read_clock(lines, local)
   now = clock.minute_at(match at {
     :actual(moment) => moment
@@ -39,10 +39,11 @@ pub fn read_watch(text: Str, local: Zone, at: Now) -> Watch {
     fail Mistake { line: none, message: "there's no line such as 'bed North'" }
   }
 
-  for entry in lines {
-    if entry.key is :reading { watch.add_reading(entry, places) }
-    if entry.key is :started { watch.add_start(entry, places) }
-  }
+  var known = Known { places }
+  for_each_entry(text, :log, entry => {
+    if entry.key is :reading { watch.add_reading(entry, edit known) }
+    if entry.key is :started { watch.add_start(entry, edit known) }
+  })
 
   watch
 }
@@ -123,12 +124,33 @@ fn startup_seconds(text: Str) -> StartupSeconds? {
   StartupSeconds.of(length.micros().ceil_div(1_000_000))
 }
 
-fn Watch.add_reading(edit self, entry: Entry, places: Map<Text, Int>) {
+// A log repeats the same names and times, so each spelling is only worked out once.
+type Known {
+  places: Map<Text, Int>,  // by each name's key
+  spellings: Map<Text, Int> = Map(),
+  minutes: Map<Text, Minute> = Map(),
+}
+
+fn Known.bed(edit self, entry: Entry, name: Str) -> Int {
+  if @spellings.get(name) is some(place) { return place }
+  place = @places.get(unicode.name_key(name)) else fail entry.mistake("no bed is named {name}")
+  @spellings[name] = place
+  place
+}
+
+fn Known.minute(edit self, entry: Entry, word: Str, clock: WallClock) -> Minute {
+  if @minutes.get(word) is some(minute) { return minute }
+  minute = read_minute(entry, word, clock)
+  @minutes[word] = minute
+  minute
+}
+
+fn Watch.add_reading(edit self, entry: Entry, edit known: Known) {
   (rest, some(degrees)) = entry.value.cut_last(' ') else fail entry.bad_value()
   (name, some(when)) = rest.cut_last(' ') else fail entry.bad_value()
   temperature = read_temperature(entry, degrees)
-  place = find_bed(entry, name, places)
-  minute = read_minute(entry, when, @clock)
+  place = known.bed(entry, name)
+  minute = known.minute(entry, when, @clock)
   last = @forecast.last_minute()
   if minute < 0 or minute > last {
     fail entry.mistake("{when} is outside the watch, from {@clock.show(0)} to {@clock.show(last)}")
@@ -138,17 +160,13 @@ fn Watch.add_reading(edit self, entry: Entry, places: Map<Text, Int>) {
   @beds[place].readings.push(Reading { minute, temperature })
 }
 
-fn Watch.add_start(edit self, entry: Entry, places: Map<Text, Int>) {
+fn Watch.add_start(edit self, entry: Entry, edit known: Known) {
   (name, some(when)) = entry.value.cut_last(' ') else fail entry.bad_value()
-  place = find_bed(entry, name, places)
-  minute = read_minute(entry, when, @clock)
+  place = known.bed(entry, name)
+  minute = known.minute(entry, when, @clock)
   @refuse_future(entry, minute)
   if @beds[place].started is not none { fail entry.mistake("{name} was already started") }
   @beds[place].started = minute
-}
-
-fn find_bed(entry: Entry, name: Str, places: Map<Text, Int>) -> Int {
-  places.get(unicode.name_key(name)) else fail entry.mistake("no bed is named {name}")
 }
 
 // With a time that's still to come, an old reading would pass as fresh, or an idle pump as running.
