@@ -19,7 +19,7 @@ pub data Night { traits: Traits, weather: Weather, vines: Vines }
 
 pub data Span { low: F32, high: F32 }
 
-inline fn Span.at(self, fraction: F32) -> F32 { @low + (@high - @low) * fraction }
+inline fn Span.at(self, share: F32) -> F32 { @low + (@high - @low) * share }
 
 fn scaled(range: Range, scale: F32) -> Span {
   Span { low: F32(range.low) * scale, high: F32(range.high) * scale }
@@ -75,18 +75,20 @@ pub inline fn rolled(dice: u32) -> u32 {
   second ^ (second <<% 5)
 }
 
-inline fn twelve_bit_fraction(bits: u32) -> F32 { F32(i32(bits & 0xfff)) * (1.0 / 4095.0) }
+inline fn fraction(twelve_bits: u16) -> F32 { F32(i32(twelve_bits)) * (1.0 / 4095.0) }
+
+inline fn level(dice: u32) -> F32 { fraction(u16((dice >> 8) & 0xfff)) }
 
 // Cloud and wind jump and don't drift, since a sudden clearing or lull is what catches a watcher
 // out.
 pub inline fn changes_cloud(dice: u32) -> Bool { (dice & 0xff) < cloud_changes }
 pub inline fn changes_wind(dice: u32) -> Bool { (dice & 0xff) > 255 - wind_changes }
 
-pub inline fn Sky.new_cloud(self, dice: u32) -> F32 { @cloud.at(twelve_bit_fraction(dice >> 8)) }
-pub inline fn Sky.new_wind(self, dice: u32) -> F32 { @wind.at(twelve_bit_fraction(dice >> 8)) }
+pub inline fn Sky.new_cloud(self, dice: u32) -> F32 { @cloud.at(level(dice)) }
+pub inline fn Sky.new_wind(self, dice: u32) -> F32 { @wind.at(level(dice)) }
 
-pub inline fn nudge(dice: u32) -> F32 { (twelve_bit_fraction(dice >> 20) - 0.5) * stray_heat_step }
+pub inline fn nudge(dice: u32) -> u16 { u16(dice >> 20) }
 
-pub inline fn next_stray_heat(stray_heat: F32, nudge: F32) -> F32 {
-  stray_heat * stray_heat_kept + nudge
+pub inline fn next_stray_heat(stray_heat: F32, nudge: u16) -> F32 {
+  stray_heat * stray_heat_kept + (fraction(nudge) - 0.5) * stray_heat_step
 }

@@ -5,9 +5,12 @@
 import masks
 import ./chance { Sky }
 import ./heat
-import ./rows { Row, lanes, tile_rows, zeros }
+import ./rows { lanes, tile_rows }
 
 pub type Dice = [u32; lanes]
+
+// Nudges to stray heat. Floats would save a little arithmetic, but take twice the memory and cache.
+pub type Nudges = [u16; lanes]
 
 // One lane of a tile gets a new cloud cover, or a new conductance from the wind.
 pub data Change { row: u8, lane: u8 where it < lanes, value: F32 }
@@ -15,7 +18,7 @@ pub data Change { row: u8, lane: u8 where it < lanes, value: F32 }
 data Totals { clouds: u32, winds: u32 }
 
 pub type Luck {
-  pub readonly nudges: List<Row> = [],  // to stray heat, with all of a minute's rows together
+  pub readonly nudges: List<Nudges> = [],  // with all of a minute's rows together
   clouds: List<Change> = [],
   winds: List<Change> = [],
   totals: List<Totals> = [],  // the changes before each minute, and after the last
@@ -36,7 +39,7 @@ pub inline fn Luck.winds_in(self, minute: Size) -> [Change] {
 pub simd fn Luck.roll(edit self, edit dice: [Dice], sky: Sky, minutes: Size) {
   require dice.size <= tile_rows
 
-  @nudges.grow_to(minutes * dice.size, zeros)
+  @nudges.grow_to(minutes * dice.size, [0; lanes])
   @clouds.clear()
   @winds.clear()
   @totals = [Totals { clouds: 0, winds: 0 }]

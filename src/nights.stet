@@ -30,7 +30,7 @@ pub type Common {
   later_dice: List<Dice>,   // as they lie after the stored minutes
 }
 
-// The luck of the first `stored_minutes` is rolled here, at 4 bytes a night for each minute. Each
+// The luck of the first `stored_minutes` is rolled here, at 2 bytes a night for each minute. Each
 // bed rolls the rest for itself, so this changes only the speed.
 pub fn Common.new(
   forecast: Forecast,
@@ -199,3 +199,6 @@ pub fn Nights.learn(edit self, reading: Degrees) -> Fit {
   swap(edit @blocks, edit @spare)
   if 100 * @weights.matches < @count() { :surprising } else { :usual }
 }
+
+// Frees the room that `learn` works in.
+pub fn Nights.finish_learning(edit self) { (@weights, @spare) = (Weights(), []) }

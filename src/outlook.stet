@@ -30,7 +30,7 @@ const most_stored_bytes = 16 << 20
 const usual_thaw_minutes = 80
 
 pub fn common_for(forecast: Forecast, count: NightCount, beds: Size) -> Common {
-  minutes = min(forecast.sunrise + usual_thaw_minutes, most_stored_bytes / (4 * count))
+  minutes = min(forecast.sunrise + usual_thaw_minutes, most_stored_bytes / (2 * count))
   Common(forecast, count, seed, if beds >= fewest_beds_for_stored_luck { minutes } else { 0 })
 }
 
@@ -72,11 +72,15 @@ pub fn Future.after(common: Common, readings: [Reading], water_on: Minute?) -> F
   // The curves start from the latest reading that isn't too warm to believe, or else from sunset.
   // That's nearly always the last, so going back costs less than keeping a copy at each reading.
   believed = fits.find_last_where(fit => fit is not :too_warm).map(index => index + 1) else 0
-  if believed < fits.size { nights = follow(common, in_order[..believed], water_on).0 }
+  if believed < fits.size {
+    _ = take nights  // This frees them before the next are made.
+    nights = follow(common, in_order[..believed], water_on).0
+  }
 
   // If the bed is colder than every night, the coldest ones are the best guide that there is.
   fit = fits.get(believed - 1) else :usual
   if fit is :too_cold { _ = nights.learn(ranked(nights.temperatures(), 1, 32)) }
+  nights.finish_learning()
 
   // Where the thermometer is colder than the nights, it's the thermometer that is believed.
   excess: Degrees = if in_order.get(believed - 1) is some(reading) {

@@ -5,7 +5,7 @@
 import masks
 import ./chance { Night }
 import ./heat { Hour, Surroundings, Vines }
-import ./luck { Luck }
+import ./luck { Luck, Nudges }
 import ./rows { Lane, Row, lanes, tile_rows, zeros }
 
 // Sixteen nights, with a row for each thing that's known of them.
@@ -135,7 +135,7 @@ inline fn Block.dry_joules(self, k: Lane, hour: Hour, terms: Terms) -> F32 {
 inline fn exchange_heat(
   edit blocks: [Block],
   wet: u64,
-  nudges: [Row],
+  nudges: [Nudges],
   edit roots: [Row; tile_rows],
   hour: Hour,
   terms: Terms,
