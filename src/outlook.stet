@@ -4,9 +4,9 @@
 // the middle night's temperature. src/plain.tests traces both in full. A plan needs only a few
 // points of them, so those are all that's worked out here.
 import ./nights { Common, Fit, NightCount, Nights }
-import ./ranks { is_at_most, lower, ranked }
+import ./ranks { is_at_most, lower, lower_and_count, ranked }
 import ./rows { Row, zeros }
-import ./units { Degrees, Forecast, Minute, Reading }
+import ./units { Degrees, Forecast, Minute, Reading, celsius }
 
 // One night in this many gets as cold as the cold curve.
 pub const cold_odds = 20
@@ -136,7 +136,7 @@ fn Future.advance(edit self, common: Common) -> Int {
 pub fn Future.outlooks(edit self, common: Common, dangers: [Degrees]) -> List<Outlook> {
   require @nights.minute == @from, dangers.is_sorted_by(danger => -danger.units)
 
-  var lows = @nights.temperatures(), stretch_lows = copy lows
+  var lows = @nights.temperatures(), lows_before = copy lows
   var likely_low = ranked(lows, @middle_rank(), 32)
   if @from >= common.forecast.sunrise { @morning.push(likely_low) }
 
@@ -146,25 +146,24 @@ pub fn Future.outlooks(edit self, common: Common, dangers: [Degrees]) -> List<Ou
 
   while not @is_past_lows(common, lows, likely_low) {
     minutes = @advance(common)
-    stretch_lows.copy_from(@in_stretch(0))
-    for index in 1..minutes { lower(edit stretch_lows, @in_stretch(index)) }
+    lows_before.copy_from(lows)
 
-    // No minute's middle night is below the middle of the stretch's lows.
-    likely_low = @lowest_middle(minutes - 1, likely_low)
-    if is_at_most(stretch_lows, @middle_rank(), likely_low - 0.1) {
-      for index in reverse 0..minutes - 1 { likely_low = @lowest_middle(index, likely_low) }
-    }
-
-    lower(edit stretch_lows, lows)
-    if @has_reached(stretch_lows, dangers.get(reached.size)) {
-      for index in 0..minutes {
-        lower(edit lows, @in_stretch(index))
-        minute = @nights.minute - minutes + index + 1
-        while @has_reached(lows, dangers.get(reached.size)) { reached.push(minute) }
+    // The likely curve is usually lowest at the end of a stretch, so that minute goes first.
+    for index in reverse 0..minutes {
+      temperatures = @in_stretch(index)
+      if lower_and_count(edit lows, temperatures, celsius(likely_low)) >= @middle_rank() {
+        likely_low = ranked(temperatures, @middle_rank(), likely_low - 0.1)
       }
     }
 
-    swap(edit lows, edit stretch_lows)
+    // Only a stretch in which the cold curve reaches a danger is gone through again, in order.
+    if @has_reached(lows, dangers.get(reached.size)) {
+      for index in 0..minutes {
+        lower(edit lows_before, @in_stretch(index))
+        minute = @nights.minute - minutes + index + 1
+        while @has_reached(lows_before, dangers.get(reached.size)) { reached.push(minute) }
+      }
+    }
   }
 
   cold_low = ranked(lows, @cold_rank(), likely_low)
@@ -191,13 +190,6 @@ fn Future.is_past_lows(self, common: Common, lows: [Row], likely_low: Degrees) -
   cold_low = ranked(lows, @cold_rank(), likely_low)
   @nights.count_at_risk(common, lows, cold_low) < @cold_rank()
     and @nights.count_at_risk(common, @nights.temperatures(), likely_low) < @middle_rank()
-}
-
-// The middle night's temperature after the stretch's minute `index`, if it's lower than `low`.
-fn Future.lowest_middle(self, index: Size, low: Degrees) -> Degrees {
-  temperatures = @in_stretch(index)
-  if not is_at_most(temperatures, @middle_rank(), low - 0.1) { return low }
-  ranked(temperatures, @middle_rank(), low - 0.1)
 }
 
 // The likely curve at a minute after sunrise, or none if it hasn't started by then.

@@ -48,10 +48,20 @@ pub fn ranked(temperatures: [Row], rank: Int, guess: Degrees) -> Degrees {
   high
 }
 
-pub simd fn lower(edit lows: [Row], temperatures: [Row]) {
+// Takes each night's low down to its temperature, and counts the temperatures below `limit` while
+// they're at hand.
+pub simd fn lower_and_count(edit lows: [Row], temperatures: [Row], limit: F32) -> Int {
   require lows.size == temperatures.size
 
+  var count = 0
   for row, edit low in lows {
+    count += masks.bitmask_x16(k => temperatures[row][k] < limit).count_ones()
     for k in 0..lanes { low[k] = heat.lesser(low[k], temperatures[row][k]) }
   }
+
+  count
+}
+
+pub fn lower(edit lows: [Row], temperatures: [Row]) {
+  _ = lower_and_count(edit lows, temperatures, 0.0)
 }
