@@ -35,7 +35,7 @@ inline fn Morning.least_from_above(self, clear: F32, air: F32, cloud: F32) -> F3
 }
 
 inline fn Morning.least_watts(self, block: Block, k: Lane, temperature: F32) -> F32 {
-  air = @first.air(block.lowest_air[k], block.air_range[k])
+  air = block.air(k, @first)
   dew_point = lesser(block.dew_point[k], air)
   clear = heat.clear_emissivity(dew_point)
   from_above = lesser(
@@ -66,8 +66,8 @@ inline fn Morning.least_watts(self, block: Block, k: Lane, temperature: F32) -> 
 
 // Whether a night that's at or above `floor` is sure to stay there.
 inline fn Morning.holds_up(self, block: Block, k: Lane, floor: F32) -> Bool {
-  coldest = lesser(@first.air(block.lowest_air[k], block.air_range[k]), block.soil_temperature[k])
-  warmest = greater(@last.air(block.lowest_air[k], block.air_range[k]), block.soil_temperature[k])
+  coldest = lesser(block.air(k, @first), block.soil_temperature[k])
+  warmest = greater(block.air(k, @last), block.soil_temperature[k])
   is_mild = (coldest >= coldest_surroundings)
     & (warmest <= warmest_surroundings)
     & (block.temperature[k] <= hottest)

@@ -68,6 +68,10 @@ pub inline fn Block.combine(edit self, other: Block, new_row: fn(Row, Row) -> Ro
   @spray_temperature = new_row(@spray_temperature, other.spray_temperature)
 }
 
+pub inline fn Block.air(self, k: Lane, hour: Hour) -> F32 {
+  hour.air(@lowest_air[k], @air_range[k])
+}
+
 inline fn Block.set_humidity(edit self, k: Lane, dew_point: F32) {
   @vapor_pressure[k] = heat.saturation_pressure(dew_point)
   @clear_emissivity[k] = heat.clear_emissivity(dew_point)
@@ -84,25 +88,47 @@ const dry_margin: F32 = 0.01
 
 inline fn Block.may_form_dew(self, k: Lane) -> Bool { @temperature[k] - @dew_point[k] < dry_margin }
 
-// Has a bit for each block in which some night is wet, or may become so.
-inline fn wet_blocks(blocks: [Block]) -> u64 {
+// A set of a tile's blocks, with a bit for each.
+type Rows = u64
+
+inline fn all_rows(blocks: [Block]) -> Rows { (u64(1) << blocks.size) - 1 }
+
+// The blocks in which some night passes the test.
+inline fn rows_where(blocks: [Block], test: fn(Block, Lane) -> Bool) -> Rows {
   require blocks.size <= tile_rows
 
-  var wet: u64 = 0
+  var rows: Rows = 0
   for row, block in blocks {
-    nights = masks.bitmask_x16(k => block.may_form_dew(k) | (block.water[k] + block.ice[k] > 0.0))
-    wet |= u64(nights != 0) << row
+    rows |= u64(masks.bitmask_x16(k => test(block, k)) != 0) << row
   }
 
-  wet
+  rows
 }
 
-inline fn for_each_row(rows: u64, visit: fn(Int)) {
+// The blocks in which some night is wet, or may become so.
+inline fn wet_rows(blocks: [Block]) -> Rows {
+  rows_where(blocks, (block, k) => block.may_form_dew(k) | (block.water[k] + block.ice[k] > 0.0))
+}
+
+inline fn for_each_row(rows: Rows, visit: fn(Int)) {
   var left = rows
   while left != 0 {
     visit(masks.first_set_bit(left))
     left = masks.clear_first_set_bit(left)
   }
+}
+
+// `damp` has the blocks in which the air may have been below a dew point in the last minute.
+inline fn update_humidity(edit blocks: [Block], edit damp: Rows, hour: Hour) {
+  now_damp = rows_where(blocks, (block, k) => block.air(k, hour) < block.dew_point[k])
+  for_each_row(damp | now_damp, row => {
+    edit block = blocks[row]
+    for k in 0..lanes {
+      block.set_humidity(k, heat.lesser(block.dew_point[k], block.air(k, hour)))
+    }
+  })
+
+  damp = now_damp
 }
 
 // Which terms a minute needs. Each call passes literals, so that it gets a copy without the others.
@@ -134,7 +160,7 @@ inline fn Block.dry_joules(self, k: Lane, hour: Hour, terms: Terms) -> F32 {
 // The work is split into short loops, since the processor can only overlap so many instructions.
 inline fn exchange_heat(
   edit blocks: [Block],
-  wet: u64,
+  wet: Rows,
   nudges: [Nudges],
   edit roots: [Row; tile_rows],
   hour: Hour,
@@ -149,7 +175,7 @@ inline fn exchange_heat(
   })
 
   var closest = [dry_margin; lanes]
-  for_each_row(~wet & ((u64(1) << blocks.size) - 1), row => {
+  for_each_row(all_rows(blocks) & ~wet, row => {
     edit block = blocks[row]
     for k in 0..lanes {
       block.temperature[k] += block.dry_joules(k, hour, terms) / block.heat_capacity[k]
@@ -215,17 +241,11 @@ pub simd fn step_tile(
   require blocks.size <= tile_rows
 
   var roots = [zeros; tile_rows]
-  var wet = if is_sprinkled { (u64(1) << blocks.size) - 1 } else { wet_blocks(blocks) }
+  var wet = if is_sprinkled { all_rows(blocks) } else { wet_rows(blocks) }
+  var damp = all_rows(blocks)
   for index, step in steps {
     hour = Hour { ..step.hour, spray: if is_sprinkled { heat.sprinkler_spray } else { 0.0 } }
-    if step.humidity_changes {
-      for edit block in blocks {
-        for k in 0..lanes {
-          air = hour.air(block.lowest_air[k], block.air_range[k])
-          block.set_humidity(k, heat.lesser(block.dew_point[k], air))
-        }
-      }
-    }
+    if step.humidity_changes { update_humidity(edit blocks, edit damp, hour) }
 
     nudges = luck.nudges.chunk(first + index, blocks.size)
     dew_may_form = if hour.sunshine > 0.0 {
@@ -238,7 +258,7 @@ pub simd fn step_tile(
 
     change_weather(edit blocks, luck, first + index)
     for_each_row(wet, row => blocks[row].freeze_or_melt())
-    if dew_may_form { wet = wet_blocks(blocks) }
+    if dew_may_form { wet = wet_rows(blocks) }
     if not history.is_empty() {
       edit kept = history[index * stride..index * stride + blocks.size]
       for row, block in blocks { kept[row] = block.temperature }
