@@ -36,42 +36,68 @@ pub inline fn Luck.winds_in(self, minute: Size) -> [Change] {
 }
 
 // Replaces this luck with that of the next few minutes.
-pub simd fn Luck.roll(edit self, edit dice: [Dice], sky: Sky, minutes: Size) {
+pub fn Luck.roll(edit self, edit dice: [Dice], sky: Sky, minutes: Size) {
   require dice.size <= tile_rows
 
   @nudges.grow_to(minutes * dice.size, [0; lanes])
   @clouds.clear()
   @winds.clear()
   @totals = [Totals { clouds: 0, winds: 0 }]
+  var new_clouds = LaneQueue {}, new_winds = LaneQueue {}
   for minute in 0..minutes {
-    edit nudges = @nudges.chunk(minute, dice.size)
-    for row, edit rolls in dice {
-      for k in 0..lanes {
-        rolls[k] = chance.rolled(rolls[k])
-        nudges[row][k] = chance.nudge(rolls[k])
-      }
-    }
-
-    for_each_lane(dice, chance.changes_cloud, (row, lane, roll) => {
-      @clouds.push(Change { row, lane, value: sky.new_cloud(roll) })
+    roll_minute(edit dice, edit @nudges.chunk(minute, dice.size), edit new_clouds, edit new_winds)
+    new_clouds.drain((row, lane) => {
+      @clouds.push(Change { row, lane, value: sky.new_cloud(dice[row][lane]) })
     })
 
-    for_each_lane(dice, chance.changes_wind, (row, lane, roll) => {
-      @winds.push(Change { row, lane, value: heat.wind_conductance(sky.new_wind(roll)) })
+    new_winds.drain((row, lane) => {
+      @winds.push(Change { row, lane, value: heat.wind_conductance(sky.new_wind(dice[row][lane])) })
     })
 
     @totals.push(Totals { clouds: u32(@clouds.size), winds: u32(@winds.size) })
   }
 }
 
-// Calls `visit` with the row, the lane and the roll of each of the dice that `is_wanted`.
-inline fn for_each_lane(dice: [Dice], is_wanted: fn(u32) -> Bool, visit: fn(u8, u8, u32)) {
-  for row, rolls in dice {
-    var left = u64(masks.bitmask_x16(k => is_wanted(rolls[k])))
-    while left != 0 {
-      lane = masks.first_set_bit(left)
-      visit(u8(row), u8(lane), rolls[lane])
-      left = masks.clear_first_set_bit(left)
+simd fn roll_minute(
+  edit dice: [Dice],
+  edit nudges: [Nudges],
+  edit new_clouds: LaneQueue,
+  edit new_winds: LaneQueue,
+) {
+  require dice.size <= tile_rows, nudges.size == dice.size
+
+  for row, edit rolls in dice {
+    for k in 0..lanes {
+      rolls[k] = chance.rolled(rolls[k])
+      nudges[row][k] = chance.nudge(rolls[k])
     }
+
+    new_clouds.add(u8(row), masks.bitmask_x16(k => chance.changes_cloud(rolls[k])))
+    new_winds.add(u8(row), masks.bitmask_x16(k => chance.changes_wind(rolls[k])))
   }
+}
+
+// Some of a tile's lanes. They're chosen at random, so this fills and drains without branching on
+// them.
+type LaneQueue {
+  rows: [u8; tile_rows] = [0; tile_rows],
+  masks: [u16; tile_rows] = [0; tile_rows],
+  size: Size = 0,
+}
+
+inline fn LaneQueue.add(edit self, row: u8, mask: u16) {
+  (@rows[@size], @masks[@size]) = (row, mask)
+  @size += Int(mask != 0)
+}
+
+inline fn LaneQueue.drain(edit self, visit: fn(u8, u8)) {
+  var at = 0
+  while at < @size {
+    mask = @masks[at]
+    visit(@rows[at], u8(masks.first_set_bit(mask)))
+    @masks[at] = u16(masks.clear_first_set_bit(mask))
+    at += Int(@masks[at] == 0)
+  }
+
+  @size = 0
 }

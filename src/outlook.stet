@@ -23,7 +23,7 @@ pub data Outlook {
 }
 
 // Storing luck only pays if several beds use it, and if it fits in the processor's largest cache.
-const fewest_beds_for_stored_luck = 8
+const fewest_beds_for_stored_luck = 16
 const most_stored_bytes = 16 << 20
 
 // Few beds have to be followed for longer than this after sunrise.
