@@ -49,14 +49,14 @@ fn plan_from(
   watering_from: fn(Minute) -> Watering,
 ) -> Plan {
   // A bed that reads as cold as its buds can stand is never told to wait.
-  tested claim if bed.reads_at_most(bed.damage)
+  claim if bed.reads_at_most(bed.damage)
       and every reading in bed.readings { reading.minute <= now } {
     result.start is some(start) and start <= now
   }
 
   // The rules of `start_minute` and `next_check` hold for the plan.
-  tested claim result.start == start_minute(bed, outlook.danger_at)
-  tested claim result.check == next_check(bed, outlook, result.start, now)
+  claim result.start == start_minute(bed, outlook.danger_at)
+  claim result.check == next_check(bed, outlook, result.start, now)
 
   start = start_minute(bed, outlook.danger_at)
   running_from: Minute? = bed.started else start.map(at => max(at, now))
