@@ -134,3 +134,12 @@ test "a spring night's lows are known within an hour of sunrise" {
   _ = future.outlooks(common, [29])
   expect 570 < future.nights.minute <= 630
 }
+
+test "a likely curve that has only just turned may still fall, though the cold one can't" {
+  common = common_for(spring_forecast, 128, 1)
+  var future = Future.after(common, [], none)
+  middle = future.likely_at(common, 570) else panic("the curve starts at sunset")
+  very_cold = List.filled(future.nights.rows(), [F32(-19.0); rows.lanes])
+  expect not future.is_past_lows(common, very_cold, middle - 0.2)
+  expect future.is_past_lows(common, very_cold, 0)
+}

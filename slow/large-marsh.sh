@@ -1,0 +1,15 @@
+#!/bin/sh
+# Runs the built program, $PROGRAM, on the 2,000 beds that it was tuned on. The checksums are of what
+# it printed before that.
+set -eu
+export TZ=EST5EDT,M3.2.0,M11.1.0
+
+# expect_plan TIME CHECKSUM
+expect_plan() {
+  actual=$("$(dirname "$0")/../bench/marsh.py" 2000 "$1" | "$PROGRAM" - --now "$1" | cksum)
+  [ "$actual" = "$2" ] || { echo "the plan at $1 has changed"; exit 1; }
+}
+
+expect_plan 21:00 '3066673221 162571'
+expect_plan 02:00 '276109739 201065'
+expect_plan 05:00 '3893038263 208441'
