@@ -32,6 +32,9 @@
 - The wait is 10 minutes after a reading that fewer than 1 night in 100 matches.
 - With the pump running, the wait is 30 minutes after a reading that was taken under the spray and is
   above the damage temperature, and otherwise 10.
+- A running pump's start isn't shown, but while it's still ahead, the next check is no later than it.
+  That's the last minute at which a failed pump could be started again in time. Once that minute has
+  come, the usual wait applies again.
 - Water is counted from the start (from now, if that's overdue and the pump is off) until, after
   sunrise, the middle night is above both 33°F and the damage temperature plus 2°F. It's rounded up to
   100 gallons, and has a + if the watch ends first.

@@ -45,6 +45,13 @@ pub fn next_check(bed: Bed, outlook: Outlook, start: Minute?, now: Minute) -> Ch
     result is :at(_)
   }
 
+  // With the pump running, a check is at most half an hour after a reading. Only a start, which
+  // isn't shown for such a bed, brings it to less than 10 minutes after one.
+  claim if bed.started is not none and result is :at(minute) and bed.readings.size > 0 {
+    (any reading in bed.readings { minute <= reading.minute + 30 })
+      and (start == minute or every reading in bed.readings { minute >= reading.minute + 10 })
+  }
+
   if outlook.unmatched.last() is some(reading) { return :now(:unmatched(reading)) }
 
   var due = 0  // The first reading is due at sunset.
@@ -55,6 +62,8 @@ pub fn next_check(bed: Bed, outlook: Outlook, start: Minute?, now: Minute) -> Ch
     return :now(:no_reading)
   }
 
+  // This goes for a running pump too, since its start is the last chance to find that it has
+  // failed.
   if start is some(at) and at > now { due = min(due, at) }
   if due <= now { :now(:due) } else { :at(due) }
 }

@@ -54,3 +54,13 @@ test "a running pump is checked every 10 minutes until a reading shows that it's
   expect next_check(Bed { ..running, damage: 40 }, usual, 90, 100) == :at(110)
   expect next_check(running, usual, 90, 160) == :now(:stale(reading))
 }
+
+test "a pump that was started early is checked by the time that it had to start" {
+  running = Bed { ..north, readings: [reading], started: 88 }
+  expect next_check(running, usual, 131, 100) == :at(130)
+  expect next_check(running, usual, 117, 100) == :at(117)
+  expect next_check(running, usual, 104, 100) == :at(104)
+
+  // Once that time has come, the usual wait applies again.
+  expect next_check(running, usual, 117, 117) == :at(130)
+}
