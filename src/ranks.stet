@@ -1,18 +1,64 @@
 // Ranks the nights by temperature, by counting them and not by sorting.
 import masks
 import ./heat
-import ./rows { Row, lanes }
+import ./rows { Row, lanes, row_by }
 import ./units { Degrees, celsius }
 
-pub simd fn count_below(temperatures: [Row], limit: F32) -> Int {
-  var count = 0
-  for row in temperatures { count += masks.bitmask_x16(k => row[k] < limit).count_ones() }
-  count
+// A night that's hotter than this has run away, and the program panics.
+pub const runaway: Degrees = 1000
+
+// A temperature to compare the nights with.
+pub type Level = Degrees where -2 * runaway <= it <= 2 * runaway
+
+spec fn number_below(temperatures: [Row], limit: F32) -> Int {
+  temperatures.sum(row => row.count(temperature => temperature < limit))
 }
 
 // Whether the temperature that's `rank`th from the coldest rounds down to `level` or less.
-pub fn is_at_most(temperatures: [Row], rank: Int, level: Degrees) -> Bool {
+pub spec fn ranks_at_most(temperatures: [Row], rank: Int, level: Level) -> Bool {
+  opaque
+  number_below(temperatures, celsius(level + 0.1)) >= rank
+}
+
+pub proof fn higher_levels_rank_too(temperatures: [Row], rank: Int, low: Level, high: Level) {
+  claim if low <= high and ranks_at_most(temperatures, rank, low) {
+    ranks_at_most(temperatures, rank, high)
+  }
+
+  if low <= high {
+    more_are_below(temperatures, celsius(low + 0.1), celsius(high + 0.1))
+  }
+}
+
+proof fn more_are_below(temperatures: [Row], low: F32, high: F32) {
+  require low <= high
+
+  claim number_below(temperatures, low) <= number_below(temperatures, high)
+}
+
+inline fn count_in_row(row: Row, limit: F32) -> Int {
+  claim result == row.count(temperature => temperature < limit)
+
+  masks.bitmask_x16(k => row[k] < limit).count_ones()
+}
+
+pub simd fn count_below(temperatures: [Row], limit: F32) -> Int {
+  claim result == number_below(temperatures, limit)
+
+  var count = 0
+  for row in temperatures { count += count_in_row(row, limit) }
+  count
+}
+
+pub fn is_at_most(temperatures: [Row], rank: Int, level: Level) -> Bool {
+  claim result == ranks_at_most(temperatures, rank, level)
+
   count_below(temperatures, celsius(level + 0.1)) >= rank
+}
+
+// Whether `level` is the temperature that's `rank`th from the coldest, rounded down to a tenth.
+pub spec fn is_ranked(temperatures: [Row], rank: Int, level: Degrees) -> Bool {
+  every other: Level { ranks_at_most(temperatures, rank, other) == (level <= other) }
 }
 
 // Returns the temperature that's `rank`th from the coldest, rounded down to a tenth.
@@ -22,17 +68,23 @@ pub fn is_at_most(temperatures: [Row], rank: Int, level: Degrees) -> Bool {
 pub fn ranked(temperatures: [Row], rank: Int, guess: Degrees) -> Degrees {
   require 1 <= rank <= temperatures.size * lanes
 
+  claim is_ranked(temperatures, rank, result)
+
   // The answer is above `low`, and at most `high`.
   var low = guess, high = guess, stride: Degrees = 0.1
   if is_at_most(temperatures, rank, guess) {
     low -= stride
     while is_at_most(temperatures, rank, low) {
+      invariant stride > 0 and low < high and ranks_at_most(temperatures, rank, high)
+
       (low, high, stride) = (low - stride, low, stride * 2)
     }
   } else {
     high += stride
     while not is_at_most(temperatures, rank, high) {
-      if high > 1000 {
+      invariant stride > 0 and low < high and not ranks_at_most(temperatures, rank, low)
+
+      if high > runaway {
         panic("a night's temperature has run away, or isn't a number")
       }
 
@@ -41,11 +93,41 @@ pub fn ranked(temperatures: [Row], rank: Int, guess: Degrees) -> Degrees {
   }
 
   while high - low > 0.1 {
+    invariant low < high and ranks_at_most(temperatures, rank, high)
+    invariant not ranks_at_most(temperatures, rank, low)
+
     middle = low + (high - low).div(2, :floor)
     if is_at_most(temperatures, rank, middle) { high = middle } else { low = middle }
   }
 
+  prove every other: Level { ranks_at_most(temperatures, rank, other) == (high <= other) } by {
+    higher_levels_rank_too(temperatures, rank, high, other)
+    higher_levels_rank_too(temperatures, rank, other, low)
+  }
+
   high
+}
+
+inline fn lesser_row(lows: Row, temperatures: Row) -> Row {
+  claim every k in 0..lanes {
+    identical(result[k], if temperatures[k] < lows[k] { temperatures[k] } else { lows[k] })
+  }
+
+  row_by(k => heat.lesser(temperatures[k], lows[k]))
+}
+
+// Each night's low, once it has been at its temperature.
+pub spec fn lowered(lows: [Row], temperatures: [Row]) -> [Row] {
+  range_list(0, lows.size).map(row => lesser_row(lows[row], temperatures.get(row) else lows[row]))
+}
+
+pub proof fn lows_never_rise(lows: [Row], temperatures: [Row], rank: Int, level: Level) {
+  claim if ranks_at_most(lows, rank, level) {
+    ranks_at_most(lowered(lows, temperatures), rank, level)
+  }
+
+  prove number_below(lows, celsius(level + 0.1))
+    <= number_below(lowered(lows, temperatures), celsius(level + 0.1))
 }
 
 // Takes each night's low down to its temperature, and counts the temperatures below `limit` while
@@ -53,15 +135,26 @@ pub fn ranked(temperatures: [Row], rank: Int, guess: Degrees) -> Degrees {
 pub simd fn lower_and_count(edit lows: [Row], temperatures: [Row], limit: F32) -> Int {
   require lows.size == temperatures.size
 
+  claim result == number_below(temperatures, limit)
+  claim identical(lows, lowered(old lows, temperatures))
+
   var count = 0
   for row, edit low in lows {
-    count += masks.bitmask_x16(k => temperatures[row][k] < limit).count_ones()
-    for k in 0..lanes { low[k] = heat.lesser(low[k], temperatures[row][k]) }
+    invariant every done in 0..row {
+      identical(lows[done], lesser_row((old lows)[done], temperatures[done]))
+    }
+
+    invariant every left in row..lows.size { identical(lows[left], (old lows)[left]) }
+
+    count += count_in_row(temperatures[row], limit)
+    low = lesser_row(low, temperatures[row])
   }
 
   count
 }
 
 pub fn lower(edit lows: [Row], temperatures: [Row]) {
+  claim identical(lows, lowered(old lows, temperatures))
+
   _ = lower_and_count(edit lows, temperatures, 0.0)
 }
