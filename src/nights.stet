@@ -5,11 +5,11 @@ import ./chance { Night, Sky }
 import ./heat { Hour }
 import ./luck { Dice, Luck }
 import ./morning { Morning }
-import ./ranks { count_below }
+import ./ranks { Level, count_below }
 import ./rows { Row, lanes, tile_rows }
 import ./tile { Block, Step, step_tile }
 import ./units { Degrees, Forecast, Minute, celsius }
-import ./weights { Weights }
+import ./weights { Weights, has_night_within }
 
 // The upper limit keeps a bed's nights within a few hundred megabytes.
 pub type NightCount = Int
@@ -184,10 +184,20 @@ pub table Fit | is_match: Bool {
   too_warm    | false
 }
 
+pub spec fn Nights.has_one_within(self, fahrenheit: F32, reading: Level) -> Bool {
+  has_night_within(@blocks, celsius(reading), fahrenheit)
+}
+
 // Gives more weight to the nights that match a reading taken at this minute. Weight takes the form
 // of copies: a night that matches well is copied into the lanes of those that don't, so no lane is
 // spent on a night that's been ruled out. If no night matches, nothing changes.
-pub fn Nights.learn(edit self, reading: Degrees) -> Fit {
+pub fn Nights.learn(edit self, reading: Level) -> Fit {
+  // A reading matches just when some night is within 1.5°F of it, give or take rounding.
+  claim if (old self).has_one_within(1.4999, reading) { result.is_match }
+  claim if result.is_match { (old self).has_one_within(1.5001, reading) }
+
+  claim result.is_match or identical(@blocks, old @blocks)
+
   @weights.weigh(@blocks, celsius(reading))
   if @weights.matches == 0 {
     colder_nights = count_below(@temperatures(), celsius(reading))

@@ -3,7 +3,8 @@
 // The cold curve is the low that 1 night in 20 has reached by each minute, and the likely curve is
 // the middle night's temperature. src/plain.tests traces both in full. A plan needs only a few
 // points of them, so those are all that's worked out here.
-import ./nights { Common, Fit, NightCount, Nights }
+import ./evidence { are_unmatched, follow, in_time_order, unmatched_among }
+import ./nights { Common, NightCount, Nights }
 import ./ranks { is_at_most, lower, lower_and_count, ranked }
 import ./rows { Row, zeros }
 import ./units { Degrees, Forecast, Minute, Reading, celsius }
@@ -45,7 +46,7 @@ pub type Future {
   nights: Nights,
   from: Minute,     // where the curves start
   excess: Degrees,  // how much warmer the nights were than the thermometer, there
-  unmatched: List<Reading>,
+  pub readonly unmatched: List<Reading>,
   is_surprising: Bool,
 
   // The temperatures after each minute of the latest stretch.
@@ -61,13 +62,11 @@ pub type Future {
 pub fn Future.after(common: Common, readings: [Reading], water_on: Minute?) -> Future {
   require readings.all(reading => 0 <= reading.minute <= common.forecast.last_minute())
 
-  // Of two readings at one minute, the colder comes last, and so has the last word.
-  in_order = readings.sorted_by(reading => (reading.minute, -reading.temperature.units))
+  claim are_unmatched(result.unmatched, common, in_time_order(readings), water_on)
+
+  in_order = in_time_order(readings)
   var (nights, fits) = follow(common, in_order, water_on)
-  var unmatched = List<Reading>()
-  for index, fit in fits {
-    if not fit.is_match { unmatched.push(in_order[index]) }
-  }
+  unmatched = unmatched_among(in_order, fits)
 
   // The curves start from the latest reading that isn't too warm to believe, or else from sunset.
   // That's nearly always the last, so going back costs less than keeping a copy at each reading.
@@ -91,20 +90,6 @@ pub fn Future.after(common: Common, readings: [Reading], water_on: Minute?) -> F
   }
 
   Future { from: nights.minute, nights, excess, unmatched, is_surprising: fit is :surprising }
-}
-
-// Takes the nights from sunset through the readings, and says how each one fit.
-fn follow(common: Common, readings: [Reading], water_on: Minute?) -> (Nights, List<Fit>) {
-  dry_until = water_on else common.forecast.last_minute()
-  first = readings.first()?.minute else 0
-  var nights = Nights.untouched(common, dry_until.clamp(0, first)), fits = List<Fit>()
-  for reading in readings {
-    nights.pass(common, min(reading.minute, dry_until))
-    nights.pass(common, reading.minute, is_sprinkled: true)
-    fits.push(nights.learn(reading.temperature))
-  }
-
-  (nights, fits)
 }
 
 fn Future.middle_rank(self) -> Int { @nights.count() / 2 }

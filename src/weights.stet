@@ -5,9 +5,23 @@ import ./tile { Block }
 // A night matches a reading that's within 1.5°F of it. This is in degrees Celsius.
 const match_distance: F32 = 1.5 / 1.8
 
+spec fn is_within(temperature: F32, reading: F32, fahrenheit: F32) -> Bool {
+  (temperature - reading).abs() <= fahrenheit / 1.8
+}
+
+pub spec fn has_night_within(blocks: [Block], reading: F32, fahrenheit: F32) -> Bool {
+  any row in 0..blocks.size {
+    any k in 0..lanes { is_within(blocks[row].temperature[k], reading, fahrenheit) }
+  }
+}
+
 // A night's weight falls smoothly with its distance from the reading, from 65,536. It's zero
 // exactly when the night doesn't match.
 inline fn weight_of(temperature: F32, reading: F32) -> i32 {
+  claim result >= 0
+  claim if is_within(temperature, reading, 1.4999) { result > 0 }
+  claim if result > 0 { is_within(temperature, reading, 1.5001) }
+
   miss = (temperature - reading) * (1.0 / match_distance)
   closeness = 1.0 - miss * miss
   if closeness > 0.0 {
@@ -41,9 +55,16 @@ inline fn add_earlier(sums: Amounts, distance: Int) -> Amounts {
 }
 
 inline fn Weights.lay_out(edit self, blocks: Size, weights_in: fn(Size) -> Amounts) {
+  require blocks <= i32.max_value()  // So a lane's count of matches can't wrap.
+
   @reached.grow_to(blocks, [0; lanes])
   var total = 0, matches: Amounts = [0; lanes]
   for row, edit reached in @reached {
+    invariant every k in 0..lanes { 0 <= matches[k] <= row }
+    invariant every k in 0..lanes {
+      (matches[k] > 0) == any done in 0..row { weights_in(done)[k] > 0 }
+    }
+
     weights = weights_in(row)
     for k in 0..lanes { matches[k] +%= min(weights[k], 1) }
     reached = add_earlier(add_earlier(add_earlier(add_earlier(weights, 1), 2), 4), 8)
@@ -54,6 +75,9 @@ inline fn Weights.lay_out(edit self, blocks: Size, weights_in: fn(Size) -> Amoun
 }
 
 pub simd fn Weights.weigh(edit self, blocks: [Block], reading: F32) {
+  claim if has_night_within(blocks, reading, 1.4999) { @matches != 0 }
+  claim if @matches != 0 { has_night_within(blocks, reading, 1.5001) }
+
   @lay_out(blocks.size, row => amounts_by(k => weight_of(blocks[row].temperature[k], reading)))
 }
 

@@ -1,0 +1,148 @@
+// Takes a bed's nights through its readings, and finds those that no night matches.
+import ./nights { Common, Fit, Nights }
+import ./units { Minute, Reading }
+
+// Of two readings at one minute, the colder comes last, and so has the last word.
+pub fn in_time_order(readings: [Reading]) -> List<Reading> {
+  claim is_permutation(result, readings)
+  claim every later in 0..result.size {
+    every earlier in 0..later { result[earlier].minute <= result[later].minute }
+  }
+
+  readings.sorted_by(reading => (reading.minute, -reading.temperature.units))
+}
+
+fn dry_until(common: Common, water_on: Minute?) -> Minute {
+  water_on else common.forecast.last_minute()
+}
+
+fn first_nights(common: Common, readings: [Reading], water_on: Minute?) -> Nights {
+  first = readings.first()?.minute else 0
+  Nights.untouched(common, dry_until(common, water_on).clamp(0, first))
+}
+
+fn pass_until(edit nights: Nights, common: Common, minute: Minute, water_on: Minute?) {
+  nights.pass(common, min(minute, dry_until(common, water_on)))
+  nights.pass(common, minute, is_sprinkled: true)
+}
+
+// The nights that have learned from the first `count` readings.
+spec fn nights_after(
+  common: Common,
+  readings: [Reading],
+  water_on: Minute?,
+  count: Int,
+) -> Nights? {
+  require 0 <= count <= readings.size
+  decreases count
+
+  if count == 0 { return begun(common, readings, water_on) }
+  before = try nights_after(common, readings, water_on, count - 1)
+  reading = readings[count - 1]
+  taught(try passed(before, common, reading.minute, water_on), reading)
+}
+
+// The nights that the reading `index` is compared with.
+spec fn nights_at(common: Common, readings: [Reading], water_on: Minute?, index: Int) -> Nights? {
+  require 0 <= index < readings.size
+
+  passed(
+    try nights_after(common, readings, water_on, index),
+    common,
+    readings[index].minute,
+    water_on,
+  )
+}
+
+// Only claims use these three. To a proof, their optionals are none if the call would panic.
+fn begun(common: Common, readings: [Reading], water_on: Minute?) -> Nights? {
+  first_nights(common, readings, water_on)
+}
+
+fn passed(take nights: Nights, common: Common, minute: Minute, water_on: Minute?) -> Nights? {
+  pass_until(edit nights, common, minute, water_on)
+  nights
+}
+
+fn taught(take nights: Nights, reading: Reading) -> Nights? {
+  _ = nights.learn(reading.temperature)
+  nights
+}
+
+// Takes the nights from sunset through the readings, which are in order, and says how each one fit.
+pub fn follow(common: Common, readings: [Reading], water_on: Minute?) -> (Nights, List<Fit>) {
+  claim result.1.size == readings.size
+  claim every index in 0..readings.size {
+    is_fit(result.1[index], common, readings, water_on, index)
+  }
+
+  var nights = first_nights(common, readings, water_on), fits = List<Fit>()
+  for index, reading in readings {
+    invariant fits.size == index
+    invariant identical(nights_after(common, readings, water_on, index), some(nights))
+    invariant every done in 0..index { is_fit(fits[done], common, readings, water_on, done) }
+
+    pass_until(edit nights, common, reading.minute, water_on)
+    prove nights_at(common, readings, water_on, index) is some(expected)
+      and identical(nights, expected)
+    fits.push(nights.learn(reading.temperature))
+  }
+
+  (nights, fits)
+}
+
+spec fn is_fit(
+  fit: Fit,
+  common: Common,
+  readings: [Reading],
+  water_on: Minute?,
+  index: Int,
+) -> Bool {
+  require 0 <= index < readings.size
+
+  nights = nights_at(common, readings, water_on, index) else return false
+  temperature = readings[index].temperature
+  if fit.is_match {
+    nights.has_one_within(1.5001, temperature)
+  } else {
+    not nights.has_one_within(1.4999, temperature)
+  }
+}
+
+// Whether `unmatched` has each reading that no night was within 1.5°F of, and no other, give or
+// take rounding.
+pub spec fn are_unmatched(
+  unmatched: [Reading],
+  common: Common,
+  readings: [Reading],
+  water_on: Minute?,
+) -> Bool {
+  (every index, reading in readings {
+    unmatched.has(reading)
+      or (nights_at(common, readings, water_on, index) is some(nights)
+        and nights.has_one_within(1.5001, reading.temperature))
+  })
+    and every odd in unmatched {
+      any index, reading in readings {
+        reading == odd
+          and nights_at(common, readings, water_on, index) is some(nights)
+          and not nights.has_one_within(1.4999, reading.temperature)
+      }
+    }
+}
+
+pub fn unmatched_among(readings: [Reading], fits: [Fit]) -> List<Reading> {
+  require fits.size == readings.size
+
+  claim every index, fit in fits { fit.is_match or result.has(readings[index]) }
+  claim every odd in result {
+    any index, fit in fits { not fit.is_match and readings[index] == odd }
+  }
+
+  var unmatched = List<Reading>()
+  for index, fit in fits {
+    if not fit.is_match { unmatched.push(readings[index]) }
+  }
+
+  unmatched
+}
