@@ -133,6 +133,8 @@ pub fn Nights.advance(
   is_sprinkled: Bool,
   edit history: [Row],
 ) {
+  claim @minute == max(old @minute, until), @blocks.size == old @blocks.size
+
   from = @minute
   stride = @blocks.size
   var rolled = Luck()

@@ -3,10 +3,12 @@
 // The cold curve is the low that 1 night in 20 has reached by each minute, and the likely curve is
 // the middle night's temperature. src/plain.tests traces both in full. A plan needs only a few
 // points of them, so those are all that's worked out here.
+import ./course { Course, Danger, Excess, cold_never_rises, higher_dangers_come_first }
 import ./evidence { are_unmatched, follow, in_time_order, unmatched_among }
 import ./nights { Common, NightCount, Nights }
 import ./ranks { is_at_most, lower, lower_and_count, ranked }
-import ./rows { Row, zeros }
+import ./rows { Row }
+import ./stretch { Stretch }
 import ./units { Degrees, Forecast, Minute, Reading, celsius }
 
 // One night in this many gets as cold as the cold curve.
@@ -35,27 +37,33 @@ pub fn common_for(forecast: Forecast, count: NightCount, beds: Size) -> Common {
   Common(forecast, count, seed, if beds >= fewest_beds_for_stored_luck { minutes } else { 0 })
 }
 
-// The nights are stepped for this many minutes at a time, and then looked at.
-const stretch_minutes = 16
-
-// After sunrise, any stretch may be the last that's needed.
-const morning_stretch_minutes = 8
-
 // A bed's nights, on their way through the rest of the watch.
 pub type Future {
-  nights: Nights,
-  from: Minute,     // where the curves start
-  excess: Degrees,  // how much warmer the nights were than the thermometer, there
+  common: read Common,
+  stretch: Stretch,
+  from: Minute,  // where the curves start
+  excess: Excess,
   pub readonly unmatched: List<Reading>,
   is_surprising: Bool,
 
-  // The temperatures after each minute of the latest stretch.
-  history: List<Row> = [],
+  // The coldest that each night has been so far, and that the middle one has.
+  lows: List<Row>,
+  likely_low: Degrees,
 
   // The likely curve from sunrise, or from its start if that's later, as far as the nights have
   // got.
-  morning: List<Degrees> = [],
+  morning: List<Degrees>,
+
+  pub readonly course: ProofOnly<Course>,
 }
+  // The course is that of these nights.
+  claim @course.from == @from, @course.excess == @excess, @course.count == @stretch.nights.count()
+  claim 0 <= @stretch.nights.minute - @from < @course.temperatures.size
+  claim identical(
+    @course.temperatures[@stretch.nights.minute - @from + 1..],
+    @stretch.ahead(@common),
+  )
+  claim identical(@lows, @course.lows_by(@stretch.nights.minute))
 
 // If the sprinklers have been on since `water_on`, that explains the readings. The curves still
 // show what would happen without them, which says how long they're needed.
@@ -82,105 +90,206 @@ pub fn Future.after(common: Common, readings: [Reading], water_on: Minute?) -> F
   nights.finish_learning()
 
   // Where the thermometer is colder than the nights, it's the thermometer that is believed.
-  excess: Degrees = if in_order.get(believed - 1) is some(reading) {
-    middle = ranked(nights.temperatures(), nights.count() / 2, reading.temperature)
-    max(middle - reading.temperature, 0)
-  } else {
-    0
-  }
+  lows = nights.temperatures()
+  thermometer = in_order.get(believed - 1)?.temperature
+  middle = ranked(lows, nights.count() / 2, thermometer else 32)
+  excess: Excess = max(middle - (thermometer else middle), 0)
 
-  Future { from: nights.minute, nights, excess, unmatched, is_surprising: fit is :surprising }
+  (from, count) = (nights.minute, nights.count())
+  stretch = Stretch(nights)
+  course: ProofOnly<Course> =
+    proof_only(Course { from, excess, count, temperatures: [lows] + stretch.ahead(common) })
+  Future {
+    common,
+    stretch,
+    from,
+    excess,
+    unmatched,
+    is_surprising: fit is :surprising,
+    lows,
+    likely_low: middle,
+    morning: if from >= common.forecast.sunrise { [middle] } else { [] },
+    course,
+  }
 }
 
-fn Future.middle_rank(self) -> Int { @nights.count() / 2 }
-fn Future.cold_rank(self) -> Int { @nights.count().ceil_div(cold_odds) }
+pub fn Future.minute(self) -> Minute { @stretch.nights.minute }
 
-// The temperatures after the stretch's minute `index`.
-fn Future.in_stretch(self, index: Size) -> [Row] { @history.chunk(index, @nights.rows()) }
+fn Future.middle_rank(self) -> Int { @stretch.nights.count() / 2 }
+fn Future.cold_rank(self) -> Int { @stretch.nights.count().ceil_div(cold_odds) }
 
-// Moves the nights on by a stretch, and returns its minutes.
-fn Future.advance(edit self, common: Common) -> Int {
-  from = @nights.minute
-  longest = if from < common.forecast.sunrise { stretch_minutes } else { morning_stretch_minutes }
-  minutes = min(longest, common.forecast.last_minute() - from)
-  @history.grow_to(minutes * @nights.rows(), zeros)
-  @nights.advance(common, from + minutes, false, edit @history)
-  for index in 0..minutes {
-    if from + index + 1 < common.forecast.sunrise { continue }
-    @morning.push(ranked(@in_stretch(index), @middle_rank(), @morning.last() else 32))
+// Moves the nights on by a stretch.
+fn Future.advance(edit self) {
+  spec before = (old self).minute()
+  claim identical(@course, old @course), @minute() == before + @stretch.minutes, @minute() > before
+  claim every index, temperatures in @stretch.temperatures() {
+    identical(temperatures, @course.temperatures_at(before + index + 1))
   }
 
-  minutes
+  (from, rank) = (@minute(), @middle_rank())
+  @stretch.advance(@common)
+  prove every index, temperatures in @stretch.temperatures() {
+    identical(temperatures, @course.temperatures_at(from + index + 1))
+  }
+
+  // The likely curve is usually lowest at the end of a stretch, so that minute goes first.
+  at_end = @stretch.after_minute(@stretch.minutes - 1)
+  if is_at_most(at_end, rank, @likely_low - 0.1) {
+    @likely_low = ranked(at_end, rank, @likely_low - 0.2)
+  }
+
+  for index in 0..@stretch.minutes {
+    invariant identical(@lows, @course.lows_by(from + index))
+
+    temperatures = @stretch.after_minute(index)
+    if lower_and_count(edit @lows, temperatures, celsius(@likely_low)) >= rank {
+      @likely_low = ranked(temperatures, rank, @likely_low - 0.1)
+    }
+
+    if from + index + 1 >= @common.forecast.sunrise {
+      @morning.push(ranked(temperatures, rank, @morning.last() else 32))
+    }
+  }
+}
+
+// Whether it's certain that neither curve will get any lower.
+fn Future.is_past_lows(self) -> Bool {
+  if @minute() == @common.forecast.last_minute() { return true }
+
+  // It isn't worth asking until the likely curve has turned.
+  if (@morning.last() else @likely_low) <= @likely_low { return false }
+
+  nights = @stretch.nights
+  nights.count_at_risk(@common, @lows, @cold_low()) < @cold_rank()
+    and nights.count_at_risk(@common, nights.temperatures(), @likely_low) < @middle_rank()
+}
+
+fn Future.cold_low(self) -> Degrees { ranked(@lows, @cold_rank(), @likely_low) }
+
+// The future once it's past its lows. This sees no danger, which is what keeps a higher damage
+// temperature from ever making a start later.
+pub spec fn Future.past_lows(self) -> Future {
+  opaque
+
+  decreases Int.max_value() - @minute()
+
+  next = @toward_lows() else return self
+  next.past_lows()
+}
+
+// Only claims use this.
+fn Future.toward_lows(take self) -> Future? {
+  claim if result is some(next) { next.minute() > @minute() }
+
+  if @is_past_lows() { return none }
+  @advance()
+  self
 }
 
 // Looks for the curves' lows, and for when the cold curve comes down to each of the dangers, which
 // go from the highest to the lowest. Call it once.
-//
-// Nothing else here sees a danger, and the nights go the same way whatever they are. That's what
-// keeps a higher damage temperature from ever making a start later.
-pub fn Future.outlooks(edit self, common: Common, dangers: [Degrees]) -> List<Outlook> {
-  require @nights.minute == @from, dangers.is_sorted_by(danger => -danger.units)
+pub fn Future.outlooks(edit self, dangers: [Danger]) -> List<Outlook> {
+  require @minute() == @from, dangers.is_sorted_by(danger => -danger.units)
 
-  var lows = @nights.temperatures(), lows_before = copy lows
-  var likely_low = ranked(lows, @middle_rank(), 32)
-  if @from >= common.forecast.sunrise { @morning.push(likely_low) }
+  claim identical(self, (old self).past_lows()), identical(@course, old @course)
+  claim result.size == dangers.size
+  claim every index, outlook in result {
+    @course.is_danger_at(outlook.danger_at, dangers[index], @minute())
+  }
 
-  // A minute for each danger that the cold curve has come down to.
-  var reached = List<Minute>()
-  while @has_reached(lows, dangers.get(reached.size)) { reached.push(@from) }
+  var reached = List<Minute>(), lows = copy @lows
+  @note_dangers(edit reached, dangers, lows, @from)
+  while not @is_past_lows() {
+    invariant identical(@past_lows(), (old self).past_lows()), identical(@course, old @course)
+    invariant are_reached(reached, @course, dangers, @minute())
 
-  while not @is_past_lows(common, lows, likely_low) {
-    minutes = @advance(common)
-    lows_before.copy_from(lows)
+    from = @minute()
+    lows.copy_from(@lows)
+    @advance()
 
-    // The likely curve is usually lowest at the end of a stretch, so that minute goes first.
-    for index in reverse 0..minutes {
-      temperatures = @in_stretch(index)
-      if lower_and_count(edit lows, temperatures, celsius(likely_low)) >= @middle_rank() {
-        likely_low = ranked(temperatures, @middle_rank(), likely_low - 0.1)
+    // Only a stretch in which the cold curve reaches a danger is gone through again.
+    if @has_reached(@lows, dangers.get(reached.size)) {
+      for index in 0..@stretch.minutes {
+        invariant identical(lows, @course.lows_by(from + index))
+        invariant are_reached(reached, @course, dangers, from + index)
+
+        lower(edit lows, @stretch.after_minute(index))
+        @note_dangers(edit reached, dangers, lows, from + index + 1)
       }
-    }
-
-    // Only a stretch in which the cold curve reaches a danger is gone through again, in order.
-    if @has_reached(lows, dangers.get(reached.size)) {
-      for index in 0..minutes {
-        lower(edit lows_before, @in_stretch(index))
-        minute = @nights.minute - minutes + index + 1
-        while @has_reached(lows_before, dangers.get(reached.size)) { reached.push(minute) }
-      }
+    } else {
+      proof none_after_unreached(@course, dangers, reached.size, @minute())
     }
   }
 
-  cold_low = ranked(lows, @cold_rank(), likely_low)
+  cold_low = @cold_low()
   List.filled_by(dangers.size, index => Outlook {
     danger_at: reached.get(index),
     cold_low: cold_low - @excess,
-    likely_low: likely_low - @excess,
+    likely_low: @likely_low - @excess,
     unmatched: @unmatched,
     is_surprising: @is_surprising,
   })
 }
 
-fn Future.has_reached(self, lows: [Row], danger: Degrees?) -> Bool {
+spec fn go_down(dangers: [Danger]) -> Bool {
+  every later in 0..dangers.size {
+    every earlier in 0..=later { dangers[later] <= dangers[earlier] }
+  }
+}
+
+// Whether `reached` has the minute of each danger that the cold curve is down to by `until`.
+spec fn are_reached(reached: [Minute], course: Course, dangers: [Danger], until: Minute) -> Bool {
+  reached.size <= dangers.size
+    and every index, danger in dangers { course.is_danger_at(reached.get(index), danger, until) }
+}
+
+// Adds `minute` for each danger that the cold curve has just come down to.
+fn Future.note_dangers(
+  self,
+  edit reached: List<Minute>,
+  dangers: [Danger],
+  lows: [Row],
+  minute: Minute,
+) {
+  proved require go_down(dangers), identical(lows, @course.lows_by(minute)), minute >= @from
+  proved require if minute == @from {
+    reached.is_empty()
+  } else {
+    are_reached(reached, @course, dangers, minute - 1)
+  }
+
+  claim are_reached(reached, @course, dangers, minute)
+
+  while @has_reached(lows, dangers.get(reached.size)) {
+    invariant (old reached).size <= reached.size <= dangers.size
+    invariant every index, found in reached { @course.is_danger_at(found, dangers[index], minute) }
+
+    proof cold_never_rises(@course, dangers[reached.size], minute - 1)
+    reached.push(minute)
+  }
+
+  proof none_after_unreached(@course, dangers, reached.size, minute)
+}
+
+proof fn none_after_unreached(course: Course, dangers: [Danger], first: Size, minute: Minute) {
+  require go_down(dangers),
+    first >= dangers.size or not course.cold_is_down_to(dangers[first], minute)
+
+  claim every index in first..dangers.size {
+    not course.cold_is_down_to(dangers[index], minute)
+  } by {
+    higher_dangers_come_first(course, dangers[index], dangers[first], minute)
+  }
+}
+
+fn Future.has_reached(self, lows: [Row], danger: Danger?) -> Bool {
   danger is some(level) and is_at_most(lows, @cold_rank(), level + @excess)
 }
 
-// Whether it's certain that neither curve will get any lower.
-fn Future.is_past_lows(self, common: Common, lows: [Row], likely_low: Degrees) -> Bool {
-  if @nights.minute == common.forecast.last_minute() { return true }
-
-  // It isn't worth asking until the likely curve has turned.
-  if (@morning.last() else likely_low) <= likely_low { return false }
-
-  cold_low = ranked(lows, @cold_rank(), likely_low)
-  @nights.count_at_risk(common, lows, cold_low) < @cold_rank()
-    and @nights.count_at_risk(common, @nights.temperatures(), likely_low) < @middle_rank()
-}
-
 // The likely curve at a minute after sunrise, or none if it hasn't started by then.
-pub fn Future.likely_at(edit self, common: Common, minute: Minute) -> Degrees? {
-  require common.forecast.sunrise <= minute <= common.forecast.last_minute()
+pub fn Future.likely_at(edit self, minute: Minute) -> Degrees? {
+  require @common.forecast.sunrise <= minute <= @common.forecast.last_minute()
 
-  while @nights.minute < minute { _ = @advance(common) }
-  (try @morning.get(minute - max(@from, common.forecast.sunrise))) - @excess
+  while @minute() < minute { @advance() }
+  (try @morning.get(minute - max(@from, @common.forecast.sunrise))) - @excess
 }

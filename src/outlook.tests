@@ -17,9 +17,9 @@ fn outlook_of(
   curves = plain.simulate_bed(forecast, readings, count, water_on)
   common = common_for(forecast, count, beds)
   var future = Future.after(common, readings, water_on)
-  expect future.outlooks(common, [danger]) == [curves.outlook(danger)]
+  expect future.outlooks([danger]) == [curves.outlook(danger)]
   for minute in forecast.sunrise..=forecast.last_minute() {
-    expect future.likely_at(common, minute) == curves.likely.get(minute - curves.from)
+    expect future.likely_at(minute) == curves.likely.get(minute - curves.from)
   }
 
   curves
@@ -131,15 +131,17 @@ test "any bed gets exactly the plain version's outlook" (_run: u16) {
 test "a spring night's lows are known within an hour of sunrise" {
   common = common_for(spring_forecast, 128, 1)
   var future = Future.after(common, [], none)
-  _ = future.outlooks(common, [29])
-  expect 570 < future.nights.minute <= 630
+  _ = future.outlooks([29])
+  expect 570 < future.minute() <= 630
 }
 
 test "a likely curve that has only just turned may still fall, though the cold one can't" {
   common = common_for(spring_forecast, 128, 1)
   var future = Future.after(common, [], none)
-  middle = future.likely_at(common, 570) else panic("the curve starts at sunset")
-  very_cold = List.filled(future.nights.rows(), [F32(-19.0); rows.lanes])
-  expect not future.is_past_lows(common, very_cold, middle - 0.2)
-  expect future.is_past_lows(common, very_cold, 0)
+  middle = future.likely_at(570) else panic("the curve starts at sunset")
+  future.lows.fill([F32(-19.0); rows.lanes])
+  future.likely_low = middle - 0.2
+  expect not future.is_past_lows()
+  future.likely_low = 0
+  expect future.is_past_lows()
 }

@@ -2,6 +2,7 @@
 import parallel
 import ./bed { Bed }
 import ./check { Check, next_check }
+import ./course { Danger }
 import ./nights { Common, NightCount }
 import ./outlook { Future, Outlook, common_for }
 import ./start { margin, start_minute }
@@ -33,11 +34,11 @@ fn history(bed: Bed) -> ([Reading], Minute) { (bed.readings, bed.water_on() else
 // `group` has the places of beds with one history, from the most tender to the hardiest.
 fn plan_group(common: Common, beds: [Bed], group: [Int], now: Minute) -> List<Plan> {
   var future = Future.after(common, beds[group[0]].readings, beds[group[0]].water_on())
-  outlooks = future.outlooks(common, group.map(place => beds[place].damage + margin))
+  outlooks = future.outlooks(group.map(place => Danger(beds[place].damage + margin)))
   List.filled_by(group.size, index => {
     bed = beds[group[index]]
     plan_from(bed, outlooks[index], now, start => {
-      likely_watering(common.forecast, bed, start, minute => future.likely_at(common, minute))
+      likely_watering(common.forecast, bed, start, minute => future.likely_at(minute))
     })
   })
 }
