@@ -33,6 +33,11 @@ pub spec fn Course.cold_is_down_to(self, danger: Danger, minute: Minute) -> Bool
   ranks_at_most(@lows_by(minute), @count.ceil_div(20), danger + @excess)
 }
 
+// Whether the middle night is down to `danger` at this minute.
+pub spec fn Course.likely_is_down_to(self, danger: Danger, minute: Minute) -> Bool {
+  ranks_at_most(@temperatures_at(minute), @count / 2, danger + @excess)
+}
+
 // Whether `found` is the first minute at which the cold curve is down to `danger`, or none if that
 // hasn't happened by `until`.
 pub spec fn Course.is_danger_at(self, found: Minute?, danger: Danger, until: Minute) -> Bool {

@@ -6,7 +6,7 @@
 import ./course { Course, Danger, Excess, cold_never_rises, higher_dangers_come_first }
 import ./evidence { are_unmatched, follow, in_time_order, unmatched_among }
 import ./nights { Common, NightCount, Nights }
-import ./ranks { is_at_most, lower, lower_and_count, ranked }
+import ./ranks { is_at_most, is_ranked, lower, lower_and_count, ranked }
 import ./rows { Row }
 import ./stretch { Stretch }
 import ./units { Degrees, Forecast, Minute, Reading, celsius }
@@ -64,6 +64,15 @@ pub type Future {
     @stretch.ahead(@common),
   )
   claim identical(@lows, @course.lows_by(@stretch.nights.minute))
+  claim is_morning(@morning, @course, @common.forecast.sunrise, @stretch.nights.minute)
+
+// Whether `morning` has the middle night's temperature at each minute from sunrise to `until`.
+spec fn is_morning(morning: [Degrees], course: Course, sunrise: Minute, until: Minute) -> Bool {
+  first = max(course.from, sunrise)
+  morning.size == max(until - first + 1, 0) and every index, middle in morning {
+    is_ranked(course.temperatures_at(first + index), course.count / 2, middle)
+  }
+}
 
 // If the sprinklers have been on since `water_on`, that explains the readings. The curves still
 // show what would happen without them, which says how long they're needed.
@@ -140,6 +149,7 @@ fn Future.advance(edit self) {
 
   for index in 0..@stretch.minutes {
     invariant identical(@lows, @course.lows_by(from + index))
+    invariant is_morning(@morning, @course, @common.forecast.sunrise, from + index)
 
     temperatures = @stretch.after_minute(index)
     if lower_and_count(edit @lows, temperatures, celsius(@likely_low)) >= rank {
@@ -289,6 +299,13 @@ fn Future.has_reached(self, lows: [Row], danger: Danger?) -> Bool {
 // The likely curve at a minute after sunrise, or none if it hasn't started by then.
 pub fn Future.likely_at(edit self, minute: Minute) -> Degrees? {
   require @common.forecast.sunrise <= minute <= @common.forecast.last_minute()
+
+  claim identical(@course, old @course), (result is none) == (minute < @course.from)
+  claim if result is some(likely) {
+    every level: Danger {
+      @course.likely_is_down_to(level, minute) == (likely <= level)
+    }
+  }
 
   while @minute() < minute { @advance() }
   (try @morning.get(minute - max(@from, @common.forecast.sunrise))) - @excess

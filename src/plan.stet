@@ -7,7 +7,7 @@ import ./nights { Common, NightCount }
 import ./outlook { Future, Outlook, common_for }
 import ./start { margin, start_minute }
 import ./units { Degrees, Forecast, Minute, Reading }
-import ./water { Watering, likely_watering }
+import ./water { Watering, watering_in }
 
 pub data Plan {
   start: Minute?,  // It may have passed, and is none if the bed needs no water.
@@ -38,7 +38,7 @@ fn plan_group(common: Common, beds: [Bed], group: [Int], now: Minute) -> List<Pl
   List.filled_by(group.size, index => {
     bed = beds[group[index]]
     plan_from(bed, outlooks[index], now, start => {
-      likely_watering(common.forecast, bed, start, minute => future.likely_at(minute))
+      watering_in(edit future, common.forecast, bed, start)
     })
   })
 }
