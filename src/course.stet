@@ -38,6 +38,16 @@ pub spec fn Course.likely_is_down_to(self, danger: Danger, minute: Minute) -> Bo
   ranks_at_most(@temperatures_at(minute), @count / 2, danger + @excess)
 }
 
+pub spec fn Course.is_likely_low(self, low: Degrees, until: Minute) -> Bool {
+  every level: Danger {
+    (low <= level) == any minute in @from..=until { @likely_is_down_to(level, minute) }
+  }
+}
+
+pub spec fn Course.is_cold_low(self, low: Degrees, until: Minute) -> Bool {
+  every level: Danger { (low <= level) == @cold_is_down_to(level, until) }
+}
+
 // Whether `found` is the first minute at which the cold curve is down to `danger`, or none if that
 // hasn't happened by `until`.
 pub spec fn Course.is_danger_at(self, found: Minute?, danger: Danger, until: Minute) -> Bool {

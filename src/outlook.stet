@@ -6,10 +6,10 @@
 import ./course { Course, Danger, Excess, cold_never_rises, higher_dangers_come_first }
 import ./evidence { are_unmatched, follow, in_time_order, unmatched_among }
 import ./nights { Common, NightCount, Nights }
-import ./ranks { is_at_most, is_ranked, lower, lower_and_count, ranked }
+import ./ranks { is_at_most, is_ranked, lesser_ranked, lower, lower_and_rank, ranked }
 import ./rows { Row }
 import ./stretch { Stretch }
-import ./units { Degrees, Forecast, Minute, Reading, celsius }
+import ./units { Degrees, Forecast, Minute, Reading }
 
 // One night in this many gets as cold as the cold curve.
 pub const cold_odds = 20
@@ -64,6 +64,7 @@ pub type Future {
     @stretch.ahead(@common),
   )
   claim identical(@lows, @course.lows_by(@stretch.nights.minute))
+  claim @course.is_likely_low(@likely_low - @excess, @stretch.nights.minute)
   claim is_morning(@morning, @course, @common.forecast.sunrise, @stretch.nights.minute)
 
 // Whether `morning` has the middle night's temperature at each minute from sunrise to `until`.
@@ -143,19 +144,19 @@ fn Future.advance(edit self) {
 
   // The likely curve is usually lowest at the end of a stretch, so that minute goes first.
   at_end = @stretch.after_minute(@stretch.minutes - 1)
-  if is_at_most(at_end, rank, @likely_low - 0.1) {
-    @likely_low = ranked(at_end, rank, @likely_low - 0.2)
-  }
+  @likely_low = lesser_ranked(at_end, rank, @likely_low)
 
   for index in 0..@stretch.minutes {
     invariant identical(@lows, @course.lows_by(from + index))
     invariant is_morning(@morning, @course, @common.forecast.sunrise, from + index)
-
-    temperatures = @stretch.after_minute(index)
-    if lower_and_count(edit @lows, temperatures, celsius(@likely_low)) >= rank {
-      @likely_low = ranked(temperatures, rank, @likely_low - 0.1)
+    invariant every level: Danger {
+      (@likely_low - @excess <= level)
+        == (@course.likely_is_down_to(level, from + @stretch.minutes)
+          or any minute in @from..=from + index { @course.likely_is_down_to(level, minute) })
     }
 
+    temperatures = @stretch.after_minute(index)
+    @likely_low = lower_and_rank(edit @lows, temperatures, rank, @likely_low)
     if from + index + 1 >= @common.forecast.sunrise {
       @morning.push(ranked(temperatures, rank, @morning.last() else 32))
     }
@@ -196,16 +197,22 @@ fn Future.toward_lows(take self) -> Future? {
   self
 }
 
+// Whether this is what the curves show by now, for a bed with this danger.
+pub spec fn Future.shows(self, outlook: Outlook, danger: Danger) -> Bool {
+  @course.is_danger_at(outlook.danger_at, danger, @minute())
+    and @course.is_cold_low(outlook.cold_low, @minute())
+    and @course.is_likely_low(outlook.likely_low, @minute())
+    and outlook.unmatched == @unmatched
+}
+
 // Looks for the curves' lows, and for when the cold curve comes down to each of the dangers, which
 // go from the highest to the lowest. Call it once.
 pub fn Future.outlooks(edit self, dangers: [Danger]) -> List<Outlook> {
   require @minute() == @from, dangers.is_sorted_by(danger => -danger.units)
 
   claim identical(self, (old self).past_lows()), identical(@course, old @course)
-  claim result.size == dangers.size
-  claim every index, outlook in result {
-    @course.is_danger_at(outlook.danger_at, dangers[index], @minute())
-  }
+  claim @unmatched == old @unmatched, result.size == dangers.size
+  claim every index, outlook in result { @shows(outlook, dangers[index]) }
 
   var reached = List<Minute>(), lows = copy @lows
   @note_dangers(edit reached, dangers, lows, @from)

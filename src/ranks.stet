@@ -65,7 +65,7 @@ pub spec fn is_ranked(temperatures: [Row], rank: Int, level: Degrees) -> Bool {
 //
 // It strides out from `guess` until it has passed the answer, and then halves the gap. With a good
 // guess, that's two or three passes.
-pub fn ranked(temperatures: [Row], rank: Int, guess: Degrees) -> Degrees {
+pub fn ranked(temperatures: [Row], rank: Int, guess: Degrees) -> Level {
   require 1 <= rank <= temperatures.size * lanes
 
   claim is_ranked(temperatures, rank, result)
@@ -132,7 +132,7 @@ pub proof fn lows_never_rise(lows: [Row], temperatures: [Row], rank: Int, level:
 
 // Takes each night's low down to its temperature, and counts the temperatures below `limit` while
 // they're at hand.
-pub simd fn lower_and_count(edit lows: [Row], temperatures: [Row], limit: F32) -> Int {
+simd fn lower_and_count(edit lows: [Row], temperatures: [Row], limit: F32) -> Int {
   require lows.size == temperatures.size
 
   claim result == number_below(temperatures, limit)
@@ -157,4 +157,41 @@ pub fn lower(edit lows: [Row], temperatures: [Row]) {
   claim identical(lows, lowered(old lows, temperatures))
 
   _ = lower_and_count(edit lows, temperatures, 0.0)
+}
+
+// The lesser of `low` and the ranked temperature. If that's `low`, it takes just one pass.
+pub fn lesser_ranked(temperatures: [Row], rank: Int, low: Degrees) -> Degrees {
+  claim is_lesser_ranked(result, temperatures, rank, low)
+
+  lesser_given(count_below(temperatures, celsius(low)), temperatures, rank, low)
+}
+
+// Does the work of both `lower` and `lesser_ranked`, which then share their pass.
+pub fn lower_and_rank(edit lows: [Row], temperatures: [Row], rank: Int, low: Degrees) -> Degrees {
+  claim identical(lows, lowered(old lows, temperatures))
+  claim is_lesser_ranked(result, temperatures, rank, low)
+
+  lesser_given(lower_and_count(edit lows, temperatures, celsius(low)), temperatures, rank, low)
+}
+
+pub spec fn is_lesser_ranked(least: Degrees, temperatures: [Row], rank: Int, low: Degrees) -> Bool {
+  every level: Level {
+    (least <= level) == (low <= level or ranks_at_most(temperatures, rank, level))
+  }
+}
+
+fn lesser_given(count_below_low: Int, temperatures: [Row], rank: Int, low: Degrees) -> Degrees {
+  proved require count_below_low == number_below(temperatures, celsius(low))
+
+  claim is_lesser_ranked(result, temperatures, rank, low)
+
+  just_below: Level = low - 0.1
+  prove (count_below_low >= rank) == ranks_at_most(temperatures, rank, just_below)
+  if count_below_low >= rank { return ranked(temperatures, rank, just_below) }
+
+  prove every level: Level { level >= low or not ranks_at_most(temperatures, rank, level) } by {
+    higher_levels_rank_too(temperatures, rank, level, just_below)
+  }
+
+  low
 }
