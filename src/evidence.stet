@@ -2,12 +2,15 @@
 import ./nights { Common, Fit, Nights }
 import ./units { Minute, Reading }
 
+spec fn are_in_order(readings: [Reading]) -> Bool {
+  every later in 0..readings.size {
+    every earlier in 0..later { readings[earlier].minute <= readings[later].minute }
+  }
+}
+
 // Of two readings at one minute, the colder comes last, and so has the last word.
 pub fn in_time_order(readings: [Reading]) -> List<Reading> {
-  claim is_permutation(result, readings)
-  claim every later in 0..result.size {
-    every earlier in 0..later { result[earlier].minute <= result[later].minute }
-  }
+  claim is_permutation(result, readings), are_in_order(result)
 
   readings.sorted_by(reading => (reading.minute, -reading.temperature.units))
 }
@@ -71,7 +74,9 @@ fn taught(take nights: Nights, reading: Reading) -> Nights? {
 
 // Takes the nights from sunset through the readings, which are in order, and says how each one fit.
 pub fn follow(common: Common, readings: [Reading], water_on: Minute?) -> (Nights, List<Fit>) {
-  claim result.1.size == readings.size
+  proved require are_in_order(readings)
+
+  claim result.1.size == readings.size, result.0.minute == (readings.last()?.minute else 0)
   claim every index in 0..readings.size {
     is_fit(result.1[index], common, readings, water_on, index)
   }
@@ -79,6 +84,12 @@ pub fn follow(common: Common, readings: [Reading], water_on: Minute?) -> (Nights
   var nights = first_nights(common, readings, water_on), fits = List<Fit>()
   for index, reading in readings {
     invariant fits.size == index
+    invariant if index > 0 {
+      nights.minute == readings[index - 1].minute
+    } else {
+      0 <= nights.minute <= (readings.first()?.minute else 0)
+    }
+
     invariant identical(nights_after(common, readings, water_on, index), some(nights))
     invariant every done in 0..index { is_fit(fits[done], common, readings, water_on, done) }
 

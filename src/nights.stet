@@ -105,6 +105,8 @@ pub type Nights {
 
 // The nights of a bed that has had no reading and no water before `minute`.
 pub fn Nights.untouched(common: Common, minute: Size) -> Nights {
+  claim result.minute == minute
+
   snapshot = min(minute / snapshot_minutes, common.untouched.size - 1)
   var nights = Nights {
     blocks: common.untouched[snapshot],

@@ -75,12 +75,24 @@ spec fn is_morning(morning: [Degrees], course: Course, sunrise: Minute, until: M
   }
 }
 
+// Whether the curves start no earlier than any reading that matched: at sunset, or else at a
+// reading and no warmer than it.
+pub spec fn Future.starts_from(self, readings: [Reading]) -> Bool {
+  is_at_reading = any reading in readings {
+    reading.minute == @course.from and @course.likely_is_down_to(reading.temperature, @course.from)
+  }
+
+  (@course.from == 0 or is_at_reading)
+    and every reading in readings { reading.minute <= @course.from or @unmatched.has(reading) }
+}
+
 // If the sprinklers have been on since `water_on`, that explains the readings. The curves still
 // show what would happen without them, which says how long they're needed.
 pub fn Future.after(common: Common, readings: [Reading], water_on: Minute?) -> Future {
   require readings.all(reading => 0 <= reading.minute <= common.forecast.last_minute())
 
   claim are_unmatched(result.unmatched, common, in_time_order(readings), water_on)
+  claim result.starts_from(readings)
 
   in_order = in_time_order(readings)
   var (nights, fits) = follow(common, in_order, water_on)
