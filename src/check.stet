@@ -29,7 +29,8 @@ pub fn next_check(bed: Bed, outlook: Outlook, start: Minute?, now: Minute) -> Ch
     result is :now(_)
   }
 
-  claim if outlook.unmatched.size > 0 { result is :now(_) }
+  claim (outlook.unmatched.size > 0) == (result is :now(:unmatched(_)))
+  claim if result is :now(:unmatched(reading)) { outlook.unmatched.has(reading) }
 
   // A later check is in the future, and comes by the time that a start does or the readings go
   // stale.

@@ -58,7 +58,10 @@ pub spec fn Course.is_danger_at(self, found: Minute?, danger: Danger, until: Min
 }
 
 pub proof fn cold_never_rises(course: Course, danger: Danger, minute: Minute) {
+  about course.cold_is_down_to(danger, minute)
+
   decreases minute - course.from
+
   claim if not course.cold_is_down_to(danger, minute) {
     every earlier in course.from..=minute { not course.cold_is_down_to(danger, earlier) }
   }

@@ -25,6 +25,13 @@ pub data Outlook {
   is_surprising: Bool = false,  // whether few nights matched the reading that the curves start from
 }
 
+// Whether this is what the curves show by `until`, for a bed with this danger.
+pub spec fn Outlook.is_of(self, course: Course, danger: Danger, until: Minute) -> Bool {
+  course.is_danger_at(@danger_at, danger, until)
+    and course.is_cold_low(@cold_low, until)
+    and course.is_likely_low(@likely_low, until)
+}
+
 // Storing luck only pays if several beds use it, and if it fits in the processor's largest cache.
 const fewest_beds_for_stored_luck = 16
 const most_stored_bytes = 16 << 20
@@ -33,6 +40,8 @@ const most_stored_bytes = 16 << 20
 const usual_thaw_minutes = 80
 
 pub fn common_for(forecast: Forecast, count: NightCount, beds: Size) -> Common {
+  claim result.forecast == forecast
+
   minutes = min(forecast.sunrise + usual_thaw_minutes, most_stored_bytes / (2 * count))
   Common(forecast, count, seed, if beds >= fewest_beds_for_stored_luck { minutes } else { 0 })
 }
@@ -87,12 +96,17 @@ pub spec fn Future.starts_from(self, readings: [Reading]) -> Bool {
 }
 
 // If the sprinklers have been on since `water_on`, that explains the readings. The curves still
-// show what would happen without them, which says how long they're needed.
-pub fn Future.after(common: Common, readings: [Reading], water_on: Minute?) -> Future {
-  require readings.all(reading => 0 <= reading.minute <= common.forecast.last_minute())
+// show what would happen without them, which says how long they're needed. Returns none if a
+// reading is outside the watch.
+pub fn Future.after(common: Common, readings: [Reading], water_on: Minute?) -> Future? {
+  claim if result is some(future) {
+    are_unmatched(future.unmatched, common, in_time_order(readings), water_on)
+      and future.starts_from(readings)
+  }
 
-  claim are_unmatched(result.unmatched, common, in_time_order(readings), water_on)
-  claim result.starts_from(readings)
+  if not readings.all(reading => 0 <= reading.minute <= common.forecast.last_minute()) {
+    return none
+  }
 
   in_order = in_time_order(readings)
   var (nights, fits) = follow(common, in_order, water_on)
@@ -209,14 +223,6 @@ fn Future.toward_lows(take self) -> Future? {
   self
 }
 
-// Whether this is what the curves show by now, for a bed with this danger.
-pub spec fn Future.shows(self, outlook: Outlook, danger: Danger) -> Bool {
-  @course.is_danger_at(outlook.danger_at, danger, @minute())
-    and @course.is_cold_low(outlook.cold_low, @minute())
-    and @course.is_likely_low(outlook.likely_low, @minute())
-    and outlook.unmatched == @unmatched
-}
-
 // Looks for the curves' lows, and for when the cold curve comes down to each of the dangers, which
 // go from the highest to the lowest. Call it once.
 pub fn Future.outlooks(edit self, dangers: [Danger]) -> List<Outlook> {
@@ -224,7 +230,9 @@ pub fn Future.outlooks(edit self, dangers: [Danger]) -> List<Outlook> {
 
   claim identical(self, (old self).past_lows()), identical(@course, old @course)
   claim @unmatched == old @unmatched, result.size == dangers.size
-  claim every index, outlook in result { @shows(outlook, dangers[index]) }
+  claim every index, outlook in result {
+    outlook.is_of(@course, dangers[index], @minute()) and outlook.unmatched == @unmatched
+  }
 
   var reached = List<Minute>(), lows = copy @lows
   @note_dangers(edit reached, dangers, lows, @from)

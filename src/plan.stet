@@ -5,6 +5,7 @@ import ./check { Check, next_check }
 import ./course { Danger }
 import ./nights { Common, NightCount }
 import ./outlook { Future, Outlook, common_for }
+import ./rules { follows_course, is_check_for, is_plan_for }
 import ./start { margin, start_minute }
 import ./units { Degrees, Forecast, Minute, Reading }
 import ./water { Watering, watering_in }
@@ -19,35 +20,101 @@ pub data Plan {
 
 // Returns a plan for each bed, in the same order.
 pub fn plan_beds(forecast: Forecast, beds: [Bed], count: NightCount, now: Minute) -> List<Plan> {
-  // Beds with the same readings and the same water have the same nights, as all do before sunset.
-  places = List
-    .filled_by(beds.size, place => place)
-    .sorted_by(place => (history(beds[place]), -beds[place].damage.units))
-  groups = places.chunks_by(place => history(beds[place]))
+  claim result.size == beds.size
+
+  // Each plan is made from its own bed. The others only decide whether the luck is stored.
+  claim common_to(forecast, beds, count) is some(common)
+    and every place, bed in beds { is_plan_for(result[place], bed, forecast, common, now) }
+
+  groups = group_places(histories(beds))
   common = common_for(forecast, count, groups.size)
-  planned = parallel.map(groups, group => plan_group(common, beds, group, now)).flatten()
-  places.sorted_indexes((a, b) => a < b).map(index => planned[index])
+  planned = parallel.map(groups, group => plan_group(common, beds, group, now))
+
+  var plans = List<Plan?>.filled(beds.size, none)
+  for (place, plan) in planned.flatten() {
+    invariant plans.size == beds.size
+    invariant every at, found in plans {
+      if found is some(made) { is_plan_for(made, beds[at], forecast, common, now) }
+    }
+
+    plans[place] = plan
+  }
+
+  plans.map(plan => plan else panic("each bed is in a group"))
 }
 
-fn history(bed: Bed) -> ([Reading], Minute) { (bed.readings, bed.water_on() else Int.max_value()) }
+// Only claims use this.
+fn common_to(forecast: Forecast, beds: [Bed], count: NightCount) -> Common? {
+  common_for(forecast, count, group_places(histories(beds)).size)
+}
 
-// `group` has the places of beds with one history, from the most tender to the hardiest.
-fn plan_group(common: Common, beds: [Bed], group: [Int], now: Minute) -> List<Plan> {
+// Beds with the same readings and the same water have the same nights, as all do before sunset.
+type History = ([Reading], Bool, Minute)
+
+fn histories(beds: [Bed]) -> List<History> {
+  beds.map(bed => (bed.readings[..], bed.water_on() is none, bed.water_on() else 0))
+}
+
+fn group_places(histories: [History]) -> List<List<Int>> {
+  claim every group in result {
+    every place in group { 0 <= place < histories.size }
+  }
+
+  claim every group in result {
+    every place in group { histories[place] == histories[group[0]] }
+  }
+
+  places = List.filled_by(histories.size, place => place).sorted_by(place => histories[place])
+  places.chunks_by(place => histories[place]).map(group => copy group)
+}
+
+spec fn are_plans_for(planned: [(Int, Plan)], beds: [Bed], common: Common, now: Minute) -> Bool {
+  every (place, plan) in planned {
+    0 <= place < beds.size and is_plan_for(plan, beds[place], common.forecast, common, now)
+  }
+}
+
+// `group` has the places of beds with one history. Returns each place with its plan.
+fn plan_group(common: Common, beds: [Bed], group: [Int], now: Minute) -> List<(Int, Plan)> {
+  spec has_one_history = every place in group {
+    0 <= place < beds.size
+      and 0 <= group[0] < beds.size
+      and beds[place].readings == beds[group[0]].readings
+      and beds[place].water_on() == beds[group[0]].water_on()
+  }
+
+  claim if has_one_history { are_plans_for(result, beds, common, now) }
+
   var future = Future.after(common, beds[group[0]].readings, beds[group[0]].water_on())
-  outlooks = future.outlooks(group.map(place => Danger(beds[place].damage + margin)))
-  List.filled_by(group.size, index => {
-    bed = beds[group[index]]
-    plan_from(bed, outlooks[index], now, start => {
-      watering_in(edit future, common.forecast, bed, start)
-    })
-  })
+    else panic("a file's readings are all inside its watch")
+  spec begun = future
+  tender_first = group.sorted_by(place => -beds[place].damage.units)
+  outlooks = future.outlooks(tender_first.map(place => Danger(beds[place].damage + margin)))
+  spec until = future.minute()
+  var planned = List<(Int, Plan)>()
+  for index, place in tender_first {
+    invariant identical(future.course, begun.course)
+    invariant if has_one_history { are_plans_for(planned, beds, common, now) }
+
+    plan = plan_from(common.forecast, beds[place], outlooks[index], edit future, now)
+    prove follows_course(plan, beds[place], common.forecast, begun.course, until, now)
+    prove if has_one_history { is_plan_for(plan, beds[place], common.forecast, common, now) } by {
+      prove group.has(place)
+      prove identical(beds[place].readings, beds[group[0]].readings)
+    }
+
+    planned.push((place, plan))
+  }
+
+  planned
 }
 
 fn plan_from(
+  forecast: Forecast,
   bed: Bed,
   outlook: Outlook,
+  edit future: Future,
   now: Minute,
-  watering_from: fn(Minute) -> Watering,
 ) -> Plan {
   // A bed that reads as cold as its buds can stand is never told to wait.
   claim if bed.reads_at_most(bed.damage)
@@ -58,13 +125,21 @@ fn plan_from(
   // The rules of `start_minute` and `next_check` hold for the plan.
   claim result.start == start_minute(bed, outlook.danger_at)
   claim result.check == next_check(bed, outlook, result.start, now)
+  claim is_check_for(result.check, bed, outlook.unmatched, result.start, now)
+
+  claim identical(future.course, old future.course)
+  claim every until: Minute {
+    if outlook.is_of(future.course, bed.damage + 2, until) {
+      follows_course(result, bed, forecast, future.course, until, now)
+    }
+  }
 
   start = start_minute(bed, outlook.danger_at)
   running_from: Minute? = bed.started else start.map(at => max(at, now))
   Plan {
     start,
     check: next_check(bed, outlook, start, now),
-    watering: running_from.map(at => watering_from(at)),
+    watering: running_from.map(at => watering_in(edit future, forecast, bed, at)),
     likely_low: outlook.likely_low,
     cold_low: outlook.cold_low,
   }

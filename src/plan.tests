@@ -114,3 +114,14 @@ test "raising a bed's damage temperature never delays its start, or takes it awa
     expect plan_beds(forecast, [tender], 32, 0)[0].start is some(new_start) and new_start <= start
   }
 }
+
+// The proofs leave this to tests: that storing the luck, as many beds do, changes no plan.
+test "a bed gets the same plan among many others as it does alone" (_run: u16) {
+  forecast = any_forecast()
+  beds = any_marsh(forecast)
+  others = List.filled_by(16, minute => Bed { ..north, started: minute })
+  now = Sim.below(forecast.last_minute() + 1)
+  trace((forecast, beds, now))
+  expect plan_beds(forecast, others + beds, 16, now)[others.size..]
+    == beds.map(bed => plan_beds(forecast, [bed], 16, now)[0])
+}

@@ -1,0 +1,105 @@
+// What's proved of each bed's plan. These are only for claims, and have their own copy of each
+// number, so that one slip can't change both them and the code.
+import ./bed { Bed }
+import ./check { Check }
+import ./course { Course }
+import ./evidence { are_unmatched, in_time_order }
+import ./nights { Common }
+import ./outlook { Future }
+import ./plan { Plan }
+import ./units { Forecast, Minute, Reading }
+
+// Whether this is the plan that the bed's own readings, water and damage temperature call for.
+pub spec fn is_plan_for(
+  plan: Plan,
+  bed: Bed,
+  forecast: Forecast,
+  common: Common,
+  now: Minute,
+) -> Bool {
+  opaque
+  future = Future.after(common, bed.readings, bed.water_on()) else return false
+  are_unmatched(future.unmatched, common, in_time_order(bed.readings), bed.water_on())
+    and future.starts_from(bed.readings)
+    and follows_course(plan, bed, forecast, future.course, future.past_lows().minute(), now)
+    and is_check_for(plan.check, bed, future.unmatched, plan.start, now)
+}
+
+// `until` is the minute at which the search for lows stops.
+pub spec fn follows_course(
+  plan: Plan,
+  bed: Bed,
+  forecast: Forecast,
+  course: Course,
+  until: Minute,
+  now: Minute,
+) -> Bool {
+  opaque
+  is_start_for(plan.start, bed, course, until)
+    and is_watering_for(plan, bed, forecast, course, now)
+    and course.is_cold_low(plan.cold_low, until)
+    and course.is_likely_low(plan.likely_low, until)
+}
+
+// Whether the water has to be on by this minute. Either the cold curve is within 2°F of damage a
+// minute later, or the latest reading was taken then and is already that cold.
+spec fn needs_water_by(minute: Minute, bed: Bed, course: Course, until: Minute) -> Bool {
+  is_latest = every reading in bed.readings { reading.minute <= minute }
+  reads_cold = any reading in bed.readings {
+    reading.minute == minute and reading.temperature <= bed.damage + 2
+  }
+
+  (is_latest and reads_cold)
+    or (course.from <= minute + 1 <= until and course.cold_is_down_to(bed.damage + 2, minute + 1))
+}
+
+// A start is the last whole minute that leaves the pump its full startup time before water is
+// needed.
+pub spec fn is_start_for(start: Minute?, bed: Bed, course: Course, until: Minute) -> Bool {
+  is_in_time = every due: Minute {
+    if needs_water_by(due, bed, course, until) {
+      start is some(at) and 60 * at + bed.startup <= 60 * due
+    }
+  }
+
+  minute = start else return is_in_time
+  is_in_time and needs_water_by(minute + bed.startup.ceil_div(60), bed, course, until)
+}
+
+// Water is counted from when the pump was started. If it's off, that's from its start, or from now
+// if that has passed.
+spec fn is_watering_for(
+  plan: Plan,
+  bed: Bed,
+  forecast: Forecast,
+  course: Course,
+  now: Minute,
+) -> Bool {
+  watering = plan.watering else return bed.started is none and plan.start is none
+  if bed.started is some(started) { return watering.is_for(course, forecast, bed, started) }
+  plan.start is some(start) and watering.is_for(course, forecast, bed, max(start, now))
+}
+
+// After sunset, a bed with no reading counts too.
+pub spec fn is_stale(bed: Bed, now: Minute) -> Bool {
+  now >= 0 and every reading in bed.readings { now - reading.minute >= 60 }
+}
+
+pub spec fn is_check_for(
+  check: Check,
+  bed: Bed,
+  unmatched: [Reading],
+  start: Minute?,
+  now: Minute,
+) -> Bool {
+  match check {
+    :now(:unmatched(reading)) => unmatched.has(reading)
+    :now(_) => unmatched.is_empty() and every reading in bed.readings { now - reading.minute >= 10 }
+    :at(minute) => {
+      sleeps_past_start = start is some(at) and now < at < minute
+      is_fresh_until_then = minute <= 0
+        or any reading in bed.readings { minute <= reading.minute + 60 }
+      unmatched.is_empty() and minute > now and is_fresh_until_then and not sleeps_past_start
+    }
+  }
+}
