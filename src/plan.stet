@@ -5,7 +5,7 @@ import ./check { Check, next_check }
 import ./course { Danger }
 import ./nights { Common, NightCount }
 import ./outlook { Future, Outlook, common_for }
-import ./rules { follows_course, is_check_for, is_plan_for }
+import ./rules { follows_course, is_check_for, is_plan_for, tender_plans_start_no_later }
 import ./start { margin, start_minute }
 import ./units { Degrees, Forecast, Minute, Reading }
 import ./water { Watering, watering_in }
@@ -41,6 +41,43 @@ pub fn plan_beds(forecast: Forecast, beds: [Bed], count: NightCount, now: Minute
   }
 
   plans.map(plan => plan else panic("each bed is in a group"))
+}
+
+// This covers the simulation too, whatever it computes. The other beds' damage temperatures may
+// change as well, in either direction.
+pub proof fn raising_damage_never_delays_a_start(
+  forecast: Forecast,
+  beds: [Bed],
+  changed: [Bed],
+  place: Size,
+  count: NightCount,
+  now: Minute,
+) {
+  require place < beds.size, changed.size == beds.size, changed[place].damage >= beds[place].damage
+  require every at, bed in beds { changed[at] == Bed { ..bed, damage: changed[at].damage } }
+
+  claim if plan_beds(forecast, beds, count, now) returns before
+      and plan_beds(forecast, changed, count, now) returns after
+      and before[place].start is some(start) {
+    after[place].start is some(new_start) and new_start <= start
+  } by {
+    prove identical(histories(changed), histories(beds))
+    prove identical(changed[place].readings, beds[place].readings)
+    prove changed[place].water_on() == beds[place].water_on()
+    prove identical(common_to(forecast, changed, count), common_to(forecast, beds, count))
+    if common_to(forecast, beds, count) is some(common)
+        and Future.after(common, beds[place].readings, beds[place].water_on()) is some(future) {
+      tender_plans_start_no_later(
+        plan_beds(forecast, beds, count, now)[place],
+        plan_beds(forecast, changed, count, now)[place],
+        beds[place],
+        changed[place],
+        forecast,
+        future,
+        now,
+      )
+    }
+  }
 }
 
 // Only claims use this.

@@ -2,7 +2,7 @@
 // number, so that one slip can't change both them and the code.
 import ./bed { Bed }
 import ./check { Check }
-import ./course { Course }
+import ./course { Course, higher_dangers_come_first }
 import ./evidence { are_unmatched, in_time_order }
 import ./nights { Common }
 import ./outlook { Future }
@@ -51,6 +51,16 @@ spec fn needs_water_by(minute: Minute, bed: Bed, course: Course, until: Minute) 
 
   (is_latest and reads_cold)
     or (course.from <= minute + 1 <= until and course.cold_is_down_to(bed.damage + 2, minute + 1))
+}
+
+proof fn tender_buds_need_water_too(hardy: Bed, tender: Bed, course: Course, until: Minute) {
+  require tender.readings == hardy.readings, tender.damage >= hardy.damage
+
+  claim every due: Minute {
+    if needs_water_by(due, hardy, course, until) { needs_water_by(due, tender, course, until) }
+  } by {
+    higher_dangers_come_first(course, hardy.damage + 2, tender.damage + 2, due + 1)
+  }
 }
 
 // A start is the last whole minute that leaves the pump its full startup time before water is
@@ -102,4 +112,26 @@ pub spec fn is_check_for(
       unmatched.is_empty() and minute > now and is_fresh_until_then and not sleeps_past_start
     }
   }
+}
+
+pub proof fn tender_plans_start_no_later(
+  before: Plan,
+  after: Plan,
+  hardy: Bed,
+  tender: Bed,
+  forecast: Forecast,
+  future: Future,
+  now: Minute,
+) {
+  spec until = future.past_lows().minute()
+
+  require tender == Bed { ..hardy, damage: tender.damage }, tender.damage >= hardy.damage
+
+  claim if follows_course(before, hardy, forecast, future.course, until, now)
+      and follows_course(after, tender, forecast, future.course, until, now)
+      and before.start is some(start) {
+    after.start is some(new_start) and new_start <= start
+  }
+
+  tender_buds_need_water_too(hardy, tender, future.course, until)
 }
