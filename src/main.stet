@@ -6,7 +6,8 @@ import ./entries { Mistake }
 import ./night_file { Now, Watch, read_watch }
 import ./nights { NightCount }
 import ./plan { plan_beds }
-import ./report { Report, report, watch_is_over }
+import ./report { Report, asks, report, watch_is_over }
+import ./rules { is_stale }
 import ./wall_clock { BadTime }
 
 // Tells a frost watcher when to check each cranberry bed, and when to start its pump.
@@ -34,6 +35,27 @@ fn load(options: Options) -> Watch {
 }
 
 fn advise(watch: Watch, count: NightCount) -> Report {
+  spec is_over = watch.now > watch.forecast.sunrise + 180
+  claim if is_over {
+    result.needs_action and result.text.starts_with("CHECK NOW")
+  } else {
+    result.tells_of(watch, plan_beds(watch.forecast, watch.beds, count, watch.now))
+  }
+
+  // Whatever the simulation says, nobody is left to sleep on a stale reading, or while a bed is as
+  // cold as its buds can stand and its pump is off.
+  claim is_over or every bed in watch.beds {
+    if is_stale(bed, watch.now) { result.needs_action and asks(result.text, "CHECK NOW", bed) }
+  }
+
+  claim is_over or every bed in watch.beds {
+    if bed.started is none
+        and bed.reads_at_most(bed.damage)
+        and (every reading in bed.readings { reading.minute <= watch.now }) {
+      result.needs_action and asks(result.text, "START NOW", bed)
+    }
+  }
+
   if watch.now > watch.forecast.last_minute() { return watch_is_over(watch) }
   report(watch, plan_beds(watch.forecast, watch.beds, count, watch.now))
 }
@@ -43,6 +65,20 @@ fn stop(exit: Exit, message: Str) -> u8 {
 }
 
 fn main() -> u8 {
+  // A file that can be read gets advice, and one that can't gets exit code 2.
+  claim after load returned _ { advise returned _ }
+  claim before advise(given, _) { last load returned loaded and identical(given, loaded) }
+  claim if load failed _ { result == 2 and io.printed() == "" }
+
+  // All of the advice is printed, and the exit code says whether to act, or that output was lost.
+  claim every advise returned advised {
+    if io.write_stdout failed _ {
+      result == 3
+    } else {
+      io.printed() == advised.text and result == Int(advised.needs_action)
+    }
+  }
+
   options = cli.read<Options>("sprinklers") catch e { return cli.report(e) }
   watch = load(options) catch e {
     return stop(:bad_input, match e {

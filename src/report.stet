@@ -11,6 +11,8 @@ pub data Report { text: Text, needs_action: Bool }
 
 // An old night's plan could say that all is well tonight, so it isn't shown.
 pub fn watch_is_over(watch: Watch) -> Report {
+  claim result.needs_action, result.text.starts_with("CHECK NOW")
+
   last = watch.forecast.last_minute()
   ended = "{watch.clock.show(last)} on {watch.clock.show_date(last)}"
   text =
@@ -18,18 +20,76 @@ pub fn watch_is_over(watch: Watch) -> Report {
   Report { text, needs_action: true }
 }
 
+pub spec fn is_start_due(bed: Bed, plan: Plan, now: Minute) -> Bool {
+  bed.started is none and plan.start is some(start) and start <= now
+}
+
+// Whether this report has a line for each start and check that's due, and needs action just when
+// there is one.
+pub spec fn Report.tells_of(self, watch: Watch, plans: [Plan]) -> Bool {
+  if plans.size != watch.beds.size { return false }
+
+  is_any_due = any index, plan in plans {
+    is_start_due(watch.beds[index], plan, watch.now) or plan.check is :now(_)
+  }
+
+  @needs_action == is_any_due and every index, plan in plans {
+    bed = watch.beds[index]
+    (if is_start_due(bed, plan, watch.now) { asks(@text, "START NOW", bed) })
+      and (if plan.check is :now(_) { asks(@text, "CHECK NOW", bed) })
+  }
+}
+
+// Whether a line begins with this action and the bed's name, as in "START NOW  North: ".
+pub spec fn asks(text: [u8], action: [u8], bed: Bed) -> Bool {
+  opaque
+  shown_name(bed) is some(name) and text.contains("\n" + action + "  " + name + ": ")
+}
+
+// Only claims use this.
+fn shown_name(bed: Bed) -> Text? { printf.replace_control_chars(bed.name) }
+
 // `plans` has one for each of the watch's beds.
 pub fn report(watch: Watch, plans: [Plan]) -> Report {
   require plans.size == watch.beds.size
 
+  claim result.tells_of(watch, plans)
+
   actions = urgent_actions(watch, plans)
-  var paragraphs: List<Text> = [
-    "{watch.clock.show_date(watch.now)}, {watch.clock.show(watch.now)}\n",
-  ]
-  if not actions.is_empty() { paragraphs.push(as_lines(actions)) }
-  paragraphs.push(bed_table(watch, plans))
-  paragraphs.push(as_lines(summary(watch, plans)))
-  Report { text: paragraphs.join("\n"), needs_action: not actions.is_empty() }
+  heading = "{watch.clock.show_date(watch.now)}, {watch.clock.show(watch.now)}\n"
+  gap = if actions.is_empty() { "" } else { "\n" }
+  details = "{gap}\n{bed_table(watch, plans)}\n{as_lines(summary(watch, plans))}"
+  text = "{heading}{actions}{details}"
+  prove every index in 0..plans.size { keeps_requests(actions, text, watch.beds[index]) } by {
+    requests_are_kept(heading, actions, details, watch.beds[index])
+  }
+
+  prove every index, plan in plans {
+    if is_start_due(watch.beds[index], plan, watch.now) {
+      asks(actions, "START NOW", watch.beds[index])
+    }
+  }
+
+  prove every index, plan in plans {
+    if is_start_due(watch.beds[index], plan, watch.now) {
+      asks(text, "START NOW", watch.beds[index])
+    }
+  }
+
+  prove every index, plan in plans {
+    if plan.check is :now(_) { asks(text, "CHECK NOW", watch.beds[index]) }
+  }
+
+  Report { text, needs_action: not actions.is_empty() }
+}
+
+spec fn keeps_requests(part: [u8], whole: [u8], bed: Bed) -> Bool {
+  (if asks(part, "START NOW", bed) { asks(whole, "START NOW", bed) })
+    and (if asks(part, "CHECK NOW", bed) { asks(whole, "CHECK NOW", bed) })
+}
+
+proof fn requests_are_kept(heading: [u8], actions: [u8], details: [u8], bed: Bed) {
+  claim keeps_requests(actions, heading + actions + details, bed)
 }
 
 fn as_lines(lines: [Text]) -> Text {
@@ -40,18 +100,59 @@ fn start_to_make(bed: Bed, plan: Plan) -> Minute? {
   if bed.started is none { plan.start } else { none }
 }
 
-fn urgent_actions(watch: Watch, plans: [Plan]) -> List<Text> {
-  var starts = List<Text>(), checks = List<Text>()
+// A newline comes before each line.
+fn urgent_actions(watch: Watch, plans: [Plan]) -> Text {
+  require plans.size == watch.beds.size
+
+  claim result.is_empty() == every index, plan in plans {
+    not is_start_due(watch.beds[index], plan, watch.now) and plan.check is :at(_)
+  }
+
+  claim every index, plan in plans {
+    if is_start_due(watch.beds[index], plan, watch.now) {
+      asks(result, "START NOW", watch.beds[index])
+    }
+  }
+
+  claim every index, plan in plans {
+    if plan.check is :now(_) { asks(result, "CHECK NOW", watch.beds[index]) }
+  }
+
+  var starts = "", checks = ""
   for index, plan in plans {
-    name = watch.beds[index].name
-    if start_to_make(watch.beds[index], plan) is some(start) and start <= watch.now {
-      starts.push("START NOW  {name}: its start was due at {watch.clock.show(start)}.")
+    invariant starts.is_empty()
+      == every done in 0..index { not is_start_due(watch.beds[done], plans[done], watch.now) }
+    invariant checks.is_empty() == every done in 0..index { plans[done].check is :at(_) }
+    invariant every done in 0..index {
+      if is_start_due(watch.beds[done], plans[done], watch.now) {
+        asks(starts, "START NOW", watch.beds[done])
+      }
     }
 
-    if plan.check is :now(reason) { checks.push("CHECK NOW  {name}: {explain(watch, reason)}.") }
+    invariant every done in 0..index {
+      if plans[done].check is :now(_) { asks(checks, "CHECK NOW", watch.beds[done]) }
+    }
+
+    bed = watch.beds[index]
+    if start_to_make(bed, plan) is some(start) and start <= watch.now {
+      add_action(edit starts, "START NOW", bed, "its start was due at {watch.clock.show(start)}")
+    }
+
+    if plan.check is :now(reason) {
+      add_action(edit checks, "CHECK NOW", bed, explain(watch, reason))
+    }
   }
 
   starts + checks
+}
+
+fn add_action(edit lines: Text, action: Str, bed: Bed, reason: Str) {
+  claim asks(lines, action, bed), not lines.is_empty()
+  claim (old lines).is_prefix_of(lines)
+
+  lines.add("\n{action}  {printf.replace_control_chars(bed.name)}: ")
+  prove asks(lines, action, bed)
+  lines.add("{printf.replace_control_chars(reason)}.")
 }
 
 fn explain(watch: Watch, reason: Reason) -> Text {

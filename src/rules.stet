@@ -22,6 +22,7 @@ pub spec fn is_plan_for(
   are_unmatched(future.unmatched, common, in_time_order(bed.readings), bed.water_on())
     and future.starts_from(bed.readings)
     and follows_course(plan, bed, forecast, future.course, future.past_lows().minute(), now)
+    and starts_now_if_freezing(plan.start, bed, now)
     and is_check_for(plan.check, bed, future.unmatched, plan.start, now)
 }
 
@@ -74,6 +75,13 @@ pub spec fn is_start_for(start: Minute?, bed: Bed, course: Course, until: Minute
 
   minute = start else return is_in_time
   is_in_time and needs_water_by(minute + bed.startup.ceil_div(60), bed, course, until)
+}
+
+// A bed that reads as cold as its buds can stand is never told to wait.
+pub spec fn starts_now_if_freezing(start: Minute?, bed: Bed, now: Minute) -> Bool {
+  if bed.reads_at_most(bed.damage) and every reading in bed.readings { reading.minute <= now } {
+    start is some(minute) and minute <= now
+  }
 }
 
 // Water is counted from when the pump was started. If it's off, that's from its start, or from now
