@@ -14,8 +14,19 @@ pub data Watch { clock: WallClock, now: Minute, forecast: Forecast, beds: List<B
 // The time to plan from: the machine's, or one that the watcher gave as HH:MM.
 pub type Now = actual(Moment) | given(Text)
 
+// Whether each reading is inside the watch, and no reading or start is still to come.
+spec fn Watch.has_possible_times(self) -> Bool {
+  every bed in @beds {
+    (bed.started else @now) <= @now and every reading in bed.readings {
+      0 <= reading.minute <= min(@now, @forecast.sunrise + 180)
+    }
+  }
+}
+
 // Fails with a Mistake, or with a BadTime if the time that was given is at fault.
 pub fn read_watch(text: Str, local: Zone, at: Now) -> Watch {
+  claim if succeeds { result.has_possible_times() }
+
   lines = read_entries(text, :setup)
   clock = read_clock(lines, local)
   now = clock.minute_at(match at {
@@ -41,6 +52,8 @@ pub fn read_watch(text: Str, local: Zone, at: Now) -> Watch {
 
   var known = Known { places }
   for_each_entry(text, :log, entry => {
+    invariant watch.has_possible_times()
+
     if entry.key is :reading { watch.add_reading(entry, edit known) }
     if entry.key is :started { watch.add_start(entry, edit known) }
   })
