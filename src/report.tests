@@ -60,3 +60,60 @@ test "water is added up, and marked if a bed hasn't thawed by the end" {
   text = report_for(north, south).text
   expect text.contains("08:25+   1,000+\n") and text.ends_with("at least 1,300 gallons\n")
 }
+
+// These are near 23:00, so that some have passed and some tie.
+type Soon = Minute where 183 <= it <= 189
+data Times { start: Soon?, check: Soon, is_running: Bool }
+
+test "the table and the summary never show a later time than the plans have" (all: List<Times>) {
+  var watch = read_watch(north_file, eastern(), :given("23:00"))
+  watch.beds = List.filled_by(all.size, index => {
+    Bed {
+      ..samples.north,
+      name: "b{index}",
+      started: if all[index].is_running { 100 } else { none },
+    }
+  })
+
+  plans = all.map(times => {
+    Plan {
+      ..quiet,
+      start: times.start,
+      check: if times.check > 185 { :at(times.check) } else { :now(:due) },
+    }
+  })
+
+  lines = report(watch, plans).text.lines().map(line => line.words().list().join(" "))
+  for index, times in all {
+    start: Text = if times.is_running { "running" } else { times.start.map(cell_for) else "none" }
+    expect lines.any(line => line.starts_with("b{index} {start} {cell_for(times.check)} "))
+  }
+
+  starts = all.map(times => if times.is_running { none } else { times.start })
+  expect lines.has("Next start: {first_of(starts)}")
+  expect lines.has("Next check: {first_of(all.map(times => some(times.check)))}")
+
+  // That each line which is due is there is proved, but not that there's no other.
+  expect lines.count(line => line.starts_with("START NOW"))
+    == starts.count(start => (start else 186) <= 185)
+  expect lines.count(line => line.starts_with("CHECK NOW"))
+    == all.count(times => times.check <= 185)
+}
+
+fn cell_for(minute: Soon) -> Text {
+  if minute <= 185 { "NOW" } else { "23:0{minute - 185}" }
+}
+
+fn first_of(minutes: [Soon?]) -> Text {
+  for wait in 0..=4 {
+    var names = List<Text>()
+    for index, minute in minutes {
+      if minute is some(at) and at <= 185 + wait { names.push("b{index}") }
+    }
+
+    when: Text = if wait == 0 { "now" } else { "23:0{wait}, in {wait} min" }
+    if not names.is_empty() { return "{when} ({names.join(", ")})" }
+  }
+
+  "none expected"
+}
