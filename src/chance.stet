@@ -90,5 +90,10 @@ pub inline fn Sky.new_wind(self, dice: u32) -> F32 { @wind.at(level(dice)) }
 pub inline fn nudge(dice: u32) -> u16 { u16(dice >> 20) }
 
 pub inline fn next_stray_heat(stray_heat: F32, nudge: u16) -> F32 {
+  // src/morning.stet relies on this.
+  claim if nudge < 4096 and stray_heat.abs() <= 1000.0 {
+    result >= min(stray_heat, 0.0) - largest_nudge - 0.001
+  }
+
   stray_heat * stray_heat_kept + (fraction(nudge) - 0.5) * stray_heat_step
 }

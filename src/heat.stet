@@ -47,8 +47,7 @@ pub data Hour {
   spray: F32 = 0.0,
 }
 
-// The air cools quickly at first and then slowly, as in Parton and Logan's model. src/morning.stet
-// relies on how the hours go after sunrise.
+// The air cools quickly at first and then slowly, as in Parton and Logan's model.
 pub fn Hour.at(minute: Int, sunrise: Int) -> Hour {
   require sunrise > 0
 

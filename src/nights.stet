@@ -169,14 +169,7 @@ pub fn Nights.pass(edit self, common: Common, until: Minute, is_sprinkled: Bool 
 pub fn Nights.count_at_risk(self, common: Common, lows: [Row], floor: Degrees) -> Int {
   require common.forecast.sunrise <= @minute < common.forecast.last_minute()
 
-  steps = common.steps[@minute..]
-  morning = Morning {
-    sky: Sky.of(common.forecast),
-    first: steps[0].hour,
-    last: steps[steps.size - 1].hour,
-    minutes: steps.size - 1,
-  }
-
+  morning = Morning.of(Sky.of(common.forecast), common.steps[@minute..]) else return @count()
   morning.count_at_risk(@blocks, lows, celsius(floor))
 }
 
