@@ -125,3 +125,22 @@ test "a bed gets the same plan among many others as it does alone" (_run: u16) {
   expect plan_beds(forecast, others + beds, 16, now)[others.size..]
     == beds.map(bed => plan_beds(forecast, [bed], 16, now)[0])
 }
+
+test "on any night, a reading that's warmer than every night is reported, and delays no start" (
+  _run: u16,
+) {
+  forecast = any_forecast()
+  bed = Bed { ..any_bed(forecast), started: none }
+  slip = Reading { minute: Sim.below(forecast.sunrise), temperature: 100 }
+
+  // On a wild night, that could be true.
+  if max(forecast.sunset_air, forecast.lowest_air.high) > 70 { return }
+
+  with_slip = Bed { ..bed, readings: bed.readings + [slip] }
+  trace((forecast, with_slip))
+  plans = plan_beds(forecast, [bed, with_slip], 32, forecast.last_minute())
+  expect plans[1].check is :now(:unmatched(_))
+  if plans[0].start is some(start) {
+    expect plans[1].start is some(new_start) and new_start <= start
+  }
+}
