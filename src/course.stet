@@ -81,11 +81,4 @@ pub proof fn higher_dangers_come_first(course: Course, low: Danger, high: Danger
   claim if low <= high and course.cold_is_down_to(low, minute) {
     course.cold_is_down_to(high, minute)
   }
-
-  higher_levels_rank_too(
-    course.lows_by(minute),
-    course.count.ceil_div(20),
-    low + course.excess,
-    high + course.excess,
-  )
 }

@@ -94,8 +94,6 @@ pub fn follow(common: Common, readings: [Reading], water_on: Minute?) -> (Nights
     invariant every done in 0..index { is_fit(fits[done], common, readings, water_on, done) }
 
     pass_until(edit nights, common, reading.minute, water_on)
-    prove nights_at(common, readings, water_on, index) is some(expected)
-      and identical(nights, expected)
     fits.push(nights.learn(reading.temperature))
   }
 

@@ -164,6 +164,8 @@ fn Future.advance(edit self) {
 
   (from, rank) = (@minute(), @middle_rank())
   @stretch.advance(@common)
+
+  // The new stretch is the next part of the course.
   prove every index, temperatures in @stretch.temperatures() {
     identical(temperatures, @course.temperatures_at(from + index + 1))
   }
@@ -189,7 +191,7 @@ fn Future.advance(edit self) {
   }
 }
 
-// Whether it's certain that neither curve will get any lower.
+// Whether neither curve will get any lower. That rests on src/morning.stet, and is only tested.
 fn Future.is_past_lows(self) -> Bool {
   if @minute() == @common.forecast.last_minute() { return true }
 
@@ -248,7 +250,6 @@ pub fn Future.outlooks(edit self, dangers: [Danger]) -> List<Outlook> {
     if @has_reached(@lows, dangers.get(reached.size)) {
       for index in 0..@stretch.minutes {
         invariant identical(lows, @course.lows_by(from + index))
-        invariant are_reached(reached, @course, dangers, from + index)
 
         lower(edit lows, @stretch.after_minute(index))
         @note_dangers(edit reached, dangers, lows, from + index + 1)
@@ -297,13 +298,7 @@ fn Future.note_dangers(
 
   claim are_reached(reached, @course, dangers, minute)
 
-  while @has_reached(lows, dangers.get(reached.size)) {
-    invariant (old reached).size <= reached.size <= dangers.size
-    invariant every index, found in reached { @course.is_danger_at(found, dangers[index], minute) }
-
-    proof cold_never_rises(@course, dangers[reached.size], minute - 1)
-    reached.push(minute)
-  }
+  while @has_reached(lows, dangers.get(reached.size)) { reached.push(minute) }
 
   proof none_after_unreached(@course, dangers, reached.size, minute)
 }

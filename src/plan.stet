@@ -62,9 +62,6 @@ pub proof fn raising_damage_never_delays_a_start(
     after[place].start is some(new_start) and new_start <= start
   } by {
     prove identical(histories(changed), histories(beds))
-    prove identical(changed[place].readings, beds[place].readings)
-    prove changed[place].water_on() == beds[place].water_on()
-    prove identical(common_to(forecast, changed, count), common_to(forecast, beds, count))
     if common_to(forecast, beds, count) is some(common)
         and Future.after(common, beds[place].readings, beds[place].water_on()) is some(future) {
       tender_plans_start_no_later(

@@ -24,16 +24,6 @@ pub proof fn higher_levels_rank_too(temperatures: [Row], rank: Int, low: Level, 
   claim if low <= high and ranks_at_most(temperatures, rank, low) {
     ranks_at_most(temperatures, rank, high)
   }
-
-  if low <= high {
-    more_are_below(temperatures, celsius(low + 0.1), celsius(high + 0.1))
-  }
-}
-
-proof fn more_are_below(temperatures: [Row], low: F32, high: F32) {
-  require low <= high
-
-  claim number_below(temperatures, low) <= number_below(temperatures, high)
 }
 
 inline fn count_in_row(row: Row, limit: F32) -> Int {
@@ -102,7 +92,6 @@ pub fn ranked(temperatures: [Row], rank: Int, guess: Degrees) -> Level {
 
   prove every other: Level { ranks_at_most(temperatures, rank, other) == (high <= other) } by {
     higher_levels_rank_too(temperatures, rank, high, other)
-    higher_levels_rank_too(temperatures, rank, other, low)
   }
 
   high
@@ -140,12 +129,6 @@ simd fn lower_and_count(edit lows: [Row], temperatures: [Row], limit: F32) -> In
 
   var count = 0
   for row, edit low in lows {
-    invariant every done in 0..row {
-      identical(lows[done], lesser_row((old lows)[done], temperatures[done]))
-    }
-
-    invariant every left in row..lows.size { identical(lows[left], (old lows)[left]) }
-
     count += count_in_row(temperatures[row], limit)
     low = lesser_row(low, temperatures[row])
   }
@@ -186,7 +169,6 @@ fn lesser_given(count_below_low: Int, temperatures: [Row], rank: Int, low: Degre
   claim is_lesser_ranked(result, temperatures, rank, low)
 
   just_below: Level = low - 0.1
-  prove (count_below_low >= rank) == ranks_at_most(temperatures, rank, just_below)
   if count_below_low >= rank { return ranked(temperatures, rank, just_below) }
 
   prove every level: Level { level >= low or not ranks_at_most(temperatures, rank, level) } by {

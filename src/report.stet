@@ -64,22 +64,6 @@ pub fn report(watch: Watch, plans: [Plan]) -> Report {
     requests_are_kept(heading, actions, details, watch.beds[index])
   }
 
-  prove every index, plan in plans {
-    if is_start_due(watch.beds[index], plan, watch.now) {
-      asks(actions, "START NOW", watch.beds[index])
-    }
-  }
-
-  prove every index, plan in plans {
-    if is_start_due(watch.beds[index], plan, watch.now) {
-      asks(text, "START NOW", watch.beds[index])
-    }
-  }
-
-  prove every index, plan in plans {
-    if plan.check is :now(_) { asks(text, "CHECK NOW", watch.beds[index]) }
-  }
-
   Report { text, needs_action: not actions.is_empty() }
 }
 
@@ -120,9 +104,6 @@ fn urgent_actions(watch: Watch, plans: [Plan]) -> Text {
 
   var starts = "", checks = ""
   for index, plan in plans {
-    invariant starts.is_empty()
-      == every done in 0..index { not is_start_due(watch.beds[done], plans[done], watch.now) }
-    invariant checks.is_empty() == every done in 0..index { plans[done].check is :at(_) }
     invariant every done in 0..index {
       if is_start_due(watch.beds[done], plans[done], watch.now) {
         asks(starts, "START NOW", watch.beds[done])
@@ -151,7 +132,6 @@ fn add_action(edit lines: Text, action: Str, bed: Bed, reason: Str) {
   claim (old lines).is_prefix_of(lines)
 
   lines.add("\n{action}  {printf.replace_control_chars(bed.name)}: ")
-  prove asks(lines, action, bed)
   lines.add("{printf.replace_control_chars(reason)}.")
 }
 

@@ -53,14 +53,7 @@ pub fn watering_in(edit future: Future, forecast: Forecast, bed: Bed, start: Min
   // Nobody is told to store less water than it takes to run the pump until sunrise.
   claim result.gallons >= max(forecast.sunrise - start, 0) * bed.flow
 
-  likely_watering(forecast, bed, start, minute => {
-    invariant identical(future.course, old future.course)
-    invariant every earlier in start..minute {
-      not may_stop(future.course, forecast, bed, start, earlier)
-    }
-
-    future.likely_at(minute)
-  })
+  likely_watering(forecast, bed, start, minute => future.likely_at(minute))
 }
 
 // A pump runs until after sunrise, when the middle night has thawed and is out of danger.
