@@ -3,9 +3,9 @@
 // The cold curve is the low that 1 night in 20 has reached by each minute, and the likely curve is
 // the middle night's temperature. src/plain.tests traces both in full. A plan needs only a few
 // points of them, so those are all that's worked out here.
-import ./course { Course, Danger, Excess, cold_never_rises, higher_dangers_come_first }
+import ./course { Course, Danger, Excess, higher_dangers_come_first }
 import ./evidence { are_unmatched, follow, in_time_order, unmatched_among }
-import ./nights { Common, NightCount, Nights }
+import ./nights { Common, NightCount }
 import ./ranks { is_at_most, is_ranked, lesser_ranked, lower, lower_and_rank, ranked }
 import ./rows { Row }
 import ./stretch { Stretch }
