@@ -77,3 +77,15 @@ test "a file needs a bed, and a bed's details come after it" {
   expect mistake_in(forecast) == "0: there's no line such as 'bed North'"
   expect mistake_in("flow 9\n" + north_file) == "1: flow belongs below a bed's line"
 }
+
+test "a time in the wrong half of the day is refused at its line" {
+  october = north_file.replace("05-12", "10-20").replace("19:55", "17:55").replace("05:25", "07:00")
+  (text, line) = each(
+    (october.replace("17:55", "5:55"), 2),
+    (october.replace("07:00", "19:00"), 3),
+    (october + "\nstarted North 12:30", 13),
+  )
+
+  expect read_watch(text, eastern(), :given("00:31")) fails Mistake { line: some(at), .. }
+    and at == line
+}
