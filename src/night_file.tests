@@ -1,3 +1,4 @@
+import sim
 import ./samples { eastern, north, north_file, spring_forecast }
 
 fn watch_in(text: Str) -> Watch { read_watch(text, eastern(), :given("23:00")) }
@@ -88,4 +89,39 @@ test "a time in the wrong half of the day is refused at its line" {
 
   expect read_watch(text, eastern(), :given("00:31")) fails Mistake { line: some(at), .. }
     and at == line
+}
+
+// These take minutes since the midnight that began the evening's date.
+fn on_24_hour_clock(minute: Int) -> Text { "{minute / 60 % 24}:{(minute % 60).zero_pad(2)}" }
+
+fn on_12_hour_clock(minute: Int) -> Text {
+  "{(minute / 60 + 11) % 12 + 1}:{(minute % 60).zero_pad(2)}"
+}
+
+fn file_with(sunset: Str, sunrise: Str, reading: Str, started: Str) -> Text {
+  north_file.replace("sunset 19:55\nsunrise 05:25", "sunset {sunset}\nsunrise {sunrise}")
+    + "\nreading North {reading} 38\nstarted North {started}"
+}
+
+test "in any season, a time on the 12-hour clock is never taken for another" (_run: u16) {
+  sunset = 15 * 60 + Sim.below(9 * 60)
+  sunrise = 26 * 60 + Sim.below(7 * 60)
+  now = sunset + Sim.below(sunrise + 180 - sunset)
+
+  // The log's lines were written within the last two hours.
+  times = [sunset, sunrise, max(now - Sim.below(120), sunset), now - Sim.below(120)]
+  at: Now = :given(on_24_hour_clock(now))
+  var words = times.map(minute => on_24_hour_clock(minute))
+  meant = read_watch(file_with(words[0], words[1], words[2], words[3]), eastern(), at)
+
+  (slip, line) = each((0, 2), (1, 3), (2, 13), (3, 14))
+  words[slip] = on_12_hour_clock(times[slip])
+  text = file_with(words[0], words[1], words[2], words[3])
+  trace((text, at))
+  watch = read_watch(text, eastern(), at) catch Mistake(mistake) {
+    expect mistake.line == line and times[slip] / 60 % 24 is 0 | 13..=23
+    return
+  }
+
+  expect (watch.now, watch.forecast, watch.beds) == (meant.now, meant.forecast, meant.beds)
 }
