@@ -41,6 +41,8 @@
 - Once the watch is over, the file gets only a request to check now, and no plan.
 - Any mistake in the file stops the whole plan. That includes a reading before sunset, a reading or a
   start that's in the future, and a temperature outside -40 to 100°F or finer than a tenth.
+- So that a 12-hour time is never misread, it's also a mistake to have a sunset before noon, a sunrise
+  after it, or a start from 12:00 to 12:59.
 - A time before noon is on the morning after the night's date. One that comes twice when the clocks
   go back is written and shown with its zone, as in 01:30EST.
 - Keys and bed names ignore case. A comment is a line that begins with #, or follows a # that stands

@@ -5,8 +5,8 @@ pub data Mistake { line: Int?, message: Text }
 
 pub table Key | word: Str   | needs: Str                                  | example: Str {
   night       | "night"     | "the evening's date"                        | "2027-05-12"
-  sunset      | "sunset"    | "a time"                                    | "19:55"
-  sunrise     | "sunrise"   | "a time after sunset"                       | "05:25"
+  sunset      | "sunset"    | "an evening time on the 24-hour clock"      | "19:55"
+  sunrise     | "sunrise"   | "a morning time"                            | "05:25"
   air         | "air"       | "°F from -40 to 100, to a tenth"            | "50"
   low         | "low"       | "a range of °F within -40 to 100"           | "36 to 40"
   dew_point   | "dew-point" | "a range of °F within -40 to 100"           | "28 to 32"

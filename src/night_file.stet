@@ -65,7 +65,9 @@ fn read_clock(lines: [Entry], local: Zone) -> WallClock {
   night = only(lines, :night, "the forecast")
   evening = time.Date.parse(night.value) else fail night.bad_value()
   sunset = only(lines, :sunset, "the forecast")
-  WallClock(local, evening, sunset.value) catch e { fail sunset.mistake(e.message) }
+  clock = WallClock(local, evening, sunset.value) catch e { fail sunset.mistake(e.message) }
+  if clock.hour_at(0) < 12 { fail sunset.bad_value() }
+  clock
 }
 
 fn read_minute(entry: Entry, word: Str, clock: WallClock) -> Minute {
@@ -80,7 +82,7 @@ fn read_temperature(entry: Entry, word: Str) -> Temperature {
 fn read_forecast(lines: [Entry], clock: WallClock) -> Forecast {
   dawn = only(lines, :sunrise, "the forecast")
   sunrise = read_minute(dawn, dawn.value, clock)
-  if sunrise <= 0 { fail dawn.bad_value() }
+  if clock.hour_at(sunrise) >= 12 { fail dawn.bad_value() }
 
   air = only(lines, :air, "the forecast")
   low = only(lines, :low, "the forecast")
@@ -178,6 +180,12 @@ fn Watch.add_start(edit self, entry: Entry, edit known: Known) {
   place = known.bed(entry, name)
   minute = known.minute(entry, when, @clock)
   @refuse_future(entry, minute)
+
+  // A start may come before sunset, so this is the one 12-hour time that nothing else would catch.
+  if @clock.hour_at(minute) == 12 {
+    fail entry.mistake("{when} is just after noon. The hour after midnight is 00:00 to 00:59")
+  }
+
   if @beds[place].started is not none { fail entry.mistake("{name} was already started") }
   @beds[place].started = minute
 }

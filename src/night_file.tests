@@ -38,7 +38,7 @@ test "a value that's wrong is refused at its line" {
   (good, bad, line) = each(
     ("2027-05-12", "2027-02-30", 1),
     ("19:55", "7:55pm", 2),
-    ("19:55", "7:55", 3),
+    ("19:55", "7:55", 2),
     ("05:25", "19:55", 3),
     ("air 50", "air 100.1", 4),
     ("36 to 40", "-40.1 to 40", 5),
@@ -66,6 +66,8 @@ test mistake_after {
   "reading North 38"                         => "13: reading needs a bed, a time and °F from -40 to 100, to a tenth, as in 'reading North 21:30 38.2'"
   "reading North 19:55 38"                   => "no mistake"
   "started North 19:40"                      => "no mistake"
+  "started North 13:00"                      => "no mistake"
+  "started North 12:59"                      => "13: 12:59 is just after noon. The hour after midnight is 00:00 to 00:59"
   "started North 23:01"                      => "13: 23:01 on Wed 12 May 2027 is still to come, since it's 23:00 on Wed 12 May 2027"
   "started North 22:00\nstarted North 22:30" => "14: North was already started"
   "bed NORTH"                                => "13: there's already a bed named NORTH"

@@ -50,6 +50,11 @@ pub fn WallClock.minute_at(self, moment: Moment) -> Minute {
   (moment - @sunset).micros().floor_div(60_000_000)
 }
 
+// The hour on the clock at this minute, from 0 to 23.
+pub fn WallClock.hour_at(self, minute: Minute) -> Int {
+  @zone.to_local(@sunset + 1m * minute).time.hour
+}
+
 // Shows a time in the form that `moment_of` reads.
 pub fn WallClock.show(self, minute: Minute) -> Text {
   moment = @sunset + 1m * minute
