@@ -49,6 +49,15 @@ test "a running pump needs no start, but a bed that cools under it needs a check
   })
 }
 
+test "a running pump's check is asked for when its time comes" with scenarios {
+  log = "{north_file}\nreading North 22:30 35\nstarted North 22:35\nreading North 22:50 33.6"
+  with_tool(() => {
+    expect run_at("23:02", log).stdout.contains("Next check:   23:03, in 1 min (North)")
+    due = run_at("23:03", log)
+    expect due.exit_code == 1 and due.stdout.contains("CHECK NOW  North: its next reading is due.")
+  })
+}
+
 test "without --now, the time is the machine's, in its own zone" with scenarios {
   text = north_file.replace("2027-05-12", "2027-02-28") + "\nreading North 03:55 36"
   with_tool(() => {
