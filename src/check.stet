@@ -68,3 +68,21 @@ pub fn next_check(bed: Bed, outlook: Outlook, start: Minute?, now: Minute) -> Ch
   if start is some(at) and at > now { due = min(due, at) }
   if due <= now { :now(:due) } else { :at(due) }
 }
+
+// Running the command again never puts a check off, except to 10 minutes after a reading, or to
+// sunset, which is when the first reading can be taken.
+pub proof fn checks_are_not_put_off(
+  bed: Bed,
+  outlook: Outlook,
+  start: Minute?,
+  now: Minute,
+  later: Minute,
+) {
+  require now <= later, every reading in bed.readings { reading.minute <= now }
+
+  claim if next_check(bed, outlook, start, later) is :at(minute) {
+    next_check(bed, outlook, start, now) is :at(promised)
+      and (minute <= max(promised, 0)
+        or any reading in bed.readings { minute <= reading.minute + 10 })
+  }
+}

@@ -117,7 +117,14 @@ pub spec fn is_check_for(
       sleeps_past_start = start is some(at) and now < at < minute
       is_fresh_until_then = minute <= 0
         or any reading in bed.readings { minute <= reading.minute + 60 }
-      unmatched.is_empty() and minute > now and is_fresh_until_then and not sleeps_past_start
+      skips_start = start is some(at)
+        and max(at, 0) < minute
+        and every reading in bed.readings { reading.minute < at and reading.minute + 10 < minute }
+      unmatched.is_empty()
+        and minute > now
+        and is_fresh_until_then
+        and not sleeps_past_start
+        and not skips_start
     }
   }
 }
