@@ -34,7 +34,9 @@
   above the damage temperature, and otherwise 10.
 - A running pump's start isn't shown, but while it's still ahead, the next check is no later than it.
   That's the last minute at which a failed pump could be started again in time. Once that minute has
-  come, the usual wait applies again.
+  come, the check stays due until there's another reading.
+- Nobody is told to check now within 10 minutes of a reading, unless one is unmatched. A check that
+  was set for a start in those minutes moves to their end when the start comes.
 - Water is counted from the start (from now, if that's overdue and the pump is off) until, after
   sunrise, the middle night is above both 33°F and the damage temperature plus 2°F. It's rounded up to
   100 gallons, and has a + if the watch ends first.

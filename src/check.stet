@@ -16,7 +16,14 @@ fn wait_after(bed: Bed, reading: Reading, outlook: Outlook, start: Minute?) -> I
   if outlook.is_surprising { return shortest_wait }
   if bed.water_on() is some(since) {
     is_protected = since <= reading.minute and reading.temperature > bed.damage
-    return if is_protected { wait_under_sprinklers } else { shortest_wait }
+    if not is_protected { return shortest_wait }
+
+    // The check at a start stays due after that minute, until there's another reading.
+    if start is some(at) and at > reading.minute {
+      return (at - reading.minute).clamp(shortest_wait, wait_under_sprinklers)
+    }
+
+    return wait_under_sprinklers
   }
 
   at = start else return stale_minutes

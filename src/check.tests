@@ -61,6 +61,10 @@ test "a pump that was started early is checked by the time that it had to start"
   expect next_check(running, usual, 117, 100) == :at(117)
   expect next_check(running, usual, 104, 100) == :at(104)
 
-  // Once that time has come, the usual wait applies again.
-  expect next_check(running, usual, 117, 117) == :at(130)
+  // Once that time has come, the check is due, unless the reading is under 10 minutes old.
+  expect next_check(running, usual, 117, each(117, 129)) == :now(:due)
+  expect next_check(running, usual, 104, 104) == :at(110)
+
+  // A reading at that minute is the check.
+  expect next_check(running, usual, 100, 100) == :at(130)
 }
