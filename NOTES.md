@@ -8,6 +8,16 @@
 - **What happens once a pump is running?** SPEC.md doesn't say. The watcher adds a `started` line, and
   later readings are matched against sprinkled nights. The command never says to stop a pump: "Water
   until" is only what the water estimate assumes.
+- **Should a cold bed under a running pump raise an alarm?** It does only if no sprinkled night matches
+  its reading, which is usually below about 30.5°F, and the request then doesn't mention the pump. A
+  matched reading at or below the damage temperature just gets a check in 10 minutes, and exit code 0.
+  A bed that's too near danger for a failed pump to be restarted in time waits the full 30 minutes,
+  though a slightly warmer one is checked sooner.
+- **Should a reading from outside the watch be accepted?** It's refused, and that stops the whole plan.
+  But a check can fall there: at a start before sunset on a cold evening, or just after the watch ends.
+  Accepting it needs a rule for a reading that the simulation doesn't cover.
+- **How early may a file be written?** Any time. So one that's written after midnight with that day's
+  date is a plan for the next night, and says there's nothing to do. A reading in it is refused.
 - **How much risk is acceptable?** Water is due when 1 night in 20 has come within 2°F of the damage
   temperature. A grower should confirm both numbers.
 - **Is the heat model right for these beds?** Its constants are textbook values with wide ranges.
@@ -46,7 +56,8 @@
 - So that a 12-hour time is never misread, it's also a mistake to have a sunset before noon, a sunrise
   after it, or a start from 12:00 to 12:59.
 - A time before noon is on the morning after the night's date. One that comes twice when the clocks
-  go back is written and shown with its zone, as in 01:30EST.
+  go back is written and shown with its zone, as in 01:30EST. If sunrise is at 09:00 or later, the
+  watch's minutes from noon on can't be written.
 - Keys and bed names ignore case. A comment is a line that begins with #, or follows a # that stands
   alone, so "Bog #3" is a name.
 - The same file and time always give the same plan.
