@@ -93,3 +93,109 @@ test "a damaged file is planned or refused, and never panics or hangs" (position
     advise(watch, 16).text.size
   })
 }
+
+// Whole plans, with the usual number of nights.
+const may_forecast = """
+  night 2027-05-12
+  sunset 19:55
+  sunrise 05:25
+  air 52
+  low 37 to 41
+  dew-point 29 to 33
+  cloud 0 to 40
+  wind 0 to 6
+
+  """
+
+fn bed_lines(name: Str, damage: Str = "29.5", startup: Str = "12m") -> Text {
+  "bed {name}\ndamage {damage}\nstartup {startup}\nflow 250\n"
+}
+
+fn evening_log(name: Str) -> Text {
+  "reading {name} 20:00 46.5\nreading {name} 20:55 41.3\nreading {name} 21:45 38.2\n"
+}
+
+fn expect_urgent_plan(text: Str, now: Str, stdout: Str) {
+  expect run_command("- --now {now}", input: text) == CommandResult { exit_code: 1, stdout }
+}
+
+test "a bed that freezes under a running pump sends the watcher to it" with scenarios {
+  text = may_forecast
+    + bed_lines("North", "31")
+    + evening_log("North")
+    + "started North 22:30\nreading North 01:00 30.9"
+  plan = """
+    Thu 13 May 2027, 01:00
+
+    CHECK PUMP  North: it read 30.9°F at 01:00 under the sprinklers.
+
+                           Latest         Damage  Likely  1-in-20  Water   Likely
+    Bed    Start    Check  reading         at °F     low      low  until  gallons
+    North  running  01:10  30.9 at 01:00    31.0    28.1     22.8  06:38  122,000
+
+    Next start:   none expected
+    Next check:   01:10, in 10 min (North)
+    Likely water: 122,000 gallons
+
+    """
+
+  with_tool(() => expect_urgent_plan(text, "01:00", plan))
+}
+
+test "only a latest reading that's cold and under the sprinklers blames a pump" with scenarios {
+  beds = [
+    ("Failed", "27", "12m"),
+    ("Equal", "31", "12m"),
+    ("Above", "31", "12m"),
+    ("Priming", "31", "7m30s"),
+    ("Spraying", "31", "7m"),
+    ("Mended", "31", "12m"),
+    ("Idle", "31", "12m"),
+  ]
+
+  setup =
+    beds.map(((name, damage, startup)) => bed_lines(name, damage, startup) + evening_log(name))
+  log = """
+    started Failed 22:30
+    started Equal 22:30
+    started Above 22:30
+    started Mended 22:30
+    started Priming 00:53
+    started Spraying 00:53
+    reading Mended 00:40 30.9
+    reading Failed 01:00 29.0
+    reading Equal 01:00 31.0
+    reading Above 01:00 31.1
+    reading Priming 01:00 30.5
+    reading Spraying 01:00 30.5
+    reading Mended 01:00 32.0
+    reading Idle 01:00 30.5
+    """
+
+  plan = """
+    Thu 13 May 2027, 01:00
+
+    START NOW  Idle: its start was due at 00:47.
+    CHECK PUMP  Failed: it read 29.0°F at 01:00 under the sprinklers.
+    CHECK PUMP  Equal: it read 31.0°F at 01:00 under the sprinklers.
+    CHECK PUMP  Spraying: it read 30.5°F at 01:00 under the sprinklers.
+    CHECK NOW  Failed: no simulated night matches 29.0°F at 01:00. Correct it, or widen the forecast.
+
+                              Latest         Damage  Likely  1-in-20  Water   Likely
+    Bed       Start    Check  reading         at °F     low      low  until  gallons
+    Failed    running  NOW    29.0 at 01:00    27.0    26.4     21.2  06:43  123,300
+    Equal     running  01:10  31.0 at 01:00    31.0    28.2     23.0  06:37  121,800
+    Above     running  01:30  31.1 at 01:00    31.0    28.3     23.2  06:37  121,800
+    Priming   running  01:10  30.5 at 01:00    31.0    29.5     24.5  06:05   78,000
+    Spraying  running  01:10  30.5 at 01:00    31.0    29.5     24.5  06:05   78,000
+    Mended    running  01:30  32.0 at 01:00    31.0    29.2     23.8  06:34  121,000
+    Idle      NOW      01:10  30.5 at 01:00    31.0    29.5     24.5  06:05   76,300
+
+    Next start:   now (Idle)
+    Next check:   now (Failed)
+    Likely water: 720,200 gallons
+
+    """
+
+  with_tool(() => expect_urgent_plan(may_forecast + setup.join("") + log, "01:00", plan))
+}
