@@ -7,7 +7,7 @@ import ./night_file { Now, Watch, read_watch }
 import ./nights { NightCount }
 import ./plan { plan_beds }
 import ./report { Report, asks, report, watch_is_over }
-import ./rules { is_stale }
+import ./rules { is_priming, is_stale }
 import ./wall_clock { BadTime }
 
 // Tells a frost watcher when to check each cranberry bed, and when to start its pump.
@@ -53,6 +53,15 @@ fn advise(watch: Watch, count: NightCount) -> Report {
         and bed.reads_at_most(bed.damage)
         and (every reading in bed.readings { reading.minute <= watch.now }) {
       result.needs_action and asks(result.text, "START NOW", bed)
+    }
+  }
+
+  // Starting the pump only excuses such a reading if it was taken before the water came on.
+  claim every bed in watch.beds {
+    if bed.reads_at_most(bed.damage)
+        and not is_priming(bed)
+        and (every reading in bed.readings { reading.minute <= watch.now }) {
+      result.needs_action
     }
   }
 

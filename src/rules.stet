@@ -84,6 +84,16 @@ pub spec fn starts_now_if_freezing(start: Minute?, bed: Bed, now: Minute) -> Boo
   }
 }
 
+spec fn is_under_sprinklers(reading: Reading, bed: Bed) -> Bool {
+  bed.started is some(started) and 60 * reading.minute >= 60 * started + bed.startup
+}
+
+// Whether the pump has been started, but wasn't yet spraying at the latest reading.
+pub spec fn is_priming(bed: Bed) -> Bool {
+  bed.started is not none
+    and every reading in bed.readings { not is_under_sprinklers(reading, bed) }
+}
+
 // Water is counted from when the pump was started. If it's off, that's from its start, or from now
 // if that has passed.
 spec fn is_watering_for(
