@@ -8,11 +8,6 @@
 - **What happens once a pump is running?** SPEC.md doesn't say. The watcher adds a `started` line, and
   later readings are matched against sprinkled nights. The command never says to stop a pump: "Water
   until" is only what the water estimate assumes.
-- **Should a cold bed under a running pump raise an alarm?** It does only if no sprinkled night matches
-  its reading, which is usually below about 30.5°F, and the request then doesn't mention the pump. A
-  matched reading at or below the damage temperature just gets a check in 10 minutes, and exit code 0.
-  A bed that's too near danger for a failed pump to be restarted in time waits the full 30 minutes,
-  though a slightly warmer one is checked sooner.
 - **Should a reading from outside the watch be accepted?** It's refused, and that stops the whole plan.
   But a check can fall there: at a start before sunset on a cold evening, or just after the watch ends.
   Accepting it needs a rule for a reading that the simulation doesn't cover.
@@ -32,6 +27,8 @@
 6. A reading gives more weight to the nights that match it, and one that's too warm to believe never
    delays a start.
 7. A mistake in my file is pointed out, and never quietly skipped or guessed at.
+8. During the watch, a bed whose latest reading is at or below its damage temperature always gets exit
+   code 1, unless its pump has been started and wasn't yet spraying at that reading.
 
 ## Other rules
 - A night matches a reading that's within 1.5°F of it. A bed's readings don't affect the other beds.
@@ -42,6 +39,8 @@
 - The wait is 10 minutes after a reading that fewer than 1 night in 100 matches.
 - With the pump running, the wait is 30 minutes after a reading that was taken under the spray and is
   above the damage temperature, and otherwise 10.
+- `CHECK PUMP` lines come in the beds' order, after every `START NOW` and before every `CHECK NOW`.
+  They replace no line, and don't show in the table or the summary.
 - A running pump's start isn't shown, but while it's still ahead, the next check is no later than it.
   That's the last minute at which a failed pump could be started again in time. Once that minute has
   come, the check stays due until there's another reading.

@@ -11,5 +11,5 @@ expect_plan() {
 }
 
 expect_plan 21:00 '3066673221 162571'
-expect_plan 02:00 '276109739 201065'
-expect_plan 05:00 '3008431723 208497'
+expect_plan 02:00 '2539723056 201133'
+expect_plan 05:00 '3777212931 208841'

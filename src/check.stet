@@ -1,11 +1,12 @@
-// When to read a bed's thermometer again.
+// When to read a bed's thermometer again, and when to go to its pump.
 import ./bed { Bed, latest }
 import ./outlook { Outlook }
-import ./units { Minute, Reading }
+import ./units { Degrees, Minute, Reading }
 
 pub const stale_minutes = 60
 const shortest_wait = 10
 const wait_under_sprinklers = 30
+const freezing: Degrees = 32
 
 pub type Reason = unmatched(Reading) | stale(Reading) | no_reading | due
 
@@ -92,4 +93,13 @@ pub proof fn checks_are_not_put_off(
       and (minute <= max(promised, 0)
         or any reading in bed.readings { minute <= reading.minute + 10 })
   }
+}
+
+// The latest reading, if it shows that the pump has probably failed.
+pub fn pump_alarm(bed: Bed, outlook: Outlook) -> Reading? {
+  reading = try latest(bed.readings)
+  since = try bed.water_on()
+  is_too_cold = reading.temperature <= bed.damage
+    or (reading.temperature < freezing and outlook.unmatched.has(reading))
+  if since <= reading.minute and is_too_cold { reading } else { none }
 }

@@ -68,3 +68,29 @@ test "a pump that was started early is checked by the time that it had to start"
   // A reading at that minute is the check.
   expect next_check(running, usual, 100, 100) == :at(130)
 }
+
+fn has_alarm(started: Minute?, temperature: units.Temperature, is_matched: Bool) -> Bool {
+  last = Reading { minute: 100, temperature }
+  outlook = Outlook { ..usual, unmatched: if is_matched { [] } else { [last] } }
+  pump_alarm(Bed { ..north, readings: [last], started }, outlook) == last
+}
+
+// North's damage temperature is 29.5°F, and its startup is 12 minutes.
+test has_alarm {
+  88, 29.5, true  => true
+  88, 29.6, true  => false
+  88, 31.9, false => true
+  88, 32, false   => false
+  89, 20, false   => false
+  none, 20, false => false
+}
+
+test "only the latest reading can blame the pump, and of two at one minute that's the colder" {
+  cold = Reading { minute: 100, temperature: 25 }
+  outlook = Outlook { ..usual, unmatched: [cold] }
+  running = Bed { ..north, readings: [reading, cold, reading], started: 50 }
+  expect pump_alarm(running, outlook) == cold
+
+  mended = Reading { minute: 101, temperature: 31 }
+  expect pump_alarm(Bed { ..running, readings: [mended, cold] }, outlook) is none
+}

@@ -235,8 +235,13 @@ pub fn plan_bed(forecast: Forecast, bed: Bed, count: Int, now: Minute) -> Plan {
   curves = simulate_bed(forecast, bed.readings, count, bed.water_on())
   outlook = curves.outlook(bed.damage + 2)
   var due = outlook.danger_at.map(minute => minute - 1)
+  var pump_alarm: Reading? = none
   if bed.readings.min_by(reading => (-reading.minute, reading.temperature.units)) is some(latest) {
     if latest.temperature <= bed.damage + 2 { due = min(latest.minute, due else latest.minute) }
+    if bed.started is some(started) and 60 * (latest.minute - started) >= bed.startup {
+      if latest.temperature <= bed.damage { pump_alarm = latest }
+      if latest.temperature < 32 and curves.unmatched.has(latest) { pump_alarm = latest }
+    }
   }
 
   start = due.map(minute => minute - bed.startup.ceil_div(60))
@@ -244,6 +249,7 @@ pub fn plan_bed(forecast: Forecast, bed: Bed, count: Int, now: Minute) -> Plan {
   Plan {
     start,
     check: next_check(bed, outlook, start, now),
+    pump_alarm,
     watering: running_from.map(at => watering(bed, curves, at, forecast.sunrise)),
     likely_low: outlook.likely_low,
     cold_low: outlook.cold_low,

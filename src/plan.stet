@@ -1,11 +1,14 @@
 // All the advice for one bed.
 import parallel
 import ./bed { Bed }
-import ./check { Check, next_check }
+import ./check { Check, next_check, pump_alarm }
 import ./course { Danger }
 import ./nights { Common, NightCount }
 import ./outlook { Future, Outlook, common_for }
-import ./rules { follows_course, is_check_for, is_plan_for, tender_plans_start_no_later }
+import ./rules {
+  alarms_if_freezing, follows_course, is_check_for, is_plan_for, is_pump_alarm_for,
+  tender_plans_start_no_later,
+}
 import ./start { margin, start_minute }
 import ./units { Degrees, Forecast, Minute, Reading }
 import ./water { Watering, watering_in }
@@ -13,6 +16,7 @@ import ./water { Watering, watering_in }
 pub data Plan {
   start: Minute?,  // It may have passed, and is none if the bed needs no water.
   check: Check,
+  pump_alarm: Reading? = none,  // the latest reading, if it shows that the pump has probably failed
   watering: Watering?,
   likely_low: Degrees,
   cold_low: Degrees,
@@ -156,10 +160,13 @@ fn plan_from(
     result.start is some(start) and start <= now
   }
 
-  // The rules of `start_minute` and `next_check` hold for the plan.
+  claim alarms_if_freezing(result.pump_alarm, bed)
+
+  // The rules of `start_minute`, `next_check` and `pump_alarm` hold for the plan.
   claim result.start == start_minute(bed, outlook.danger_at)
   claim result.check == next_check(bed, outlook, result.start, now)
   claim is_check_for(result.check, bed, outlook.unmatched, result.start, now)
+  claim is_pump_alarm_for(result.pump_alarm, bed, outlook.unmatched)
 
   claim identical(future.course, old future.course)
   claim every until: Minute {
@@ -173,6 +180,7 @@ fn plan_from(
   Plan {
     start,
     check: next_check(bed, outlook, start, now),
+    pump_alarm: pump_alarm(bed, outlook),
     watering: running_from.map(at => watering_in(edit future, forecast, bed, at)),
     likely_low: outlook.likely_low,
     cold_low: outlook.cold_low,

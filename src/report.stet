@@ -5,7 +5,7 @@ import ./bed { Bed, latest }
 import ./check { Reason }
 import ./night_file { Watch }
 import ./plan { Plan }
-import ./units { Minute }
+import ./units { Minute, Reading }
 
 pub data Report { text: Text, needs_action: Bool }
 
@@ -24,18 +24,21 @@ pub spec fn is_start_due(bed: Bed, plan: Plan, now: Minute) -> Bool {
   bed.started is none and plan.start is some(start) and start <= now
 }
 
-// Whether this report has a line for each start and check that's due, and needs action just when
-// there is one.
+// Whether this report has a line for each start and check that's due and for each pump alarm, and
+// needs action just when there is one.
 pub spec fn Report.tells_of(self, watch: Watch, plans: [Plan]) -> Bool {
   if plans.size != watch.beds.size { return false }
 
   is_any_due = any index, plan in plans {
-    is_start_due(watch.beds[index], plan, watch.now) or plan.check is :now(_)
+    is_start_due(watch.beds[index], plan, watch.now)
+      or plan.pump_alarm is not none
+      or plan.check is :now(_)
   }
 
   @needs_action == is_any_due and every index, plan in plans {
     bed = watch.beds[index]
     (if is_start_due(bed, plan, watch.now) { asks(@text, "START NOW", bed) })
+      and (if plan.pump_alarm is not none { asks(@text, "CHECK PUMP", bed) })
       and (if plan.check is :now(_) { asks(@text, "CHECK NOW", bed) })
   }
 }
@@ -69,6 +72,7 @@ pub fn report(watch: Watch, plans: [Plan]) -> Report {
 
 spec fn keeps_requests(part: [u8], whole: [u8], bed: Bed) -> Bool {
   (if asks(part, "START NOW", bed) { asks(whole, "START NOW", bed) })
+    and (if asks(part, "CHECK PUMP", bed) { asks(whole, "CHECK PUMP", bed) })
     and (if asks(part, "CHECK NOW", bed) { asks(whole, "CHECK NOW", bed) })
 }
 
@@ -89,7 +93,9 @@ fn urgent_actions(watch: Watch, plans: [Plan]) -> Text {
   require plans.size == watch.beds.size
 
   claim result.is_empty() == every index, plan in plans {
-    not is_start_due(watch.beds[index], plan, watch.now) and plan.check is :at(_)
+    not is_start_due(watch.beds[index], plan, watch.now)
+      and plan.pump_alarm is none
+      and plan.check is :at(_)
   }
 
   claim every index, plan in plans {
@@ -99,15 +105,23 @@ fn urgent_actions(watch: Watch, plans: [Plan]) -> Text {
   }
 
   claim every index, plan in plans {
+    if plan.pump_alarm is not none { asks(result, "CHECK PUMP", watch.beds[index]) }
+  }
+
+  claim every index, plan in plans {
     if plan.check is :now(_) { asks(result, "CHECK NOW", watch.beds[index]) }
   }
 
-  var starts = "", checks = ""
+  var starts = "", pumps = "", checks = ""
   for index, plan in plans {
     invariant every done in 0..index {
       if is_start_due(watch.beds[done], plans[done], watch.now) {
         asks(starts, "START NOW", watch.beds[done])
       }
+    }
+
+    invariant every done in 0..index {
+      if plans[done].pump_alarm is not none { asks(pumps, "CHECK PUMP", watch.beds[done]) }
     }
 
     invariant every done in 0..index {
@@ -119,12 +133,17 @@ fn urgent_actions(watch: Watch, plans: [Plan]) -> Text {
       add_action(edit starts, "START NOW", bed, "its start was due at {watch.clock.show(start)}")
     }
 
+    if plan.pump_alarm is some(reading) {
+      reason = "it read {describe(watch, reading)} under the sprinklers"
+      add_action(edit pumps, "CHECK PUMP", bed, reason)
+    }
+
     if plan.check is :now(reason) {
       add_action(edit checks, "CHECK NOW", bed, explain(watch, reason))
     }
   }
 
-  starts + checks
+  starts + pumps + checks
 }
 
 fn add_action(edit lines: Text, action: Str, bed: Bed, reason: Str) {
@@ -137,14 +156,16 @@ fn add_action(edit lines: Text, action: Str, bed: Bed, reason: Str) {
 
 fn explain(watch: Watch, reason: Reason) -> Text {
   match reason {
-    :unmatched(reading) => {
-      taken = "{reading.temperature}°F at {watch.clock.show(reading.minute)}"
-      "no simulated night matches {taken}. Correct it, or widen the forecast"
-    }
+    :unmatched(reading) =>
+      "no simulated night matches {describe(watch, reading)}. Correct it, or widen the forecast"
     :stale(reading) => "its last reading is stale ({span(watch.now - reading.minute)} old)"
     :no_reading => "it has no reading yet"
     :due => "its next reading is due"
   }
+}
+
+fn describe(watch: Watch, reading: Reading) -> Text {
+  "{reading.temperature}°F at {watch.clock.show(reading.minute)}"
 }
 
 fn span(minutes: Int) -> Text {

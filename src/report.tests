@@ -1,6 +1,5 @@
 import ./night_file { read_watch }
 import ./samples { eastern, north_file }
-import ./units { Reading }
 import ./water { Watering }
 
 const quiet = Plan { start: none, check: :at(240), watering: none, likely_low: 35, cold_low: 32.1 }
@@ -63,7 +62,7 @@ test "water is added up, and marked if a bed hasn't thawed by the end" {
 
 // These are near 23:00, so that some have passed and some tie.
 type Soon = Minute where 183 <= it <= 189
-data Times { start: Soon?, check: Soon, is_running: Bool }
+data Times { start: Soon?, check: Soon, is_running: Bool, has_alarm: Bool }
 
 test "the table and the summary never show a later time than the plans have" (all: List<Times>) {
   var watch = read_watch(north_file, eastern(), :given("23:00"))
@@ -80,6 +79,7 @@ test "the table and the summary never show a later time than the plans have" (al
       ..quiet,
       start: times.start,
       check: if times.check > 185 { :at(times.check) } else { :now(:due) },
+      pump_alarm: if times.has_alarm { Reading { minute: 180, temperature: 28 } } else { none },
     }
   })
 
@@ -98,6 +98,7 @@ test "the table and the summary never show a later time than the plans have" (al
     == starts.count(start => (start else 186) <= 185)
   expect lines.count(line => line.starts_with("CHECK NOW"))
     == all.count(times => times.check <= 185)
+  expect lines.count(line => line.starts_with("CHECK PUMP")) == all.count(times => times.has_alarm)
 }
 
 fn cell_for(minute: Soon) -> Text {

@@ -24,6 +24,8 @@ pub spec fn is_plan_for(
     and follows_course(plan, bed, forecast, future.course, future.past_lows().minute(), now)
     and starts_now_if_freezing(plan.start, bed, now)
     and is_check_for(plan.check, bed, future.unmatched, plan.start, now)
+    and is_pump_alarm_for(plan.pump_alarm, bed, future.unmatched)
+    and alarms_if_freezing(plan.pump_alarm, bed)
 }
 
 // `until` is the minute at which the search for lows stops.
@@ -92,6 +94,33 @@ spec fn is_under_sprinklers(reading: Reading, bed: Bed) -> Bool {
 pub spec fn is_priming(bed: Bed) -> Bool {
   bed.started is not none
     and every reading in bed.readings { not is_under_sprinklers(reading, bed) }
+}
+
+// Whether this is the latest reading, is under the sprinklers, and is either at or below damage, or
+// below 32°F and unmatched.
+spec fn blames_pump(reading: Reading, bed: Bed, unmatched: [Reading]) -> Bool {
+  is_latest = every other in bed.readings {
+    other.minute < reading.minute
+      or (other.minute == reading.minute and other.temperature >= reading.temperature)
+  }
+
+  is_latest
+    and is_under_sprinklers(reading, bed)
+    and (reading.temperature <= bed.damage or (reading.temperature < 32 and unmatched.has(reading)))
+}
+
+pub spec fn is_pump_alarm_for(alarm: Reading?, bed: Bed, unmatched: [Reading]) -> Bool {
+  match alarm {
+    some(reading) => bed.readings.has(reading) and blames_pump(reading, bed, unmatched)
+    none => every reading in bed.readings { not blames_pump(reading, bed, unmatched) }
+  }
+}
+
+// A bed that reads as cold as its buds can stand is never left to a pump that should be spraying.
+pub spec fn alarms_if_freezing(alarm: Reading?, bed: Bed) -> Bool {
+  if bed.reads_at_most(bed.damage) and bed.started is not none and not is_priming(bed) {
+    alarm is not none
+  }
 }
 
 // Water is counted from when the pump was started. If it's off, that's from its start, or from now
