@@ -170,6 +170,7 @@ test "only a latest reading that's cold and under the sprinklers blames a pump" 
     reading Spraying 01:00 30.5
     reading Mended 01:00 32.0
     reading Idle 01:00 30.5
+    reading Above 19:00 60.0
     """
 
   plan = """
@@ -198,4 +199,71 @@ test "only a latest reading that's cold and under the sprinklers blames a pump" 
     """
 
   with_tool(() => expect_urgent_plan(may_forecast + setup.join("") + log, "01:00", plan))
+}
+
+test "a reading that's asked for before sunset is accepted" with scenarios {
+  forecast = may_forecast
+    .replace("air 52", "air 42")
+    .replace("37 to 41", "28 to 32")
+    .replace("29 to 33", "20 to 24")
+  text = forecast + bed_lines("North")
+  plan = """
+    Wed 12 May 2027, 19:42
+
+    START NOW  North: its start was due at 19:42.
+
+                         Latest         Damage  Likely  1-in-20  Water   Likely
+    Bed    Start  Check  reading         at °F     low      low  until  gallons
+    North  NOW    19:52  36.0 at 19:42    29.5    21.3     14.9  06:45  165,800
+
+    Next start:   now (North)
+    Next check:   19:52, in 10 min (North)
+    Likely water: 165,800 gallons
+
+    """
+
+  with_tool(() => {
+    expect run_command("- --now 19:00", input: text).stdout.contains("Next check:   19:42")
+    expect_urgent_plan(text + "reading North 19:42 36.0", "19:42", plan)
+  })
+}
+
+test "a reading before sunset is shown, goes stale, sets the check and can call for water"
+    with scenarios {
+  setup = ["Early", "Late", "Cold", "Stale"].map(name => bed_lines(name))
+  log = """
+    reading Stale 13:00 66.0
+    reading Early 19:30 47.0
+    reading Cold 19:45 31.5
+    reading Late 19:50 45.0
+    """
+
+  plan = """
+    Wed 12 May 2027, 19:50
+
+    START NOW  Cold: its start was due at 19:33.
+    CHECK NOW  Stale: its last reading is stale (6 h 50 min old).
+
+                         Latest         Damage  Likely  1-in-20  Water   Likely
+    Bed    Start  Check  reading         at °F     low      low  until  gallons
+    Early  22:09  19:55  47.0 at 19:30    29.5    30.7     24.8  05:55  116,500
+    Late   22:09  20:00  45.0 at 19:50    29.5    30.7     24.8  05:55  116,500
+    Cold   NOW    19:55  31.5 at 19:45    29.5    30.7     24.8  05:55  151,300
+    Stale  22:09  NOW    66.0 at 13:00    29.5    30.7     24.8  05:55  116,500
+
+    Next start:   now (Cold)
+    Next check:   now (Stale)
+    Likely water: 500,800 gallons
+
+    """
+
+  with_tool(() => expect_urgent_plan(may_forecast + setup.join("") + log, "19:50", plan))
+}
+
+test "a reading at 12:30 isn't taken for one from the afternoon" with scenarios {
+  text = may_forecast + bed_lines("North") + evening_log("North") + "reading North 12:30 32.4"
+  with_tool(() => {
+    expect run_at("00:35", text)
+      == refusal("-:16: 12:30 is just after noon. The hour after midnight is 00:00 to 00:59")
+  })
 }
