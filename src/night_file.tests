@@ -111,7 +111,7 @@ test "in any season, a time on the 12-hour clock is never taken for another" (_r
   now = sunset + Sim.below(sunrise + 180 - sunset)
 
   // The log's lines were written within the last two hours.
-  times = [sunset, sunrise, max(now - Sim.below(120), sunset), now - Sim.below(120)]
+  times = [sunset, sunrise, now - Sim.below(120), now - Sim.below(120)]
   at: Now = :given(on_24_hour_clock(now))
   var words = times.map(minute => on_24_hour_clock(minute))
   meant = read_watch(file_with(words[0], words[1], words[2], words[3]), eastern(), at)
@@ -126,4 +126,26 @@ test "in any season, a time on the 12-hour clock is never taken for another" (_r
   }
 
   expect (watch.now, watch.forecast, watch.beds) == (meant.now, meant.forecast, meant.beds)
+}
+
+// A check can be asked for at any time, since a start can be due long before sunset.
+test "in any season, a reading is accepted from 13:00 until the watch ends, and at no other time" (
+  _run: u16,
+) {
+  sunset = 12 * 60 + Sim.below(12 * 60)
+  sunrise = 24 * 60 + Sim.below(12 * 60)
+  edge = sim.one_of([13 * 60, sunset, sunrise + 180]) + Sim.below(3) - 1
+  taken = sim.one_of([12 * 60 + Sim.below(24 * 60), edge]).clamp(12 * 60, 36 * 60 - 1)
+  word = on_24_hour_clock(taken)
+  text = north_file
+      .replace("sunset 19:55", "sunset {on_24_hour_clock(sunset)}")
+      .replace("sunrise 05:25", "sunrise {on_24_hour_clock(sunrise)}")
+    + "\nreading North {word} 38"
+  trace(text)
+  if 13 * 60 <= taken <= sunrise + 180 {
+    expect read_watch(text, eastern(), :given(word)).beds[0].readings
+      == [Reading { minute: taken - sunset, temperature: 38 }]
+  } else {
+    expect read_watch(text, eastern(), :given(word)) fails Mistake { line: 13, .. }
+  }
 }
