@@ -8,9 +8,12 @@
 - **What happens once a pump is running?** SPEC.md doesn't say. The watcher adds a `started` line, and
   later readings are matched against sprinkled nights. The command never says to stop a pump: "Water
   until" is only what the water estimate assumes.
-- **Should a reading from outside the watch be accepted?** It's refused, and that stops the whole plan.
-  But a check can fall there: at a start before sunset on a cold evening, or just after the watch ends.
-  Accepting it needs a rule for a reading that the simulation doesn't cover.
+- **Can a reading from before sunset be too warm to believe?** It isn't compared with the nights, so
+  it's always believed. A slip such as 83 at 19:50 therefore ends the call for water from 31 at 19:45,
+  and the start goes back to the one that the forecast gives.
+- **Should a first check that's before sunset stay due?** A bed with no reading is told to check at a
+  start that's before sunset, but when that minute comes, its check moves to sunset. With its pump off
+  it gets `START NOW`. With its pump already running, nothing rings until sunset.
 - **How early may a file be written?** Any time. So one that's written after midnight with that day's
   date is a plan for the next night, and says there's nothing to do. A reading in it is refused.
 - **How much risk is acceptable?** Water is due when 1 night in 20 has come within 2°F of the damage
@@ -29,6 +32,7 @@
 7. A mistake in my file is pointed out, and never quietly skipped or guessed at.
 8. During the watch, a bed whose latest reading is at or below its damage temperature always gets exit
    code 1, unless its pump has been started and wasn't yet spraying at that reading.
+9. Readings from before sunset never make a start later than it would be without them.
 
 ## Other rules
 - A night matches a reading that's within 1.5°F of it. A bed's readings don't affect the other beds.
@@ -36,6 +40,8 @@
 - Of two readings at the same minute, both count, and the colder is the latest.
 - The next check is halfway from the latest reading to the start, but 10 to 60 minutes after that
   reading, and never after a start that's still ahead. The first is at sunset.
+- The check that follows a reading from before sunset is also never after sunset, or 10 minutes after
+  that reading if that's later.
 - The wait is 10 minutes after a reading that fewer than 1 night in 100 matches.
 - With the pump running, the wait is 30 minutes after a reading that was taken under the spray and is
   above the damage temperature, and otherwise 10.
@@ -50,10 +56,10 @@
   sunrise, the middle night is above both 33°F and the damage temperature plus 2°F. It's rounded up to
   100 gallons, and has a + if the watch ends first.
 - Once the watch is over, the file gets only a request to check now, and no plan.
-- Any mistake in the file stops the whole plan. That includes a reading before sunset, a reading or a
-  start that's in the future, and a temperature outside -40 to 100°F or finer than a tenth.
+- Any mistake in the file stops the whole plan. That includes a reading after the watch, a reading or
+  a start that's in the future, and a temperature outside -40 to 100°F or finer than a tenth.
 - So that a 12-hour time is never misread, it's also a mistake to have a sunset before noon, a sunrise
-  after it, or a start from 12:00 to 12:59.
+  after it, or a reading or a start from 12:00 to 12:59.
 - A time before noon is on the morning after the night's date. One that comes twice when the clocks
   go back is written and shown with its zone, as in 01:30EST. If sunrise is at 09:00 or later, the
   watch's minutes from noon on can't be written.

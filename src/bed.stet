@@ -18,6 +18,13 @@ pub fn Bed.startup_minutes(self) -> Int { @startup.ceil_div(60) }
 // The minute from which the sprinklers have been spraying, if the pump was started.
 pub fn Bed.water_on(self) -> Minute? { (try @started) + @startup_minutes() }
 
+// No simulated night covers a reading from before sunset.
+pub fn Bed.night_readings(self) -> List<Reading> {
+  @readings.filter(reading => reading.minute >= 0)
+}
+
+pub fn Bed.early_readings(self) -> List<Reading> { @readings.filter(reading => reading.minute < 0) }
+
 // Whether a reading that no other comes after is at or below `limit`.
 pub spec fn Bed.reads_at_most(self, limit: Degrees) -> Bool {
   any reading in @readings {

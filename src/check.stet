@@ -33,7 +33,8 @@ fn wait_after(bed: Bed, reading: Reading, outlook: Outlook, start: Minute?) -> I
 
 pub fn next_check(bed: Bed, outlook: Outlook, start: Minute?, now: Minute) -> Check {
   // A stale reading, an unmatched one, or none at all after sunset, means a check now.
-  claim if now >= 0 and every reading in bed.readings { now - reading.minute >= 60 } {
+  claim if (now >= 0 or bed.readings.size > 0)
+      and every reading in bed.readings { now - reading.minute >= 60 } {
     result is :now(_)
   }
 
@@ -45,7 +46,8 @@ pub fn next_check(bed: Bed, outlook: Outlook, start: Minute?, now: Minute) -> Ch
   claim if result is :at(minute) { minute > now }
   claim if result is :at(minute) and start is some(at) and at > now { minute <= at }
   claim if result is :at(minute) {
-    minute <= 0 or any reading in bed.readings { minute <= reading.minute + 60 }
+    (bed.readings.is_empty() and minute <= 0)
+      or any reading in bed.readings { minute <= reading.minute + 60 }
   }
 
   // A watcher who has just taken a good reading isn't sent straight back.
@@ -67,6 +69,9 @@ pub fn next_check(bed: Bed, outlook: Outlook, start: Minute?, now: Minute) -> Ch
   if latest(bed.readings) is some(reading) {
     if now - reading.minute >= stale_minutes { return :now(:stale(reading)) }
     due = reading.minute + wait_after(bed, reading, outlook, start)
+
+    // The nights learn nothing from a reading before sunset, so another is still due then.
+    if reading.minute < 0 { due = min(due, max(0, reading.minute + shortest_wait)) }
   } else if now >= 0 {
     return :now(:no_reading)
   }
@@ -78,7 +83,7 @@ pub fn next_check(bed: Bed, outlook: Outlook, start: Minute?, now: Minute) -> Ch
 }
 
 // Running the command again never puts a check off, except to 10 minutes after a reading, or to
-// sunset, which is when the first reading can be taken.
+// sunset if there's no reading yet.
 pub proof fn checks_are_not_put_off(
   bed: Bed,
   outlook: Outlook,
@@ -90,7 +95,8 @@ pub proof fn checks_are_not_put_off(
 
   claim if next_check(bed, outlook, start, later) is :at(minute) {
     next_check(bed, outlook, start, now) is :at(promised)
-      and (minute <= max(promised, 0)
+      and (minute <= promised
+        or (bed.readings.is_empty() and minute <= 0)
         or any reading in bed.readings { minute <= reading.minute + 10 })
   }
 }

@@ -35,6 +35,21 @@ test "the first reading is due at sunset, or at an earlier start" {
   expect next_check(north, usual, 200, 0) == :now(:no_reading)
 }
 
+fn check_after_early(minute: Minute, start: Minute?, now: Minute) -> Check {
+  next_check(Bed { ..north, readings: [Reading { minute, temperature: 40 }] }, usual, start, now)
+}
+
+test "a reading before sunset sets a check by sunset, or 10 minutes after it if that's later" {
+  expect check_after_early(-100, none, -100) == :at(-40)
+  expect check_after_early(-100, -20, -100) == :at(-60)
+  expect check_after_early(-25, none, -25) == :at(0)
+  expect check_after_early(-25, none, 0) == :now(:due)
+  expect check_after_early(-1, none, 0) == :at(9)
+  expect check_after_early(-1, 4, 0) == :at(4)
+  expect check_after_early(0, none, 0) == :at(60)
+  expect check_after_early(-100, none, -40) is :now(:stale(_))
+}
+
 test "an unmatched reading asks for a check, even after one that matched" {
   odd = Reading { minute: 70, temperature: 83 }
   outlook = Outlook { ..usual, unmatched: [odd] }

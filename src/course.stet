@@ -11,6 +11,7 @@ pub type Danger = Degrees where -runaway <= it <= runaway
 
 pub spec data Course {
   from: Minute,
+  is_from_reading: Bool,
   excess: Excess,
   count: Int,
   temperatures: List<List<Row>>,  // of all the nights, at each minute from `from` on

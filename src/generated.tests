@@ -27,7 +27,15 @@ pub fn any_forecast() -> Forecast {
   }
 }
 
-// Its readings follow a possible night, with some slips and some ties.
+// Most are near this damage temperature, and some tie.
+pub fn any_early_readings(damage: Degrees) -> List<Reading> {
+  List.filled_by(Sim.below(4), _ => Reading {
+    minute: -1 - Sim.below(sim.one_of([2, 30, 600])),
+    temperature: (damage + degrees_between(-2, sim.one_of([Degrees(4), 30]))).clamp(-40, 100),
+  })
+}
+
+// From sunset, its readings follow a possible night, with some slips and some ties.
 pub fn any_bed(forecast: Forecast) -> Bed {
   last = Sim.below(forecast.last_minute() + 1)
   var bed = Bed {
@@ -37,6 +45,8 @@ pub fn any_bed(forecast: Forecast) -> Bed {
     flow: 250,
     started: if Sim.below(3) == 2 { Sim.below(last + 30) - 29 } else { none },
   }
+
+  if Sim.below(2) == 1 { bed.readings = any_early_readings(bed.damage) }
 
   var night = plain.Nights.at_sunset(forecast, 1, Sim.below(1000)), minute = Sim.below(60)
   while minute <= last {

@@ -14,12 +14,11 @@ pub data Watch { clock: WallClock, now: Minute, forecast: Forecast, beds: List<B
 // The time to plan from: the machine's, or one that the watcher gave as HH:MM.
 pub type Now = actual(Moment) | given(Text)
 
-// Whether each reading is inside the watch, and no reading or start is still to come.
+// Whether no reading is after the watch, and no reading or start is still to come.
 spec fn Watch.has_possible_times(self) -> Bool {
   every bed in @beds {
-    (bed.started else @now) <= @now and every reading in bed.readings {
-      0 <= reading.minute <= min(@now, @forecast.sunrise + 180)
-    }
+    (bed.started else @now) <= @now
+      and every reading in bed.readings { reading.minute <= min(@now, @forecast.sunrise + 180) }
   }
 }
 
@@ -167,11 +166,12 @@ fn Watch.add_reading(edit self, entry: Entry, edit known: Known) {
   place = known.bed(entry, name)
   minute = known.minute(entry, when, @clock)
   last = @forecast.last_minute()
-  if minute < 0 or minute > last {
+  if minute > last {
     fail entry.mistake("{when} is outside the watch, from {@clock.show(0)} to {@clock.show(last)}")
   }
 
   @refuse_future(entry, minute)
+  @refuse_noon_hour(entry, when, minute)
   @beds[place].readings.push(Reading { minute, temperature })
 }
 
@@ -180,12 +180,7 @@ fn Watch.add_start(edit self, entry: Entry, edit known: Known) {
   place = known.bed(entry, name)
   minute = known.minute(entry, when, @clock)
   @refuse_future(entry, minute)
-
-  // A start may come before sunset, so this is the one 12-hour time that nothing else would catch.
-  if @clock.hour_at(minute) == 12 {
-    fail entry.mistake("{when} is just after noon. The hour after midnight is 00:00 to 00:59")
-  }
-
+  @refuse_noon_hour(entry, when, minute)
   if @beds[place].started is not none { fail entry.mistake("{name} was already started") }
   @beds[place].started = minute
 }
@@ -197,4 +192,12 @@ fn Watch.refuse_future(self, entry: Entry, minute: Minute) {
   fail entry.mistake(
     "{written} is still to come, since it's {@clock.show(@now)} on {@clock.show_date(@now)}"
   )
+}
+
+// A reading or a start may come before sunset, so this is the one 12-hour time that nothing else
+// would catch.
+fn Watch.refuse_noon_hour(self, entry: Entry, when: Str, minute: Minute) {
+  if @clock.hour_at(minute) == 12 {
+    fail entry.mistake("{when} is just after noon. The hour after midnight is 00:00 to 00:59")
+  }
 }

@@ -61,7 +61,9 @@ fn mistake_after(line: Str) -> Text { mistake_in("{north_file}\n{line}") }
 test mistake_after {
   "reading Nort 22:00 38"                    => "13: no bed is named Nort"
   "reading North 23:01 38"                   => "13: 23:01 on Wed 12 May 2027 is still to come, since it's 23:00 on Wed 12 May 2027"
-  "reading North 19:54 38"                   => "13: 19:54 is outside the watch, from 19:55 to 08:25"
+  "reading North 19:54 38"                   => "no mistake"
+  "reading North 13:00 38"                   => "no mistake"
+  "reading North 12:59 38"                   => "13: 12:59 is just after noon. The hour after midnight is 00:00 to 00:59"
   "reading North 9:30 38"                    => "13: 9:30 is outside the watch, from 19:55 to 08:25"
   "reading North 38"                         => "13: reading needs a bed, a time and °F from -40 to 100, to a tenth, as in 'reading North 21:30 38.2'"
   "reading North 19:55 38"                   => "no mistake"

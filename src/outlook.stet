@@ -22,7 +22,8 @@ pub data Outlook {
   cold_low: Degrees,
   likely_low: Degrees,
   unmatched: List<Reading> = [],
-  is_surprising: Bool = false,  // whether few nights matched the reading that the curves start from
+  is_from_reading: Bool = false,  // whether the curves start from a reading
+  is_surprising: Bool = false,    // whether few nights matched that reading
 }
 
 // Whether this is what the curves show by `until`, for a bed with this danger.
@@ -30,6 +31,7 @@ pub spec fn Outlook.is_of(self, course: Course, danger: Danger, until: Minute) -
   course.is_danger_at(@danger_at, danger, until)
     and course.is_cold_low(@cold_low, until)
     and course.is_likely_low(@likely_low, until)
+    and @is_from_reading == course.is_from_reading
 }
 
 // Storing luck only pays if several beds use it, and if it fits in the processor's largest cache.
@@ -53,6 +55,7 @@ pub type Future {
   from: Minute,  // where the curves start
   excess: Excess,
   pub readonly unmatched: List<Reading>,
+  is_from_reading: Bool,
   is_surprising: Bool,
 
   // The coldest that each night has been so far, and that the middle one has.
@@ -67,6 +70,7 @@ pub type Future {
 }
   // The course is that of these nights.
   claim @course.from == @from, @course.excess == @excess, @course.count == @stretch.nights.count()
+  claim @course.is_from_reading == @is_from_reading
   claim 0 <= @stretch.nights.minute - @from < @course.temperatures.size
   claim identical(
     @course.temperatures[@stretch.nights.minute - @from + 1..],
@@ -91,7 +95,11 @@ pub spec fn Future.starts_from(self, readings: [Reading]) -> Bool {
     reading.minute == @course.from and @course.likely_is_down_to(reading.temperature, @course.from)
   }
 
-  (@course.from == 0 or is_at_reading)
+  if not @course.is_from_reading {
+    return @course.from == 0 and every reading in readings { @unmatched.has(reading) }
+  }
+
+  is_at_reading
     and every reading in readings { reading.minute <= @course.from or @unmatched.has(reading) }
 }
 
@@ -131,16 +139,18 @@ pub fn Future.after(common: Common, readings: [Reading], water_on: Minute?) -> F
   middle = ranked(lows, nights.count() / 2, thermometer else 32)
   excess: Excess = max(middle - (thermometer else middle), 0)
 
-  (from, count) = (nights.minute, nights.count())
+  (from, is_from_reading, count) = (nights.minute, believed > 0, nights.count())
   stretch = Stretch(nights)
-  course: ProofOnly<Course> =
-    proof_only(Course { from, excess, count, temperatures: [lows] + stretch.ahead(common) })
+  course: ProofOnly<Course> = proof_only(
+    Course { from, is_from_reading, excess, count, temperatures: [lows] + stretch.ahead(common) }
+  )
   Future {
     common,
     stretch,
     from,
     excess,
     unmatched,
+    is_from_reading,
     is_surprising: fit is :surprising,
     lows,
     likely_low: middle,
@@ -265,6 +275,7 @@ pub fn Future.outlooks(edit self, dangers: [Danger]) -> List<Outlook> {
     cold_low: cold_low - @excess,
     likely_low: @likely_low - @excess,
     unmatched: @unmatched,
+    is_from_reading: @is_from_reading,
     is_surprising: @is_surprising,
   })
 }

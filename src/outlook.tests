@@ -123,7 +123,7 @@ test "any bed gets exactly the plain version's outlook" (_run: u16) {
   bed = any_bed(forecast)
   count = sim.one_of([16, 48])
   trace((forecast, bed, count))
-  _ = outlook_of(forecast, bed.readings, count, bed.water_on(), bed.damage + 2, sim.one_of([
+  _ = outlook_of(forecast, bed.night_readings(), count, bed.water_on(), bed.damage + 2, sim.one_of([
     1, 200,
   ]))
 }

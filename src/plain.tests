@@ -158,6 +158,7 @@ pub data Curves {
   cold: List<Degrees>,    // the low that 1 night in 20 has reached by then
   likely: List<Degrees>,  // the middle night's temperature
   unmatched: List<Reading> = [],
+  believed: List<Reading> = [],  // those that were compared with the nights, and weren't too warm
   is_surprising: Bool = false,
 }
 
@@ -170,6 +171,7 @@ pub fn Curves.outlook(self, danger: Degrees) -> Outlook {
     cold_low: @cold[@cold.size - 1],
     likely_low: @likely.min() else panic("a curve isn't empty"),
     unmatched: @unmatched,
+    is_from_reading: not @believed.is_empty(),
     is_surprising: @is_surprising,
   }
 }
@@ -184,18 +186,23 @@ pub fn simulate_bed(
   water_on: Minute?,
 ) -> Curves {
   var nights = Nights.at_sunset(forecast, count, 1)
-  var origin = Origin { nights }, unmatched = List<Reading>()
+  var origin = Origin { nights }, unmatched = List<Reading>(), believed = List<Reading>()
   for reading in readings.sorted_by(reading => (reading.minute, -reading.temperature.units)) {
+    if reading.minute < 0 { continue }
+
     while nights.minute < reading.minute {
       nights.step(is_sprinkled: water_on is some(since) and since <= nights.minute)
     }
 
     fit = nights.learn(reading.temperature)
     if not fit.is_match { unmatched.push(reading) }
-    if fit is not :too_warm { origin = Origin { nights, reading, fit } }
+    if fit is not :too_warm {
+      origin = Origin { nights, reading, fit }
+      believed.push(reading)
+    }
   }
 
-  Curves { ..look_ahead(origin), unmatched }
+  Curves { ..look_ahead(origin), unmatched, believed }
 }
 
 fn look_ahead(origin: Origin) -> Curves {
@@ -241,6 +248,14 @@ pub fn plan_bed(forecast: Forecast, bed: Bed, count: Int, now: Minute) -> Plan {
     if bed.started is some(started) and 60 * (latest.minute - started) >= bed.startup {
       if latest.temperature <= bed.damage { pump_alarm = latest }
       if latest.temperature < 32 and curves.unmatched.has(latest) { pump_alarm = latest }
+    }
+  }
+
+  early = bed.readings.filter(reading => reading.minute < 0)
+  for reading in early {
+    is_replaced = (early + curves.believed).any(other => other.minute > reading.minute)
+    if reading.temperature <= bed.damage + 2 and not is_replaced {
+      due = min(reading.minute, due else reading.minute)
     }
   }
 

@@ -67,7 +67,8 @@ pub proof fn raising_damage_never_delays_a_start(
   } by {
     prove identical(histories(changed), histories(beds))
     if common_to(forecast, beds, count) is some(common)
-        and Future.after(common, beds[place].readings, beds[place].water_on()) is some(future) {
+        and Future.after(common, beds[place].night_readings(), beds[place].water_on())
+          is some(future) {
       tender_plans_start_no_later(
         plan_beds(forecast, beds, count, now)[place],
         plan_beds(forecast, changed, count, now)[place],
@@ -86,11 +87,11 @@ fn common_to(forecast: Forecast, beds: [Bed], count: NightCount) -> Common? {
   common_for(forecast, count, group_places(histories(beds)).size)
 }
 
-// Beds with the same readings and the same water have the same nights, as all do before sunset.
-type History = ([Reading], Bool, Minute)
+// Beds with the same readings since sunset and the same water have the same nights.
+type History = (List<Reading>, Bool, Minute)
 
 fn histories(beds: [Bed]) -> List<History> {
-  beds.map(bed => (bed.readings[..], bed.water_on() is none, bed.water_on() else 0))
+  beds.map(bed => (bed.night_readings(), bed.water_on() is none, bed.water_on() else 0))
 }
 
 fn group_places(histories: [History]) -> List<List<Int>> {
@@ -117,14 +118,14 @@ fn plan_group(common: Common, beds: [Bed], group: [Int], now: Minute) -> List<(I
   spec has_one_history = every place in group {
     0 <= place < beds.size
       and 0 <= group[0] < beds.size
-      and beds[place].readings == beds[group[0]].readings
+      and beds[place].night_readings() == beds[group[0]].night_readings()
       and beds[place].water_on() == beds[group[0]].water_on()
   }
 
   claim if has_one_history { are_plans_for(result, beds, common, now) }
 
-  var future = Future.after(common, beds[group[0]].readings, beds[group[0]].water_on())
-    else panic("a file's readings are all inside its watch")
+  var future = Future.after(common, beds[group[0]].night_readings(), beds[group[0]].water_on())
+    else panic("a file has no reading after its watch")
   spec begun = future
   tender_first = group.sorted_by(place => -beds[place].damage.units)
   outlooks = future.outlooks(tender_first.map(place => Danger(beds[place].damage + margin)))
@@ -138,7 +139,7 @@ fn plan_group(common: Common, beds: [Bed], group: [Int], now: Minute) -> List<(I
     prove follows_course(plan, beds[place], common.forecast, begun.course, until, now)
     prove if has_one_history { is_plan_for(plan, beds[place], common.forecast, common, now) } by {
       prove group.has(place)
-      prove identical(beds[place].readings, beds[group[0]].readings)
+      prove identical(beds[place].night_readings(), beds[group[0]].night_readings())
     }
 
     planned.push((place, plan))
@@ -163,7 +164,7 @@ fn plan_from(
   claim alarms_if_freezing(result.pump_alarm, bed)
 
   // The rules of `start_minute`, `next_check` and `pump_alarm` hold for the plan.
-  claim result.start == start_minute(bed, outlook.danger_at)
+  claim result.start == start_minute(bed, outlook)
   claim result.check == next_check(bed, outlook, result.start, now)
   claim is_check_for(result.check, bed, outlook.unmatched, result.start, now)
   claim is_pump_alarm_for(result.pump_alarm, bed, outlook.unmatched)
@@ -175,7 +176,7 @@ fn plan_from(
     }
   }
 
-  start = start_minute(bed, outlook.danger_at)
+  start = start_minute(bed, outlook)
   running_from: Minute? = bed.started else start.map(at => max(at, now))
   Plan {
     start,

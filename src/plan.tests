@@ -1,5 +1,5 @@
 import sim
-import ./generated { any_bed, any_forecast }
+import ./generated { any_bed, any_early_readings, any_forecast }
 import ./plain
 import ./samples { north, spring_forecast }
 import ./units { Reading, Temperature, celsius }
@@ -143,4 +143,38 @@ test "on any night, a reading that's warmer than every night is reported, and de
   if plans[0].start is some(start) {
     expect plans[1].start is some(new_start) and new_start <= start
   }
+}
+
+test "a cold reading before sunset calls for water until there's a later one that's believed" {
+  cold = Reading { minute: -10, temperature: 31.5 }
+  (later, still_calls) = each(
+    (Reading { minute: -10, temperature: 50 }, true),
+    (Reading { minute: 0, temperature: 83 }, true),
+    (Reading { minute: 5, temperature: 83 }, true),
+    (Reading { minute: -9, temperature: 31.6 }, false),
+    (Reading { minute: -9, temperature: 83 }, false),
+    (Reading { minute: 0, temperature: 48 }, false),
+    (Reading { minute: 5, temperature: 35 }, false),
+  )
+
+  start = plan_for(Bed { ..north, readings: [later, cold] }, 128, 5).start
+  without = plan_for(Bed { ..north, readings: [later] }, 128, 5).start
+  expect without != -22 and start == if still_calls { some(-22) } else { without }
+}
+
+test "readings before sunset change neither low, are never unmatched, and delay no start" (
+  _run: u16,
+) {
+  forecast = any_forecast()
+  bed = any_bed(forecast)
+  slips = List.filled_by(Sim.below(3), minute => Reading { minute, temperature: 100 })
+  without = Bed { ..bed, readings: sim.one_of([slips, bed.night_readings()]) }
+  with_early = Bed { ..bed, readings: without.readings + any_early_readings(bed.damage) }
+  now = with_early.readings.map(reading => reading.minute).max() else -1
+  trace((forecast, with_early))
+  [before, after] = plan_beds(forecast, [without, with_early], 32, now) else panic("one for each")
+  expect after == plain.plan_bed(forecast, with_early, 32, now)
+  expect (after.likely_low, after.cold_low) == (before.likely_low, before.cold_low)
+  if after.check is :now(:unmatched(reading)) { expect reading.minute >= 0 }
+  if before.start is some(start) { expect after.start is some(new_start) and new_start <= start }
 }

@@ -18,9 +18,10 @@ pub spec fn is_plan_for(
   now: Minute,
 ) -> Bool {
   opaque
-  future = Future.after(common, bed.readings, bed.water_on()) else return false
-  are_unmatched(future.unmatched, common, in_time_order(bed.readings), bed.water_on())
-    and future.starts_from(bed.readings)
+  compared = bed.readings.filter(reading => reading.minute >= 0)
+  future = Future.after(common, compared, bed.water_on()) else return false
+  are_unmatched(future.unmatched, common, in_time_order(compared), bed.water_on())
+    and future.starts_from(compared)
     and follows_course(plan, bed, forecast, future.course, future.past_lows().minute(), now)
     and starts_now_if_freezing(plan.start, bed, now)
     and is_check_for(plan.check, bed, future.unmatched, plan.start, now)
@@ -45,9 +46,13 @@ pub spec fn follows_course(
 }
 
 // Whether the water has to be on by this minute. Either the cold curve is within 2°F of damage a
-// minute later, or the latest reading was taken then and is already that cold.
+// minute later, or the latest reading was taken then and is already that cold. The last one before
+// sunset counts as the latest too, until the curves start from a reading.
 spec fn needs_water_by(minute: Minute, bed: Bed, course: Course, until: Minute) -> Bool {
-  is_latest = every reading in bed.readings { reading.minute <= minute }
+  is_latest = every reading in bed.readings {
+    reading.minute <= minute or (minute < 0 <= reading.minute and not course.is_from_reading)
+  }
+
   reads_cold = any reading in bed.readings {
     reading.minute == minute and reading.temperature <= bed.damage + 2
   }
@@ -139,7 +144,8 @@ spec fn is_watering_for(
 
 // After sunset, a bed with no reading counts too.
 pub spec fn is_stale(bed: Bed, now: Minute) -> Bool {
-  now >= 0 and every reading in bed.readings { now - reading.minute >= 60 }
+  (now >= 0 or bed.readings.size > 0)
+    and every reading in bed.readings { now - reading.minute >= 60 }
 }
 
 pub spec fn is_check_for(
@@ -154,16 +160,21 @@ pub spec fn is_check_for(
     :now(_) => unmatched.is_empty() and every reading in bed.readings { now - reading.minute >= 10 }
     :at(minute) => {
       sleeps_past_start = start is some(at) and now < at < minute
-      is_fresh_until_then = minute <= 0
+      awaits_first_reading = bed.readings.is_empty() and minute <= 0
+      is_fresh_until_then = awaits_first_reading
         or any reading in bed.readings { minute <= reading.minute + 60 }
       skips_start = start is some(at)
-        and max(at, 0) < minute
+        and at < minute
+        and not awaits_first_reading
         and every reading in bed.readings { reading.minute < at and reading.minute + 10 < minute }
+      skips_sunset = minute > 0
+        and every reading in bed.readings { reading.minute < 0 and reading.minute + 10 < minute }
       unmatched.is_empty()
         and minute > now
         and is_fresh_until_then
         and not sleeps_past_start
         and not skips_start
+        and not skips_sunset
     }
   }
 }

@@ -1,33 +1,49 @@
 // When to start a bed's pump.
 import ./bed { Bed, latest }
-import ./units { Degrees, Minute }
+import ./outlook { Outlook }
+import ./units { Degrees, Minute, Reading }
 
 // Buds can be colder than the thermometer, and the first spray chills them as it evaporates.
 pub const margin: Degrees = 2
 
-// The last minute that's known to be safe without water, or none if the whole night is.
-fn water_due(bed: Bed, danger_at: Minute?) -> Minute? {
-  // The curve crosses at some time in the minute before it's first seen to be cold.
-  predicted = danger_at.map(minute => minute - 1)
-  if latest(bed.readings) is some(reading) and reading.temperature <= bed.damage + margin {
-    return min(reading.minute, predicted else reading.minute)
+// Brings `due` forward to the latest of these readings, if that's within the margin of damage.
+fn sooner_if_cold(due: Minute?, bed: Bed, readings: [Reading]) -> Minute? {
+  if latest(readings) is some(reading) and reading.temperature <= bed.damage + margin {
+    return min(reading.minute, due else reading.minute)
   }
 
-  predicted
+  due
 }
 
-// `danger_at` is the first minute at which the cold curve is within the margin of damage. Returns
-// none if the bed needs no water tonight. The start may already have passed.
-pub fn start_minute(bed: Bed, danger_at: Minute?) -> Minute? {
+// The last minute that's known to be safe without water, or none if the whole night is.
+fn water_due(bed: Bed, outlook: Outlook) -> Minute? {
+  // The curve crosses at some time in the minute before it's first seen to be cold.
+  predicted = outlook.danger_at.map(minute => minute - 1)
+  due = sooner_if_cold(predicted, bed, bed.readings)
+
+  // The curves know nothing of a reading before sunset, so it stands until they start from another.
+  if outlook.is_from_reading { due } else { sooner_if_cold(due, bed, bed.early_readings()) }
+}
+
+// The outlook's `danger_at` is the first minute at which the cold curve is within the margin of
+// damage. Returns none if the bed needs no water tonight. The start may already have passed.
+pub fn start_minute(bed: Bed, outlook: Outlook) -> Minute? {
   // The water is on a whole minute before the danger.
-  claim if danger_at is some(minute) {
+  claim if outlook.danger_at is some(minute) {
     result is some(start) and 60 * start + bed.startup <= 60 * (minute - 1)
   }
 
   // While the latest reading is more than 2°F above damage, there's a start only if the curve calls
-  // for one, and a minute later would be too late.
-  claim if result is some(start) and not bed.reads_at_most(bed.damage + 2) {
-    danger_at is some(minute) and 60 * (start + 1) + bed.startup > 60 * (minute - 1)
+  // for one, and a minute later would be too late. The exception is a cold reading before sunset
+  // that no reading since has replaced.
+  spec has_early_call = not outlook.is_from_reading and any reading in bed.readings {
+    reading.minute < 0
+      and reading.temperature <= bed.damage + 2
+      and every other in bed.readings { other.minute <= reading.minute or other.minute >= 0 }
+  }
+
+  claim if result is some(start) and not bed.reads_at_most(bed.damage + 2) and not has_early_call {
+    outlook.danger_at is some(minute) and 60 * (start + 1) + bed.startup > 60 * (minute - 1)
   }
 
   // Whatever the simulation says, a bed that reads too cold has no time to wait.
@@ -35,7 +51,7 @@ pub fn start_minute(bed: Bed, danger_at: Minute?) -> Minute? {
     result is some(start) and any reading in bed.readings { start <= reading.minute }
   }
 
-  due = try water_due(bed, danger_at)
+  due = try water_due(bed, outlook)
   due - bed.startup_minutes()
 }
 
@@ -43,13 +59,16 @@ pub fn start_minute(bed: Bed, danger_at: Minute?) -> Minute? {
 pub proof fn tender_buds_never_start_later(
   hardy: Bed,
   tender: Bed,
-  hardy_danger: Minute?,
-  tender_danger: Minute?,
+  hardy_outlook: Outlook,
+  tender_outlook: Outlook,
 ) {
   require tender == Bed { ..hardy, damage: tender.damage }, tender.damage >= hardy.damage
-  require if hardy_danger is some(minute) { tender_danger is some(sooner) and sooner <= minute }
+  require tender_outlook.is_from_reading == hardy_outlook.is_from_reading
+  require if hardy_outlook.danger_at is some(minute) {
+    tender_outlook.danger_at is some(sooner) and sooner <= minute
+  }
 
-  claim if start_minute(hardy, hardy_danger) is some(start) {
-    start_minute(tender, tender_danger) is some(tender_start) and tender_start <= start
+  claim if start_minute(hardy, hardy_outlook) is some(start) {
+    start_minute(tender, tender_outlook) is some(tender_start) and tender_start <= start
   }
 }

@@ -3,7 +3,7 @@ import ./samples { falling_curves, north }
 import ./units { Reading, Temperature }
 
 fn start_of(bed: Bed) -> Minute? {
-  start_minute(bed, falling_curves().outlook(bed.damage + margin).danger_at)
+  start_minute(bed, falling_curves().outlook(bed.damage + margin))
 }
 
 // The cold curve reaches 31.5°F, which is North's damage temperature and the margin, at minute 185.
