@@ -7,7 +7,7 @@ import ./nights { Common, NightCount }
 import ./outlook { Future, Outlook, common_for }
 import ./rules {
   alarms_if_freezing, follows_course, is_check_for, is_plan_for, is_pump_alarm_for,
-  tender_plans_start_no_later,
+  plans_with_early_readings_start_no_later, tender_plans_start_no_later,
 }
 import ./start { margin, start_minute }
 import ./units { Degrees, Forecast, Minute, Reading }
@@ -74,6 +74,46 @@ pub proof fn raising_damage_never_delays_a_start(
         plan_beds(forecast, changed, count, now)[place],
         beds[place],
         changed[place],
+        forecast,
+        future,
+        now,
+      )
+    }
+  }
+}
+
+// This also covers the simulation. `without` is the same marsh with no readings from before sunset.
+pub proof fn early_readings_never_delay_a_start(
+  forecast: Forecast,
+  beds: [Bed],
+  without: [Bed],
+  place: Size,
+  count: NightCount,
+  now: Minute,
+) {
+  require place < beds.size, without.size == beds.size
+  require every at, bed in beds {
+    without[at] == Bed { ..bed, readings: bed.readings.filter(reading => reading.minute >= 0) }
+  }
+
+  claim if plan_beds(forecast, without, count, now) returns before
+      and plan_beds(forecast, beds, count, now) returns after
+      and before[place].start is some(start) {
+    after[place].start is some(new_start) and new_start <= start
+  } by {
+    prove every at in 0..beds.size {
+      identical(without[at].night_readings(), beds[at].night_readings())
+    }
+
+    prove identical(histories(without), histories(beds))
+    if common_to(forecast, beds, count) is some(common)
+        and Future.after(common, beds[place].night_readings(), beds[place].water_on())
+          is some(future) {
+      plans_with_early_readings_start_no_later(
+        plan_beds(forecast, without, count, now)[place],
+        plan_beds(forecast, beds, count, now)[place],
+        without[place],
+        beds[place],
         forecast,
         future,
         now,

@@ -200,3 +200,29 @@ pub proof fn tender_plans_start_no_later(
 
   tender_buds_need_water_too(hardy, tender, future.course, until)
 }
+
+pub proof fn plans_with_early_readings_start_no_later(
+  before: Plan,
+  after: Plan,
+  without: Bed,
+  bed: Bed,
+  forecast: Forecast,
+  future: Future,
+  now: Minute,
+) {
+  spec until = future.past_lows().minute()
+
+  require without == Bed { ..bed, readings: bed.readings.filter(reading => reading.minute >= 0) }
+
+  claim if follows_course(before, without, forecast, future.course, until, now)
+      and follows_course(after, bed, forecast, future.course, until, now)
+      and before.start is some(start) {
+    after.start is some(new_start) and new_start <= start
+  }
+
+  prove every due: Minute {
+    if needs_water_by(due, without, future.course, until) {
+      needs_water_by(due, bed, future.course, until)
+    }
+  }
+}
