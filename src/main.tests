@@ -83,6 +83,19 @@ test "bad input is refused, with no plan" with scenarios {
   })
 }
 
+test "without --now, a file whose night hasn't begun is refused" with scenarios {
+  date = each("2027-03-01", "2099-05-12")
+  text = north_file.replace("2027-05-12", date)
+  message = "-:1: the night of {date} doesn't begin until noon on that day. "
+    + "The night under way is 2027-02-28. To plan ahead, use --now"
+
+  // In this zone, it's 01:33 on 1 March.
+  with_tool(() => {
+    expect run_command("TZ=BOG7:27 - --nights 64", input: text) == refusal(message)
+    expect run_command("TZ=BOG7:27 - --nights 64 --now 19:00", input: text).exit_code == 0
+  })
+}
+
 test "a damaged file is planned or refused, and never panics or hangs" (position: u16, byte: u8?) {
   var input = copy example
   index = Int(position) % input.size
