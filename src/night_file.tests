@@ -151,3 +151,30 @@ test "in any season, a reading is accepted from 13:00 until the watch ends, and 
     expect read_watch(text, eastern(), :given(word)) fails Mistake { line: 13, .. }
   }
 }
+
+fn days_after(date: time.Date, days: Int) -> time.Date {
+  date.plus_days(days) else panic("that's a date")
+}
+
+// These are a usual night, the last of a year, and those on which the clocks change.
+test "by the machine's clock, no file is planned until noon on its date" (_run: u16) {
+  date = sim.one_of(["2027-05-12", "2027-12-31", "2027-03-13", "2027-11-06"])
+  tonight = time.Date.parse(date) else panic("that's a date")
+  local = sim.one_of([eastern(), zone.parse_posix("NZST-12") else panic("that's a zone")])
+  noon = time.TimeOfDay.of(12, 0, 0) else panic("that's a time")
+  [:unique(first), :unique(next)] = [tonight, days_after(tonight, 1)].map(
+    day => local.to_moment(zone.LocalTime { date: day, time: noon })
+  ) else panic("noon comes once a day")
+  now = sim.one_of([first + 1s * Sim.below((next - first).seconds()), first, next - 1ms])
+
+  written = days_after(tonight, each(-1, 0, 1, 2, 365))
+  text = "# The forecast\n" + north_file.replace("2027-05-12", "{written}")
+  trace((written, now))
+  if written <= tonight {
+    expect read_watch(text, local, :actual(now)) succeeds
+  } else {
+    expect read_watch(text, local, :actual(now)) fails Mistake { line: 2, message }
+      and message.contains(date)
+      and message.contains("--now")
+  }
+}
