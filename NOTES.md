@@ -14,8 +14,6 @@
 - **Should a first check that's before sunset stay due?** A bed with no reading is told to check at a
   start that's before sunset, but when that minute comes, its check moves to sunset. With its pump off
   it gets `START NOW`. With its pump already running, nothing rings until sunset.
-- **How early may a file be written?** Any time. So one that's written after midnight with that day's
-  date is a plan for the next night, and says there's nothing to do. A reading in it is refused.
 - **How much risk is acceptable?** Water is due when 1 night in 20 has come within 2°F of the damage
   temperature. A grower should confirm both numbers.
 - **Is the heat model right for these beds?** Its constants are textbook values with wide ranges.

@@ -7,7 +7,7 @@ import ./entries { Entry, Mistake, for_each_entry, only, read_entries }
 import ./units {
   CloudRange, Forecast, Minute, Reading, Temperature, TemperatureRange, Tenths, WindRange,
 }
-import ./wall_clock { WallClock }
+import ./wall_clock { WallClock, night_at }
 
 pub data Watch { clock: WallClock, now: Minute, forecast: Forecast, beds: List<Bed> }
 
@@ -27,7 +27,7 @@ pub fn read_watch(text: Str, local: Zone, at: Now) -> Watch {
   claim if succeeds { result.has_possible_times() }
 
   lines = read_entries(text, :setup)
-  clock = read_clock(lines, local)
+  clock = read_clock(lines, local, at)
   now = clock.minute_at(match at {
     :actual(moment) => moment
     :given(word) => clock.moment_of(word)
@@ -60,9 +60,18 @@ pub fn read_watch(text: Str, local: Zone, at: Now) -> Watch {
   watch
 }
 
-fn read_clock(lines: [Entry], local: Zone) -> WallClock {
+fn read_clock(lines: [Entry], local: Zone, at: Now) -> WallClock {
   night = only(lines, :night, "the forecast")
   evening = time.Date.parse(night.value) else fail night.bad_value()
+
+  // A later night's plan would say that there's nothing to do tonight.
+  if at is :actual(moment) and evening > night_at(local, moment) {
+    fail night.mistake(
+      "the night of {evening} doesn't begin until noon on that day. "
+        + "The night under way is {night_at(local, moment)}. To plan ahead, use --now"
+    )
+  }
+
   sunset = only(lines, :sunset, "the forecast")
   clock = WallClock(local, evening, sunset.value) catch e { fail sunset.mistake(e.message) }
   if clock.hour_at(0) < 12 { fail sunset.bad_value() }

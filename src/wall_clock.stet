@@ -35,6 +35,13 @@ fn read_moment(local: Zone, evening: time.Date, word: Str) -> Moment {
   moment
 }
 
+// The date of the night that's under way at this moment.
+pub fn night_at(local: Zone, moment: Moment) -> time.Date {
+  wall = local.to_local(moment)
+  wall.date.plus_days(if wall.time.hour < 12 { -1 } else { 0 })
+    else panic("the clock is past the calendar's first day")
+}
+
 fn split_time(word: Str) -> (time.TimeOfDay, Str)? {
   (hours, some(rest)) = word.cut(':') else return none
   minutes = rest.first_bytes(2)
