@@ -280,3 +280,68 @@ test "a reading at 12:30 isn't taken for one from the afternoon" with scenarios 
       == refusal("-:16: 12:30 is just after noon. The hour after midnight is 00:00 to 00:59")
   })
 }
+
+test "a reading counts though it's at the last line's minute, or before it" with scenarios {
+  log = """
+    reading Twice 20:00 46.5
+    reading Twice 20:55 41.3
+    reading Twice 21:45 38.2
+    reading Twice 21:45 37.0
+    reading Backward 21:45 38.2
+    reading Backward 20:55 14.3
+    reading Backward 20:00 46.5
+    """
+
+  plan = """
+    Wed 12 May 2027, 22:00
+
+    CHECK NOW  Backward: no simulated night matches 14.3°F at 20:55. Correct it, or widen the forecast.
+
+                            Latest         Damage  Likely  1-in-20  Water   Likely
+    Bed       Start  Check  reading         at °F     low      low  until  gallons
+    Twice     22:48  22:16  37.0 at 21:45    29.5    29.8     24.4  06:03  108,800
+    Backward  23:07  NOW    38.2 at 21:45    29.5    30.7     25.0  05:56  102,300
+
+    Next start:   22:48, in 48 min (Twice)
+    Next check:   now (Backward)
+    Likely water: 211,100 gallons
+
+    """
+
+  text = may_forecast + bed_lines("Twice") + bed_lines("Backward") + log
+  with_tool(() => expect_urgent_plan(text, "22:00", plan))
+}
+
+test "a reading after sunrise counts" with scenarios {
+  log = """
+    reading North 20:00 46.5
+    reading North 20:55 41.3
+    reading North 21:45 38.2
+    reading North 22:45 36.0
+    reading North 23:45 34.4
+    reading North 00:45 33.1
+    reading North 01:45 32.2
+    reading North 02:45 31.4
+    reading North 03:45 30.7
+    reading North 04:30 30.2
+    reading North 05:15 29.6
+    reading North 05:30 28.9
+    """
+
+  plan = """
+    Thu 13 May 2027, 05:30
+
+    START NOW  North: its start was due at 05:17.
+
+                         Latest         Damage  Likely  1-in-20  Water   Likely
+    Bed    Start  Check  reading         at °F     low      low  until  gallons
+    North  NOW    05:40  28.9 at 05:30    27.0    28.9     28.1  06:10   10,000
+
+    Next start:   now (North)
+    Next check:   05:40, in 10 min (North)
+    Likely water: 10,000 gallons
+
+    """
+
+  with_tool(() => expect_urgent_plan(may_forecast + bed_lines("North", "27") + log, "05:30", plan))
+}
