@@ -31,6 +31,7 @@
 8. During the watch, a bed whose latest reading is at or below its damage temperature always gets exit
    code 1, unless its pump has been started and wasn't yet spraying at that reading.
 9. Readings from before sunset never make a start later than it would be without them.
+10. Every reading in a file that's accepted reaches its bed's plan, in whatever order the lines come.
 
 ## Other rules
 - A night matches a reading that's within 1.5°F of it. A bed's readings don't affect the other beds.

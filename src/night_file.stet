@@ -168,7 +168,14 @@ fn Known.minute(edit self, entry: Entry, word: Str, clock: WallClock) -> Minute 
   minute
 }
 
+spec fn reading_count(beds: [Bed]) -> Int { beds.sum(bed => bed.readings.size) }
+
 fn Watch.add_reading(edit self, entry: Entry, edit known: Known) {
+  // A line that isn't refused adds one reading, and no earlier one is lost.
+  claim if succeeds { reading_count(@beds) == reading_count(old @beds) + 1 }
+  claim @beds.size == old @beds.size,
+    every place, bed in old @beds { bed.readings.is_prefix_of(@beds[place].readings) }
+
   (rest, some(degrees)) = entry.value.cut_last(' ') else fail entry.bad_value()
   (name, some(when)) = rest.cut_last(' ') else fail entry.bad_value()
   temperature = read_temperature(entry, degrees)

@@ -1,4 +1,6 @@
 import sim
+import ./plain
+import ./plan { plan_beds }
 import ./samples { eastern, north, north_file, spring_forecast }
 
 fn watch_in(text: Str) -> Watch { read_watch(text, eastern(), :given("23:00")) }
@@ -177,4 +179,32 @@ test "by the machine's clock, no file is planned until noon on its date" (_run: 
       and message.contains(date)
       and message.contains("--now")
   }
+}
+
+// The minutes go from 13:00 until the watch ends. Many tie, and so do some temperatures.
+fn any_reading() -> Reading {
+  Reading {
+    minute: sim.one_of([Sim.below(1166) - 415, sim.one_of([-415, -1, 0, 100, 570, 571, 750])]),
+    temperature: Tenths.units(sim.one_of([Sim.below(1401) - 400, 300 + Sim.below(200), 382])),
+  }
+}
+
+test "every reading reaches its own bed's plan, wherever its line is" (_run: u16) {
+  var beds = [north, Bed { ..north, name: "South" }]
+  var lines =
+    "{north_file}\nbed South\ndamage 29.5\nstartup 12m\nflow 250".lines().map(line => "{line}")
+  for _ in 0..Sim.below(30) {
+    edit bed = beds[Sim.below(2)]
+    reading = any_reading()
+    bed.readings.push(reading)
+    when = on_24_hour_clock(19 * 60 + 55 + reading.minute)
+    lines.insert(Sim.below(lines.size + 1), "reading {bed.name} {when} {reading.temperature}")
+  }
+
+  text = lines.join("\n")
+  trace(text)
+  watch = read_watch(text, eastern(), :given("08:25"))
+  expect watch.beds.map(bed => bed.readings.sorted()) == beds.map(bed => bed.readings.sorted())
+  expect plan_beds(watch.forecast, watch.beds, 16, watch.now)
+    == beds.map(bed => plain.plan_bed(spring_forecast, bed, 16, 750))
 }
