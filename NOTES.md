@@ -1,23 +1,12 @@
 # Notes
 
 ## Open questions
-- **When is a reading stale?** SPEC.md gives no age. A bed's latest reading is stale once it's 60
-  minutes old. After sunset, a bed with no reading is treated the same way.
-- **Does a later reading clear one that no night matched?** SPEC.md says "always", so it doesn't.
-  The request to check stays until that reading is corrected or removed, or the forecast is widened.
-- **What happens once a pump is running?** SPEC.md doesn't say. The watcher adds a `started` line, and
-  later readings are matched against sprinkled nights. The command never says to stop a pump: "Water
-  until" is only what the water estimate assumes.
 - **Can a reading from before sunset be too warm to believe?** It isn't compared with the nights, so
   it's always believed. A slip such as 83 at 19:50 therefore ends the call for water from 31 at 19:45,
   and the start goes back to the one that the forecast gives.
 - **Should a first check that's before sunset stay due?** A bed with no reading is told to check at a
   start that's before sunset, but when that minute comes, its check moves to sunset. With its pump off
   it gets `START NOW`. With its pump already running, nothing rings until sunset.
-- **How much risk is acceptable?** Water is due when 1 night in 20 has come within 2°F of the damage
-  temperature. A grower should confirm both numbers.
-- **Is the heat model right for these beds?** Its constants are textbook values with wide ranges.
-  Nobody has fitted them to records from a real bed.
 
 ## Rules that must always hold
 1. A start time is a whole minute, rounded earlier, and leaves the pump its full startup time.
@@ -35,6 +24,10 @@
 
 ## Other rules
 - A night matches a reading that's within 1.5°F of it. A bed's readings don't affect the other beds.
+- A bed's latest reading is stale once it's 60 minutes old. After sunset, a bed with no reading is
+  treated the same way.
+- A later reading doesn't clear one that no night matched. The request to check stays until that reading
+  is corrected or removed, or the forecast is widened.
 - If a reading is colder than every night, the plan follows the coldest nights down from that reading.
 - Of two readings at the same minute, both count, and the colder is the latest.
 - The next check is halfway from the latest reading to the start, but 10 to 60 minutes after that
@@ -42,6 +35,8 @@
 - The check that follows a reading from before sunset is also never after sunset, or 10 minutes after
   that reading if that's later.
 - The wait is 10 minutes after a reading that fewer than 1 night in 100 matches.
+- After a `started` line, later readings are matched against sprinkled nights. The command never says to
+  stop a pump: "Water until" is only what the water estimate assumes.
 - With the pump running, the wait is 30 minutes after a reading that was taken under the spray and is
   above the damage temperature, and otherwise 10.
 - `CHECK PUMP` lines come in the beds' order, after every `START NOW` and before every `CHECK NOW`.
@@ -60,8 +55,7 @@
 - So that a 12-hour time is never misread, it's also a mistake to have a sunset before noon, a sunrise
   after it, or a reading or a start from 12:00 to 12:59.
 - A time before noon is on the morning after the night's date. One that comes twice when the clocks
-  go back is written and shown with its zone, as in 01:30EST. If sunrise is at 09:00 or later, the
-  watch's minutes from noon on can't be written.
+  go back is written and shown with its zone, as in 01:30EST.
 - Keys and bed names ignore case. A comment is a line that begins with #, or follows a # that stands
   alone, so "Bog #3" is a name.
 - The same file and time always give the same plan.
