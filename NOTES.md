@@ -1,12 +1,9 @@
 # Notes
 
 ## Open questions
-- **Can a reading from before sunset be too warm to believe?** It isn't compared with the nights, so
-  it's always believed. A slip such as 83 at 19:50 therefore ends the call for water from 31 at 19:45,
-  and the start goes back to the one that the forecast gives.
-- **Should a first check that's before sunset stay due?** A bed with no reading is told to check at a
-  start that's before sunset, but when that minute comes, its check moves to sunset. With its pump off
-  it gets `START NOW`. With its pump already running, nothing rings until sunset.
+- **Should a restart silence `CHECK PUMP`?** A bed reads at or below its damage temperature under one
+  run, and its pump is then stopped and started again. That reading isn't under the run that's under
+  way, so the exit code is 0 until its check, 10 minutes after the reading. Rule 8 is worded to match.
 
 ## Rules that must always hold
 1. A start time is a whole minute, rounded earlier, and leaves the pump its full startup time.
@@ -18,9 +15,14 @@
    delays a start.
 7. A mistake in my file is pointed out, and never quietly skipped or guessed at.
 8. During the watch, a bed whose latest reading is at or below its damage temperature always gets exit
-   code 1, unless its pump has been started and wasn't yet spraying at that reading.
+   code 1, unless its pump is running and the run that's under way wasn't yet spraying at that reading.
 9. Readings from before sunset never make a start later than it would be without them.
 10. Every reading in a file that's accepted reaches its bed's plan, in whatever order the lines come.
+11. If I'm told to stop a pump, and add that stop at that minute, its bed has no start.
+12. A stopped pump protects nothing. During the watch, if its bed's latest reading is at or below the
+    damage temperature, I get `START NOW`. Every restart leaves the full startup time.
+13. Each minute that a pump ran is counted once, in whatever order the lines come, and likely water is
+    never less than water used.
 
 ## Other rules
 - A night matches a reading that's within 1.5°F of it. A bed's readings don't affect the other beds.
@@ -32,28 +34,45 @@
 - Of two readings at the same minute, both count, and the colder is the latest.
 - The next check is halfway from the latest reading to the start, but 10 to 60 minutes after that
   reading, and never after a start that's still ahead. The first is at sunset.
+- A first check that's set for a start before sunset moves to sunset when that start comes.
 - The check that follows a reading from before sunset is also never after sunset, or 10 minutes after
   that reading if that's later.
 - The wait is 10 minutes after a reading that fewer than 1 night in 100 matches.
-- After a `started` line, later readings are matched against sprinkled nights. The command never says to
-  stop a pump: "Water until" is only what the water estimate assumes.
-- With the pump running, the wait is 30 minutes after a reading that was taken under the spray and is
-  above the damage temperature, and otherwise 10.
+- Each run sprays from its start plus the full startup until its stop, and so never if it's stopped
+  sooner. Readings are matched against nights that were sprinkled in just those minutes. The start and
+  the lows are for a bed that gets no water after its latest believed reading.
+- A stopped pump's bed is planned like any whose pump is off. It gets `START NOW` when its start is due,
+  even if that was before the stop.
+- While a pump is off after a stop at or after sunset, and has no reading from a later minute than that
+  stop, its next check is also no later than 10 minutes after the stop.
+- With the pump running, the wait is 30 minutes after a reading that was taken under the sprinklers and
+  is above the damage temperature, and otherwise 10.
 - `CHECK PUMP` lines come in the beds' order, after every `START NOW` and before every `CHECK NOW`.
   They replace no line, and don't show in the table or the summary.
+- `STOP NOW` lines come in the beds' order, after every `CHECK NOW`, and replace no line. The bed still
+  shows as `running`, with its usual check.
 - A running pump's start isn't shown, but while it's still ahead, the next check is no later than it.
   That's the last minute at which a failed pump could be started again in time. Once that minute has
   come, the check stays due until there's another reading.
 - Nobody is told to check now within 10 minutes of a reading, unless one is unmatched. A check that
   was set for a start in those minutes moves to their end when the start comes.
-- Water is counted from the start (from now, if that's overdue and the pump is off) until, after
-  sunrise, the middle night is above both 33°F and the damage temperature plus 2°F. It's rounded up to
-  100 gallons, and has a + if the watch ends first.
+- A bed's likely water is that of every finished run, from start to stop, plus the run that's under way
+  or still to come. The bed's total is rounded up to 100 gallons once.
+- That last run is counted from its start (from now, if that's overdue and the pump is off) until, after
+  sunrise, the middle night is above both 33°F and the damage temperature plus 2°F. It has a + if the
+  watch ends first.
+- A running pump's "Water until" is never earlier than now, and with `STOP NOW` it's now, with no +. For
+  a stopped pump with no start, it's the last stop. The gallons go by that time.
+- If any pump has been started, the summary ends with the water used up to now. Each bed's total is
+  rounded up to 100 gallons, and then they're added.
 - Once the watch is over, the file gets only a request to check now, and no plan.
-- Any mistake in the file stops the whole plan. That includes a reading after the watch, a reading or
-  a start that's in the future, and a temperature outside -40 to 100°F or finer than a tenth.
+- Any mistake in the file stops the whole plan. That includes a reading after the watch, a reading, a
+  start or a stop that's in the future, and a temperature outside -40 to 100°F or finer than a tenth.
+- In time order, a bed's starts and stops must alternate, beginning with a start. Those at one minute are
+  taken in whichever order alternates, and two of a kind in the file's order. The first that doesn't fit
+  is a mistake on its line. If several beds have one, it's the one nearest the top of the file.
 - So that a 12-hour time is never misread, it's also a mistake to have a sunset before noon, a sunrise
-  after it, or a reading or a start from 12:00 to 12:59.
+  after it, or a reading, a start or a stop from 12:00 to 12:59.
 - A time before noon is on the morning after the night's date. One that comes twice when the clocks
   go back is written and shown with its zone, as in 01:30EST.
 - Keys and bed names ignore case. A comment is a line that begins with #, or follows a # that stands
