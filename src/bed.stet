@@ -4,19 +4,57 @@ import ./units { Degrees, Minute, Reading, Temperature }
 pub type StartupSeconds = Int where 0 <= it <= 24 * 60 * 60
 pub type GallonsAMinute = Int where 1 <= it <= 1_000_000
 
+// A pump's time from a start until its stop.
+pub data Run { start: Minute, stop: Minute } where start <= stop
+
+// The sprinklers spray in each minute of `from..until`.
+pub data Spray { from: Minute, until: Minute }
+
+Spray is Ordered
+
 pub data Bed {
   name: Text,
   damage: Temperature,
   startup: StartupSeconds,  // from starting the pump until every sprinkler is spraying
   flow: GallonsAMinute,
   readings: List<Reading> = [],
-  started: Minute? = none,  // when the watcher started the pump
+  finished: List<Run> = [],  // in time order
+  started: Minute? = none,   // when the run that's under way began
 }
 
 pub fn Bed.startup_minutes(self) -> Int { @startup.ceil_div(60) }
 
-// The minute from which the sprinklers have been spraying, if the pump was started.
+// The minute from which the run that's under way has been spraying.
 pub fn Bed.water_on(self) -> Minute? { (try @started) + @startup_minutes() }
+
+// Whether some run has had its full startup by this minute, and hasn't been stopped.
+spec fn Bed.is_spraying(self, minute: Minute) -> Bool {
+  (@started is some(start) and 60 * minute >= 60 * start + @startup) or any run in @finished {
+    60 * minute >= 60 * run.start + @startup and minute < run.stop
+  }
+}
+
+// The water that explains the readings, which is what fell from sunset until the latest of them.
+pub fn Bed.sprays(self) -> List<Spray> {
+  claim every minute: Minute {
+    (any spray in result { spray.from <= minute < spray.until })
+      == (@is_spraying(minute) and any reading in @readings { 0 <= minute < reading.minute })
+  }
+
+  last = latest(@night_readings())?.minute else 0
+  var sprays = List<Spray>()
+  for run in @finished {
+    add_spray(edit sprays, run.start + @startup_minutes(), min(run.stop, last))
+  }
+
+  if @water_on() is some(since) { add_spray(edit sprays, since, last) }
+  sprays
+}
+
+fn add_spray(edit sprays: List<Spray>, since: Minute, until: Minute) {
+  from = max(since, 0)
+  if from < until { sprays.push(Spray { from, until }) }
+}
 
 // No simulated night covers a reading from before sunset.
 pub fn Bed.night_readings(self) -> List<Reading> {

@@ -1,4 +1,5 @@
 // Takes a bed's nights through its readings, and finds those that no night matches.
+import ./bed { Spray }
 import ./nights { Common, Fit, Nights }
 import ./units { Minute, Reading }
 
@@ -15,55 +16,46 @@ pub fn in_time_order(readings: [Reading]) -> List<Reading> {
   readings.sorted_by(reading => (reading.minute, -reading.temperature.units))
 }
 
-fn dry_until(common: Common, water_on: Minute?) -> Minute {
-  water_on else common.forecast.last_minute()
-}
-
-fn first_nights(common: Common, readings: [Reading], water_on: Minute?) -> Nights {
+fn first_nights(common: Common, readings: [Reading], sprays: [Spray]) -> Nights {
   first = readings.first()?.minute else 0
-  Nights.untouched(common, dry_until(common, water_on).clamp(0, first))
+  dry_until = sprays.first()?.from else first
+  Nights.untouched(common, dry_until.clamp(0, first))
 }
 
-fn pass_until(edit nights: Nights, common: Common, minute: Minute, water_on: Minute?) {
-  nights.pass(common, min(minute, dry_until(common, water_on)))
-  nights.pass(common, minute, is_sprinkled: true)
+fn pass_until(edit nights: Nights, common: Common, minute: Minute, sprays: [Spray]) {
+  for spray in sprays {
+    nights.pass(common, min(minute, spray.from))
+    nights.pass(common, min(minute, spray.until), is_sprinkled: true)
+  }
+
+  nights.pass(common, minute)
 }
 
 // The nights that have learned from the first `count` readings.
-spec fn nights_after(
-  common: Common,
-  readings: [Reading],
-  water_on: Minute?,
-  count: Int,
-) -> Nights? {
+spec fn nights_after(common: Common, readings: [Reading], sprays: [Spray], count: Int) -> Nights? {
   require 0 <= count <= readings.size
   decreases count
 
-  if count == 0 { return begun(common, readings, water_on) }
-  before = try nights_after(common, readings, water_on, count - 1)
+  if count == 0 { return begun(common, readings, sprays) }
+  before = try nights_after(common, readings, sprays, count - 1)
   reading = readings[count - 1]
-  taught(try passed(before, common, reading.minute, water_on), reading)
+  taught(try passed(before, common, reading.minute, sprays), reading)
 }
 
 // The nights that the reading `index` is compared with.
-spec fn nights_at(common: Common, readings: [Reading], water_on: Minute?, index: Int) -> Nights? {
+spec fn nights_at(common: Common, readings: [Reading], sprays: [Spray], index: Int) -> Nights? {
   require 0 <= index < readings.size
 
-  passed(
-    try nights_after(common, readings, water_on, index),
-    common,
-    readings[index].minute,
-    water_on,
-  )
+  passed(try nights_after(common, readings, sprays, index), common, readings[index].minute, sprays)
 }
 
 // Only claims use these three. To a proof, their optionals are none if the call would panic.
-fn begun(common: Common, readings: [Reading], water_on: Minute?) -> Nights? {
-  first_nights(common, readings, water_on)
+fn begun(common: Common, readings: [Reading], sprays: [Spray]) -> Nights? {
+  first_nights(common, readings, sprays)
 }
 
-fn passed(take nights: Nights, common: Common, minute: Minute, water_on: Minute?) -> Nights? {
-  pass_until(edit nights, common, minute, water_on)
+fn passed(take nights: Nights, common: Common, minute: Minute, sprays: [Spray]) -> Nights? {
+  pass_until(edit nights, common, minute, sprays)
   nights
 }
 
@@ -72,16 +64,15 @@ fn taught(take nights: Nights, reading: Reading) -> Nights? {
   nights
 }
 
-// Takes the nights from sunset through the readings, which are in order, and says how each one fit.
-pub fn follow(common: Common, readings: [Reading], water_on: Minute?) -> (Nights, List<Fit>) {
+// Takes the nights from sunset through the readings, and says how each one fit. The readings and
+// the sprays are in time order.
+pub fn follow(common: Common, readings: [Reading], sprays: [Spray]) -> (Nights, List<Fit>) {
   proved require are_in_order(readings)
 
   claim result.1.size == readings.size, result.0.minute == (readings.last()?.minute else 0)
-  claim every index in 0..readings.size {
-    is_fit(result.1[index], common, readings, water_on, index)
-  }
+  claim every index in 0..readings.size { is_fit(result.1[index], common, readings, sprays, index) }
 
-  var nights = first_nights(common, readings, water_on), fits = List<Fit>()
+  var nights = first_nights(common, readings, sprays), fits = List<Fit>()
   for index, reading in readings {
     invariant fits.size == index
     invariant if index > 0 {
@@ -90,26 +81,20 @@ pub fn follow(common: Common, readings: [Reading], water_on: Minute?) -> (Nights
       0 <= nights.minute <= (readings.first()?.minute else 0)
     }
 
-    invariant identical(nights_after(common, readings, water_on, index), some(nights))
-    invariant every done in 0..index { is_fit(fits[done], common, readings, water_on, done) }
+    invariant identical(nights_after(common, readings, sprays, index), some(nights))
+    invariant every done in 0..index { is_fit(fits[done], common, readings, sprays, done) }
 
-    pass_until(edit nights, common, reading.minute, water_on)
+    pass_until(edit nights, common, reading.minute, sprays)
     fits.push(nights.learn(reading.temperature))
   }
 
   (nights, fits)
 }
 
-spec fn is_fit(
-  fit: Fit,
-  common: Common,
-  readings: [Reading],
-  water_on: Minute?,
-  index: Int,
-) -> Bool {
+spec fn is_fit(fit: Fit, common: Common, readings: [Reading], sprays: [Spray], index: Int) -> Bool {
   require 0 <= index < readings.size
 
-  nights = nights_at(common, readings, water_on, index) else return false
+  nights = nights_at(common, readings, sprays, index) else return false
   temperature = readings[index].temperature
   if fit.is_match {
     nights.has_one_within(1.5001, temperature)
@@ -124,17 +109,17 @@ pub spec fn are_unmatched(
   unmatched: [Reading],
   common: Common,
   readings: [Reading],
-  water_on: Minute?,
+  sprays: [Spray],
 ) -> Bool {
   (every index, reading in readings {
     unmatched.has(reading)
-      or (nights_at(common, readings, water_on, index) is some(nights)
+      or (nights_at(common, readings, sprays, index) is some(nights)
         and nights.has_one_within(1.5001, reading.temperature))
   })
     and every odd in unmatched {
       any index, reading in readings {
         reading == odd
-          and nights_at(common, readings, water_on, index) is some(nights)
+          and nights_at(common, readings, sprays, index) is some(nights)
           and not nights.has_one_within(1.4999, reading.temperature)
       }
     }

@@ -1,8 +1,8 @@
 // Forecasts and beds that are made up at random, for comparing the fast code with the plain.
 import sim
-import ./bed { Bed }
+import ./bed { Bed, Run }
 import ./plain
-import ./units { Degrees, Forecast, Range, Reading }
+import ./units { Degrees, Forecast, Minute, Range, Reading }
 
 fn degrees_between(low: Degrees, high: Degrees) -> Degrees {
   low + Degrees.units(Sim.below((high - low).units + 1))
@@ -35,6 +35,22 @@ pub fn any_early_readings(damage: Degrees) -> List<Reading> {
   })
 }
 
+// Starts and stops the pump up to `last`. Some runs are before sunset, and some runs and rests take
+// no time at all.
+fn add_runs(edit bed: Bed, last: Minute) {
+  var minute = Sim.below(last + 30) - 29
+  while minute <= last {
+    if bed.started is some(start) {
+      bed.finished.push(Run { start, stop: minute })
+      bed.started = none
+    } else {
+      bed.started = minute
+    }
+
+    minute += Sim.below(sim.one_of([1, 20, 200, 2000]))
+  }
+}
+
 // From sunset, its readings follow a possible night, with some slips and some ties.
 pub fn any_bed(forecast: Forecast) -> Bed {
   last = Sim.below(forecast.last_minute() + 1)
@@ -43,15 +59,15 @@ pub fn any_bed(forecast: Forecast) -> Bed {
     damage: if Sim.below(8) == 7 { degrees_between(-40, 100) } else { degrees_between(15, 36) },
     startup: Sim.below(sim.one_of([1200, 24 * 60 * 60 + 1])),
     flow: 250,
-    started: if Sim.below(3) == 2 { Sim.below(last + 30) - 29 } else { none },
   }
 
+  if Sim.below(2) == 1 { add_runs(edit bed, last) }
   if Sim.below(2) == 1 { bed.readings = any_early_readings(bed.damage) }
 
   var night = plain.Nights.at_sunset(forecast, 1, Sim.below(1000)), minute = Sim.below(60)
   while minute <= last {
     while night.minute < minute {
-      night.step(is_sprinkled: bed.water_on() is some(since) and since <= night.minute)
+      night.step(is_sprinkled: plain.is_spraying(bed, night.minute))
     }
 
     slip: Degrees = sim.one_of([Degrees(0), 0, 0, 0, 0, 0, 0.7, -1.4, -12, 25])

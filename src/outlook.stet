@@ -3,6 +3,7 @@
 // The cold curve is the low that 1 night in 20 has reached by each minute, and the likely curve is
 // the middle night's temperature. src/plain.tests traces both in full. A plan needs only a few
 // points of them, so those are all that's worked out here.
+import ./bed { Spray }
 import ./course { Course, Danger, Excess, higher_dangers_come_first }
 import ./evidence { are_unmatched, follow, in_time_order, unmatched_among }
 import ./nights { Common, NightCount }
@@ -103,12 +104,11 @@ pub spec fn Future.starts_from(self, readings: [Reading]) -> Bool {
     and every reading in readings { reading.minute <= @course.from or @unmatched.has(reading) }
 }
 
-// If the sprinklers have been on since `water_on`, that explains the readings. The curves still
-// show what would happen without them, which says how long they're needed. Returns none if a
-// reading is outside the watch.
-pub fn Future.after(common: Common, readings: [Reading], water_on: Minute?) -> Future? {
+// The sprays explain the readings. The curves still show what would happen with no more water,
+// which says how long it's needed. Returns none if a reading is outside the watch.
+pub fn Future.after(common: Common, readings: [Reading], sprays: [Spray]) -> Future? {
   claim if result is some(future) {
-    are_unmatched(future.unmatched, common, in_time_order(readings), water_on)
+    are_unmatched(future.unmatched, common, in_time_order(readings), sprays)
       and future.starts_from(readings)
   }
 
@@ -117,7 +117,7 @@ pub fn Future.after(common: Common, readings: [Reading], water_on: Minute?) -> F
   }
 
   in_order = in_time_order(readings)
-  var (nights, fits) = follow(common, in_order, water_on)
+  var (nights, fits) = follow(common, in_order, sprays)
   unmatched = unmatched_among(in_order, fits)
 
   // The curves start from the latest reading that isn't too warm to believe, or else from sunset.
@@ -125,7 +125,7 @@ pub fn Future.after(common: Common, readings: [Reading], water_on: Minute?) -> F
   believed = fits.find_last_where(fit => fit is not :too_warm).map(index => index + 1) else 0
   if believed < fits.size {
     _ = take nights  // This frees them before the next are made.
-    nights = follow(common, in_order[..believed], water_on).0
+    nights = follow(common, in_order[..believed], sprays).0
   }
 
   // If the bed is colder than every night, the coldest ones are the best guide that there is.

@@ -10,13 +10,16 @@ fn outlook_of(
   forecast: Forecast,
   readings: [Reading],
   count: NightCount,
-  water_on: Minute? = none,
+  sprays: [Spray] = [],
   danger: Degrees = 29,
   beds: Size = 1,
 ) -> Curves {
-  curves = plain.simulate_bed(forecast, readings, count, water_on)
+  curves = plain.simulate_bed(forecast, readings, count, minute => {
+    sprays.any(spray => spray.from <= minute < spray.until)
+  })
+
   common = common_for(forecast, count, beds)
-  var future = Future.after(common, readings, water_on) else panic("they're inside the watch")
+  var future = Future.after(common, readings, sprays) else panic("they're inside the watch")
   expect future.outlooks([danger]) == [curves.outlook(danger)]
   for minute in forecast.sunrise..=forecast.last_minute() {
     expect future.likely_at(minute) == curves.likely.get(minute - curves.from)
@@ -95,9 +98,20 @@ test "the cold curve never starts above the latest reading" (
 test "under sprinklers, readings near freezing match, and a bed that goes on cooling doesn't" {
   before = [Reading { minute: 60, temperature: 39 }, Reading { minute: 150, temperature: 33 }]
   later = Reading { minute: 300, temperature: each(Temperature(27), 31, 32, 35) }
-  outlook = outlook_of(spring_forecast, before + [later], 256, water_on: 165)
+  outlook = outlook_of(spring_forecast, before + [later], 256, [Spray { from: 165, until: 300 }])
   expect outlook.unmatched.is_empty() == (later.temperature > 27)
   expect outlook.cold_at(570) < 28
+}
+
+test "a bed that goes on cooling matches if its spray soon stopped" {
+  readings = [(60, Temperature(39)), (150, 33), (300, 27)].map(((minute, temperature)) => Reading {
+    minute,
+    temperature,
+  })
+
+  until = each(167, 300)
+  outlook = outlook_of(spring_forecast, readings, 256, [Spray { from: 165, until }])
+  expect outlook.unmatched.is_empty() == (until == 167)
 }
 
 test "the most extreme forecasts give curves that stay within reason" {
@@ -113,7 +127,7 @@ test "the most extreme forecasts give curves that stay within reason" {
   }
 
   reading = Reading { minute: forecast.sunrise + 170, temperature: 100 }
-  outlook = outlook_of(forecast, [reading], 16, water_on: each(0, 2000))
+  outlook = outlook_of(forecast, [reading], 16, [Spray { from: each(0, 2000), until: 2000 }])
   expect outlook.cold.all(degrees => degrees > -100)
     and outlook.likely.all(degrees => degrees < 180)
 }
@@ -123,21 +137,21 @@ test "any bed gets exactly the plain version's outlook" (_run: u16) {
   bed = any_bed(forecast)
   count = sim.one_of([16, 48])
   trace((forecast, bed, count))
-  _ = outlook_of(forecast, bed.night_readings(), count, bed.water_on(), bed.damage + 2, sim.one_of([
+  _ = outlook_of(forecast, bed.night_readings(), count, bed.sprays(), bed.damage + 2, sim.one_of([
     1, 200,
   ]))
 }
 
 test "a spring night's lows are known within an hour of sunrise" {
   common = common_for(spring_forecast, 128, 1)
-  var future = Future.after(common, [], none) else panic("there are no readings")
+  var future = Future.after(common, [], []) else panic("there are no readings")
   _ = future.outlooks([29])
   expect 570 < future.minute() <= 630
 }
 
 test "a likely curve that has only just turned may still fall, though the cold one can't" {
   common = common_for(spring_forecast, 128, 1)
-  var future = Future.after(common, [], none) else panic("there are no readings")
+  var future = Future.after(common, [], []) else panic("there are no readings")
   middle = future.likely_at(570) else panic("the curve starts at sunset")
   future.lows.fill([F32(-19.0); rows.lanes])
   future.likely_low = middle - 0.2

@@ -179,20 +179,24 @@ pub fn Curves.outlook(self, danger: Degrees) -> Outlook {
 // The curves start from the latest reading that isn't too warm to believe, or else from sunset.
 type Origin { nights: Nights, reading: Reading? = none, fit: Fit = :usual }
 
+// Each run sprays from its start plus the full startup until its stop.
+pub fn is_spraying(bed: Bed, minute: Minute) -> Bool {
+  if bed.started is some(start) and 60 * (minute - start) >= bed.startup { return true }
+  bed.finished.any(run => 60 * (minute - run.start) >= bed.startup and minute < run.stop)
+}
+
 pub fn simulate_bed(
   forecast: Forecast,
   readings: [Reading],
   count: Int,
-  water_on: Minute?,
+  is_sprinkled: fn(Minute) -> Bool,
 ) -> Curves {
   var nights = Nights.at_sunset(forecast, count, 1)
   var origin = Origin { nights }, unmatched = List<Reading>(), believed = List<Reading>()
   for reading in readings.sorted_by(reading => (reading.minute, -reading.temperature.units)) {
     if reading.minute < 0 { continue }
 
-    while nights.minute < reading.minute {
-      nights.step(is_sprinkled: water_on is some(since) and since <= nights.minute)
-    }
+    while nights.minute < reading.minute { nights.step(is_sprinkled(nights.minute)) }
 
     fit = nights.learn(reading.temperature)
     if not fit.is_match { unmatched.push(reading) }
@@ -239,7 +243,7 @@ fn watering(bed: Bed, curves: Curves, start: Minute, sunrise: Minute) -> Waterin
 }
 
 pub fn plan_bed(forecast: Forecast, bed: Bed, count: Int, now: Minute) -> Plan {
-  curves = simulate_bed(forecast, bed.readings, count, bed.water_on())
+  curves = simulate_bed(forecast, bed.readings, count, minute => is_spraying(bed, minute))
   outlook = curves.outlook(bed.damage + 2)
   var due = outlook.danger_at.map(minute => minute - 1)
   var pump_alarm: Reading? = none

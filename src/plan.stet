@@ -1,6 +1,6 @@
 // All the advice for one bed.
 import parallel
-import ./bed { Bed }
+import ./bed { Bed, Spray }
 import ./check { Check, next_check, pump_alarm }
 import ./course { Danger }
 import ./nights { Common, NightCount }
@@ -67,7 +67,7 @@ pub proof fn raising_damage_never_delays_a_start(
   } by {
     prove identical(histories(changed), histories(beds))
     if common_to(forecast, beds, count) is some(common)
-        and Future.after(common, beds[place].night_readings(), beds[place].water_on())
+        and Future.after(common, beds[place].night_readings(), beds[place].sprays())
           is some(future) {
       tender_plans_start_no_later(
         plan_beds(forecast, beds, count, now)[place],
@@ -107,7 +107,7 @@ pub proof fn early_readings_never_delay_a_start(
 
     prove identical(histories(without), histories(beds))
     if common_to(forecast, beds, count) is some(common)
-        and Future.after(common, beds[place].night_readings(), beds[place].water_on())
+        and Future.after(common, beds[place].night_readings(), beds[place].sprays())
           is some(future) {
       plans_with_early_readings_start_no_later(
         plan_beds(forecast, without, count, now)[place],
@@ -128,11 +128,9 @@ fn common_to(forecast: Forecast, beds: [Bed], count: NightCount) -> Common? {
 }
 
 // Beds with the same readings since sunset and the same water have the same nights.
-type History = (List<Reading>, Bool, Minute)
+type History = (List<Reading>, List<Spray>)
 
-fn histories(beds: [Bed]) -> List<History> {
-  beds.map(bed => (bed.night_readings(), bed.water_on() is none, bed.water_on() else 0))
-}
+fn histories(beds: [Bed]) -> List<History> { beds.map(bed => (bed.night_readings(), bed.sprays())) }
 
 fn group_places(histories: [History]) -> List<List<Int>> {
   claim every group in result {
@@ -159,12 +157,12 @@ fn plan_group(common: Common, beds: [Bed], group: [Int], now: Minute) -> List<(I
     0 <= place < beds.size
       and 0 <= group[0] < beds.size
       and beds[place].night_readings() == beds[group[0]].night_readings()
-      and beds[place].water_on() == beds[group[0]].water_on()
+      and beds[place].sprays() == beds[group[0]].sprays()
   }
 
   claim if has_one_history { are_plans_for(result, beds, common, now) }
 
-  var future = Future.after(common, beds[group[0]].night_readings(), beds[group[0]].water_on())
+  var future = Future.after(common, beds[group[0]].night_readings(), beds[group[0]].sprays())
     else panic("a file has no reading after its watch")
   spec begun = future
   tender_first = group.sorted_by(place => -beds[place].damage.units)

@@ -119,7 +119,10 @@ test "raising a bed's damage temperature never delays its start, or takes it awa
 test "a bed gets the same plan among many others as it does alone" (_run: u16) {
   forecast = any_forecast()
   beds = any_marsh(forecast)
-  others = List.filled_by(16, minute => Bed { ..north, started: minute })
+  others = List.filled_by(16, tenths => {
+    Bed { ..north, readings: [Reading { minute: 0, temperature: Degrees.units(tenths) }] }
+  })
+
   now = Sim.below(forecast.last_minute() + 1)
   trace((forecast, beds, now))
   expect plan_beds(forecast, others + beds, 16, now)[others.size..]

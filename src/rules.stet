@@ -19,8 +19,8 @@ pub spec fn is_plan_for(
 ) -> Bool {
   opaque
   compared = bed.readings.filter(reading => reading.minute >= 0)
-  future = Future.after(common, compared, bed.water_on()) else return false
-  are_unmatched(future.unmatched, common, in_time_order(compared), bed.water_on())
+  future = Future.after(common, compared, bed.sprays()) else return false
+  are_unmatched(future.unmatched, common, in_time_order(compared), bed.sprays())
     and future.starts_from(compared)
     and follows_course(plan, bed, forecast, future.course, future.past_lows().minute(), now)
     and starts_now_if_freezing(plan.start, bed, now)
