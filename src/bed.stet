@@ -27,6 +27,11 @@ pub fn Bed.startup_minutes(self) -> Int { @startup.ceil_div(60) }
 // The minute from which the run that's under way has been spraying.
 pub fn Bed.water_on(self) -> Minute? { (try @started) + @startup_minutes() }
 
+// When the pump was last stopped, unless it has been started since.
+pub fn Bed.off_since(self) -> Minute? {
+  if @started is none { @finished.last()?.stop } else { none }
+}
+
 // Whether some run has had its full startup by this minute, and hasn't been stopped.
 spec fn Bed.is_spraying(self, minute: Minute) -> Bool {
   (@started is some(start) and 60 * minute >= 60 * start + @startup) or any run in @finished {

@@ -1,11 +1,13 @@
 // When to read a bed's thermometer again, and when to go to its pump.
 import ./bed { Bed, latest }
 import ./outlook { Outlook }
+import ./rules { leaves_wet_vines }
 import ./units { Degrees, Minute, Reading }
 
 pub const stale_minutes = 60
 const shortest_wait = 10
 const wait_under_sprinklers = 30
+const wait_after_stop = 10
 const freezing: Degrees = 32
 
 pub type Reason = unmatched(Reading) | stale(Reading) | no_reading | due
@@ -63,6 +65,8 @@ pub fn next_check(bed: Bed, outlook: Outlook, start: Minute?, now: Minute) -> Ch
       and (start == minute or every reading in bed.readings { minute >= reading.minute + 10 })
   }
 
+  claim if result is :at(minute) { not leaves_wet_vines(minute, bed) }
+
   if outlook.unmatched.last() is some(reading) { return :now(:unmatched(reading)) }
 
   var due = 0  // The first reading is due at sunset.
@@ -72,6 +76,11 @@ pub fn next_check(bed: Bed, outlook: Outlook, start: Minute?, now: Minute) -> Ch
 
     // The nights learn nothing from a reading before sunset, so another is still due then.
     if reading.minute < 0 { due = min(due, max(0, reading.minute + shortest_wait)) }
+
+    // Wet vines chill quickly.
+    if bed.off_since() is some(stop) and stop >= max(0, reading.minute) {
+      due = min(due, stop + wait_after_stop)
+    }
   } else if now >= 0 {
     return :now(:no_reading)
   }

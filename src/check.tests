@@ -1,3 +1,4 @@
+import ./bed { Run }
 import ./samples { north }
 
 const usual = Outlook { danger_at: 185, cold_low: 20, likely_low: 20 }
@@ -84,6 +85,31 @@ test "a pump that was started early is checked by the time that it had to start"
   expect next_check(running, usual, 100, 100) == :at(130)
 }
 
+fn check_after_stop(stop: Minute, read_at: Minute, now: Minute) -> Check {
+  finished = [Run { start: -60, stop: -50 }, Run { start: -40, stop }]
+  readings = [Reading { minute: read_at, temperature: 40 }]
+  next_check(Bed { ..north, readings, finished }, usual, none, now)
+}
+
+test "a check comes within 10 minutes of a stop from sunset on, until there's a later reading" {
+  expect check_after_stop(105, 100, 114) == :at(115)
+  expect check_after_stop(105, 100, 115) == :now(:due)
+  expect check_after_stop(100, 100, 100) == :at(110)
+  expect check_after_stop(99, 100, 100) == :at(160)
+  expect check_after_stop(0, 0, 0) == :at(10)
+  expect check_after_stop(-1, 0, 0) == :at(60)
+  expect check_after_stop(-30, -30, -30) == :at(0)
+}
+
+test "a stop puts no check off" { expect check_after_stop(155, 100, 155) == :at(160) }
+
+test "a restarted pump is checked as a running one" {
+  finished = [Run { start: 50, stop: 100 }]
+  restarted = Bed { ..north, startup: 0, readings: [reading], finished, started: 100 }
+  expect next_check(restarted, usual, none, 100) == :at(130)
+  expect next_check(Bed { ..restarted, startup: 1 }, usual, none, 100) == :at(110)
+}
+
 fn has_alarm(started: Minute?, temperature: units.Temperature, is_matched: Bool) -> Bool {
   last = Reading { minute: 100, temperature }
   outlook = Outlook { ..usual, unmatched: if is_matched { [] } else { [last] } }
@@ -108,4 +134,11 @@ test "only the latest reading can blame the pump, and of two at one minute that'
 
   mended = Reading { minute: 101, temperature: 31 }
   expect pump_alarm(Bed { ..running, readings: [mended, cold] }, outlook) is none
+}
+
+test "a reading under a finished run blames no pump" {
+  cold = Reading { minute: 100, temperature: 25 }
+  finished = [Run { start: 50, stop: 101 }]
+  started = each(none, some(101))
+  expect pump_alarm(Bed { ..north, readings: [cold], finished, started }, usual) is none
 }

@@ -148,6 +148,15 @@ pub spec fn is_stale(bed: Bed, now: Minute) -> Bool {
     and every reading in bed.readings { now - reading.minute >= 60 }
 }
 
+// Whether a check at this minute would be over 10 minutes after a stop from sunset on, though the
+// pump is still off and there's no later reading.
+pub spec fn leaves_wet_vines(minute: Minute, bed: Bed) -> Bool {
+  bed.started is none
+    and bed.finished.last() is some(run)
+    and 0 <= run.stop < minute - 10
+    and every reading in bed.readings { reading.minute <= run.stop }
+}
+
 pub spec fn is_check_for(
   check: Check,
   bed: Bed,
@@ -175,6 +184,7 @@ pub spec fn is_check_for(
         and not sleeps_past_start
         and not skips_start
         and not skips_sunset
+        and not leaves_wet_vines(minute, bed)
     }
   }
 }
