@@ -5,7 +5,7 @@
 // begin here. The order of the operations matters, since a difference in the last bit of one
 // temperature can change which nights a reading keeps.
 import random
-import ./bed { Bed }
+import ./bed { Bed, Run }
 import ./chance { Night }
 import ./check { next_check }
 import ./heat { Hour, Traits, Vines, Weather }
@@ -229,17 +229,29 @@ fn look_ahead(origin: Origin) -> Curves {
   Curves { from: origin.nights.minute, cold, likely, is_surprising: origin.fit is :surprising }
 }
 
-fn watering(bed: Bed, curves: Curves, start: Minute, sunrise: Minute) -> Watering {
+// Goes through the minutes one at a time. `last_run` is under way or still to come.
+fn gallons_pumped(bed: Bed, last_run: Run?) -> Int {
+  var runs = copy bed.finished, minutes = Set<Minute>()
+  if last_run is some(run) { runs.push(run) }
+  for run in runs {
+    for minute in run.start..run.stop { minutes.add(minute) }
+  }
+
+  minutes.size * bed.flow
+}
+
+fn watering(bed: Bed, curves: Curves, start: Minute, sunrise: Minute, now: Minute) -> Watering {
   earliest = max(sunrise, start + bed.startup.ceil_div(60) + 1)
+  var until = max(start, curves.from + curves.likely.size - 1), is_complete = false
   for index, temperature in curves.likely {
-    until = curves.from + index
-    if until >= earliest and temperature > max(33, bed.damage + 2) {
-      return Watering { until, gallons: (until - start) * bed.flow, has_thawed: true }
+    if curves.from + index >= earliest and temperature > max(33, bed.damage + 2) {
+      (until, is_complete) = (curves.from + index, true)
+      break
     }
   }
 
-  until = max(start, curves.from + curves.likely.size - 1)
-  Watering { until, gallons: (until - start) * bed.flow, has_thawed: false }
+  until = max(until, now)
+  Watering { until, gallons: gallons_pumped(bed, Run { start, stop: until }), is_complete }
 }
 
 pub fn plan_bed(forecast: Forecast, bed: Bed, count: Int, now: Minute) -> Plan {
@@ -265,11 +277,16 @@ pub fn plan_bed(forecast: Forecast, bed: Bed, count: Int, now: Minute) -> Plan {
 
   start = due.map(minute => minute - bed.startup.ceil_div(60))
   running_from: Minute? = bed.started else start.map(at => max(at, now))
+  var water = running_from.map(at => watering(bed, curves, at, forecast.sunrise, now))
+  if water is none and bed.finished.map(run => run.stop).max() is some(until) {
+    water = Watering { until, gallons: gallons_pumped(bed, none), is_complete: true }
+  }
+
   Plan {
     start,
     check: next_check(bed, outlook, start, now),
     pump_alarm,
-    watering: running_from.map(at => watering(bed, curves, at, forecast.sunrise)),
+    watering: water,
     likely_low: outlook.likely_low,
     cold_low: outlook.cold_low,
   }

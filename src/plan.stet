@@ -11,7 +11,7 @@ import ./rules {
 }
 import ./start { margin, start_minute }
 import ./units { Degrees, Forecast, Minute, Reading }
-import ./water { Watering, watering_in }
+import ./water { Watering, finished_watering, watering_in }
 
 pub data Plan {
   start: Minute?,  // It may have passed, and is none if the bed needs no water.
@@ -216,11 +216,16 @@ fn plan_from(
 
   start = start_minute(bed, outlook)
   running_from: Minute? = bed.started else start.map(at => max(at, now))
+  watering: Watering? = match running_from {
+    some(at) => watering_in(edit future, forecast, bed, at, now)
+    none => finished_watering(bed)
+  }
+
   Plan {
     start,
     check: next_check(bed, outlook, start, now),
     pump_alarm: pump_alarm(bed, outlook),
-    watering: running_from.map(at => watering_in(edit future, forecast, bed, at)),
+    watering,
     likely_low: outlook.likely_low,
     cold_low: outlook.cold_low,
   }

@@ -193,7 +193,7 @@ fn bed_row(watch: Watch, bed: Bed, plan: Plan) -> List<Text> {
     latest(bed.readings).map(last => "{last.temperature} at {watch.clock.show(last.minute)}")
   var until = "-", gallons = "0"
   if plan.watering is some(watering) {
-    more = if watering.has_thawed { "" } else { "+" }
+    more = if watering.is_complete { "" } else { "+" }
     until = "{watch.clock.show(watering.until)}{more}"
     gallons = "{round_gallons(watering.gallons).with_commas()}{more}"
   }
@@ -210,7 +210,7 @@ fn summary(watch: Watch, plans: [Plan]) -> List<Text> {
   checks = plans.map(plan => if plan.check is :at(minute) { some(minute) } else { some(watch.now) })
   waterings = plans.filter_map(plan => plan.watering)
   gallons = waterings.sum(watering => round_gallons(watering.gallons))
-  at_least = if waterings.all(watering => watering.has_thawed) { "" } else { "at least " }
+  at_least = if waterings.all(watering => watering.is_complete) { "" } else { "at least " }
   [
     "Next start:   {soonest(watch, starts)}",
     "Next check:   {soonest(watch, checks)}",

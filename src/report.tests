@@ -11,7 +11,7 @@ fn report_for(north: Plan, south: Plan) -> Report {
 }
 
 test "a plan with nothing to do yet" {
-  watering = Watering { until: 600, gallons: 88_750, has_thawed: true }
+  watering = Watering { until: 600, gallons: 88_750, is_complete: true }
   shown = report_for(Plan { ..quiet, start: 245, check: :at(212), watering }, quiet)
   expect not shown.needs_action
   expect shown.text == """
@@ -54,8 +54,8 @@ test "each reason to check now is urgent, and is explained" {
 }
 
 test "water is added up, and marked if a bed hasn't thawed by the end" {
-  north = Plan { ..quiet, watering: Watering { until: 750, gallons: 1000, has_thawed: false } }
-  south = Plan { ..quiet, watering: Watering { until: 600, gallons: 201, has_thawed: true } }
+  north = Plan { ..quiet, watering: Watering { until: 750, gallons: 1000, is_complete: false } }
+  south = Plan { ..quiet, watering: Watering { until: 600, gallons: 201, is_complete: true } }
   text = report_for(north, south).text
   expect text.contains("08:25+   1,000+\n") and text.ends_with("at least 1,300 gallons\n")
 }

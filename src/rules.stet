@@ -8,6 +8,7 @@ import ./nights { Common }
 import ./outlook { Future }
 import ./plan { Plan }
 import ./units { Forecast, Minute, Reading }
+import ./water { gallons_for }
 
 // Whether this is the plan that the bed's own readings, water and damage temperature call for.
 pub spec fn is_plan_for(
@@ -128,8 +129,8 @@ pub spec fn alarms_if_freezing(alarm: Reading?, bed: Bed) -> Bool {
   }
 }
 
-// Water is counted from when the pump was started. If it's off, that's from its start, or from now
-// if that has passed.
+// Water is counted for the finished runs, and from when the one that's under way was started. If
+// the pump is off, that's from its start, or from now if that has passed.
 spec fn is_watering_for(
   plan: Plan,
   bed: Bed,
@@ -137,9 +138,17 @@ spec fn is_watering_for(
   course: Course,
   now: Minute,
 ) -> Bool {
-  watering = plan.watering else return bed.started is none and plan.start is none
-  if bed.started is some(started) { return watering.is_for(course, forecast, bed, started) }
-  plan.start is some(start) and watering.is_for(course, forecast, bed, max(start, now))
+  watering =
+    plan.watering else return bed.started is none and plan.start is none and bed.finished.is_empty()
+  if bed.started is some(started) { return watering.is_for(course, forecast, bed, started, now) }
+  if plan.start is some(start) {
+    return watering.is_for(course, forecast, bed, max(start, now), now)
+  }
+
+  bed.finished.last() is some(run)
+    and watering.until == run.stop
+    and watering.gallons == gallons_for(bed, 0)
+    and watering.is_complete
 }
 
 // After sunset, a bed with no reading counts too.

@@ -7,10 +7,11 @@ import ./units { Degrees, Forecast, Minute }
 
 const thawed: Degrees = 33
 
+// A bed's water for the whole night.
 pub data Watering {
   until: Minute,
   gallons: Int,
-  has_thawed: Bool,  // If not, `until` is just where the simulation ends.
+  is_complete: Bool,  // If not, `until` is just where the simulation ends.
 }
 
 // Whether a pump may be stopped at this minute: the sun is up, its water has come on, and the
@@ -28,32 +29,60 @@ spec fn may_stop(
     and not course.likely_is_down_to(bed.damage + 2, minute)
 }
 
-// Whether this is the water for each minute from `start` until the pump may first be stopped, or
-// else until the watch ends.
+// The pump's flow for each minute of its finished runs, and for `minutes` more.
+pub spec fn gallons_for(bed: Bed, minutes: Int) -> Int {
+  (bed.finished.sum(run => run.stop - run.start) + minutes) * bed.flow
+}
+
+// Whether this is the water for the finished runs, and for each minute from `start` until the pump
+// may first be stopped, or else until the watch ends. If that has passed, it's until now.
 pub spec fn Watering.is_for(
   self,
   course: Course,
   forecast: Forecast,
   bed: Bed,
   start: Minute,
+  now: Minute,
 ) -> Bool {
   opaque
   last = forecast.sunrise + 180
-  @gallons == (@until - start) * bed.flow
-    and start <= @until <= max(start, last)
-    and (every earlier in start..@until { not may_stop(course, forecast, bed, start, earlier) })
-    and @has_thawed == may_stop(course, forecast, bed, start, @until)
-    and (@has_thawed or @until >= last)
+  is_first_chance = every earlier in start..@until {
+    not may_stop(course, forecast, bed, start, earlier)
+  }
+
+  has_chance = any minute in start..=min(@until, last) {
+    may_stop(course, forecast, bed, start, minute)
+  }
+
+  @gallons == gallons_for(bed, @until - start)
+    and max(start, now) <= @until <= max(max(start, now), last)
+    and (@until == now or is_first_chance)
+    and @is_complete == has_chance
+    and (@is_complete or @until >= last)
 }
 
-pub fn watering_in(edit future: Future, forecast: Forecast, bed: Bed, start: Minute) -> Watering {
-  claim result.is_for(future.course, forecast, bed, start),
+fn finished_gallons(bed: Bed) -> Int { bed.finished.sum(run => run.stop - run.start) * bed.flow }
+
+// The water for a bed whose pump is off, and won't be started again.
+pub fn finished_watering(bed: Bed) -> Watering? {
+  Watering { until: try bed.off_since(), gallons: finished_gallons(bed), is_complete: true }
+}
+
+// `start` is that of the run that's under way or still to come.
+pub fn watering_in(
+  edit future: Future,
+  forecast: Forecast,
+  bed: Bed,
+  start: Minute,
+  now: Minute,
+) -> Watering {
+  claim result.is_for(future.course, forecast, bed, start, now),
     identical(future.course, old future.course)
 
   // Nobody is told to store less water than it takes to run the pump until sunrise.
-  claim result.gallons >= max(forecast.sunrise - start, 0) * bed.flow
+  claim result.gallons >= gallons_for(bed, max(forecast.sunrise - start, 0))
 
-  likely_watering(forecast, bed, start, minute => future.likely_at(minute))
+  likely_watering(forecast, bed, start, now, minute => future.likely_at(minute))
 }
 
 // A pump runs until after sunrise, when the middle night has thawed and is out of danger.
@@ -62,15 +91,19 @@ fn likely_watering(
   forecast: Forecast,
   bed: Bed,
   start: Minute,
+  now: Minute,
   likely_at: fn(Minute) -> Degrees?,
 ) -> Watering {
   safe = max(thawed, bed.damage + margin)
-  for until in max(forecast.sunrise, start + bed.startup_minutes() + 1)..=forecast.last_minute() {
-    if likely_at(until) is some(temperature) and temperature > safe {
-      return Watering { until, gallons: (until - start) * bed.flow, has_thawed: true }
+  for minute in max(forecast.sunrise, start + bed.startup_minutes() + 1)..=forecast.last_minute() {
+    if likely_at(minute) is some(temperature) and temperature > safe {
+      return watering_until(bed, start, max(minute, now), is_complete: true)
     }
   }
 
-  until = max(start, forecast.last_minute())
-  Watering { until, gallons: (until - start) * bed.flow, has_thawed: false }
+  watering_until(bed, start, max(max(start, now), forecast.last_minute()), is_complete: false)
+}
+
+fn watering_until(bed: Bed, start: Minute, until: Minute, is_complete: Bool) -> Watering {
+  Watering { until, gallons: finished_gallons(bed) + (until - start) * bed.flow, is_complete }
 }
