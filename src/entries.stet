@@ -18,6 +18,7 @@ pub table Key | word: Str   | needs: Str                                  | exam
   flow        | "flow"      | "whole gallons a minute, from 1 to 1000000" | "250"
   reading     | "reading"   | "a bed, a time and °F from -40 to 100, to a tenth" | "North 21:30 38.2"
   started     | "started"   | "a bed and a time"                          | "North 23:05"
+  stopped     | "stopped"   | "a bed and a time"                          | "North 06:15"
 }
 
 pub data Entry { line: Int, key: Key, value: Text }
@@ -26,7 +27,7 @@ pub data Entry { line: Int, key: Key, value: Text }
 pub type Part = setup | log
 
 fn Key.part(self) -> Part {
-  if self is :reading | :started { :log } else { :setup }
+  if self is :reading | :started | :stopped { :log } else { :setup }
 }
 
 // Visits the entries of one part, without keeping them. It checks the keys of both.

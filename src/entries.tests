@@ -60,6 +60,7 @@ fn plain_entries(text: Str) -> List<Entry> {
 table Piece | text: Str {
   reading   | "\nReading "
   started   | "\r\n started\t"
+  stopped   | "\nSTOPPED "
   bed       | "\nbed "
   word      | "Süd"
   hash      | "#"
@@ -80,7 +81,7 @@ test "both parts have the plain version's entries, or its mistake" (pieces: List
   }
 
   expect read_entries(text, part)
-    == all.filter(entry => (entry.key is :reading | :started) == (part is :log))
+    == all.filter(entry => (entry.key is :reading | :started | :stopped) == (part is :log))
 }
 
 expect read_entries("\u{feff}reading a\nbed b", :log)

@@ -345,3 +345,14 @@ test "a reading after sunrise counts" with scenarios {
 
   with_tool(() => expect_urgent_plan(may_forecast + bed_lines("North", "27") + log, "05:30", plan))
 }
+
+test "a stop that's before its start, or still to come, is refused" with scenarios {
+  text = may_forecast + bed_lines("North") + evening_log("North")
+  future = "01:06 on Thu 13 May 2027 is still to come, since it's 01:05 on Thu 13 May 2027"
+  with_tool(() => {
+    expect run_at("01:05", text + "stopped North 22:10\nstarted North 22:30\n")
+      == refusal("-:16: North wasn't running")
+    expect run_at("01:05", text + "started North 22:30\nstopped North 01:06\n")
+      == refusal("-:17: {future}")
+  })
+}

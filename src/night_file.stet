@@ -4,6 +4,7 @@ import unicode
 import zone { Zone }
 import ./bed { Bed, GallonsAMinute, StartupSeconds }
 import ./entries { Entry, Mistake, for_each_entry, only, read_entries }
+import ./pump_log { PumpLog, Switch }
 import ./units {
   CloudRange, Forecast, Minute, Reading, Temperature, TemperatureRange, Tenths, WindRange,
 }
@@ -14,10 +15,11 @@ pub data Watch { clock: WallClock, now: Minute, forecast: Forecast, beds: List<B
 // The time to plan from: the machine's, or one that the watcher gave as HH:MM.
 pub type Now = actual(Moment) | given(Text)
 
-// Whether no reading is after the watch, and no reading or start is still to come.
+// Whether no reading is after the watch, and no reading, start or stop is still to come.
 spec fn Watch.has_possible_times(self) -> Bool {
   every bed in @beds {
     (bed.started else @now) <= @now
+      and (every run in bed.finished { run.stop <= @now })
       and every reading in bed.readings { reading.minute <= min(@now, @forecast.sunrise + 180) }
   }
 }
@@ -49,14 +51,15 @@ pub fn read_watch(text: Str, local: Zone, at: Now) -> Watch {
     fail Mistake { line: none, message: "there's no line such as 'bed North'" }
   }
 
-  var known = Known { places }
+  var known = Known { places }, pumps = List.filled(watch.beds.size, PumpLog {})
   for_each_entry(text, :log, entry => {
     invariant watch.has_possible_times()
 
     if entry.key is :reading { watch.add_reading(entry, edit known) }
-    if entry.key is :started { watch.add_start(entry, edit known) }
+    if entry.key is :started | :stopped { watch.log_switch(entry, edit known, edit pumps) }
   })
 
+  watch.set_runs(pumps)
   watch
 }
 
@@ -191,14 +194,30 @@ fn Watch.add_reading(edit self, entry: Entry, edit known: Known) {
   @beds[place].readings.push(Reading { minute, temperature })
 }
 
-fn Watch.add_start(edit self, entry: Entry, edit known: Known) {
+// `pumps` has a log for each bed.
+fn Watch.log_switch(self, entry: Entry, edit known: Known, edit pumps: [PumpLog]) {
   (name, some(when)) = entry.value.cut_last(' ') else fail entry.bad_value()
   place = known.bed(entry, name)
   minute = known.minute(entry, when, @clock)
   @refuse_future(entry, minute)
   @refuse_noon_hour(entry, when, minute)
-  if @beds[place].started is not none { fail entry.mistake("{name} was already started") }
-  @beds[place].started = minute
+  edit switches = if entry.key is :started { pumps[place].starts } else { pumps[place].stops }
+  switches.push(Switch { minute, line: entry.line, name })
+}
+
+// If several beds have a mistake, this fails with the one that's highest in the file.
+fn Watch.set_runs(edit self, pumps: [PumpLog]) {
+  var mistakes = List<Mistake>()
+  for place, pump in pumps {
+    runs = pump.runs() catch mistake {
+      mistakes.push(mistake)
+      continue
+    }
+
+    (@beds[place].finished, @beds[place].started) = (runs.finished, runs.started)
+  }
+
+  if mistakes.min_by(mistake => mistake.line else 0) is some(first) { fail first }
 }
 
 // With a time that's still to come, an old reading would pass as fresh, or an idle pump as running.
@@ -210,8 +229,8 @@ fn Watch.refuse_future(self, entry: Entry, minute: Minute) {
   )
 }
 
-// A reading or a start may come before sunset, so this is the one 12-hour time that nothing else
-// would catch.
+// A reading, a start or a stop may come before sunset, so this is the one 12-hour time that nothing
+// else would catch.
 fn Watch.refuse_noon_hour(self, entry: Entry, when: Str, minute: Minute) {
   if @clock.hour_at(minute) == 12 {
     fail entry.mistake("{when} is just after noon. The hour after midnight is 00:00 to 00:59")

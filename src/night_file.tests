@@ -1,4 +1,5 @@
 import sim
+import ./bed { Run }
 import ./plain
 import ./plan { plan_beds }
 import ./samples { eastern, north, north_file, spring_forecast }
@@ -74,9 +75,21 @@ test mistake_after {
   "started North 12:59"                      => "13: 12:59 is just after noon. The hour after midnight is 00:00 to 00:59"
   "started North 23:01"                      => "13: 23:01 on Wed 12 May 2027 is still to come, since it's 23:00 on Wed 12 May 2027"
   "started North 22:00\nstarted North 22:30" => "14: North was already started"
+  "stopped North 22:00"                      => "13: North wasn't running"
+  "stopped North 13:00\nstarted North 13:00" => "no mistake"
+  "stopped North 12:59"                      => "13: 12:59 is just after noon. The hour after midnight is 00:00 to 00:59"
+  "stopped North 23:01"                      => "13: 23:01 on Wed 12 May 2027 is still to come, since it's 23:00 on Wed 12 May 2027"
+  "stopped Nort 22:00"                       => "13: no bed is named Nort"
+  "stopped 22:00"                            => "13: stopped needs a bed and a time, as in 'stopped North 06:15'"
   "bed NORTH"                                => "13: there's already a bed named NORTH"
   "bed South"                                => "0: bed South needs a line such as 'damage 29.5'"
   "damage 25"                                => "13: bed North already has damage, on line 10"
+}
+
+test "of two beds whose starts and stops don't alternate, the higher line is refused" {
+  south = "bed South\ndamage 29.5\nstartup 12m\nflow 250"
+  expect mistake_after("{south}\nstopped South 22:30\nstopped North 22:00")
+    == "17: South wasn't running"
 }
 
 test "a file needs a bed, and a bed's details come after it" {
@@ -205,6 +218,33 @@ test "every reading reaches its own bed's plan, wherever its line is" (_run: u16
   trace(text)
   watch = read_watch(text, eastern(), :given("08:25"))
   expect watch.beds.map(bed => bed.readings.sorted()) == beds.map(bed => bed.readings.sorted())
+  expect plan_beds(watch.forecast, watch.beds, 16, watch.now)
+    == beds.map(bed => plain.plan_bed(spring_forecast, bed, 16, 750))
+}
+
+test "every start and stop reaches its own bed's plan, wherever its line is" (_run: u16) {
+  var beds = [north, Bed { ..north, name: "South" }]
+  var lines =
+    "{north_file}\nbed South\ndamage 29.5\nstartup 12m\nflow 250".lines().map(line => "{line}")
+  for edit bed in beds {
+    bed.readings = [any_reading()]
+    var log = bed.readings.map(reading => ("reading", reading.minute, "{reading.temperature}"))
+    for minute in List.filled_by(Sim.below(8), _ => any_reading().minute).sorted() {
+      log.push((if bed.started is none { "started" } else { "stopped" }, minute, ""))
+      if bed.started is some(start) { bed.finished.push(Run { start, stop: minute }) }
+      bed.started = if bed.started is none { minute } else { none }
+    }
+
+    for (key, minute, rest) in log {
+      when = on_24_hour_clock(19 * 60 + 55 + minute)
+      lines.insert(Sim.below(lines.size + 1), "{key} {bed.name} {when} {rest}")
+    }
+  }
+
+  text = lines.join("\n")
+  trace(text)
+  watch = read_watch(text, eastern(), :given("08:25"))
+  expect watch.beds == beds.list()
   expect plan_beds(watch.forecast, watch.beds, 16, watch.now)
     == beds.map(bed => plain.plan_bed(spring_forecast, bed, 16, 750))
 }
