@@ -149,6 +149,7 @@ test "a bed that freezes under a running pump sends the watcher to it" with scen
     Next start:   none expected
     Next check:   01:10, in 10 min (North)
     Likely water: 122,000 gallons
+    Water used:   37,500 gallons
 
     """
 
@@ -208,6 +209,7 @@ test "only a latest reading that's cold and under the sprinklers blames a pump" 
     Next start:   now (Idle)
     Next check:   now (Failed)
     Likely water: 720,200 gallons
+    Water used:   153,600 gallons
 
     """
 
@@ -355,4 +357,142 @@ test "a stop that's before its start, or still to come, is refused" with scenari
     expect run_at("01:05", text + "started North 22:30\nstopped North 01:06\n")
       == refusal("-:17: {future}")
   })
+}
+
+// The evening's readings, and then a start at 23:10.
+fn started_log(name: Str) -> Text {
+  evening_log(name) + "reading {name} 23:10 33.6\nstarted {name} 23:10\n"
+}
+
+// That, and then the readings under the sprinklers until just before sunrise.
+fn night_log(name: Str) -> Text {
+  started_log(name)
+    + "reading {name} 01:00 33.2\nreading {name} 03:00 32.5\nreading {name} 05:00 32.2\n"
+}
+
+test "a stopped pump with no start has its water until its last stop" with scenarios {
+  setup = bed_lines("North")
+    + bed_lines("Checked").replace("flow 250", "flow 333")
+    + bed_lines("Tested", "20").replace("flow 250", "flow 180")
+  nights = night_log("North") + night_log("Checked") + evening_log("Tested")
+  log = """
+    reading North 06:10 36.0
+    stopped North 06:15
+    reading Checked 06:00 34.6
+    stopped Checked 06:02
+    reading Checked 06:12 35.0
+    started Tested 15:00
+    stopped Tested 15:07
+    reading Tested 01:00 35.0
+    reading Tested 03:00 33.5
+    reading Tested 05:00 32.5
+    reading Tested 06:00 34.0
+    """
+
+  plan = """
+    Thu 13 May 2027, 06:20
+
+                           Latest         Damage  Likely  1-in-20  Water   Likely
+    Bed      Start  Check  reading         at °F     low      low  until  gallons
+    North    none   06:25  36.0 at 06:10    29.5    35.9     35.0  06:15  106,300
+    Checked  none   07:12  35.0 at 06:12    29.5    35.0     34.4  06:02  137,200
+    Tested   none   07:00  34.0 at 06:00    20.0    34.0     33.1  15:07    1,300
+
+    Next start:   none expected
+    Next check:   06:25, in 5 min (North)
+    Likely water: 244,800 gallons
+    Water used:   244,800 gallons
+
+    """
+
+  with_tool(() => {
+    expect run_command("- --now 06:20", input: may_forecast + setup + nights + log)
+      == CommandResult { exit_code: 0, stdout: plan }
+  })
+}
+
+test "a pump that's stopped in the night gets a new start, and a check soon" with scenarios {
+  setup = ["Resting", "Drying", "Unchecked"].map(name => bed_lines(name) + started_log(name))
+  again = bed_lines("Again", startup: "7m30s") + started_log("Again")
+  log = """
+    reading Resting 00:58 33.2
+    stopped Resting 01:00
+    reading Drying 00:30 33.3
+    stopped Drying 00:30
+    reading Drying 01:00 32.0
+    reading Unchecked 00:50 33.2
+    stopped Unchecked 00:55
+    reading Again 00:00 33.5
+    stopped Again 00:00
+    reading Again 00:30 32.0
+    started Again 00:35
+    reading Again 01:00 32.4
+    """
+
+  plan = """
+    Thu 13 May 2027, 01:05
+
+    CHECK NOW  Unchecked: its next reading is due.
+
+                               Latest         Damage  Likely  1-in-20  Water   Likely
+    Bed        Start    Check  reading         at °F     low      low  until  gallons
+    Resting    02:09    01:10  33.2 at 00:58    29.5    30.1     25.1  06:31   93,000
+    Drying     01:45    01:22  32.0 at 01:00    29.5    29.8     24.8  06:32   91,800
+    Unchecked  02:01    NOW    33.2 at 00:50    29.5    30.0     25.0  06:31   93,800
+    Again      running  01:30  32.4 at 01:00    29.5    29.7     24.7  06:33  102,000
+
+    Next start:   01:45, in 40 min (Drying)
+    Next check:   now (Unchecked)
+    Likely water: 380,600 gallons
+    Water used:   93,800 gallons
+
+    """
+
+  with_tool(() => expect_urgent_plan(may_forecast + setup.join("") + again + log, "01:05", plan))
+}
+
+test "a cold bed gets START NOW if its pump is stopped, and CHECK PUMP only under this run"
+    with scenarios {
+  setup = [("Failed", "29.5"), ("Caught", "31"), ("Restarted", "31"), ("Twice", "31")].map(
+    ((name, damage)) => bed_lines(name, damage) + evening_log(name)
+  )
+  log = """
+    reading Failed 01:00 29.0
+    stopped Failed 22:40
+    started Failed 22:30
+    stopped Caught 01:02
+    reading Caught 01:00 30.9
+    started Caught 22:30
+    started Restarted 01:02
+    stopped Restarted 01:02
+    reading Restarted 01:00 30.9
+    started Restarted 22:30
+    reading Twice 01:00 30.5
+    started Twice 00:48
+    stopped Twice 22:30
+    started Twice 22:30
+    """
+
+  plan = """
+    Thu 13 May 2027, 01:05
+
+    START NOW  Failed: its start was due at 00:47.
+    START NOW  Caught: its start was due at 00:47.
+    CHECK PUMP  Twice: it read 30.5°F at 01:00 under the sprinklers.
+
+                               Latest         Damage  Likely  1-in-20  Water   Likely
+    Bed        Start    Check  reading         at °F     low      low  until  gallons
+    Failed     NOW      01:10  29.0 at 01:00    29.5    28.6     23.4  06:09   78,500
+    Caught     NOW      01:10  30.9 at 01:00    31.0    28.1     22.8  06:38  121,300
+    Restarted  running  01:10  30.9 at 01:00    31.0    28.1     22.8  06:38  122,000
+    Twice      running  01:10  30.5 at 01:00    31.0    29.5     24.5  06:05   79,300
+
+    Next start:   now (Failed, Caught)
+    Next check:   01:10, in 5 min (Failed, Caught, Restarted, Twice)
+    Likely water: 401,100 gallons
+    Water used:   83,600 gallons
+
+    """
+
+  with_tool(() => expect_urgent_plan(may_forecast + setup.join("") + log, "01:05", plan))
 }

@@ -6,6 +6,7 @@ import ./check { Reason }
 import ./night_file { Watch }
 import ./plan { Plan }
 import ./units { Minute, Reading }
+import ./water { gallons_used }
 
 pub data Report { text: Text, needs_action: Bool }
 
@@ -211,11 +212,18 @@ fn summary(watch: Watch, plans: [Plan]) -> List<Text> {
   waterings = plans.filter_map(plan => plan.watering)
   gallons = waterings.sum(watering => round_gallons(watering.gallons))
   at_least = if waterings.all(watering => watering.is_complete) { "" } else { "at least " }
-  [
+  var lines: List<Text> = [
     "Next start:   {soonest(watch, starts)}",
     "Next check:   {soonest(watch, checks)}",
     "Likely water: {at_least}{gallons.with_commas()} gallons",
   ]
+
+  used = watch.beds.filter_map(bed => gallons_used(bed, watch.now))
+  if not used.is_empty() {
+    lines.push("Water used:   {used.sum(round_gallons).with_commas()} gallons")
+  }
+
+  lines
 }
 
 // The first of the beds' times, and the beds that it's for.

@@ -60,6 +60,20 @@ test "water is added up, and marked if a bed hasn't thawed by the end" {
   expect text.contains("08:25+   1,000+\n") and text.ends_with("at least 1,300 gallons\n")
 }
 
+fn last_line_after(log: Str) -> Text {
+  south = "bed South\ndamage 27\nstartup 5m\nflow 9"
+  watch = read_watch("{north_file}\n{south}\n{log}", eastern(), :given("23:00"))
+  report(watch, [quiet, quiet]).text.lines().last() else panic("a report has lines")
+}
+
+// North pumps 250 gallons a minute, and South 9.
+test last_line_after {
+  ""                                         => "Likely water: 0 gallons"
+  "started North 23:00"                      => "Water used:   0 gallons"
+  "started North 22:55\nstarted South 22:59" => "Water used:   1,400 gallons"
+  "started North 20:00\nstopped North 20:01\nstarted North 22:59" => "Water used:   500 gallons"
+}
+
 // These are near 23:00, so that some have passed and some tie.
 type Soon = Minute where 183 <= it <= 189
 data Times { start: Soon?, check: Soon, is_running: Bool, has_alarm: Bool }

@@ -63,6 +63,15 @@ pub spec fn Watering.is_for(
 
 fn finished_gallons(bed: Bed) -> Int { bed.finished.sum(run => run.stop - run.start) * bed.flow }
 
+// What has been pumped up to now, or none if the pump has never been started.
+pub fn gallons_used(bed: Bed, now: Minute) -> Int? {
+  claim (result is none) == (bed.started is none and bed.finished.is_empty())
+  claim if result is some(used) { used == gallons_for(bed, now - (bed.started else now)) }
+
+  if bed.started is some(start) { return finished_gallons(bed) + (now - start) * bed.flow }
+  finished_watering(bed)?.gallons
+}
+
 // The water for a bed whose pump is off, and won't be started again.
 pub fn finished_watering(bed: Bed) -> Watering? {
   Watering { until: try bed.off_since(), gallons: finished_gallons(bed), is_complete: true }
