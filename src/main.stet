@@ -10,7 +10,7 @@ import ./report { Report, asks, report, watch_is_over }
 import ./rules { is_priming, is_stale }
 import ./wall_clock { BadTime }
 
-// Tells a frost watcher when to check each cranberry bed, and when to start its pump.
+// Tells a frost watcher when to check each cranberry bed, and when to start and stop its pump.
 // Exits with 1 if there's something to do right now.
 data Options {
   file: cli.FileOrDash,       // the night's forecast, beds and readings

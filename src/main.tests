@@ -496,3 +496,113 @@ test "a cold bed gets START NOW if its pump is stopped, and CHECK PUMP only unde
 
   with_tool(() => expect_urgent_plan(may_forecast + setup.join("") + log, "01:05", plan))
 }
+
+test "a bed that has thawed gets STOP NOW" with scenarios {
+  text = may_forecast + bed_lines("North") + night_log("North") + "reading North 06:10 36.0"
+  plan = """
+    Thu 13 May 2027, 06:15
+
+    STOP NOW  North: it read 36.0°F at 06:10, and needs no more water.
+
+                           Latest         Damage  Likely  1-in-20  Water   Likely
+    Bed    Start    Check  reading         at °F     low      low  until  gallons
+    North  running  06:40  36.0 at 06:10    29.5    35.9     35.0  06:15  106,300
+
+    Next start:   none expected
+    Next check:   06:40, in 25 min (North)
+    Likely water: 106,300 gallons
+    Water used:   106,300 gallons
+
+    """
+
+  with_tool(() => expect_urgent_plan(text, "06:15", plan))
+}
+
+test "only a warm, fresh and matched reading under this run stops a pump" with scenarios {
+  setup = ["Thawed", "Icy", "Tender", "Fresh", "Old", "Slip", "Typo", "Priming"].map(name => {
+    bed_lines(name, if name == "Tender" { "32" } else { "29.5" }) + night_log(name)
+  })
+
+  log = """
+    reading Thawed 06:15 33.1
+    reading Icy 06:15 33.0
+    reading Tender 06:15 34.0
+    reading Fresh 05:46 33.6
+    reading Old 05:45 33.6
+    reading Slip 06:10 36.0
+    reading Slip 06:15 63.0
+    reading Typo 02:00 52.9
+    reading Typo 06:10 36.0
+    stopped Priming 05:50
+    started Priming 06:05
+    reading Priming 06:10 35.0
+    """
+
+  plan = """
+    Thu 13 May 2027, 06:15
+
+    CHECK NOW  Old: its next reading is due.
+    CHECK NOW  Slip: no simulated night matches 63.0°F at 06:15. Correct it, or widen the forecast.
+    CHECK NOW  Typo: no simulated night matches 52.9°F at 02:00. Correct it, or widen the forecast.
+    STOP NOW  Thawed: it read 33.1°F at 06:15, and needs no more water.
+    STOP NOW  Fresh: it read 33.6°F at 05:46, and needs no more water.
+    STOP NOW  Typo: it read 36.0°F at 06:10, and needs no more water.
+
+                             Latest         Damage  Likely  1-in-20  Water   Likely
+    Bed      Start    Check  reading         at °F     low      low  until  gallons
+    Thawed   running  06:45  33.1 at 06:15    29.5    32.8     31.9  06:15  106,300
+    Icy      running  06:45  33.0 at 06:15    29.5    32.4     31.9  06:18  107,000
+    Tender   running  06:45  34.0 at 06:15    32.0    34.0     33.0  06:16  106,500
+    Fresh    running  06:16  33.6 at 05:46    29.5    33.4     32.6  06:15  106,300
+    Old      running  NOW    33.6 at 05:45    29.5    33.4     32.6  06:15  106,300
+    Slip     running  NOW    63.0 at 06:15    29.5    35.9     35.0  06:15  106,300
+    Typo     running  NOW    36.0 at 06:10    29.5    35.9     35.0  06:15  106,300
+    Priming  running  06:20  35.0 at 06:10    29.5    34.9     34.1  06:18  103,300
+
+    Next start:   none expected
+    Next check:   now (Old, Slip, Typo)
+    Likely water: 848,300 gallons
+    Water used:   846,600 gallons
+
+    """
+
+  with_tool(() => expect_urgent_plan(may_forecast + setup.join("") + log, "06:15", plan))
+}
+
+test "no pump is stopped on a reading before sunrise, or if its bed would have a start"
+    with scenarios {
+  setup = [("Dark", "20"), ("Dawn", "20"), ("Cooling", "32")].map(((name, damage)) => {
+    bed_lines(name, damage)
+      + evening_log(name)
+      + "started {name} 22:30\nreading {name} 01:00 37.0\n"
+  })
+
+  log = """
+    reading Dark 03:00 36.5
+    reading Dark 05:24 36.0
+    reading Dawn 03:00 36.5
+    reading Dawn 05:25 36.0
+    reading Cooling 03:00 36.0
+    reading Cooling 05:25 34.1
+    """
+
+  plan = """
+    Thu 13 May 2027, 05:30
+
+    STOP NOW  Dawn: it read 36.0°F at 05:25, and needs no more water.
+
+                             Latest         Damage  Likely  1-in-20  Water   Likely
+    Bed      Start    Check  reading         at °F     low      low  until  gallons
+    Dark     running  05:54  36.0 at 05:24    20.0    34.6     33.2  05:30  105,000
+    Dawn     running  05:55  36.0 at 05:25    20.0    34.6     33.4  05:30  105,000
+    Cooling  running  05:55  34.1 at 05:25    32.0    33.0     31.7  05:30  105,000
+
+    Next start:   none expected
+    Next check:   05:54, in 24 min (Dark)
+    Likely water: 315,000 gallons
+    Water used:   315,000 gallons
+
+    """
+
+  with_tool(() => expect_urgent_plan(may_forecast + setup.join("") + log, "05:30", plan))
+}

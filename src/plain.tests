@@ -258,12 +258,15 @@ pub fn plan_bed(forecast: Forecast, bed: Bed, count: Int, now: Minute) -> Plan {
   curves = simulate_bed(forecast, bed.readings, count, minute => is_spraying(bed, minute))
   outlook = curves.outlook(bed.damage + 2)
   var due = outlook.danger_at.map(minute => minute - 1)
-  var pump_alarm: Reading? = none
+  var pump_alarm: Reading? = none, thawed: Reading? = none
   if bed.readings.min_by(reading => (-reading.minute, reading.temperature.units)) is some(latest) {
     if latest.temperature <= bed.damage + 2 { due = min(latest.minute, due else latest.minute) }
     if bed.started is some(started) and 60 * (latest.minute - started) >= bed.startup {
       if latest.temperature <= bed.damage { pump_alarm = latest }
       if latest.temperature < 32 and curves.unmatched.has(latest) { pump_alarm = latest }
+      is_recent = latest.minute >= forecast.sunrise and now < latest.minute + 30
+      is_warm = latest.temperature > 33 and latest.temperature > bed.damage + 2
+      if is_recent and is_warm and not curves.unmatched.has(latest) { thawed = latest }
     }
   }
 
@@ -282,10 +285,17 @@ pub fn plan_bed(forecast: Forecast, bed: Bed, count: Int, now: Minute) -> Plan {
     water = Watering { until, gallons: gallons_pumped(bed, none), is_complete: true }
   }
 
+  stop: Reading? = if start is none { thawed } else { none }
+  if stop is not none and bed.started is some(started) {
+    gallons = gallons_pumped(bed, Run { start: started, stop: now })
+    water = Watering { until: now, gallons, is_complete: true }
+  }
+
   Plan {
     start,
     check: next_check(bed, outlook, start, now),
     pump_alarm,
+    stop,
     watering: water,
     likely_low: outlook.likely_low,
     cold_low: outlook.cold_low,

@@ -6,17 +6,19 @@ import ./course { Danger }
 import ./nights { Common, NightCount }
 import ./outlook { Future, Outlook, common_for }
 import ./rules {
-  alarms_if_freezing, follows_course, is_check_for, is_plan_for, is_pump_alarm_for,
+  alarms_if_freezing, follows_course, is_check_for, is_plan_for, is_pump_alarm_for, is_stop_for,
   plans_with_early_readings_start_no_later, tender_plans_start_no_later,
 }
 import ./start { margin, start_minute }
+import ./stop { stop_reading }
 import ./units { Degrees, Forecast, Minute, Reading }
-import ./water { Watering, finished_watering, watering_in }
+import ./water { Watering, watering_in, watering_so_far }
 
 pub data Plan {
   start: Minute?,  // It may have passed, and is none if the bed needs no water.
   check: Check,
   pump_alarm: Reading? = none,  // the latest reading, if it shows that the pump has probably failed
+  stop: Reading? = none,        // the latest reading, if it shows that the pump can be stopped
   watering: Watering?,
   likely_low: Degrees,
   cold_low: Degrees,
@@ -201,11 +203,12 @@ fn plan_from(
 
   claim alarms_if_freezing(result.pump_alarm, bed)
 
-  // The rules of `start_minute`, `next_check` and `pump_alarm` hold for the plan.
+  // The rules of `start_minute`, `next_check`, `pump_alarm` and `stop_reading` hold for the plan.
   claim result.start == start_minute(bed, outlook)
   claim result.check == next_check(bed, outlook, result.start, now)
   claim is_check_for(result.check, bed, outlook.unmatched, result.start, now)
   claim is_pump_alarm_for(result.pump_alarm, bed, outlook.unmatched)
+  claim is_stop_for(result, bed, forecast, outlook.unmatched, now)
 
   claim identical(future.course, old future.course)
   claim every until: Minute {
@@ -215,16 +218,18 @@ fn plan_from(
   }
 
   start = start_minute(bed, outlook)
+  stop = stop_reading(bed, outlook, start, forecast.sunrise, now)
   running_from: Minute? = bed.started else start.map(at => max(at, now))
   watering: Watering? = match running_from {
-    some(at) => watering_in(edit future, forecast, bed, at, now)
-    none => finished_watering(bed)
+    some(at) if stop is none => watering_in(edit future, forecast, bed, at, now)
+    else => watering_so_far(bed, now)
   }
 
   Plan {
     start,
     check: next_check(bed, outlook, start, now),
     pump_alarm: pump_alarm(bed, outlook),
+    stop,
     watering,
     likely_low: outlook.likely_low,
     cold_low: outlook.cold_low,

@@ -1,4 +1,5 @@
 import sim
+import ./bed { Run }
 import ./generated { any_bed, any_early_readings, any_forecast }
 import ./plain
 import ./samples { north, spring_forecast }
@@ -185,4 +186,30 @@ test "readings before sunset change neither low, are never unmatched, and delay 
   expect (after.likely_low, after.cold_low) == (before.likely_low, before.cold_low)
   if after.check is :now(:unmatched(reading)) { expect reading.minute >= 0 }
   if before.start is some(start) { expect after.start is some(new_start) and new_start <= start }
+}
+
+// Few generated beds are told to stop, so this one is read as its night under the sprinklers thaws.
+test "a pump that's stopped when the plan says so has no start, and the same water" {
+  var stops = 0
+  for seed in 0..20 {
+    var bed = Bed { ..north, finished: [Run { start: 100, stop: 150 }], started: 200 }
+    var night = plain.Nights.at_sunset(spring_forecast, 1, seed)
+    for minute in 30..=690 by 30 {
+      while night.minute < minute { night.step(plain.is_spraying(bed, night.minute)) }
+      bed.readings.push(Reading { minute, temperature: plain.ranked(night.temperatures(), 1) })
+      if minute < 540 { continue }
+
+      now = minute + 2 * seed
+      plan = plan_for(bed, 32, now)
+      expect plan == plain.plan_bed(spring_forecast, bed, 32, now)
+      if plan.stop is none { continue }
+
+      stops += 1
+      finished = bed.finished + [Run { start: 200, stop: now }]
+      after = plan_for(Bed { ..bed, finished, started: none }, 32, now)
+      expect after.start is none and after.stop is none and after.watering == plan.watering
+    }
+  }
+
+  expect stops >= 20
 }

@@ -6,7 +6,7 @@ import ./check { Reason }
 import ./night_file { Watch }
 import ./plan { Plan }
 import ./units { Minute, Reading }
-import ./water { gallons_used }
+import ./water { watering_so_far }
 
 pub data Report { text: Text, needs_action: Bool }
 
@@ -25,8 +25,8 @@ pub spec fn is_start_due(bed: Bed, plan: Plan, now: Minute) -> Bool {
   bed.started is none and plan.start is some(start) and start <= now
 }
 
-// Whether this report has a line for each start and check that's due and for each pump alarm, and
-// needs action just when there is one.
+// Whether this report has a line for each start, check and stop that's due and for each pump alarm,
+// and needs action just when there is one.
 pub spec fn Report.tells_of(self, watch: Watch, plans: [Plan]) -> Bool {
   if plans.size != watch.beds.size { return false }
 
@@ -34,6 +34,7 @@ pub spec fn Report.tells_of(self, watch: Watch, plans: [Plan]) -> Bool {
     is_start_due(watch.beds[index], plan, watch.now)
       or plan.pump_alarm is not none
       or plan.check is :now(_)
+      or plan.stop is not none
   }
 
   @needs_action == is_any_due and every index, plan in plans {
@@ -41,6 +42,7 @@ pub spec fn Report.tells_of(self, watch: Watch, plans: [Plan]) -> Bool {
     (if is_start_due(bed, plan, watch.now) { asks(@text, "START NOW", bed) })
       and (if plan.pump_alarm is not none { asks(@text, "CHECK PUMP", bed) })
       and (if plan.check is :now(_) { asks(@text, "CHECK NOW", bed) })
+      and (if plan.stop is not none { asks(@text, "STOP NOW", bed) })
   }
 }
 
@@ -75,6 +77,7 @@ spec fn keeps_requests(part: [u8], whole: [u8], bed: Bed) -> Bool {
   (if asks(part, "START NOW", bed) { asks(whole, "START NOW", bed) })
     and (if asks(part, "CHECK PUMP", bed) { asks(whole, "CHECK PUMP", bed) })
     and (if asks(part, "CHECK NOW", bed) { asks(whole, "CHECK NOW", bed) })
+    and (if asks(part, "STOP NOW", bed) { asks(whole, "STOP NOW", bed) })
 }
 
 proof fn requests_are_kept(heading: [u8], actions: [u8], details: [u8], bed: Bed) {
@@ -97,6 +100,7 @@ fn urgent_actions(watch: Watch, plans: [Plan]) -> Text {
     not is_start_due(watch.beds[index], plan, watch.now)
       and plan.pump_alarm is none
       and plan.check is :at(_)
+      and plan.stop is none
   }
 
   claim every index, plan in plans {
@@ -113,7 +117,11 @@ fn urgent_actions(watch: Watch, plans: [Plan]) -> Text {
     if plan.check is :now(_) { asks(result, "CHECK NOW", watch.beds[index]) }
   }
 
-  var starts = "", pumps = "", checks = ""
+  claim every index, plan in plans {
+    if plan.stop is not none { asks(result, "STOP NOW", watch.beds[index]) }
+  }
+
+  var starts = "", pumps = "", checks = "", stops = ""
   for index, plan in plans {
     invariant every done in 0..index {
       if is_start_due(watch.beds[done], plans[done], watch.now) {
@@ -129,6 +137,10 @@ fn urgent_actions(watch: Watch, plans: [Plan]) -> Text {
       if plans[done].check is :now(_) { asks(checks, "CHECK NOW", watch.beds[done]) }
     }
 
+    invariant every done in 0..index {
+      if plans[done].stop is not none { asks(stops, "STOP NOW", watch.beds[done]) }
+    }
+
     bed = watch.beds[index]
     if start_to_make(bed, plan) is some(start) and start <= watch.now {
       add_action(edit starts, "START NOW", bed, "its start was due at {watch.clock.show(start)}")
@@ -142,9 +154,14 @@ fn urgent_actions(watch: Watch, plans: [Plan]) -> Text {
     if plan.check is :now(reason) {
       add_action(edit checks, "CHECK NOW", bed, explain(watch, reason))
     }
+
+    if plan.stop is some(reading) {
+      reason = "it read {describe(watch, reading)}, and needs no more water"
+      add_action(edit stops, "STOP NOW", bed, reason)
+    }
   }
 
-  starts + pumps + checks
+  starts + pumps + checks + stops
 }
 
 fn add_action(edit lines: Text, action: Str, bed: Bed, reason: Str) {
@@ -218,7 +235,7 @@ fn summary(watch: Watch, plans: [Plan]) -> List<Text> {
     "Likely water: {at_least}{gallons.with_commas()} gallons",
   ]
 
-  used = watch.beds.filter_map(bed => gallons_used(bed, watch.now))
+  used = watch.beds.filter_map(bed => watering_so_far(bed, watch.now)?.gallons)
   if not used.is_empty() {
     lines.push("Water used:   {used.sum(round_gallons).with_commas()} gallons")
   }

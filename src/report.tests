@@ -76,7 +76,7 @@ test last_line_after {
 
 // These are near 23:00, so that some have passed and some tie.
 type Soon = Minute where 183 <= it <= 189
-data Times { start: Soon?, check: Soon, is_running: Bool, has_alarm: Bool }
+data Times { start: Soon?, check: Soon, is_running: Bool, has_alarm: Bool, has_stop: Bool }
 
 test "the table and the summary never show a later time than the plans have" (all: List<Times>) {
   var watch = read_watch(north_file, eastern(), :given("23:00"))
@@ -94,6 +94,7 @@ test "the table and the summary never show a later time than the plans have" (al
       start: times.start,
       check: if times.check > 185 { :at(times.check) } else { :now(:due) },
       pump_alarm: if times.has_alarm { Reading { minute: 180, temperature: 28 } } else { none },
+      stop: if times.has_stop { Reading { minute: 180, temperature: 36 } } else { none },
     }
   })
 
@@ -113,6 +114,12 @@ test "the table and the summary never show a later time than the plans have" (al
   expect lines.count(line => line.starts_with("CHECK NOW"))
     == all.count(times => times.check <= 185)
   expect lines.count(line => line.starts_with("CHECK PUMP")) == all.count(times => times.has_alarm)
+  expect lines.count(line => line.starts_with("STOP NOW")) == all.count(times => times.has_stop)
+
+  actions = ["START NOW", "CHECK PUMP", "CHECK NOW", "STOP NOW"]
+  expect lines
+    .filter_map(line => actions.find_where(action => line.starts_with(action)))
+    .is_sorted()
 }
 
 fn cell_for(minute: Soon) -> Text {

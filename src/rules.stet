@@ -8,7 +8,7 @@ import ./nights { Common }
 import ./outlook { Future }
 import ./plan { Plan }
 import ./units { Forecast, Minute, Reading }
-import ./water { gallons_for }
+import ./water { gallons_for, gallons_used }
 
 // Whether this is the plan that the bed's own readings, water and damage temperature call for.
 pub spec fn is_plan_for(
@@ -28,6 +28,7 @@ pub spec fn is_plan_for(
     and is_check_for(plan.check, bed, future.unmatched, plan.start, now)
     and is_pump_alarm_for(plan.pump_alarm, bed, future.unmatched)
     and alarms_if_freezing(plan.pump_alarm, bed)
+    and is_stop_for(plan, bed, forecast, future.unmatched, now)
 }
 
 // `until` is the minute at which the search for lows stops.
@@ -102,15 +103,18 @@ pub spec fn is_priming(bed: Bed) -> Bool {
     and every reading in bed.readings { not is_under_sprinklers(reading, bed) }
 }
 
-// Whether this is the latest reading, is under the sprinklers, and is either at or below damage, or
-// below 32°F and unmatched.
-spec fn blames_pump(reading: Reading, bed: Bed, unmatched: [Reading]) -> Bool {
-  is_latest = every other in bed.readings {
+// Of two readings at one minute, the colder is the latest.
+spec fn is_latest_reading(reading: Reading, bed: Bed) -> Bool {
+  every other in bed.readings {
     other.minute < reading.minute
       or (other.minute == reading.minute and other.temperature >= reading.temperature)
   }
+}
 
-  is_latest
+// Whether this is the latest reading, is under the sprinklers, and is either at or below damage, or
+// below 32°F and unmatched.
+spec fn blames_pump(reading: Reading, bed: Bed, unmatched: [Reading]) -> Bool {
+  is_latest_reading(reading, bed)
     and is_under_sprinklers(reading, bed)
     and (reading.temperature <= bed.damage or (reading.temperature < 32 and unmatched.has(reading)))
 }
@@ -129,6 +133,41 @@ pub spec fn alarms_if_freezing(alarm: Reading?, bed: Bed) -> Bool {
   }
 }
 
+// Whether the watcher is told to stop just when the bed has no start, and its latest reading meets
+// every condition.
+pub spec fn is_stop_for(
+  plan: Plan,
+  bed: Bed,
+  forecast: Forecast,
+  unmatched: [Reading],
+  now: Minute,
+) -> Bool {
+  if plan.stop is some(reading) {
+    return plan.start is none
+      and bed.readings.has(reading)
+      and shows_thaw(reading, bed, forecast, unmatched, now)
+  }
+
+  plan.start is not none
+    or every reading in bed.readings { not shows_thaw(reading, bed, forecast, unmatched, now) }
+}
+
+spec fn shows_thaw(
+  reading: Reading,
+  bed: Bed,
+  forecast: Forecast,
+  unmatched: [Reading],
+  now: Minute,
+) -> Bool {
+  is_latest_reading(reading, bed)
+    and is_under_sprinklers(reading, bed)
+    and reading.minute >= forecast.sunrise
+    and now - reading.minute < 30
+    and reading.temperature > 33
+    and reading.temperature > bed.damage + 2
+    and not unmatched.has(reading)
+}
+
 // Water is counted for the finished runs, and from when the one that's under way was started. If
 // the pump is off, that's from its start, or from now if that has passed.
 spec fn is_watering_for(
@@ -140,6 +179,12 @@ spec fn is_watering_for(
 ) -> Bool {
   watering =
     plan.watering else return bed.started is none and plan.start is none and bed.finished.is_empty()
+  if plan.stop is not none {
+    return watering.until == now
+      and watering.gallons == gallons_used(bed, now)
+      and watering.is_complete
+  }
+
   if bed.started is some(started) { return watering.is_for(course, forecast, bed, started, now) }
   if plan.start is some(start) {
     return watering.is_for(course, forecast, bed, max(start, now), now)

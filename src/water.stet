@@ -7,6 +7,9 @@ import ./units { Degrees, Forecast, Minute }
 
 const thawed: Degrees = 33
 
+// Above this, a bed has thawed and is out of danger.
+pub fn safe_temperature(bed: Bed) -> Degrees { max(thawed, bed.damage + margin) }
+
 // A bed's water for the whole night.
 pub data Watering {
   until: Minute,
@@ -32,6 +35,10 @@ spec fn may_stop(
 // The pump's flow for each minute of its finished runs, and for `minutes` more.
 pub spec fn gallons_for(bed: Bed, minutes: Int) -> Int {
   (bed.finished.sum(run => run.stop - run.start) + minutes) * bed.flow
+}
+
+pub spec fn gallons_used(bed: Bed, now: Minute) -> Int {
+  gallons_for(bed, now - (bed.started else now))
 }
 
 // Whether this is the water for the finished runs, and for each minute from `start` until the pump
@@ -63,17 +70,12 @@ pub spec fn Watering.is_for(
 
 fn finished_gallons(bed: Bed) -> Int { bed.finished.sum(run => run.stop - run.start) * bed.flow }
 
-// What has been pumped up to now, or none if the pump has never been started.
-pub fn gallons_used(bed: Bed, now: Minute) -> Int? {
+// The water for a bed that gets no more after now, or none if its pump has never been started.
+pub fn watering_so_far(bed: Bed, now: Minute) -> Watering? {
   claim (result is none) == (bed.started is none and bed.finished.is_empty())
-  claim if result is some(used) { used == gallons_for(bed, now - (bed.started else now)) }
+  claim if result is some(used) { used.gallons == gallons_used(bed, now) }
 
-  if bed.started is some(start) { return finished_gallons(bed) + (now - start) * bed.flow }
-  finished_watering(bed)?.gallons
-}
-
-// The water for a bed whose pump is off, and won't be started again.
-pub fn finished_watering(bed: Bed) -> Watering? {
+  if bed.started is some(start) { return watering_until(bed, start, now, is_complete: true) }
   Watering { until: try bed.off_since(), gallons: finished_gallons(bed), is_complete: true }
 }
 
@@ -103,7 +105,7 @@ fn likely_watering(
   now: Minute,
   likely_at: fn(Minute) -> Degrees?,
 ) -> Watering {
-  safe = max(thawed, bed.damage + margin)
+  safe = safe_temperature(bed)
   for minute in max(forecast.sunrise, start + bed.startup_minutes() + 1)..=forecast.last_minute() {
     if likely_at(minute) is some(temperature) and temperature > safe {
       return watering_until(bed, start, max(minute, now), is_complete: true)

@@ -34,7 +34,7 @@ const stopped_twice = Bed {
 
 test "finished runs count from start to stop, whether or not they sprayed" {
   expect watering_of(stopped_twice, 201).gallons == (7 + 50 + 500) * 250
-  expect finished_watering(stopped_twice)
+  expect watering_so_far(stopped_twice, 160)
     == Watering { until: 150, gallons: (7 + 50) * 250, is_complete: true }
-  expect finished_watering(north) is none
+  expect watering_so_far(north, 160) is none
 }
