@@ -7,6 +7,14 @@ pub type GallonsAMinute = Int where 1 <= it <= 1_000_000
 // A pump's time from a start until its stop.
 pub data Run { start: Minute, stop: Minute } where start <= stop
 
+// Whether each run is over before the next begins, so that no minute is in two of them.
+pub spec fn are_apart(finished: [Run], started: Minute?) -> Bool {
+  every index, run in finished {
+    run.stop <= (started else run.stop)
+      and every later in index + 1..finished.size { run.stop <= finished[later].start }
+  }
+}
+
 // The sprinklers spray in each minute of `from..until`.
 pub data Spray { from: Minute, until: Minute }
 
@@ -41,24 +49,21 @@ spec fn Bed.is_spraying(self, minute: Minute) -> Bool {
 
 // The water that explains the readings, which is what fell from sunset until the latest of them.
 pub fn Bed.sprays(self) -> List<Spray> {
-  claim every minute: Minute {
-    (any spray in result { spray.from <= minute < spray.until })
-      == (@is_spraying(minute) and any reading in @readings { 0 <= minute < reading.minute })
-  }
-
   last = latest(@night_readings())?.minute else 0
-  var sprays = List<Spray>()
-  for run in @finished {
-    add_spray(edit sprays, run.start + @startup_minutes(), min(run.stop, last))
-  }
-
-  if @water_on() is some(since) { add_spray(edit sprays, since, last) }
+  var sprays =
+    @finished.filter_map(run => spray(run.start + @startup_minutes(), min(run.stop, last)))
+  if @water_on() is some(since) and spray(since, last) is some(under_way) { sprays.push(under_way) }
   sprays
 }
 
-fn add_spray(edit sprays: List<Spray>, since: Minute, until: Minute) {
+fn spray(since: Minute, until: Minute) -> Spray? {
   from = max(since, 0)
-  if from < until { sprays.push(Spray { from, until }) }
+  if from < until { Spray { from, until } } else { none }
+}
+
+pub proof fn sprays_cover_just_the_minutes_of_spraying(bed: Bed, minute: Minute) {
+  claim bed.sprays().any(wet => wet.from <= minute < wet.until)
+    == (bed.is_spraying(minute) and any reading in bed.readings { 0 <= minute < reading.minute })
 }
 
 // No simulated night covers a reading from before sunset.

@@ -23,7 +23,11 @@ fn first_nights(common: Common, readings: [Reading], sprays: [Spray]) -> Nights 
 }
 
 fn pass_until(edit nights: Nights, common: Common, minute: Minute, sprays: [Spray]) {
+  claim nights.minute == max(old nights.minute, minute)
+
   for spray in sprays {
+    invariant old nights.minute <= nights.minute <= max(old nights.minute, minute)
+
     nights.pass(common, min(minute, spray.from))
     nights.pass(common, min(minute, spray.until), is_sprinkled: true)
   }

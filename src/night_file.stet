@@ -2,7 +2,7 @@
 import time
 import unicode
 import zone { Zone }
-import ./bed { Bed, GallonsAMinute, StartupSeconds }
+import ./bed { Bed, GallonsAMinute, StartupSeconds, are_apart }
 import ./entries { Entry, Mistake, for_each_entry, only, read_entries }
 import ./pump_log { PumpLog, Switch }
 import ./units {
@@ -15,10 +15,12 @@ pub data Watch { clock: WallClock, now: Minute, forecast: Forecast, beds: List<B
 // The time to plan from: the machine's, or one that the watcher gave as HH:MM.
 pub type Now = actual(Moment) | given(Text)
 
-// Whether no reading is after the watch, and no reading, start or stop is still to come.
+// Whether no reading is after the watch, no reading, start or stop is still to come, and no two of
+// a pump's runs overlap.
 spec fn Watch.has_possible_times(self) -> Bool {
   every bed in @beds {
     (bed.started else @now) <= @now
+      and are_apart(bed.finished, bed.started)
       and (every run in bed.finished { run.stop <= @now })
       and every reading in bed.readings { reading.minute <= min(@now, @forecast.sunrise + 180) }
   }
@@ -54,6 +56,7 @@ pub fn read_watch(text: Str, local: Zone, at: Now) -> Watch {
   var known = Known { places }, pumps = List.filled(watch.beds.size, PumpLog {})
   for_each_entry(text, :log, entry => {
     invariant watch.has_possible_times()
+    invariant every pump in pumps { pump.has_nothing_after(watch.now) }
 
     if entry.key is :reading { watch.add_reading(entry, edit known) }
     if entry.key is :started | :stopped { watch.log_switch(entry, edit known, edit pumps) }
@@ -207,8 +210,14 @@ fn Watch.log_switch(self, entry: Entry, edit known: Known, edit pumps: [PumpLog]
 
 // If several beds have a mistake, this fails with the one that's highest in the file.
 fn Watch.set_runs(edit self, pumps: [PumpLog]) {
+  proved require @has_possible_times(), every pump in pumps { pump.has_nothing_after(@now) }
+
+  claim @has_possible_times()
+
   var mistakes = List<Mistake>()
   for place, pump in pumps {
+    invariant @has_possible_times()
+
     runs = pump.runs() catch mistake {
       mistakes.push(mistake)
       continue

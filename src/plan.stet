@@ -6,7 +6,8 @@ import ./course { Danger }
 import ./nights { Common, NightCount }
 import ./outlook { Future, Outlook, common_for }
 import ./rules {
-  alarms_if_freezing, follows_course, is_check_for, is_plan_for, is_pump_alarm_for, is_stop_for,
+  alarms_if_freezing, covers_water_used, is_stopped_at, stopped_plans_have_no_start, follows_course,
+  is_check_for, is_plan_for, is_pump_alarm_for, is_stop_for,
   plans_with_early_readings_start_no_later, tender_plans_start_no_later,
 }
 import ./start { margin, start_minute }
@@ -124,6 +125,47 @@ pub proof fn early_readings_never_delay_a_start(
   }
 }
 
+// This covers the simulation too. Any of the other running pumps may be stopped at this minute as
+// well.
+pub proof fn a_pump_that_is_told_to_stop_has_no_start(
+  forecast: Forecast,
+  beds: [Bed],
+  changed: [Bed],
+  place: Size,
+  count: NightCount,
+  now: Minute,
+) {
+  require place < beds.size,
+    changed.size == beds.size,
+    is_stopped_at(now, beds[place], changed[place])
+  require every at, bed in beds { changed[at] == bed or is_stopped_at(now, bed, changed[at]) }
+  require every bed in beds {
+    every reading in bed.readings { reading.minute <= now }
+  }
+
+  claim if plan_beds(forecast, beds, count, now) returns before
+      and plan_beds(forecast, changed, count, now) returns after
+      and before[place].stop is not none {
+    after[place].start is none
+  } by {
+    prove every at in 0..beds.size { identical(changed[at].sprays(), beds[at].sprays()) }
+    prove identical(histories(changed), histories(beds))
+    if common_to(forecast, beds, count) is some(common)
+        and Future.after(common, beds[place].night_readings(), beds[place].sprays())
+          is some(future) {
+      stopped_plans_have_no_start(
+        plan_beds(forecast, beds, count, now)[place],
+        plan_beds(forecast, changed, count, now)[place],
+        beds[place],
+        changed[place],
+        forecast,
+        future,
+        now,
+      )
+    }
+  }
+}
+
 // Only claims use this.
 fn common_to(forecast: Forecast, beds: [Bed], count: NightCount) -> Common? {
   common_for(forecast, count, group_places(histories(beds)).size)
@@ -201,7 +243,7 @@ fn plan_from(
     result.start is some(start) and start <= now
   }
 
-  claim alarms_if_freezing(result.pump_alarm, bed)
+  claim alarms_if_freezing(result.pump_alarm, bed), covers_water_used(result, bed, now)
 
   // The rules of `start_minute`, `next_check`, `pump_alarm` and `stop_reading` hold for the plan.
   claim result.start == start_minute(bed, outlook)

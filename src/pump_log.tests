@@ -37,7 +37,7 @@ test runs_in {
 
 // The plain version goes through the minutes, and takes whichever of a minute's lines alternates.
 // Returns the minutes of those that it took, and the line of the first that didn't fit.
-fn alternate(log: PumpLog) -> (List<Minute>, Int?) {
+fn take_in_turn(log: PumpLog) -> (List<Minute>, Int?) {
   var taken = List<Minute>()
   for minute in 0..10 {
     var left = [log.starts, log.stops].map(lines => lines.filter(line => line.minute == minute))
@@ -58,7 +58,7 @@ test "any lines give the plain version's runs, or its mistake" (_run: u16) {
 
   trace(words)
   log = log_of(words.join(" "))
-  (taken, misfit) = alternate(log)
+  (taken, misfit) = take_in_turn(log)
   runs = log.runs() catch mistake {
     expect misfit is not none and mistake.line == misfit
     return

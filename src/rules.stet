@@ -29,6 +29,7 @@ pub spec fn is_plan_for(
     and is_pump_alarm_for(plan.pump_alarm, bed, future.unmatched)
     and alarms_if_freezing(plan.pump_alarm, bed)
     and is_stop_for(plan, bed, forecast, future.unmatched, now)
+    and covers_water_used(plan, bed, now)
 }
 
 // `until` is the minute at which the search for lows stops.
@@ -196,6 +197,11 @@ spec fn is_watering_for(
     and watering.is_complete
 }
 
+// Likely water is never less than what has been pumped.
+pub spec fn covers_water_used(plan: Plan, bed: Bed, now: Minute) -> Bool {
+  (plan.watering?.gallons else 0) >= gallons_used(bed, now)
+}
+
 // After sunset, a bed with no reading counts too.
 pub spec fn is_stale(bed: Bed, now: Minute) -> Bool {
   (now >= 0 or bed.readings.size > 0)
@@ -286,6 +292,43 @@ pub proof fn plans_with_early_readings_start_no_later(
 
   prove every due: Minute {
     if needs_water_by(due, without, future.course, until) {
+      needs_water_by(due, bed, future.course, until)
+    }
+  }
+}
+
+// Whether `stopped` is this bed once the run that's under way has been stopped at `now`.
+pub spec fn is_stopped_at(now: Minute, bed: Bed, stopped: Bed) -> Bool {
+  bed.started is some(start)
+    and stopped == Bed { ..bed, finished: stopped.finished, started: none }
+    and stopped.finished.size == bed.finished.size + 1
+    and bed.finished.is_prefix_of(stopped.finished)
+    and stopped.finished.last() is some(run)
+    and run.start == start
+    and run.stop == now
+}
+
+pub proof fn stopped_plans_have_no_start(
+  before: Plan,
+  after: Plan,
+  bed: Bed,
+  stopped: Bed,
+  forecast: Forecast,
+  future: Future,
+  now: Minute,
+) {
+  spec until = future.past_lows().minute()
+
+  require stopped.readings == bed.readings, stopped.damage == bed.damage
+
+  claim if follows_course(before, bed, forecast, future.course, until, now)
+      and follows_course(after, stopped, forecast, future.course, until, now)
+      and before.start is none {
+    after.start is none
+  }
+
+  prove every due: Minute {
+    if needs_water_by(due, stopped, future.course, until) {
       needs_water_by(due, bed, future.course, until)
     }
   }

@@ -93,7 +93,25 @@ pub fn watering_in(
   // Nobody is told to store less water than it takes to run the pump until sunrise.
   claim result.gallons >= gallons_for(bed, max(forecast.sunrise - start, 0))
 
-  likely_watering(forecast, bed, start, now, minute => future.likely_at(minute))
+  watering = likely_watering(forecast, bed, start, now, minute => future.likely_at(minute))
+  prove watering.gallons == gallons_for(bed, watering.until - start)
+  prove watering.until == now or every earlier in start..watering.until {
+    not may_stop(future.course, forecast, bed, start, earlier)
+  }
+
+  prove if not watering.is_complete {
+    every minute in start..=forecast.sunrise + 180 {
+      not may_stop(future.course, forecast, bed, start, minute)
+    }
+  }
+
+  prove if watering.is_complete {
+    any minute in start..=min(watering.until, forecast.sunrise + 180) {
+      may_stop(future.course, forecast, bed, start, minute)
+    }
+  }
+
+  watering
 }
 
 // A pump runs until after sunrise, when the middle night has thawed and is out of danger.
