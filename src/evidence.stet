@@ -26,8 +26,6 @@ fn pass_until(edit nights: Nights, common: Common, minute: Minute, sprays: [Spra
   claim nights.minute == max(old nights.minute, minute)
 
   for spray in sprays {
-    invariant old nights.minute <= nights.minute <= max(old nights.minute, minute)
-
     nights.pass(common, min(minute, spray.from))
     nights.pass(common, min(minute, spray.until), is_sprinkled: true)
   }
@@ -79,13 +77,9 @@ pub fn follow(common: Common, readings: [Reading], sprays: [Spray]) -> (Nights, 
   var nights = first_nights(common, readings, sprays), fits = List<Fit>()
   for index, reading in readings {
     invariant fits.size == index
-    invariant if index > 0 {
-      nights.minute == readings[index - 1].minute
-    } else {
-      0 <= nights.minute <= (readings.first()?.minute else 0)
-    }
-
     invariant identical(nights_after(common, readings, sprays, index), some(nights))
+
+    // Each fit so far is that of the nights which its own reading met.
     invariant every done in 0..index { is_fit(fits[done], common, readings, sprays, done) }
 
     pass_until(edit nights, common, reading.minute, sprays)

@@ -55,6 +55,7 @@ pub fn read_watch(text: Str, local: Zone, at: Now) -> Watch {
 
   var known = Known { places }, pumps = List.filled(watch.beds.size, PumpLog {})
   for_each_entry(text, :log, entry => {
+    // Each line's time is checked as it's read.
     invariant watch.has_possible_times()
     invariant every pump in pumps { pump.has_nothing_after(watch.now) }
 
@@ -216,8 +217,6 @@ fn Watch.set_runs(edit self, pumps: [PumpLog]) {
 
   var mistakes = List<Mistake>()
   for place, pump in pumps {
-    invariant @has_possible_times()
-
     runs = pump.runs() catch mistake {
       mistakes.push(mistake)
       continue

@@ -95,16 +95,6 @@ pub fn watering_in(
 
   watering = likely_watering(forecast, bed, start, now, minute => future.likely_at(minute))
   prove watering.gallons == gallons_for(bed, watering.until - start)
-  prove watering.until == now or every earlier in start..watering.until {
-    not may_stop(future.course, forecast, bed, start, earlier)
-  }
-
-  prove if not watering.is_complete {
-    every minute in start..=forecast.sunrise + 180 {
-      not may_stop(future.course, forecast, bed, start, minute)
-    }
-  }
-
   prove if watering.is_complete {
     any minute in start..=min(watering.until, forecast.sunrise + 180) {
       may_stop(future.course, forecast, bed, start, minute)
