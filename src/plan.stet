@@ -6,9 +6,9 @@ import ./course { Danger }
 import ./nights { Common, NightCount }
 import ./outlook { Future, Outlook, common_for }
 import ./rules {
-  alarms_if_freezing, covers_water_used, is_stopped_at, stopped_plans_have_no_start, follows_course,
-  is_check_for, is_plan_for, is_pump_alarm_for, is_stop_for,
-  plans_with_early_readings_start_no_later, tender_plans_start_no_later,
+  alarms_if_freezing, covers_water_used, follows_course, is_check_for, is_plan_for,
+  is_pump_alarm_for, is_stop_for, is_stopped_at, plans_with_early_readings_start_no_later,
+  stopped_plans_have_no_start, tender_plans_start_no_later,
 }
 import ./start { margin, start_minute }
 import ./stop { stop_reading }
