@@ -97,15 +97,15 @@ fn any_marsh(forecast: units.Forecast) -> List<Bed> {
   beds
 }
 
-// A file whose stop is still to come is refused.
-fn after_stops(now: Minute, beds: [Bed]) -> Minute {
-  max(now, beds.filter_map(bed => bed.off_since()).max() else now)
+// A file whose start or stop is still to come is refused.
+fn after_switches(now: Minute, beds: [Bed]) -> Minute {
+  max(now, beds.filter_map(bed => bed.started else bed.off_since()).max() else now)
 }
 
 test "each bed of any marsh gets exactly the plain version's plan" (_run: u16) {
   forecast = any_forecast()
   beds = any_marsh(forecast)
-  now = after_stops(Sim.below(forecast.last_minute() + 1), beds)
+  now = after_switches(Sim.below(forecast.last_minute() + 1), beds)
   trace((forecast, beds, now))
   expect plan_beds(forecast, beds, 32, now)
     == beds.map(bed => plain.plan_bed(forecast, bed, 32, now))
@@ -179,7 +179,7 @@ test "readings before sunset change neither low, are never unmatched, and delay 
   slips = List.filled_by(Sim.below(3), minute => Reading { minute, temperature: 100 })
   without = Bed { ..bed, readings: sim.one_of([slips, bed.night_readings()]) }
   with_early = Bed { ..bed, readings: without.readings + any_early_readings(bed.damage) }
-  now = after_stops(with_early.readings.map(reading => reading.minute).max() else -1, [bed])
+  now = after_switches(with_early.readings.map(reading => reading.minute).max() else -1, [bed])
   trace((forecast, with_early))
   [before, after] = plan_beds(forecast, [without, with_early], 32, now) else panic("one for each")
   expect after == plain.plan_bed(forecast, with_early, 32, now)
