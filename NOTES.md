@@ -1,9 +1,11 @@
 # Notes
 
 ## Open questions
-- **Should a restart silence `CHECK PUMP`?** A bed reads at or below its damage temperature under one
-  run, and its pump is then stopped and started again. That reading isn't under the run that's under
-  way, so the exit code is 0 until its check, 10 minutes after the reading. Rule 8 is worded to match.
+- **Should `--bed` hide another bed's danger?** Its ticket asks for only the named beds' urgent lines,
+  exit code and times. But rules 3, 4, 5, 8 and 12 are about every bed, and the ticket doesn't lift them.
+  With `--bed Upland`, North could be freezing behind exit code 0. So the rules are kept: a bed that
+  isn't named still gets the lines that they call for, as the last rules below say. If it should be
+  silent, those five rules, and SPEC.md's on stale readings, have to say "of the beds that are shown".
 
 ## Rules that must always hold
 1. A start time is a whole minute, rounded earlier, and leaves the pump its full startup time.
@@ -23,6 +25,8 @@
     damage temperature, I get `START NOW`. Every restart leaves the full startup time.
 13. Each minute that a pump ran is counted once, in whatever order the lines come, and likely water is
     never less than water used.
+14. A bed that I name has the same times, lows, gallons and urgent lines as it has in the whole plan.
+15. Naming every bed, in any order, gives the same answer as naming none.
 
 ## Other rules
 - A night matches a reading that's within 1.5°F of it. A bed's readings don't affect the other beds.
@@ -49,6 +53,8 @@
   is above the damage temperature, and otherwise 10.
 - `CHECK PUMP` lines come in the beds' order, after every `START NOW` and before every `CHECK NOW`.
   They replace no line, and don't show in the table or the summary.
+- A restart ends `CHECK PUMP`, since whoever restarted the pump has just seen it. The check still comes
+  within 10 minutes.
 - `STOP NOW` lines come in the beds' order, after every `CHECK NOW`, and replace no line. The bed still
   shows as `running`, with its usual check.
 - A running pump's start isn't shown, but while it's still ahead, the next check is no later than it.
@@ -78,3 +84,11 @@
 - Keys and bed names ignore case. A comment is a line that begins with #, or follows a # that stands
   alone, so "Bog #3" is a name.
 - The same file and time always give the same plan.
+- A name after `--bed` is matched as in a `reading` line, so extra spaces don't matter. The first that's
+  no bed's is refused, even if the watch is over. A mistake in the file is reported ahead of it.
+- A bed that isn't named has no row, and no part in the summary's times and gallons. It gets no
+  `STOP NOW`, and no `CHECK NOW` for a reading that's merely due.
+- It keeps its `START NOW`, its `CHECK PUMP`, and its `CHECK NOW` for a stale, missing or unmatched
+  reading. They're in their usual places, and give exit code 1.
+- If the start of such a bed comes, or its reading goes stale, after now and before the named beds' next
+  check, the summary ends with an `Other beds` line that gives the first such time. It isn't urgent.
