@@ -3,7 +3,7 @@ import io
 import system
 import zone
 import ./entries { Mistake }
-import ./night_file { Now, Watch, read_watch }
+import ./night_file { Now, UnknownBed, Watch, read_watch }
 import ./nights { NightCount }
 import ./plan { plan_beds }
 import ./report { Report, asks, report, watch_is_over }
@@ -15,10 +15,11 @@ import ./wall_clock { BadTime }
 data Options {
   file: cli.FileOrDash,       // the night's forecast, beds and readings
   now: Text?,                 // plan from this time of the night, and not from the clock's
+  beds: List<Text>,           // show only this bed, and any danger to the others
   nights: NightCount = 4096,  // how many nights to simulate for each bed
 }
 
-Options is cli.Cli { file as "FILE", now as "--now HH:MM" }
+Options is cli.Cli { file as "FILE", now as "--now HH:MM", beds as "--bed NAME" }
 
 table Exit      | code: u8 {
   nothing_to_do | 0
@@ -31,7 +32,9 @@ fn load(options: Options) -> Watch {
   text = io.reader_or_stdin(options.file.path()).read_all().into_text()
     else fail Mistake { line: none, message: "it isn't UTF-8 text" }
   now: Now = if options.now is some(word) { :given(word) } else { :actual(Clock.now()) }
-  read_watch(text, zone.local(system.time_zone()), now)
+  var watch = read_watch(text, zone.local(system.time_zone()), now)
+  watch.show_only(options.beds)
+  watch
 }
 
 fn advise(watch: Watch, count: NightCount) -> Report {
@@ -94,6 +97,7 @@ fn main() -> u8 {
       Mistake { line: some(line), message } => "{options.file.text()}:{line}: {message}"
       Mistake { line: none, message } => "{options.file.text()}: {message}"
       BadTime { message } => "--now: {message}"
+      UnknownBed { name } => "--bed: no bed is named '{name}'"
       io.Error(failure) => "{failure}"
       zone.UnknownZone(failure) => "{failure}"
     })

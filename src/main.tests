@@ -606,3 +606,167 @@ test "no pump is stopped on a reading before sunrise, or if its bed would have a
 
   with_tool(() => expect_urgent_plan(may_forecast + setup.join("") + log, "05:30", plan))
 }
+
+// Runs the example night, with more lines in its log.
+fn run_example(options: Str, log: Str = "") -> CommandResult {
+  run_command("- {options}", input: concat([example, log]))
+}
+
+test "--bed cuts the plan down to one bed, and the columns fit its row" with scenarios {
+  plan = """
+    Wed 12 May 2027, 22:00
+
+                         Latest         Damage  Likely  1-in-20  Water   Likely
+    Bed    Start  Check  reading         at °F     low      low  until  gallons
+    North  23:09  22:27  38.2 at 21:45    29.5    30.6     25.2  05:58  102,300
+
+    Next start:   23:09, in 1 h 9 min (North)
+    Next check:   22:27, in 27 min (North)
+    Likely water: 102,300 gallons
+
+    """
+
+  with_tool(() => {
+    expect run_example("--now 22:00 --bed North") == CommandResult { exit_code: 0, stdout: plan }
+  })
+}
+
+test "named beds are shown once each, in the file's order and spelling" with scenarios {
+  name = each("mill pond", " MILL  Pond ")
+  plan = """
+    Wed 12 May 2027, 22:00
+
+                             Latest         Damage  Likely  1-in-20  Water   Likely
+    Bed        Start  Check  reading         at °F     low      low  until  gallons
+    North      23:09  22:27  38.2 at 21:45    29.5    30.6     25.2  05:58  102,300
+    Mill Pond  01:41  22:50  40.6 at 21:50    27.0    31.5     26.4  05:51  100,000
+
+    Next start:   23:09, in 1 h 9 min (North)
+    Next check:   22:27, in 27 min (North)
+    Likely water: 202,300 gallons
+
+    """
+
+  with_tool(() => {
+    expect run_example("--now 22:00 --bed '{name}' --bed NORTH --bed north")
+      == CommandResult { exit_code: 0, stdout: plan }
+  })
+}
+
+test "a named bed has its urgent line" with scenarios {
+  log = """
+    reading North 22:30 34.5
+    reading North 23:00 31.4
+    reading Mill Pond 22:55 38.6
+    reading Upland 22:58 41.0
+    """
+
+  plan = """
+    Wed 12 May 2027, 23:02
+
+    START NOW  North: its start was due at 22:47.
+
+                         Latest         Damage  Likely  1-in-20  Water   Likely
+    Bed    Start  Check  reading         at °F     low      low  until  gallons
+    North  NOW    23:10  31.4 at 23:00    29.5    29.0     23.1  06:07  106,300
+
+    Next start:   now (North)
+    Next check:   23:10, in 8 min (North)
+    Likely water: 106,300 gallons
+
+    """
+
+  with_tool(() => {
+    expect run_example("--now 23:02 --bed North", log)
+      == CommandResult { exit_code: 1, stdout: plan }
+  })
+}
+
+test "the summary's water is that of the named beds" with scenarios {
+  log = """
+    reading North 01:00 32.0
+    reading North 01:40 32.0
+    reading Mill Pond 01:00 36.0
+    reading Mill Pond 01:55 35.5
+    reading Upland 01:00 38.5
+    reading Upland 01:58 37.6
+    started North 23:05
+    started Mill Pond 23:30
+    """
+
+  plan = """
+    Thu 13 May 2027, 02:00
+
+                            Latest         Damage  Likely  1-in-20  Water   Likely
+    Bed     Start    Check  reading         at °F     low      low  until  gallons
+    North   running  02:10  32.0 at 01:40    29.5    29.4     24.5  06:34  112,300
+    Upland  none     02:58  37.6 at 01:58    20.0    34.2     30.6  -            0
+
+    Next start:   none expected
+    Next check:   02:10, in 10 min (North)
+    Likely water: 112,300 gallons
+    Water used:   43,800 gallons
+
+    """
+
+  with_tool(() => {
+    expect run_example("--now 02:00 --bed North --bed Upland", log)
+      == CommandResult { exit_code: 0, stdout: plan }
+  })
+}
+
+test "there's no water used if only another bed's pump has been started" with scenarios {
+  log = """
+    reading North 22:40 37.0
+    reading North 23:05 36.5
+    reading Mill Pond 22:25 39.5
+    reading Upland 23:06 41.0
+    started North 22:20
+    """
+
+  plan = """
+    Wed 12 May 2027, 23:10
+
+                             Latest         Damage  Likely  1-in-20  Water   Likely
+    Bed        Start  Check  reading         at °F     low      low  until  gallons
+    Mill Pond  02:12  23:25  39.5 at 22:25    27.0    31.7     26.7  05:49   86,800
+
+    Next start:   02:12, in 3 h 2 min (Mill Pond)
+    Next check:   23:25, in 15 min (Mill Pond)
+    Likely water: 86,800 gallons
+
+    """
+
+  with_tool(() => {
+    expect run_example("--now 23:10 --bed 'Mill Pond'", log)
+      == CommandResult { exit_code: 0, stdout: plan }
+  })
+}
+
+test "a name that's no bed's is refused, even once the watch is over" with scenarios {
+  (now, name) = (each("22:00", "08:26"), each("Mill", "North Pond", "Süd", ""))
+  with_tool(() => {
+    expect run_example("--now {now} --bed North --bed '{name}'")
+      == refusal("--bed: no bed is named '{name}'")
+  })
+}
+
+test "with --bed, another bed's mistake or the watch's end still stops the plan" with scenarios {
+  over = "CHECK NOW  This file is stale, since its watch ended at 08:25 on Thu 13 May 2027. "
+    + "Write tonight's forecast.\n"
+  with_tool(() => {
+    expect run_example("--now 22:00 --bed {each("North", "Mill")}", "stopped Upland 21:58")
+      == refusal("-:36: Upland wasn't running")
+    expect run_example("--now 08:26 --bed North") == CommandResult { exit_code: 1, stdout: over }
+  })
+}
+
+test "naming every bed, in any order, is the same as naming none" with scenarios {
+  now = each("22:00", "22:30", "23:30")
+  beds = each(
+    "--bed North --bed 'Mill Pond' --bed Upland",
+    "--bed upland --bed north --bed 'mill pond' --bed Upland",
+  )
+
+  with_tool(() => expect run_example("--now {now} {beds}") == run_example("--now {now}"))
+}

@@ -10,7 +10,15 @@ import ./units {
 }
 import ./wall_clock { WallClock, night_at }
 
-pub data Watch { clock: WallClock, now: Minute, forecast: Forecast, beds: List<Bed> }
+pub data Watch {
+  clock: WallClock,
+  now: Minute,
+  forecast: Forecast,
+  beds: List<Bed>,
+  hidden: Set<Int> = Set(),  // the places of the beds that the watcher didn't ask to see
+}
+
+pub data UnknownBed { name: Text }
 
 // The time to plan from: the machine's, or one that the watcher gave as HH:MM.
 pub type Now = actual(Moment) | given(Text)
@@ -66,6 +74,27 @@ pub fn read_watch(text: Str, local: Zone, at: Now) -> Watch {
   watch.set_runs(pumps)
   watch
 }
+
+// Hides every bed that isn't named, unless there are no names.
+pub fn Watch.show_only(edit self, names: [Text]) {
+  if names.is_empty() { return }
+
+  keys = @beds.map(bed => unicode.name_key(bed.name))
+  known = Set.of(keys)
+  if names.first_where(name => not known.has(typed_key(name))) is some(name) {
+    fail UnknownBed { name }
+  }
+
+  named = Set.of(names.map(name => typed_key(name)))
+  for place, key in keys {
+    if not named.has(key) { @hidden.add(place) }
+  }
+}
+
+// As in the file's lines, any spaces between two words count as one.
+fn typed_key(name: Str) -> Text { unicode.name_key(name.words().list().join(" ")) }
+
+pub fn Watch.shows(self, place: Int) -> Bool { not @hidden.has(place) }
 
 fn read_clock(lines: [Entry], local: Zone, at: Now) -> WallClock {
   night = only(lines, :night, "the forecast")

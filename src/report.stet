@@ -196,7 +196,10 @@ fn bed_table(watch: Watch, plans: [Plan]) -> Text {
     ["Bed", "Start", "Check", "reading", "at °F", "low", "low", "until", "gallons"],
   ]
 
-  for index, plan in plans { rows.push(bed_row(watch, watch.beds[index], plan)) }
+  for index, plan in plans {
+    if watch.shows(index) { rows.push(bed_row(watch, watch.beds[index], plan)) }
+  }
+
   unicode.format_table(rows, [:left, :left, :left, :left, :right, :right, :right, :left, :right])
 }
 
@@ -224,9 +227,10 @@ fn bed_row(watch: Watch, bed: Bed, plan: Plan) -> List<Text> {
 fn round_gallons(gallons: Int) -> Int { gallons.round_up(100) }
 
 fn summary(watch: Watch, plans: [Plan]) -> List<Text> {
-  starts = List.filled_by(plans.size, index => start_to_make(watch.beds[index], plans[index]))
-  checks = plans.map(plan => if plan.check is :at(minute) { some(minute) } else { some(watch.now) })
-  waterings = plans.filter_map(plan => plan.watering)
+  shown = List.filled_by(plans.size, index => index).filter(index => watch.shows(index))
+  starts = shown.filter_map(index => (try start_to_make(watch.beds[index], plans[index]), index))
+  checks = shown.map(index => (if plans[index].check is :at(at) { at } else { watch.now }, index))
+  waterings = shown.filter_map(index => plans[index].watering)
   gallons = waterings.sum(watering => round_gallons(watering.gallons))
   at_least = if waterings.all(watering => watering.is_complete) { "" } else { "at least " }
   var lines: List<Text> = [
@@ -235,7 +239,7 @@ fn summary(watch: Watch, plans: [Plan]) -> List<Text> {
     "Likely water: {at_least}{gallons.with_commas()} gallons",
   ]
 
-  used = watch.beds.filter_map(bed => watering_so_far(bed, watch.now)?.gallons)
+  used = shown.filter_map(index => watering_so_far(watch.beds[index], watch.now)?.gallons)
   if not used.is_empty() {
     lines.push("Water used:   {used.sum(round_gallons).with_commas()} gallons")
   }
@@ -243,13 +247,13 @@ fn summary(watch: Watch, plans: [Plan]) -> List<Text> {
   lines
 }
 
-// The first of the beds' times, and the beds that it's for.
-fn soonest(watch: Watch, minutes: [Minute?]) -> Text {
-  earliest = minutes.filter_map(minute => minute).min() else return "none expected"
+// The first of these times, and the beds that it's for. Each comes with its bed's place.
+fn soonest(watch: Watch, times: [(Minute, Int)]) -> Text {
+  earliest = times.map(((at, _)) => at).min() else return "none expected"
   first = max(earliest, watch.now)
   var names = List<Text>()
-  for index, minute in minutes {
-    if minute is some(at) and at <= first { names.push(watch.beds[index].name) }
+  for (at, index) in times {
+    if at <= first { names.push(watch.beds[index].name) }
   }
 
   when: Text = if first == watch.now {
