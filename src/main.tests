@@ -770,3 +770,48 @@ test "naming every bed, in any order, is the same as naming none" with scenarios
 
   with_tool(() => expect run_example("--now {now} {beds}") == run_example("--now {now}"))
 }
+
+// Upland is warm and has just been read, so it has no urgent line of its own.
+fn run_beside_upland(now: Str, others: Str) -> CommandResult {
+  upland = bed_lines("Upland", "10") + "reading Upland {now} 38.0\n"
+  run_command("- --now {now} --bed Upland", input: may_forecast + upland + others)
+}
+
+test "--bed never hides another bed's danger" with scenarios {
+  (log, line) = each(
+    ("reading North 01:00 29.5", "START NOW  North: its start was due at 00:47."),
+    ("reading North 01:00 31.0", "START NOW  North: its start was due at 00:47."),
+    (
+      "started North 22:30\nstopped North 22:40\nreading North 01:00 29.0",
+      "START NOW  North: its start was due at 00:47.",
+    ),
+    (
+      "started North 22:30\nreading North 01:00 29.5",
+      "CHECK PUMP  North: it read 29.5°F at 01:00 under the sprinklers.",
+    ),
+    ("reading North 00:00 38.0", "CHECK NOW  North: its last reading is stale (1 h 0 min old)."),
+    ("reading North 01:00 83.0", "CHECK NOW  North: no simulated night matches 83.0°F at 01:00."),
+    ("", "CHECK NOW  North: it has no reading yet."),
+  )
+
+  with_tool(() => {
+    result = run_beside_upland("01:00", bed_lines("North") + log)
+    expect result.exit_code == 1 and result.stdout.contains("\n{line}")
+    expect not result.stdout.contains("\nNorth ")
+  })
+}
+
+test "--bed leaves out another bed's routine check and its stop" with scenarios {
+  (log, line) = each(
+    ("reading North 05:45 33.6", "CHECK NOW  North: its next reading is due."),
+    ("reading North 06:10 36.0", "STOP NOW  North: it read 36.0°F at 06:10"),
+  )
+
+  north = bed_lines("North") + night_log("North") + log
+  with_tool(() => {
+    result = run_beside_upland("06:15", north)
+    expect result.exit_code == 0 and not result.stdout.contains("NOW")
+    named = run_command("- --now 06:15 --bed North", input: may_forecast + north)
+    expect named.exit_code == 1 and named.stdout.contains("\n{line}")
+  })
+}

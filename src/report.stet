@@ -25,24 +25,33 @@ pub spec fn is_start_due(bed: Bed, plan: Plan, now: Minute) -> Bool {
   bed.started is none and plan.start is some(start) and start <= now
 }
 
-// Whether this report has a line for each start, check and stop that's due and for each pump alarm,
-// and needs action just when there is one.
+// A hidden bed's check is left out only if it's a routine one.
+spec fn is_check_told(plan: Plan, is_hidden: Bool) -> Bool {
+  plan.check is :now(reason) and not (is_hidden and reason is :due)
+}
+
+spec fn is_stop_told(plan: Plan, is_hidden: Bool) -> Bool {
+  plan.stop is not none and not is_hidden
+}
+
+// Whether this report has a line for each start that's due, each pump alarm, and each check and
+// stop that's to be told, and needs action just when there is one.
 pub spec fn Report.tells_of(self, watch: Watch, plans: [Plan]) -> Bool {
   if plans.size != watch.beds.size { return false }
 
   is_any_due = any index, plan in plans {
     is_start_due(watch.beds[index], plan, watch.now)
       or plan.pump_alarm is not none
-      or plan.check is :now(_)
-      or plan.stop is not none
+      or is_check_told(plan, watch.hidden.has(index))
+      or is_stop_told(plan, watch.hidden.has(index))
   }
 
   @needs_action == is_any_due and every index, plan in plans {
-    bed = watch.beds[index]
+    (bed, is_hidden) = (watch.beds[index], watch.hidden.has(index))
     (if is_start_due(bed, plan, watch.now) { asks(@text, "START NOW", bed) })
       and (if plan.pump_alarm is not none { asks(@text, "CHECK PUMP", bed) })
-      and (if plan.check is :now(_) { asks(@text, "CHECK NOW", bed) })
-      and (if plan.stop is not none { asks(@text, "STOP NOW", bed) })
+      and (if is_check_told(plan, is_hidden) { asks(@text, "CHECK NOW", bed) })
+      and (if is_stop_told(plan, is_hidden) { asks(@text, "STOP NOW", bed) })
   }
 }
 
@@ -92,15 +101,15 @@ fn start_to_make(bed: Bed, plan: Plan) -> Minute? {
   if bed.started is none { plan.start } else { none }
 }
 
-// A newline comes before each line.
+// A newline comes before each line. A hidden bed has only those that warn of danger to its buds.
 fn urgent_actions(watch: Watch, plans: [Plan]) -> Text {
   require plans.size == watch.beds.size
 
   claim result.is_empty() == every index, plan in plans {
     not is_start_due(watch.beds[index], plan, watch.now)
       and plan.pump_alarm is none
-      and plan.check is :at(_)
-      and plan.stop is none
+      and not is_check_told(plan, watch.hidden.has(index))
+      and not is_stop_told(plan, watch.hidden.has(index))
   }
 
   claim every index, plan in plans {
@@ -114,11 +123,11 @@ fn urgent_actions(watch: Watch, plans: [Plan]) -> Text {
   }
 
   claim every index, plan in plans {
-    if plan.check is :now(_) { asks(result, "CHECK NOW", watch.beds[index]) }
+    if is_check_told(plan, watch.hidden.has(index)) { asks(result, "CHECK NOW", watch.beds[index]) }
   }
 
   claim every index, plan in plans {
-    if plan.stop is not none { asks(result, "STOP NOW", watch.beds[index]) }
+    if is_stop_told(plan, watch.hidden.has(index)) { asks(result, "STOP NOW", watch.beds[index]) }
   }
 
   var starts = "", pumps = "", checks = "", stops = ""
@@ -134,11 +143,15 @@ fn urgent_actions(watch: Watch, plans: [Plan]) -> Text {
     }
 
     invariant every done in 0..index {
-      if plans[done].check is :now(_) { asks(checks, "CHECK NOW", watch.beds[done]) }
+      if is_check_told(plans[done], watch.hidden.has(done)) {
+        asks(checks, "CHECK NOW", watch.beds[done])
+      }
     }
 
     invariant every done in 0..index {
-      if plans[done].stop is not none { asks(stops, "STOP NOW", watch.beds[done]) }
+      if is_stop_told(plans[done], watch.hidden.has(done)) {
+        asks(stops, "STOP NOW", watch.beds[done])
+      }
     }
 
     bed = watch.beds[index]
@@ -151,11 +164,11 @@ fn urgent_actions(watch: Watch, plans: [Plan]) -> Text {
       add_action(edit pumps, "CHECK PUMP", bed, reason)
     }
 
-    if plan.check is :now(reason) {
+    if plan.check is :now(reason) and (watch.shows(index) or reason is not :due) {
       add_action(edit checks, "CHECK NOW", bed, explain(watch, reason))
     }
 
-    if plan.stop is some(reading) {
+    if plan.stop is some(reading) and watch.shows(index) {
       reason = "it read {describe(watch, reading)}, and needs no more water"
       add_action(edit stops, "STOP NOW", bed, reason)
     }
