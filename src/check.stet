@@ -1,7 +1,7 @@
 // When to read a bed's thermometer again, and when to go to its pump.
 import ./bed { Bed, latest }
 import ./outlook { Outlook }
-import ./rules { leaves_wet_vines }
+import ./rules { is_stale, leaves_wet_vines }
 import ./units { Degrees, Minute, Reading }
 
 pub const stale_minutes = 60
@@ -108,6 +108,19 @@ pub proof fn checks_are_not_put_off(
         or (bed.readings.is_empty() and minute <= 0)
         or any reading in bed.readings { minute <= reading.minute + 10 })
   }
+}
+
+// The first minute after now at which this start comes, or the bed's readings go stale.
+pub fn deadline(bed: Bed, start: Minute?, now: Minute) -> Minute? {
+  claim if start is some(at) and at > now { result is some(minute) and minute <= at }
+  claim if not is_stale(bed, now) { result is some(minute) and not is_stale(bed, minute - 1) }
+  claim if result is some(minute) {
+    minute > now and (start == minute or (is_stale(bed, minute) and not is_stale(bed, now)))
+  }
+
+  stale_at = latest(bed.readings).map(reading => reading.minute + stale_minutes) else 0
+  if start is some(at) and at > now and (at < stale_at or stale_at <= now) { return at }
+  if stale_at > now { stale_at } else { none }
 }
 
 // The latest reading, if it shows that the pump has probably failed.

@@ -815,3 +815,23 @@ test "--bed leaves out another bed's routine check and its stop" with scenarios 
     expect named.exit_code == 1 and named.stdout.contains("\n{line}")
   })
 }
+
+test "--bed says so if its next check would be too late for another bed" with scenarios {
+  plan = """
+    Wed 12 May 2027, 22:00
+
+                          Latest         Damage  Likely  1-in-20  Water   Likely
+    Bed     Start  Check  reading         at °F     low      low  until  gallons
+    Upland  none   22:55  43.1 at 21:55    20.0    32.5     27.6  -            0
+
+    Next start:   none expected
+    Next check:   22:55, in 55 min (Upland)
+    Likely water: 0 gallons
+    Other beds:   check by 22:45, in 45 min (North)
+
+    """
+
+  with_tool(() => {
+    expect run_example("--now 22:00 --bed Upland") == CommandResult { exit_code: 0, stdout: plan }
+  })
+}

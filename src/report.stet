@@ -2,7 +2,7 @@
 import printf
 import unicode
 import ./bed { Bed, latest }
-import ./check { Reason }
+import ./check { Reason, deadline }
 import ./night_file { Watch }
 import ./plan { Plan }
 import ./units { Minute, Reading }
@@ -257,7 +257,21 @@ fn summary(watch: Watch, plans: [Plan]) -> List<Text> {
     lines.push("Water used:   {used.sum(round_gallons).with_commas()} gallons")
   }
 
+  // The named beds' next check mustn't let the watcher sleep through another bed's trouble.
+  wake = checks.map(((at, _)) => at).min() else watch.now
+  missed = hidden_deadlines(watch, plans).filter(((at, _)) => at < wake)
+  if not missed.is_empty() {
+    lines.push("Other beds:   check by {soonest(watch, missed)}")
+  }
+
   lines
+}
+
+fn hidden_deadlines(watch: Watch, plans: [Plan]) -> List<(Minute, Int)> {
+  watch.hidden.filter_map(index => {
+    bed = watch.beds[index]
+    (try deadline(bed, start_to_make(bed, plans[index]), watch.now), index)
+  })
 }
 
 // The first of these times, and the beds that it's for. Each comes with its bed's place.

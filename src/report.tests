@@ -139,3 +139,37 @@ fn first_of(minutes: [Soon?]) -> Text {
 
   "none expected"
 }
+
+// South's check is at 23:55, and North is hidden.
+fn last_line_beside_south(log: Str, start: Minute?) -> Text {
+  south = "bed South\ndamage 27\nstartup 5m\nflow 9"
+  var watch = read_watch("{north_file}\n{south}\n{log}", eastern(), :given("23:00"))
+  watch.show_only(["South"])
+  text = report(watch, [Plan { ..quiet, start }, quiet]).text
+  text.lines().last() else panic("a report has lines")
+}
+
+test "a hidden bed is mentioned just if its start comes or it goes stale before the next check" {
+  (log, start, line) = each(
+    ("reading North 22:55 38", none, "Likely water: 0 gallons"),
+    ("reading North 22:54 38", none, "Other beds:   check by 23:54, in 54 min (North)"),
+    ("reading North 22:55 38", 240, "Likely water: 0 gallons"),
+    ("reading North 22:55 38", 239, "Other beds:   check by 23:54, in 54 min (North)"),
+    ("reading North 22:30 38", 186, "Other beds:   check by 23:01, in 1 min (North)"),
+    ("reading North 22:30 38", 239, "Other beds:   check by 23:30, in 30 min (North)"),
+    ("reading North 22:30 38", 185, "Other beds:   check by 23:30, in 30 min (North)"),
+    ("reading North 22:00 38", 239, "Other beds:   check by 23:54, in 54 min (North)"),
+    ("reading North 22:00 38", none, "Likely water: 0 gallons"),
+    ("reading North 22:55 38\nstarted North 22:00", 200, "Likely water: 0 gallons"),
+  )
+
+  expect last_line_beside_south(log, start) == line
+}
+
+test "a hidden bed with no reading is due by sunset" {
+  south = "bed South\ndamage 27\nstartup 5m\nflow 9"
+  var watch = read_watch("{north_file}\n{south}", eastern(), :given("19:50"))
+  watch.show_only(["South"])
+  text = report(watch, [Plan { ..quiet, check: :at(0) }, Plan { ..quiet, check: :at(5) }]).text
+  expect text.ends_with("Other beds:   check by 19:55, in 5 min (North)\n")
+}
