@@ -1,7 +1,10 @@
 // These tests run the real main on a simulated machine, whose clock starts at 09:00 UTC on 1 March
 // 2027.
+import sim
 import tasks
 import server/scenarios { CommandResult, run_command }
+import ./bed { Bed }
+import ./generated { any_bed, any_forecast }
 import ./samples { north_file }
 
 const example: [u8] = embed "../examples/may-night.txt"
@@ -834,4 +837,56 @@ test "--bed says so if its next check would be too late for another bed" with sc
   with_tool(() => {
     expect run_example("--now 22:00 --bed Upland") == CommandResult { exit_code: 0, stdout: plan }
   })
+}
+
+// Its beds are named b0, b1 and so on, and it's soon after the last thing in any of their logs.
+fn any_watch() -> Watch {
+  var watch = read_watch(north_file, samples.eastern(), :given("22:00"))
+  forecast = any_forecast()
+  watch.forecast = forecast
+  watch.beds = List.filled_by(1 + Sim.below(4), at => Bed { ..any_bed(forecast), name: "b{at}" })
+  times = watch.beds.flat_map(bed => {
+    bed.readings.map(reading => reading.minute) + [bed.started else bed.off_since() else 0]
+  })
+
+  watch.now = min((times.max() else 0) + Sim.below(15), forecast.last_minute())
+  watch
+}
+
+// The row and the urgent lines of one bed, without the table's padding.
+fn lines_of(name: Str, advice: Report) -> List<Text> {
+  advice.text.lines()
+    .filter(line => line.starts_with("{name} ") or line.contains("  {name}: "))
+    .map(line => line.words().list().join(" "))
+}
+
+fn table_and_summary(advice: Report) -> List<Text> {
+  (before_others, _) = advice.text.cut_text("Other beds:")
+  before_others.split_text("\n\n").map(part => copy part).last_items(2).list()
+}
+
+test "on any marsh, named beds are shown as in the whole plan, and summed up as if alone" (
+  _run: u16,
+) {
+  whole = any_watch()
+  names = List.filled_by(1 + Sim.below(5), _ => whole.beds[Sim.below(whole.beds.size)].name)
+  var cut = copy whole
+  cut.show_only(names.map(name => sim.one_of([name, name.upper_ascii()])))
+  trace((whole.forecast, whole.beds, whole.now, names))
+  (all, shown) = (advise(whole, 16), advise(cut, 16))
+  for bed in whole.beds {
+    lines = lines_of(bed.name, all)
+    dangers = lines.filter(line => {
+      ["START NOW", "CHECK PUMP", "stale", "no reading", "no simulated"].any(
+        words => line.contains(words)
+      )
+    })
+
+    expect lines_of(bed.name, shown) == if names.has(bed.name) { lines } else { dangers }
+  }
+
+  expect shown.needs_action == shown.text.lines().any(line => line.ends_with("."))
+  alone = advise(Watch { ..whole, beds: whole.beds.filter(bed => names.has(bed.name)) }, 16)
+  expect table_and_summary(shown) == table_and_summary(alone)
+  if whole.beds.all(bed => names.has(bed.name)) { expect shown == all }
 }
