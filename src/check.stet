@@ -37,7 +37,7 @@ pub fn next_check(bed: Bed, outlook: Outlook, start: Minute?, now: Minute) -> Ch
   // A stale reading, an unmatched one, or none at all after sunset, means a check now.
   claim if (now >= 0 or bed.readings.size > 0)
       and every reading in bed.readings { now - reading.minute >= 60 } {
-    result is :now(_)
+    result is :now(reason) and reason is not :due
   }
 
   claim (outlook.unmatched.size > 0) == (result is :now(:unmatched(_)))

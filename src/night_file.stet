@@ -36,7 +36,7 @@ spec fn Watch.has_possible_times(self) -> Bool {
 
 // Fails with a Mistake, or with a BadTime if the time that was given is at fault.
 pub fn read_watch(text: Str, local: Zone, at: Now) -> Watch {
-  claim if succeeds { result.has_possible_times() }
+  claim if succeeds { result.has_possible_times() and result.hidden.is_empty() }
 
   lines = read_entries(text, :setup)
   clock = read_clock(lines, local, at)
@@ -75,8 +75,32 @@ pub fn read_watch(text: Str, local: Zone, at: Now) -> Watch {
   watch
 }
 
+spec fn is_name_of(name: Str, bed: Bed) -> Bool { typed_key(name) == unicode.name_key(bed.name) }
+
 // Hides every bed that isn't named, unless there are no names.
 pub fn Watch.show_only(edit self, names: [Text]) {
+  proved require @hidden.is_empty()
+
+  // What the plans are made from is left alone.
+  claim identical(self, Watch { ..old self, hidden: @hidden })
+
+  claim fails == any name in names {
+    every bed in @beds { not is_name_of(name, bed) }
+  }
+
+  claim if succeeds {
+    every place, bed in @beds {
+      @hidden.has(place) == (names.size > 0 and every name in names { not is_name_of(name, bed) })
+    }
+  }
+
+  // Naming every bed is the same as naming none.
+  claim if every bed in @beds {
+    any name in names { is_name_of(name, bed) }
+  } {
+    identical(self, old self)
+  }
+
   if names.is_empty() { return }
 
   keys = @beds.map(bed => unicode.name_key(bed.name))

@@ -226,7 +226,9 @@ pub spec fn is_check_for(
 ) -> Bool {
   match check {
     :now(:unmatched(reading)) => unmatched.has(reading)
-    :now(_) => unmatched.is_empty() and every reading in bed.readings { now - reading.minute >= 10 }
+    :now(reason) => unmatched.is_empty()
+      and not (reason is :due and is_stale(bed, now))
+      and every reading in bed.readings { now - reading.minute >= 10 }
     :at(minute) => {
       sleeps_past_start = start is some(at) and now < at < minute
       awaits_first_reading = bed.readings.is_empty() and minute <= 0
