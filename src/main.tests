@@ -890,3 +890,72 @@ test "on any marsh, named beds are shown as in the whole plan, and summed up as 
   expect table_and_summary(shown) == table_and_summary(alone)
   if whole.beds.all(bed => names.has(bed.name)) { expect shown == all }
 }
+
+test "a bed that cools very fast gets the start that more nights give it" with scenarios {
+  forecast = may_forecast
+    .replace("air 52", "air 58")
+    .replace("37 to 41", "44 to 48")
+    .replace("29 to 33", "36 to 40")
+  log = """
+    reading North 20:00 49
+    reading North 20:30 40
+    reading North 21:00 37
+    reading North 21:30 35
+    reading North 22:00 35
+    reading South 20:00 51
+    reading South 20:30 45
+    reading South 21:00 42
+    reading South 21:30 40
+    reading South 22:00 39
+    """
+
+  plan = """
+    Wed 12 May 2027, 22:00
+
+                         Latest         Damage  Likely  1-in-20  Water   Likely
+    Bed    Start  Check  reading         at °F     low      low  until  gallons
+    North  23:11  22:35  35.0 at 22:00    29.5    34.8     27.3  05:25   93,500
+    South  03:32  23:00  39.0 at 22:00    29.5    36.7     30.8  05:25   28,300
+
+    Next start:   23:11, in 1 h 11 min (North)
+    Next check:   22:35, in 35 min (North)
+    Likely water: 121,800 gallons
+
+    """
+
+  text = forecast + bed_lines("North") + bed_lines("South") + log
+  with_tool(() => {
+    expect run_command("- --now 22:00", input: text) == CommandResult { exit_code: 0, stdout: plan }
+  })
+}
+
+test "a bed keeps its extra nights for hours after its surprising reading" with scenarios {
+  log = """
+    reading North 20:00 46.5
+    reading North 20:30 36.1
+    reading North 20:40 34.5
+    reading North 20:50 33.2
+    reading North 21:00 32.2
+    reading North 21:30 30.3
+    reading North 22:00 29
+    reading North 23:00 27
+    """
+
+  plan = """
+    Wed 12 May 2027, 23:00
+
+                         Latest         Damage  Likely  1-in-20  Water   Likely
+    Bed    Start  Check  reading         at °F     low      low  until  gallons
+    North  23:56  23:28  27.0 at 23:00    22.0    26.9     21.0  06:05   92,300
+
+    Next start:   23:56, in 56 min (North)
+    Next check:   23:28, in 28 min (North)
+    Likely water: 92,300 gallons
+
+    """
+
+  text = may_forecast + bed_lines("North", "22") + log
+  with_tool(() => {
+    expect run_command("- --now 23:00", input: text) == CommandResult { exit_code: 0, stdout: plan }
+  })
+}
