@@ -78,3 +78,19 @@ pub fn any_bed(forecast: Forecast) -> Bed {
 
   bed
 }
+
+// A reading near the coldest or the warmest of the bed's nights, as they are before any reading at
+// this minute. So few of them match it, or none.
+pub fn any_rare_reading(forecast: Forecast, bed: Bed, count: Int, minute: Minute) -> Reading {
+  var nights = plain.Nights.at_sunset(forecast, count, 1)
+  while nights.minute < minute {
+    taken = bed.readings.filter(reading => reading.minute == nights.minute)
+    for reading in reverse taken.sorted() { _ = nights.learn(reading.temperature) }
+    nights.step(is_sprinkled: plain.is_spraying(bed, nights.minute))
+  }
+
+  beyond = degrees_between(1.1, 1.6)
+  coldest = plain.ranked(nights.temperatures(), 1)
+  warmest = plain.ranked(nights.temperatures(), count)
+  Reading { minute, temperature: sim.one_of([coldest - beyond, warmest + beyond]).clamp(-40, 100) }
+}

@@ -159,6 +159,7 @@ pub data Curves {
   likely: List<Degrees>,  // the middle night's temperature
   unmatched: List<Reading> = [],
   believed: List<Reading> = [],  // those that were compared with the nights, and weren't too warm
+  surprising: List<Reading> = [],
   is_surprising: Bool = false,
 }
 
@@ -193,12 +194,14 @@ pub fn simulate_bed(
 ) -> Curves {
   var nights = Nights.at_sunset(forecast, count, 1)
   var origin = Origin { nights }, unmatched = List<Reading>(), believed = List<Reading>()
+  var surprising = List<Reading>()
   for reading in readings.sorted_by(reading => (reading.minute, -reading.temperature.units)) {
     if reading.minute < 0 { continue }
 
     while nights.minute < reading.minute { nights.step(is_sprinkled(nights.minute)) }
 
     fit = nights.learn(reading.temperature)
+    if fit is :surprising { surprising.push(reading) }
     if not fit.is_match { unmatched.push(reading) }
     if fit is not :too_warm {
       origin = Origin { nights, reading, fit }
@@ -206,7 +209,7 @@ pub fn simulate_bed(
     }
   }
 
-  Curves { ..look_ahead(origin), unmatched, believed }
+  Curves { ..look_ahead(origin), unmatched, believed, surprising }
 }
 
 fn look_ahead(origin: Origin) -> Curves {
@@ -256,6 +259,8 @@ fn watering(bed: Bed, curves: Curves, start: Minute, sunrise: Minute, now: Minut
 
 pub fn plan_bed(forecast: Forecast, bed: Bed, count: Int, now: Minute) -> Plan {
   curves = simulate_bed(forecast, bed.readings, count, minute => is_spraying(bed, minute))
+  if count < 65_536 and curves.surprising.size > 0 { return plan_bed(forecast, bed, 65_536, now) }
+
   outlook = curves.outlook(bed.damage + 2)
   var due = outlook.danger_at.map(minute => minute - 1)
   var pump_alarm: Reading? = none, thawed: Reading? = none

@@ -1,6 +1,6 @@
 import sim
 import ./bed { Run }
-import ./generated { any_bed, any_early_readings, any_forecast }
+import ./generated { any_bed, any_early_readings, any_forecast, any_rare_reading }
 import ./plain
 import ./samples { north, spring_forecast }
 import ./units { Reading, Temperature, celsius }
@@ -109,6 +109,27 @@ test "each bed of any marsh gets exactly the plain version's plan" (_run: u16) {
   trace((forecast, beds, now))
   expect plan_beds(forecast, beds, 32, now)
     == beds.map(bed => plain.plan_bed(forecast, bed, 32, now))
+}
+
+// It takes over 100 nights for a reading to be surprising. The plain version is too slow to follow
+// 65,536 of them for each bed.
+test "a bed gets the plan of 65,536 nights just if any of its readings is surprising" (_run: u16) {
+  set_time_limit(120s)
+  (forecast, count) = (any_forecast(), sim.one_of([112, 208]))
+  bed = any_bed(forecast)
+  rare = any_rare_reading(forecast, bed, count, Sim.below(forecast.last_minute() + 1))
+  beds = [Bed { ..bed, readings: bed.readings + [rare] }, bed]
+  now = after_switches(rare.minute, beds)
+  trace((forecast, beds, count, now))
+  for place, plan in plan_beds(forecast, beds, count, now) {
+    own = beds[place]
+    curves = plain.simulate_bed(forecast, own.readings, count, at => plain.is_spraying(own, at))
+    if curves.surprising.is_empty() {
+      expect plan == plain.plan_bed(forecast, own, count, now)
+    } else {
+      expect plan == plan_beds(forecast, [own], 65_536, now)[0]
+    }
+  }
 }
 
 test "raising a bed's damage temperature never delays its start, or takes it away" (_run: u16) {
