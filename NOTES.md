@@ -30,6 +30,8 @@
 
 ## Other rules
 - A night matches a reading that's within 1.5°F of it. A bed's readings don't affect the other beds.
+- Only the nights that were asked for decide whether a bed gets 65,536. Which of its readings are then
+  unmatched, or get the 10-minute wait, goes by the 65,536.
 - A bed's latest reading is stale once it's 60 minutes old. After sunset, a bed with no reading is
   treated the same way.
 - A later reading doesn't clear one that no night matched. The request to check stays until that reading

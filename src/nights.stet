@@ -23,6 +23,7 @@ const snapshot_minutes = 12
 // by chance.
 pub type Common {
   pub readonly forecast: Forecast,
+  pub readonly count: NightCount,
   untouched: List<List<Block>>,  // with no reading or water, at each multiple of `snapshot_minutes`
   steps: List<Step>,             // one for each minute of the watch
   stored_minutes: Size,
@@ -55,6 +56,7 @@ pub fn Common.new(
 
   var common = Common {
     forecast,
+    count,
     steps: steps_of_watch(forecast, blocks),
     untouched: [blocks],
     stored_minutes,

@@ -43,7 +43,7 @@ const most_stored_bytes = 16 << 20
 const usual_thaw_minutes = 80
 
 pub fn common_for(forecast: Forecast, count: NightCount, beds: Size) -> Common {
-  claim result.forecast == forecast
+  claim result.forecast == forecast, result.count == count
 
   minutes = min(forecast.sunrise + usual_thaw_minutes, most_stored_bytes / (2 * count))
   Common(forecast, count, seed, if beds >= fewest_beds_for_stored_luck { minutes } else { 0 })
@@ -58,6 +58,7 @@ pub type Future {
   pub readonly unmatched: List<Reading>,
   is_from_reading: Bool,
   is_surprising: Bool,
+  pub readonly has_surprise: Bool,  // whether any of the readings was surprising
 
   // The coldest that each night has been so far, and that the middle one has.
   lows: List<Row>,
@@ -152,6 +153,7 @@ pub fn Future.after(common: Common, readings: [Reading], sprays: [Spray]) -> Fut
     unmatched,
     is_from_reading,
     is_surprising: fit is :surprising,
+    has_surprise: fits.has(:surprising),
     lows,
     likely_low: middle,
     morning: if from >= common.forecast.sunrise { [middle] } else { [] },

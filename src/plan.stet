@@ -15,6 +15,10 @@ import ./stop { stop_reading }
 import ./units { Degrees, Forecast, Minute, Reading }
 import ./water { Watering, watering_in, watering_so_far }
 
+// A surprising reading leaves only copies of a few nights, which can all miss a danger. So its bed
+// gets at least this many.
+const nights_after_surprise = 65_536
+
 pub data Plan {
   start: Minute?,  // It may have passed, and is none if the bed needs no water.
   check: Check,
@@ -31,7 +35,7 @@ pub fn plan_beds(forecast: Forecast, beds: [Bed], count: NightCount, now: Minute
 
   // Each plan is made from its own bed. The others only decide whether the luck is stored.
   claim common_to(forecast, beds, count) is some(common)
-    and every place, bed in beds { is_plan_for(result[place], bed, forecast, common, now) }
+    and every place, bed in beds { is_own_plan(result[place], bed, common, now) }
 
   groups = group_places(histories(beds))
   common = common_for(forecast, count, groups.size)
@@ -41,7 +45,7 @@ pub fn plan_beds(forecast: Forecast, beds: [Bed], count: NightCount, now: Minute
   for (place, plan) in planned.flatten() {
     invariant plans.size == beds.size
     invariant every at, found in plans {
-      if found is some(made) { is_plan_for(made, beds[at], forecast, common, now) }
+      if found is some(made) { is_own_plan(made, beds[at], common, now) }
     }
 
     plans[place] = plan
@@ -69,7 +73,8 @@ pub proof fn raising_damage_never_delays_a_start(
     after[place].start is some(new_start) and new_start <= start
   } by {
     prove identical(histories(changed), histories(beds))
-    if common_to(forecast, beds, count) is some(common)
+    if common_to(forecast, beds, count) is some(usual)
+        and common_of(beds[place], usual) is some(common)
         and Future.after(common, beds[place].night_readings(), beds[place].sprays())
           is some(future) {
       tender_plans_start_no_later(
@@ -109,7 +114,8 @@ pub proof fn early_readings_never_delay_a_start(
     }
 
     prove identical(histories(without), histories(beds))
-    if common_to(forecast, beds, count) is some(common)
+    if common_to(forecast, beds, count) is some(usual)
+        and common_of(beds[place], usual) is some(common)
         and Future.after(common, beds[place].night_readings(), beds[place].sprays())
           is some(future) {
       plans_with_early_readings_start_no_later(
@@ -150,7 +156,8 @@ pub proof fn a_pump_that_is_told_to_stop_has_no_start(
   } by {
     prove every at in 0..beds.size { identical(changed[at].sprays(), beds[at].sprays()) }
     prove identical(histories(changed), histories(beds))
-    if common_to(forecast, beds, count) is some(common)
+    if common_to(forecast, beds, count) is some(usual)
+        and common_of(beds[place], usual) is some(common)
         and Future.after(common, beds[place].night_readings(), beds[place].sprays())
           is some(future) {
       stopped_plans_have_no_start(
@@ -169,6 +176,20 @@ pub proof fn a_pump_that_is_told_to_stop_has_no_start(
 // Only claims use this.
 fn common_to(forecast: Forecast, beds: [Bed], count: NightCount) -> Common? {
   common_for(forecast, count, group_places(histories(beds)).size)
+}
+
+// The nights that a bed is planned with, if the marsh has the `usual` ones.
+spec fn common_of(bed: Bed, usual: Common) -> Common? {
+  future = try Future.after(usual, bed.night_readings(), bed.sprays())
+  if future.has_surprise and usual.count < 65_536 { return more_nights(usual.forecast) }
+  usual
+}
+
+// Only claims use this.
+fn more_nights(forecast: Forecast) -> Common? { common_for(forecast, 65_536, 1) }
+
+spec fn is_own_plan(plan: Plan, bed: Bed, usual: Common, now: Minute) -> Bool {
+  common_of(bed, usual) is some(common) and is_plan_for(plan, bed, usual.forecast, common, now)
 }
 
 // Beds with the same readings since sunset and the same water have the same nights.
@@ -191,7 +212,7 @@ fn group_places(histories: [History]) -> List<List<Int>> {
 
 spec fn are_plans_for(planned: [(Int, Plan)], beds: [Bed], common: Common, now: Minute) -> Bool {
   every (place, plan) in planned {
-    0 <= place < beds.size and is_plan_for(plan, beds[place], common.forecast, common, now)
+    0 <= place < beds.size and is_own_plan(plan, beds[place], common, now)
   }
 }
 
@@ -205,9 +226,23 @@ fn plan_group(common: Common, beds: [Bed], group: [Int], now: Minute) -> List<(I
   }
 
   claim if has_one_history { are_plans_for(result, beds, common, now) }
+  claim every (place, _) in result { group.has(place) }
 
   var future = Future.after(common, beds[group[0]].night_readings(), beds[group[0]].sprays())
     else panic("a file has no reading after its watch")
+  if future.has_surprise and common.count < nights_after_surprise {
+    more = common_for(common.forecast, nights_after_surprise, 1)
+    prove every place in group {
+      if has_one_history { identical(common_of(beds[place], common), some(more)) }
+    } by {
+      prove if has_one_history {
+        identical(beds[place].night_readings(), beds[group[0]].night_readings())
+      }
+    }
+
+    return plan_group(more, beds, group, now)
+  }
+
   spec begun = future
   tender_first = group.sorted_by(place => -beds[place].damage.units)
   outlooks = future.outlooks(tender_first.map(place => Danger(beds[place].damage + margin)))
@@ -219,7 +254,7 @@ fn plan_group(common: Common, beds: [Bed], group: [Int], now: Minute) -> List<(I
 
     plan = plan_from(common.forecast, beds[place], outlooks[index], edit future, now)
     prove follows_course(plan, beds[place], common.forecast, begun.course, until, now)
-    prove if has_one_history { is_plan_for(plan, beds[place], common.forecast, common, now) } by {
+    prove if has_one_history { is_own_plan(plan, beds[place], common, now) } by {
       prove group.has(place)
       prove identical(beds[place].night_readings(), beds[group[0]].night_readings())
     }
