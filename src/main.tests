@@ -959,3 +959,15 @@ test "a bed keeps its extra nights for hours after its surprising reading" with 
     expect run_command("- --now 23:00", input: text) == CommandResult { exit_code: 0, stdout: plan }
   })
 }
+
+test "a low or a dew point that's above the air is refused" with scenarios {
+  (low, dew_point, message) = each(
+    ("73", "29 to 33", "-:6: low can't be above air, but 73.0°F is above 52.0°F"),
+    ("37 to 52", "29 to 52.1", "-:7: dew-point can't be above air, but 52.1°F is above 52.0°F"),
+    ("37 to 41", "92", "-:7: dew-point can't be above air, but 92.0°F is above 52.0°F"),
+    ("73", "92", "-:6: low can't be above air, but 73.0°F is above 52.0°F"),
+  )
+
+  text = example.utf8_lossy().replace("37 to 41", low).replace("29 to 33", dew_point)
+  with_tool(() => expect run_at("22:00", text) == refusal(message))
+}
