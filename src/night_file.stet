@@ -34,9 +34,15 @@ spec fn Watch.has_possible_times(self) -> Bool {
   }
 }
 
+// Air can't be colder than the night's low, or than its own dew point.
+spec fn is_possible(forecast: Forecast) -> Bool {
+  max(forecast.lowest_air.high, forecast.dew_point.high) <= forecast.sunset_air
+}
+
 // Fails with a Mistake, or with a BadTime if the time that was given is at fault.
 pub fn read_watch(text: Str, local: Zone, at: Now) -> Watch {
   claim if succeeds { result.has_possible_times() and result.hidden.is_empty() }
+  claim if succeeds { is_possible(result.forecast) }
 
   lines = read_entries(text, :setup)
   clock = read_clock(lines, local, at)

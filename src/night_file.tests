@@ -59,6 +59,26 @@ test "a value that's wrong is refused at its line" {
   expect watch_in(north_file.replace(good, bad)) fails Mistake { line: some(at), .. } and at == line
 }
 
+test "a forecast is refused just if its low or dew point goes above its air, and low comes first" (
+  _run: u16,
+) {
+  air = Tenths.units(Sim.below(1201) - 300)
+  numbers = List.filled_by(4, _ => air + Tenths.units(sim.one_of([Sim.below(3) - 1, -100, 100])))
+  (low, dew_point) = (numbers[..2].sorted(), numbers[2..].sorted())
+  text = "dew-point {dew_point[0]} to {dew_point[1]}\nlow {low[0]} to {low[1]}\n"
+    + north_file.replace("air 50\nlow 36 to 40\ndew-point 28 to 32", "air {air}")
+  trace(text)
+  if numbers.all(number => number <= air) {
+    expect watch_in(text) succeeds
+  } else {
+    (at, number) = if low[1] > air { (2, low[1]) } else { (1, dew_point[1]) }
+    expect watch_in(text) fails Mistake { line, message }
+      and line == at
+      and message.contains(" {number}°F")
+      and message.contains(" {air}°F")
+  }
+}
+
 fn mistake_after(line: Str) -> Text { mistake_in("{north_file}\n{line}") }
 
 test mistake_after {
