@@ -76,6 +76,8 @@
 - Once the watch is over, the file gets only a request to check now, and no plan.
 - Any mistake in the file stops the whole plan. That includes a reading after the watch, a reading, a
   start or a stop that's in the future, and a temperature outside -40 to 100°F or finer than a tenth.
+- A `low` or `dew-point` line with a number above `air` is a mistake on that line, and equal is allowed.
+  The message gives its higher number and the air. If both lines are wrong, `low` is blamed.
 - In time order, a bed's starts and stops must alternate, beginning with a start. Those at one minute are
   taken in whichever order alternates, and two of a kind in the file's order. The first that doesn't fit
   is a mistake on its line. If several beds have one, it's the one nearest the top of the file.

@@ -153,6 +153,15 @@ fn read_temperature(entry: Entry, word: Str) -> Temperature {
   Temperature.of(degrees) else fail entry.bad_value()
 }
 
+fn read_range_up_to(entry: Entry, air: Temperature) -> TemperatureRange {
+  range = TemperatureRange.of(entry.range()) else fail entry.bad_value()
+  if range.high > air {
+    fail entry.mistake("{entry.key.word} can't be above air, but {range.high}°F is above {air}°F")
+  }
+
+  range
+}
+
 fn read_forecast(lines: [Entry], clock: WallClock) -> Forecast {
   dawn = only(lines, :sunrise, "the forecast")
   sunrise = read_minute(dawn, dawn.value, clock)
@@ -163,11 +172,12 @@ fn read_forecast(lines: [Entry], clock: WallClock) -> Forecast {
   dew_point = only(lines, :dew_point, "the forecast")
   cloud = only(lines, :cloud, "the forecast")
   wind = only(lines, :wind, "the forecast")
+  sunset_air = read_temperature(air, air.value)
   Forecast {
     sunrise,
-    sunset_air: read_temperature(air, air.value),
-    lowest_air: TemperatureRange.of(low.range()) else fail low.bad_value(),
-    dew_point: TemperatureRange.of(dew_point.range()) else fail dew_point.bad_value(),
+    sunset_air,
+    lowest_air: read_range_up_to(low, sunset_air),
+    dew_point: read_range_up_to(dew_point, sunset_air),
     cloud: CloudRange.of(cloud.range()) else fail cloud.bad_value(),
     wind: WindRange.of(wind.range()) else fail wind.bad_value(),
   }
