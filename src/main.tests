@@ -971,3 +971,55 @@ test "a low or a dew point that's above the air is refused" with scenarios {
   text = example.utf8_lossy().replace("37 to 41", low).replace("29 to 33", dew_point)
   with_tool(() => expect run_at("22:00", text) == refusal(message))
 }
+
+// Asks for Upland, while North is freezing and its pump has just been restarted.
+fn run_after_restart(now: Str) -> CommandResult {
+  log = """
+    started North 22:30
+    reading North 01:00 30.9
+    stopped North 01:01
+    started North 01:01
+    reading Mill Pond 01:00 38
+    reading Upland 01:00 36
+    """
+
+  text = example.utf8_lossy().replace("damage   29.5", "damage   31") + log
+  run_command("- --now {now} --bed Upland", input: text)
+}
+
+test "--bed keeps a freezing bed's check when it's due" with scenarios {
+  plan = """
+    Thu 13 May 2027, 01:30
+
+    CHECK NOW  North: its next reading is due.
+
+                          Latest         Damage  Likely  1-in-20  Water   Likely
+    Bed     Start  Check  reading         at °F     low      low  until  gallons
+    Upland  none   02:00  36.0 at 01:00    20.0    32.4     28.2  -            0
+
+    Next start:   none expected
+    Next check:   02:00, in 30 min (Upland)
+    Likely water: 0 gallons
+
+    """
+
+  with_tool(() => expect run_after_restart("01:30") == CommandResult { exit_code: 1, stdout: plan })
+}
+
+test "--bed gives a freezing bed's check while it's still ahead" with scenarios {
+  plan = """
+    Thu 13 May 2027, 01:05
+
+                          Latest         Damage  Likely  1-in-20  Water   Likely
+    Bed     Start  Check  reading         at °F     low      low  until  gallons
+    Upland  none   02:00  36.0 at 01:00    20.0    32.4     28.2  -            0
+
+    Next start:   none expected
+    Next check:   02:00, in 55 min (Upland)
+    Likely water: 0 gallons
+    Other beds:   check by 01:10, in 5 min (North)
+
+    """
+
+  with_tool(() => expect run_after_restart("01:05") == CommandResult { exit_code: 0, stdout: plan })
+}
