@@ -3,9 +3,10 @@
 import sim
 import tasks
 import server/scenarios { CommandResult, run_command }
-import ./bed { Bed }
+import ./bed { Bed, latest }
 import ./generated { any_bed, any_forecast }
 import ./samples { north_file }
+import ./units { Degrees, Reading }
 
 const example: [u8] = embed "../examples/may-night.txt"
 
@@ -876,11 +877,12 @@ test "on any marsh, named beds are shown as in the whole plan, and summed up as 
   (all, shown) = (advise(whole, 16), advise(cut, 16))
   for bed in whole.beds {
     lines = lines_of(bed.name, all)
-    dangers = lines.filter(line => {
-      ["START NOW", "CHECK PUMP", "stale", "no reading", "no simulated"].any(
-        words => line.contains(words)
-      )
-    })
+    var alarms = ["START NOW", "CHECK PUMP", "stale", "no reading", "no simulated"].list()
+    if latest(bed.readings) is some(last) and last.temperature <= bed.damage {
+      alarms.push("CHECK NOW")
+    }
+
+    dangers = lines.filter(line => alarms.any(words => line.contains(words)))
 
     expect lines_of(bed.name, shown) == if names.has(bed.name) { lines } else { dangers }
   }
@@ -1022,4 +1024,26 @@ test "--bed gives a freezing bed's check while it's still ahead" with scenarios 
     """
 
   with_tool(() => expect run_after_restart("01:05") == CommandResult { exit_code: 0, stdout: plan })
+}
+
+test "on any marsh, --bed never lets the watcher sleep past a freezing bed's check" (_run: u16) {
+  var watch = any_watch()
+  last = latest(watch.beds[0].readings) else return
+  watch.beds[0].damage = min(last.temperature + sim.one_of([Degrees(0), 0.1, 5]), 100)
+
+  // The bed that's named has just been read, and seldom needs another look within the hour.
+  fresh = Reading { ..last, minute: watch.now }
+  watch.beds.push(Bed { ..samples.north, damage: -40, readings: [fresh] })
+  watch.show_only(["North"])
+  trace((watch.forecast, watch.beds, watch.now))
+  advice = advise(watch, 16)
+  match plan_beds(watch.forecast, watch.beds, 16, watch.now)[0].check {
+    :now(_) => expect advice.needs_action and advice.text.contains("\nCHECK NOW  b0: ")
+    :at(check) => {
+      alarms = ["Next check:   ", "Other beds:   check by "]
+      expect advice.text.contains("Next check:   now") or any minute in watch.now..=check {
+        alarms.any(words => advice.text.contains("{words}{watch.clock.show(minute)},"))
+      }
+    }
+  }
 }

@@ -25,9 +25,10 @@ pub spec fn is_start_due(bed: Bed, plan: Plan, now: Minute) -> Bool {
   bed.started is none and plan.start is some(start) and start <= now
 }
 
-// A hidden bed's check is left out only if it's a routine one.
-spec fn is_check_told(plan: Plan, is_hidden: Bool) -> Bool {
-  plan.check is :now(reason) and not (is_hidden and reason is :due)
+// A hidden bed's check is left out only if it's a routine one, which a freezing bed's never is.
+spec fn is_check_told(bed: Bed, plan: Plan, is_hidden: Bool) -> Bool {
+  plan.check is :now(reason)
+    and (not is_hidden or reason is not :due or bed.reads_at_most(bed.damage))
 }
 
 spec fn is_stop_told(plan: Plan, is_hidden: Bool) -> Bool {
@@ -42,7 +43,7 @@ pub spec fn Report.tells_of(self, watch: Watch, plans: [Plan]) -> Bool {
   is_any_due = any index, plan in plans {
     is_start_due(watch.beds[index], plan, watch.now)
       or plan.pump_alarm is not none
-      or is_check_told(plan, watch.hidden.has(index))
+      or is_check_told(watch.beds[index], plan, watch.hidden.has(index))
       or is_stop_told(plan, watch.hidden.has(index))
   }
 
@@ -50,7 +51,7 @@ pub spec fn Report.tells_of(self, watch: Watch, plans: [Plan]) -> Bool {
     (bed, is_hidden) = (watch.beds[index], watch.hidden.has(index))
     (if is_start_due(bed, plan, watch.now) { asks(@text, "START NOW", bed) })
       and (if plan.pump_alarm is not none { asks(@text, "CHECK PUMP", bed) })
-      and (if is_check_told(plan, is_hidden) { asks(@text, "CHECK NOW", bed) })
+      and (if is_check_told(bed, plan, is_hidden) { asks(@text, "CHECK NOW", bed) })
       and (if is_stop_told(plan, is_hidden) { asks(@text, "STOP NOW", bed) })
   }
 }
@@ -108,7 +109,7 @@ fn urgent_actions(watch: Watch, plans: [Plan]) -> Text {
   claim result.is_empty() == every index, plan in plans {
     not is_start_due(watch.beds[index], plan, watch.now)
       and plan.pump_alarm is none
-      and not is_check_told(plan, watch.hidden.has(index))
+      and not is_check_told(watch.beds[index], plan, watch.hidden.has(index))
       and not is_stop_told(plan, watch.hidden.has(index))
   }
 
@@ -123,7 +124,9 @@ fn urgent_actions(watch: Watch, plans: [Plan]) -> Text {
   }
 
   claim every index, plan in plans {
-    if is_check_told(plan, watch.hidden.has(index)) { asks(result, "CHECK NOW", watch.beds[index]) }
+    if is_check_told(watch.beds[index], plan, watch.hidden.has(index)) {
+      asks(result, "CHECK NOW", watch.beds[index])
+    }
   }
 
   claim every index, plan in plans {
@@ -143,7 +146,7 @@ fn urgent_actions(watch: Watch, plans: [Plan]) -> Text {
     }
 
     invariant every done in 0..index {
-      if is_check_told(plans[done], watch.hidden.has(done)) {
+      if is_check_told(watch.beds[done], plans[done], watch.hidden.has(done)) {
         asks(checks, "CHECK NOW", watch.beds[done])
       }
     }
