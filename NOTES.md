@@ -1,12 +1,5 @@
 # Notes
 
-## Open questions
-- **Should `--bed` hide another bed's danger?** Its ticket asks for only the named beds' urgent lines,
-  exit code and times. But rules 3, 4, 5, 8 and 12 are about every bed, and the ticket doesn't lift them.
-  With `--bed Upland`, North could be freezing behind exit code 0. So the rules are kept: a bed that
-  isn't named still gets the lines that they call for, as the last rules below say. If it should be
-  silent, those five rules, and SPEC.md's on stale readings, have to say "of the beds that are shown".
-
 ## Rules that must always hold
 1. A start time is a whole minute, rounded earlier, and leaves the pump its full startup time.
 2. Raising a bed's damage temperature never makes its start later, or takes it away.
@@ -27,6 +20,8 @@
     never less than water used.
 14. A bed that I name has the same times, lows, gallons and urgent lines as it has in the whole plan.
 15. Naming every bed, in any order, gives the same answer as naming none.
+16. `--bed` never lets me sleep past the check of a bed whose latest reading is at or below its damage
+    temperature.
 
 ## Other rules
 - A night matches a reading that's within 1.5°F of it. A bed's readings don't affect the other beds.
@@ -91,8 +86,10 @@
 - A name after `--bed` is matched as in a `reading` line, so extra spaces don't matter. The first that's
   no bed's is refused, even if the watch is over. A mistake in the file is reported ahead of it.
 - A bed that isn't named has no row, and no part in the summary's times and gallons. It gets no
-  `STOP NOW`, and no `CHECK NOW` for a reading that's merely due.
+  `STOP NOW`, and no `CHECK NOW` for a reading that's merely due, unless its latest reading is at or below
+  its damage temperature.
 - It keeps its `START NOW`, its `CHECK PUMP`, and its `CHECK NOW` for a stale, missing or unmatched
   reading. They're in their usual places, and give exit code 1.
-- If the start of such a bed comes, or its reading goes stale, after now and before the named beds' next
-  check, the summary ends with an `Other beds` line that gives the first such time. It isn't urgent.
+- If the start of such a bed comes, its reading goes stale, or its check comes while it reads at or
+  below damage, after now and before the named beds' next check, the summary ends with an `Other beds`
+  line that gives the first such time. It isn't urgent. A running pump's start doesn't count.

@@ -80,6 +80,12 @@ pub spec fn Bed.reads_at_most(self, limit: Degrees) -> Bool {
   }
 }
 
+pub fn Bed.is_freezing(self) -> Bool {
+  claim result == @reads_at_most(@damage)
+
+  latest(@readings) is some(reading) and reading.temperature <= @damage
+}
+
 // Of two readings at the same minute, this is the colder.
 pub fn latest(readings: [Reading]) -> Reading? {
   claim (result is none) == readings.is_empty()

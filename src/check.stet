@@ -110,17 +110,25 @@ pub proof fn checks_are_not_put_off(
   }
 }
 
-// The first minute after now at which this start comes, or the bed's readings go stale.
-pub fn deadline(bed: Bed, start: Minute?, now: Minute) -> Minute? {
+// The first minute after now at which this start comes, the bed's readings go stale, or its check
+// comes while it's freezing.
+pub fn deadline(bed: Bed, start: Minute?, check: Check, now: Minute) -> Minute? {
+  spec is_freezing = bed.reads_at_most(bed.damage)
   claim if start is some(at) and at > now { result is some(minute) and minute <= at }
   claim if not is_stale(bed, now) { result is some(minute) and not is_stale(bed, minute - 1) }
+  claim if is_freezing and check is :at(at) and at > now { result is some(minute) and minute <= at }
   claim if result is some(minute) {
-    minute > now and (start == minute or (is_stale(bed, minute) and not is_stale(bed, now)))
+    minute > now
+      and (start == minute
+        or (is_stale(bed, minute) and not is_stale(bed, now))
+        or (is_freezing and check == :at(minute)))
   }
 
   stale_at = latest(bed.readings).map(reading => reading.minute + stale_minutes) else 0
-  if start is some(at) and at > now and (at < stale_at or stale_at <= now) { return at }
-  if stale_at > now { stale_at } else { none }
+  var times = [stale_at].list()
+  if start is some(at) { times.push(at) }
+  if check is :at(at) and bed.is_freezing() { times.push(at) }
+  times.filter(at => at > now).min()
 }
 
 // The latest reading, if it shows that the pump has probably failed.

@@ -167,7 +167,8 @@ fn urgent_actions(watch: Watch, plans: [Plan]) -> Text {
       add_action(edit pumps, "CHECK PUMP", bed, reason)
     }
 
-    if plan.check is :now(reason) and (watch.shows(index) or reason is not :due) {
+    if plan.check is :now(reason)
+        and (watch.shows(index) or reason is not :due or bed.is_freezing()) {
       add_action(edit checks, "CHECK NOW", bed, explain(watch, reason))
     }
 
@@ -272,8 +273,8 @@ fn summary(watch: Watch, plans: [Plan]) -> List<Text> {
 
 fn hidden_deadlines(watch: Watch, plans: [Plan]) -> List<(Minute, Int)> {
   watch.hidden.filter_map(index => {
-    bed = watch.beds[index]
-    (try deadline(bed, start_to_make(bed, plans[index]), watch.now), index)
+    (bed, plan) = (watch.beds[index], plans[index])
+    (try deadline(bed, start_to_make(bed, plan), plan.check, watch.now), index)
   })
 }
 
