@@ -1047,3 +1047,33 @@ test "on any marsh, --bed never lets the watcher sleep past a freezing bed's che
     }
   }
 }
+
+test "a surprising reading keeps its 10-minute check beside another at its minute" with scenarios {
+  setup =
+    bed_lines("North") + bed_lines("South", "22") + evening_log("North") + evening_log("South")
+  log = """
+    reading North 22:27 42
+    reading North 22:27 42
+    reading South 22:27 32.6
+    reading South 22:27 31.7
+    """
+
+  plan = """
+    Wed 12 May 2027, 22:27
+
+                         Latest         Damage  Likely  1-in-20  Water   Likely
+    Bed    Start  Check  reading         at °F     low      low  until  gallons
+    North  01:41  22:37  42.0 at 22:27    29.5    33.6     28.3  05:25   56,000
+    South  00:42  22:37  31.7 at 22:27    22.0    28.4     21.6  06:07   81,300
+
+    Next start:   00:42, in 2 h 15 min (South)
+    Next check:   22:37, in 10 min (North, South)
+    Likely water: 137,300 gallons
+
+    """
+
+  with_tool(() => {
+    expect run_command("- --now 22:27", input: may_forecast + setup + log)
+      == CommandResult { exit_code: 0, stdout: plan }
+  })
+}
