@@ -94,3 +94,11 @@ pub fn any_rare_reading(forecast: Forecast, bed: Bed, count: Int, minute: Minute
   warmest = plain.ranked(nights.temperatures(), count)
   Reading { minute, temperature: sim.one_of([coldest - beyond, warmest + beyond]).clamp(-40, 100) }
 }
+
+// Up to two more readings at this one's minute: the same line again, or another thermometer's.
+pub fn any_ties(reading: Reading) -> List<Reading> {
+  List.filled_by(Sim.below(3), _ => {
+    difference = sim.one_of([Degrees(0), degrees_between(-1.5, 1.5)])
+    Reading { ..reading, temperature: (reading.temperature + difference).clamp(-40, 100) }
+  })
+}

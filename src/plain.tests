@@ -140,6 +140,11 @@ pub fn choose_by_weight(weights: [Int]) -> List<Int> {
   chosen
 }
 
+pub fn Nights.are_surprised_by(self, reading: Degrees) -> Bool {
+  matches = @temperatures().count(temperature => weight_of(temperature, reading) > 0)
+  0 < 100 * matches < @nights.size
+}
+
 pub fn Nights.learn(edit self, reading: Degrees) -> Fit {
   weights = @temperatures().map(temperature => weight_of(temperature, reading))
   matches = weights.count(weight => weight > 0)
@@ -195,21 +200,25 @@ pub fn simulate_bed(
   var nights = Nights.at_sunset(forecast, count, 1)
   var origin = Origin { nights }, unmatched = List<Reading>(), believed = List<Reading>()
   var surprising = List<Reading>()
-  for reading in readings.sorted_by(reading => (reading.minute, -reading.temperature.units)) {
-    if reading.minute < 0 { continue }
+  in_order = readings
+    .filter(reading => reading.minute >= 0)
+    .sorted_by(reading => (reading.minute, -reading.temperature.units))
+  for together in in_order.chunks_by(reading => reading.minute) {
+    while nights.minute < together[0].minute { nights.step(is_sprinkled(nights.minute)) }
 
-    while nights.minute < reading.minute { nights.step(is_sprinkled(nights.minute)) }
-
-    fit = nights.learn(reading.temperature)
-    if fit is :surprising { surprising.push(reading) }
-    if not fit.is_match { unmatched.push(reading) }
-    if fit is not :too_warm {
-      origin = Origin { nights, reading, fit }
-      believed.push(reading)
+    surprising.append(together.filter(reading => nights.are_surprised_by(reading.temperature)))
+    for reading in together {
+      fit = nights.learn(reading.temperature)
+      if not fit.is_match { unmatched.push(reading) }
+      if fit is not :too_warm {
+        origin = Origin { nights, reading, fit }
+        believed.push(reading)
+      }
     }
   }
 
-  Curves { ..look_ahead(origin), unmatched, believed, surprising }
+  is_surprising = surprising.any(reading => reading.minute == nights.minute)
+  Curves { ..look_ahead(origin), unmatched, believed, surprising, is_surprising }
 }
 
 fn look_ahead(origin: Origin) -> Curves {
@@ -229,7 +238,7 @@ fn look_ahead(origin: Origin) -> Curves {
     nights.step()
   }
 
-  Curves { from: origin.nights.minute, cold, likely, is_surprising: origin.fit is :surprising }
+  Curves { from: origin.nights.minute, cold, likely }
 }
 
 // Goes through the minutes one at a time. `last_run` is under way or still to come.

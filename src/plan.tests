@@ -1,6 +1,6 @@
 import sim
 import ./bed { Run }
-import ./generated { any_bed, any_early_readings, any_forecast, any_rare_reading }
+import ./generated { any_bed, any_early_readings, any_forecast, any_rare_reading, any_ties }
 import ./plain
 import ./samples { north, spring_forecast }
 import ./units { Reading, Temperature, celsius }
@@ -118,7 +118,7 @@ test "a bed gets the plan of 65,536 nights just if any of its readings is surpri
   (forecast, count) = (any_forecast(), sim.one_of([112, 208]))
   bed = any_bed(forecast)
   rare = any_rare_reading(forecast, bed, count, Sim.below(forecast.last_minute() + 1))
-  beds = [Bed { ..bed, readings: bed.readings + [rare] }, bed]
+  beds = [Bed { ..bed, readings: bed.readings + [rare] + any_ties(rare) }, bed]
   now = after_switches(rare.minute, beds)
   trace((forecast, beds, count, now))
   for place, plan in plan_beds(forecast, beds, count, now) {
@@ -129,6 +129,23 @@ test "a bed gets the plan of 65,536 nights just if any of its readings is surpri
     } else {
       expect plan == plan_beds(forecast, [own], 65_536, now)[0]
     }
+  }
+}
+
+// With no water and no start to come, only a surprise can bring this bed's check forward.
+test "another reading at its minute never takes away a surprising reading's check" (_run: u16) {
+  set_time_limit(120s)
+  forecast = any_forecast()
+  now = Sim.below(forecast.last_minute() + 1)
+  earlier = any_bed(forecast).readings.filter(reading => reading.minute < now)
+  var alone = Bed { ..north, damage: -40, readings: earlier }
+  rare = any_rare_reading(forecast, alone, 208, now)
+  alone.readings.push(rare)
+  tied = Bed { ..alone, readings: alone.readings + any_ties(rare) }
+  trace((forecast, tied))
+  [before, after] = plan_beds(forecast, [alone, tied], 208, now) else panic("one for each")
+  if before.start is none and before.check == :at(now + 10) and after.check is :at(check) {
+    expect check <= now + 10
   }
 }
 
