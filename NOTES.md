@@ -22,6 +22,7 @@
 15. Naming every bed, in any order, gives the same answer as naming none.
 16. `--bed` never lets me sleep past the check of a bed whose latest reading is at or below its damage
     temperature.
+17. Another reading at the same minute never takes away a surprising reading's 10-minute check.
 
 ## Other rules
 - A night matches a reading that's within 1.5°F of it. A bed's readings don't affect the other beds.
@@ -32,13 +33,15 @@
 - A later reading doesn't clear one that no night matched. The request to check stays until that reading
   is corrected or removed, or the forecast is widened.
 - If a reading is colder than every night, the plan follows the coldest nights down from that reading.
-- Of two readings at the same minute, both count, and the colder is the latest.
+- Of two readings at the same minute, both count, and the colder is the latest. The warmer weighs the
+  nights first, and the colder is matched against those that are left. But each is judged surprising or
+  not as if it were the only one.
 - The next check is halfway from the latest reading to the start, but 10 to 60 minutes after that
   reading, and never after a start that's still ahead. The first is at sunset.
 - A first check that's set for a start before sunset moves to sunset when that start comes.
 - The check that follows a reading from before sunset is also never after sunset, or 10 minutes after
   that reading if that's later.
-- The wait is 10 minutes after a reading that fewer than 1 night in 100 matches.
+- The wait is 10 minutes if any reading at the latest minute is surprising.
 - Each run sprays from its start plus the full startup until its stop, and so never if it's stopped
   sooner. Readings are matched against nights that were sprinkled in just those minutes. The start and
   the lows are for a bed that gets no water after its latest believed reading.

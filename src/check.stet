@@ -16,7 +16,7 @@ pub type Check = now(Reason) | at(Minute)
 
 // Halfway to the start, so that checks come closer together as it nears.
 fn wait_after(bed: Bed, reading: Reading, outlook: Outlook, start: Minute?) -> Int {
-  if outlook.is_surprising { return shortest_wait }
+  if outlook.surprised_at == reading.minute { return shortest_wait }
   if bed.water_on() is some(since) {
     is_protected = since <= reading.minute and reading.temperature > bed.damage
     if not is_protected { return shortest_wait }

@@ -58,9 +58,10 @@ test "an unmatched reading asks for a check, even after one that matched" {
     == :now(:unmatched(odd))
 }
 
-test "a surprising reading is soon checked again" {
-  outlook = Outlook { ..usual, is_surprising: true }
-  expect next_check(Bed { ..north, readings: [reading] }, outlook, none, 100) == :at(110)
+test "a surprising reading is soon checked again, unless there's a later one" {
+  (surprised_at, check) = each((100, 110), (99, 160))
+  outlook = Outlook { ..usual, surprised_at }
+  expect next_check(Bed { ..north, readings: [reading] }, outlook, none, 100) == :at(check)
 }
 
 test "a running pump is checked every 10 minutes until a reading shows that it's working, then 30" {

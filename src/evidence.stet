@@ -66,15 +66,25 @@ fn taught(take nights: Nights, reading: Reading) -> Nights? {
   nights
 }
 
-// Takes the nights from sunset through the readings, and says how each one fit. The readings and
-// the sprays are in time order.
-pub fn follow(common: Common, readings: [Reading], sprays: [Spray]) -> (Nights, List<Fit>) {
+// The first of these readings, and the others at its minute.
+fn first_minute(readings: [Reading]) -> [Reading] {
+  readings[..readings.partition_point(reading => reading.minute == readings[0].minute)]
+}
+
+// Takes the nights from sunset through the readings. It says how each one fit, and the last minute
+// at which one was surprising. The readings and the sprays are in time order.
+pub fn follow(
+  common: Common,
+  readings: [Reading],
+  sprays: [Spray],
+) -> (Nights, List<Fit>, Minute?) {
   proved require are_in_order(readings)
 
   claim result.1.size == readings.size, result.0.minute == (readings.last()?.minute else 0)
   claim every index in 0..readings.size { is_fit(result.1[index], common, readings, sprays, index) }
 
   var nights = first_nights(common, readings, sprays), fits = List<Fit>()
+  var surprised_at: Minute? = none
   for index, reading in readings {
     invariant fits.size == index
     invariant identical(nights_after(common, readings, sprays, index), some(nights))
@@ -83,10 +93,17 @@ pub fn follow(common: Common, readings: [Reading], sprays: [Spray]) -> (Nights, 
     invariant every done in 0..index { is_fit(fits[done], common, readings, sprays, done) }
 
     pass_until(edit nights, common, reading.minute, sprays)
+
+    // A minute's readings are all judged before any weighs the nights, so none can hide another.
+    if readings.get(index - 1)?.minute != reading.minute
+        and first_minute(readings[index..]).any(tie => nights.are_surprised_by(tie.temperature)) {
+      surprised_at = reading.minute
+    }
+
     fits.push(nights.learn(reading.temperature))
   }
 
-  (nights, fits)
+  (nights, fits, surprised_at)
 }
 
 spec fn is_fit(fit: Fit, common: Common, readings: [Reading], sprays: [Spray], index: Int) -> Bool {

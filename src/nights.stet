@@ -9,7 +9,7 @@ import ./ranks { Level, count_below }
 import ./rows { Row, lanes, tile_rows }
 import ./tile { Block, Step, step_tile }
 import ./units { Degrees, Forecast, Minute, celsius }
-import ./weights { Weights, has_night_within }
+import ./weights { Weights, count_matches, has_night_within }
 
 // The upper limit keeps a bed's nights within a few hundred megabytes.
 pub type NightCount = Int
@@ -177,14 +177,18 @@ pub fn Nights.count_at_risk(self, common: Common, lows: [Row], floor: Degrees) -
 
 // How a reading compares with the nights.
 pub table Fit | is_match: Bool {
-  usual       | true
-  surprising  | true  // Fewer than 1 night in 100 matches it.
+  matched     | true
   too_cold    | false
   too_warm    | false
 }
 
 pub spec fn Nights.has_one_within(self, fahrenheit: F32, reading: Level) -> Bool {
   has_night_within(@blocks, celsius(reading), fahrenheit)
+}
+
+// Whether some nights match a reading taken at this minute, but fewer than 1 in 100.
+pub fn Nights.are_surprised_by(self, reading: Level) -> Bool {
+  0 < 100 * count_matches(@blocks, celsius(reading)) < @count()
 }
 
 // Gives more weight to the nights that match a reading taken at this minute. Weight takes the form
@@ -206,7 +210,7 @@ pub fn Nights.learn(edit self, reading: Level) -> Fit {
   @spare.grow_to(@blocks.size, Block {})
   @weights.choose(@blocks, edit @spare)
   swap(edit @blocks, edit @spare)
-  if 100 * @weights.matches < @count() { :surprising } else { :usual }
+  :matched
 }
 
 // Frees the room that `learn` works in.

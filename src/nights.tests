@@ -105,19 +105,31 @@ test "a reading keeps exactly the nights that the plain version does" (
   }
 }
 
-fn fit_of(nights: Nights, reading: Degrees) -> Fit {
+// That's how the reading fits, and whether it's surprising.
+fn fit_of(nights: Nights, reading: Degrees) -> (Fit, Bool) {
   var trial = copy nights
-  trial.learn(reading)
+  (trial.learn(reading), nights.are_surprised_by(reading))
 }
 
 test "a reading is usual, surprising, too cold or too warm" {
   nights = nights_at(60, 512, 1)
   coldest = ranked(nights.temperatures(), 1, 40)
   warmest = ranked(nights.temperatures(), 512, 40)
-  expect fit_of(nights, ranked(nights.temperatures(), 256, 40)) == :usual
-  expect fit_of(nights, coldest - 1.3) == :surprising
-  expect fit_of(nights, coldest - 1.6) == :too_cold
-  expect fit_of(nights, warmest + 1.7) == :too_warm
+  expect fit_of(nights, ranked(nights.temperatures(), 256, 40)) == (:matched, false)
+  expect fit_of(nights, coldest - 1.3) == (:matched, true)
+  expect fit_of(nights, coldest - 1.6) == (:too_cold, false)
+  expect fit_of(nights, warmest + 1.7) == (:too_warm, false)
+}
+
+test "a reading surprises the same nights as in the plain version" {
+  count = each(112, 400, 416)
+  nights = nights_at(20, count, 1)
+  var model = plain.Nights.at_sunset(spring_forecast, count, 1)
+  for _ in 0..20 { model.step() }
+  for tenths in 250..600 {
+    reading = Degrees.units(tenths)
+    expect nights.are_surprised_by(reading) == model.are_surprised_by(reading)
+  }
 }
 
 test "copies of one night go their own ways" {

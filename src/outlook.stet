@@ -24,7 +24,7 @@ pub data Outlook {
   likely_low: Degrees,
   unmatched: List<Reading> = [],
   is_from_reading: Bool = false,  // whether the curves start from a reading
-  is_surprising: Bool = false,    // whether few nights matched that reading
+  surprised_at: Minute? = none,   // the last minute at which a reading was surprising
 }
 
 // Whether this is what the curves show by `until`, for a bed with this danger.
@@ -57,8 +57,7 @@ pub type Future {
   excess: Excess,
   pub readonly unmatched: List<Reading>,
   is_from_reading: Bool,
-  is_surprising: Bool,
-  pub readonly has_surprise: Bool,  // whether any of the readings was surprising
+  pub readonly surprised_at: Minute?,
 
   // The coldest that each night has been so far, and that the middle one has.
   lows: List<Row>,
@@ -118,7 +117,7 @@ pub fn Future.after(common: Common, readings: [Reading], sprays: [Spray]) -> Fut
   }
 
   in_order = in_time_order(readings)
-  var (nights, fits) = follow(common, in_order, sprays)
+  var (nights, fits, surprised_at) = follow(common, in_order, sprays)
   unmatched = unmatched_among(in_order, fits)
 
   // The curves start from the latest reading that isn't too warm to believe, or else from sunset.
@@ -130,8 +129,10 @@ pub fn Future.after(common: Common, readings: [Reading], sprays: [Spray]) -> Fut
   }
 
   // If the bed is colder than every night, the coldest ones are the best guide that there is.
-  fit = fits.get(believed - 1) else :usual
-  if fit is :too_cold { _ = nights.learn(ranked(nights.temperatures(), 1, 32)) }
+  if fits.get(believed - 1) is some(:too_cold) {
+    _ = nights.learn(ranked(nights.temperatures(), 1, 32))
+  }
+
   nights.finish_learning()
 
   // Where the thermometer is colder than the nights, it's the thermometer that is believed.
@@ -152,8 +153,7 @@ pub fn Future.after(common: Common, readings: [Reading], sprays: [Spray]) -> Fut
     excess,
     unmatched,
     is_from_reading,
-    is_surprising: fit is :surprising,
-    has_surprise: fits.has(:surprising),
+    surprised_at,
     lows,
     likely_low: middle,
     morning: if from >= common.forecast.sunrise { [middle] } else { [] },
@@ -278,7 +278,7 @@ pub fn Future.outlooks(edit self, dangers: [Danger]) -> List<Outlook> {
     likely_low: @likely_low - @excess,
     unmatched: @unmatched,
     is_from_reading: @is_from_reading,
-    is_surprising: @is_surprising,
+    surprised_at: @surprised_at,
   })
 }
 

@@ -147,14 +147,13 @@ pub fn Nights.are_surprised_by(self, reading: Degrees) -> Bool {
 
 pub fn Nights.learn(edit self, reading: Degrees) -> Fit {
   weights = @temperatures().map(temperature => weight_of(temperature, reading))
-  matches = weights.count(weight => weight > 0)
-  if matches == 0 {
+  if weights.all(weight => weight == 0) {
     colder_nights = @temperatures().count(temperature => temperature < celsius(reading))
     return if 2 * colder_nights > @nights.size { :too_warm } else { :too_cold }
   }
 
   @nights = choose_by_weight(weights).map(source => @nights[source])
-  if 100 * matches < @nights.size { :surprising } else { :usual }
+  :matched
 }
 
 // Each curve has an item for every minute, starting at `from`.
@@ -165,7 +164,6 @@ pub data Curves {
   unmatched: List<Reading> = [],
   believed: List<Reading> = [],  // those that were compared with the nights, and weren't too warm
   surprising: List<Reading> = [],
-  is_surprising: Bool = false,
 }
 
 pub fn Curves.cold_at(self, minute: Minute) -> Degrees { @cold[minute - @from] }
@@ -178,12 +176,12 @@ pub fn Curves.outlook(self, danger: Degrees) -> Outlook {
     likely_low: @likely.min() else panic("a curve isn't empty"),
     unmatched: @unmatched,
     is_from_reading: not @believed.is_empty(),
-    is_surprising: @is_surprising,
+    surprised_at: @surprising.last()?.minute,
   }
 }
 
 // The curves start from the latest reading that isn't too warm to believe, or else from sunset.
-type Origin { nights: Nights, reading: Reading? = none, fit: Fit = :usual }
+type Origin { nights: Nights, reading: Reading? = none, fit: Fit = :matched }
 
 // Each run sprays from its start plus the full startup until its stop.
 pub fn is_spraying(bed: Bed, minute: Minute) -> Bool {
@@ -217,8 +215,7 @@ pub fn simulate_bed(
     }
   }
 
-  is_surprising = surprising.any(reading => reading.minute == nights.minute)
-  Curves { ..look_ahead(origin), unmatched, believed, surprising, is_surprising }
+  Curves { ..look_ahead(origin), unmatched, believed, surprising }
 }
 
 fn look_ahead(origin: Origin) -> Curves {

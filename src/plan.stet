@@ -181,7 +181,7 @@ fn common_to(forecast: Forecast, beds: [Bed], count: NightCount) -> Common? {
 // The nights that a bed is planned with, if the marsh has the `usual` ones.
 spec fn common_of(bed: Bed, usual: Common) -> Common? {
   future = try Future.after(usual, bed.night_readings(), bed.sprays())
-  if future.has_surprise and usual.count < 65_536 { return more_nights(usual.forecast) }
+  if future.surprised_at is not none and usual.count < 65_536 { return more_nights(usual.forecast) }
   usual
 }
 
@@ -230,7 +230,7 @@ fn plan_group(common: Common, beds: [Bed], group: [Int], now: Minute) -> List<(I
 
   var future = Future.after(common, beds[group[0]].night_readings(), beds[group[0]].sprays())
     else panic("a file has no reading after its watch")
-  if future.has_surprise and common.count < nights_after_surprise {
+  if future.surprised_at is not none and common.count < nights_after_surprise {
     more = common_for(common.forecast, nights_after_surprise, 1)
     prove every place in group {
       if has_one_history { identical(common_of(beds[place], common), some(more)) }

@@ -1,4 +1,5 @@
 // Gives more weight to the nights that match a reading, by copying them over those that don't.
+import masks
 import ./rows { Lane, lanes, row_by }
 import ./tile { Block }
 
@@ -29,6 +30,15 @@ inline fn weight_of(temperature: F32, reading: F32) -> i32 {
   } else {
     0
   }
+}
+
+pub simd fn count_matches(blocks: [Block], reading: F32) -> Int {
+  var count = 0
+  for block in blocks {
+    count += masks.bitmask_x16(k => weight_of(block.temperature[k], reading) > 0).count_ones()
+  }
+
+  count
 }
 
 // One block's weights add up to at most 2^20, and no sum or difference of these is much larger. So
