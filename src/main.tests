@@ -1077,3 +1077,36 @@ test "a surprising reading keeps its 10-minute check beside another at its minut
       == CommandResult { exit_code: 0, stdout: plan }
   })
 }
+
+test "a slip doesn't cancel START NOW" with scenarios {
+  forecast = may_forecast
+    .replace("air 52", "air 42")
+    .replace("29 to 33", "5 to 9")
+    .replace("0 to 6", "15 to 21")
+  log = """
+    reading North 21:04 37
+    started North 21:04
+    stopped North 22:08
+    reading North 22:18 34
+    reading North 22:23 83
+    """
+
+  plan = """
+    Wed 12 May 2027, 22:23
+
+    START NOW  North: its start was due at 22:06.
+    CHECK NOW  North: no simulated night matches 83.0°F at 22:23. Correct it, or widen the forecast.
+
+                         Latest         Damage  Likely  1-in-20  Water   Likely
+    Bed    Start  Check  reading         at °F     low      low  until  gallons
+    North  NOW    NOW    83.0 at 22:23    32.0    34.6     31.7  05:25  121,500
+
+    Next start:   now (North)
+    Next check:   now (North)
+    Likely water: 121,500 gallons
+    Water used:   16,000 gallons
+
+    """
+
+  with_tool(() => expect_urgent_plan(forecast + bed_lines("North", "32") + log, "22:23", plan))
+}
