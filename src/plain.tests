@@ -271,7 +271,6 @@ pub fn plan_bed(forecast: Forecast, bed: Bed, count: Int, now: Minute) -> Plan {
   var due = outlook.danger_at.map(minute => minute - 1)
   var pump_alarm: Reading? = none, thawed: Reading? = none
   if bed.readings.min_by(reading => (-reading.minute, reading.temperature.units)) is some(latest) {
-    if latest.temperature <= bed.damage + 2 { due = min(latest.minute, due else latest.minute) }
     if bed.started is some(started) and 60 * (latest.minute - started) >= bed.startup {
       if latest.temperature <= bed.damage { pump_alarm = latest }
       if latest.temperature < 32 and curves.unmatched.has(latest) { pump_alarm = latest }
@@ -282,7 +281,7 @@ pub fn plan_bed(forecast: Forecast, bed: Bed, count: Int, now: Minute) -> Plan {
   }
 
   early = bed.readings.filter(reading => reading.minute < 0)
-  for reading in early {
+  for reading in bed.readings {
     is_replaced = (early + curves.believed).any(other => other.minute > reading.minute)
     if reading.temperature <= bed.damage + 2 and not is_replaced {
       due = min(reading.minute, due else reading.minute)

@@ -3,7 +3,7 @@ import ./bed { Run }
 import ./generated { any_bed, any_early_readings, any_forecast, any_rare_reading, any_ties }
 import ./plain
 import ./samples { north, spring_forecast }
-import ./units { Reading, Temperature, celsius }
+import ./units { Range, Reading, Temperature, celsius }
 
 fn plan_for(bed: Bed, count: nights.NightCount, now: Minute) -> Plan {
   plan_beds(spring_forecast, [bed], count, now)[0]
@@ -190,6 +190,38 @@ test "on any night, a reading that's warmer than every night is reported, and de
   if plans[0].start is some(start) {
     expect plans[1].start is some(new_start) and new_start <= start
   }
+}
+
+// Spray chills the nights in dry air, so a reading can be near damage and yet too warm to believe.
+// Then nothing else may be calling for water.
+test "after spraying in dry air, no reading that's too warm to believe delays a start" (_run: u16) {
+  forecast = Forecast {
+    ..spring_forecast,
+    sunset_air: 44,
+    lowest_air: Range { low: 38, high: 42 },
+    dew_point: Range { low: -20, high: Degrees.units(Sim.below(300) - 200) },
+    wind: Range { low: 12, high: 12 + Degrees.units(Sim.below(100)) },
+  }
+
+  run = Run { start: 40 + Sim.below(60), stop: 130 }
+  var bed = Bed { ..north, damage: 31 + Degrees.units(Sim.below(30)), finished: [run] }
+  bed.readings.push(Reading { minute: run.start, temperature: 40 })
+  for _ in 0..2 + Sim.below(3) {
+    temperature = sim.one_of([bed.damage + Degrees.units(Sim.below(30)), 83])
+    bed.readings.push(Reading { minute: 125 + Sim.below(15), temperature })
+  }
+
+  trace((forecast, bed))
+  plan = plan_beds(forecast, [bed], 32, 140)[0]
+  curves = plain.simulate_bed(forecast, bed.readings, 32, at => plain.is_spraying(bed, at))
+  for slip in bed.readings.filter(reading => not curves.believed.has(reading)) {
+    without = Bed { ..bed, readings: bed.readings.filter(reading => reading != slip) }
+    if plan_beds(forecast, [without], 32, 140)[0].start is some(start) {
+      expect plan.start is some(new_start) and new_start <= start
+    }
+  }
+
+  expect plan == plain.plan_bed(forecast, bed, 32, 140)
 }
 
 test "a cold reading before sunset calls for water until there's a later one that's believed" {

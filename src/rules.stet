@@ -49,18 +49,19 @@ pub spec fn follows_course(
 }
 
 // Whether the water has to be on by this minute. Either the cold curve is within 2°F of damage a
-// minute later, or the latest reading was taken then and is already that cold. The last one before
-// sunset counts as the latest too, until the curves start from a reading.
+// minute later, or a reading that was taken then is already that cold, and no later one is
+// believed. Those before sunset are, and so is the one that the curves start from.
 spec fn needs_water_by(minute: Minute, bed: Bed, course: Course, until: Minute) -> Bool {
-  is_latest = every reading in bed.readings {
-    reading.minute <= minute or (minute < 0 <= reading.minute and not course.is_from_reading)
+  is_replaced = any reading in bed.readings {
+    minute < reading.minute
+      and (reading.minute < 0 or (course.is_from_reading and reading.minute <= course.from))
   }
 
   reads_cold = any reading in bed.readings {
     reading.minute == minute and reading.temperature <= bed.damage + 2
   }
 
-  (is_latest and reads_cold)
+  (reads_cold and not is_replaced)
     or (course.from <= minute + 1 <= until and course.cold_is_down_to(bed.damage + 2, minute + 1))
 }
 
