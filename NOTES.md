@@ -6,8 +6,8 @@
 3. A stale reading, or one that no simulated night matches, always gets me a request to check now.
 4. If a bed already reads as cold as its buds can stand, I'm never told that its pump can wait.
 5. I'm never told to sleep past a start time, or until after a reading has gone stale.
-6. A reading gives more weight to the nights that match it, and one that's too warm to believe never
-   delays a start.
+6. A reading gives more weight to the nights that match it. One from sunset on that's too warm to believe
+   never makes a start later, or takes it away.
 7. A mistake in my file is pointed out, and never quietly skipped or guessed at.
 8. During the watch, a bed whose latest reading is at or below its damage temperature always gets exit
    code 1, unless its pump is running and the run that's under way wasn't yet spraying at that reading.

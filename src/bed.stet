@@ -71,8 +71,6 @@ pub fn Bed.night_readings(self) -> List<Reading> {
   @readings.filter(reading => reading.minute >= 0)
 }
 
-pub fn Bed.early_readings(self) -> List<Reading> { @readings.filter(reading => reading.minute < 0) }
-
 // Whether a reading that no other comes after is at or below `limit`.
 pub spec fn Bed.reads_at_most(self, limit: Degrees) -> Bool {
   any reading in @readings {

@@ -23,8 +23,8 @@ pub data Outlook {
   cold_low: Degrees,
   likely_low: Degrees,
   unmatched: List<Reading> = [],
-  is_from_reading: Bool = false,  // whether the curves start from a reading
-  surprised_at: Minute? = none,   // the last minute at which a reading was surprising
+  from_reading: Minute? = none,  // when the reading that the curves start from was taken
+  surprised_at: Minute? = none,  // the last minute at which a reading was surprising
 }
 
 // Whether this is what the curves show by `until`, for a bed with this danger.
@@ -32,7 +32,7 @@ pub spec fn Outlook.is_of(self, course: Course, danger: Danger, until: Minute) -
   course.is_danger_at(@danger_at, danger, until)
     and course.is_cold_low(@cold_low, until)
     and course.is_likely_low(@likely_low, until)
-    and @is_from_reading == course.is_from_reading
+    and @from_reading == if course.is_from_reading { some(course.from) } else { none }
 }
 
 // Storing luck only pays if several beds use it, and if it fits in the processor's largest cache.
@@ -277,7 +277,7 @@ pub fn Future.outlooks(edit self, dangers: [Danger]) -> List<Outlook> {
     cold_low: cold_low - @excess,
     likely_low: @likely_low - @excess,
     unmatched: @unmatched,
-    is_from_reading: @is_from_reading,
+    from_reading: if @is_from_reading { @from } else { none },
     surprised_at: @surprised_at,
   })
 }

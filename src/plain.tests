@@ -175,7 +175,7 @@ pub fn Curves.outlook(self, danger: Degrees) -> Outlook {
     cold_low: @cold[@cold.size - 1],
     likely_low: @likely.min() else panic("a curve isn't empty"),
     unmatched: @unmatched,
-    is_from_reading: not @believed.is_empty(),
+    from_reading: @believed.last()?.minute,
     surprised_at: @surprising.last()?.minute,
   }
 }

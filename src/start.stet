@@ -1,28 +1,32 @@
 // When to start a bed's pump.
 import ./bed { Bed, latest }
 import ./outlook { Outlook }
-import ./units { Degrees, Minute, Reading }
+import ./units { Degrees, Minute }
 
 // Buds can be colder than the thermometer, and the first spray chills them as it evaporates.
 pub const margin: Degrees = 2
 
-// Brings `due` forward to the latest of these readings, if that's within the margin of damage.
-fn sooner_if_cold(due: Minute?, bed: Bed, readings: [Reading]) -> Minute? {
-  if latest(readings) is some(reading) and reading.temperature <= bed.damage + margin {
-    return min(reading.minute, due else reading.minute)
-  }
+// The first reading that's within the margin of damage, and has no later one that's believed.
+fn first_call(bed: Bed, outlook: Outlook) -> Minute? {
+  // Those before sunset are always believed, and any after the curves start are too warm to be.
+  believed = bed.readings.filter(reading => {
+    reading.minute < 0 or (outlook.from_reading is some(from) and reading.minute <= from)
+  })
 
-  due
+  since = latest(believed)?.minute
+  calls = bed.readings.filter(reading => {
+    reading.temperature <= bed.damage + margin and reading.minute >= (since else reading.minute)
+  })
+
+  calls.map(reading => reading.minute).min()
 }
 
 // The last minute that's known to be safe without water, or none if the whole night is.
 fn water_due(bed: Bed, outlook: Outlook) -> Minute? {
   // The curve crosses at some time in the minute before it's first seen to be cold.
   predicted = outlook.danger_at.map(minute => minute - 1)
-  due = sooner_if_cold(predicted, bed, bed.readings)
-
-  // The curves know nothing of a reading before sunset, so it stands until they start from another.
-  if outlook.is_from_reading { due } else { sooner_if_cold(due, bed, bed.early_readings()) }
+  called = first_call(bed, outlook) else return predicted
+  min(called, predicted else called)
 }
 
 // The outlook's `danger_at` is the first minute at which the cold curve is within the margin of
@@ -33,16 +37,15 @@ pub fn start_minute(bed: Bed, outlook: Outlook) -> Minute? {
     result is some(start) and 60 * start + bed.startup <= 60 * (minute - 1)
   }
 
-  // While the latest reading is more than 2°F above damage, there's a start only if the curve calls
-  // for one, and a minute later would be too late. The exception is a cold reading before sunset
-  // that no reading since has replaced.
-  spec has_early_call = not outlook.is_from_reading and any reading in bed.readings {
-    reading.minute < 0
-      and reading.temperature <= bed.damage + 2
-      and every other in bed.readings { other.minute <= reading.minute or other.minute >= 0 }
+  // Unless a reading within 2°F of damage has no later one that's believed, there's a start only if
+  // the curve calls for one, and a minute later would be too late.
+  spec has_call = any reading in bed.readings {
+    reading.temperature <= bed.damage + 2 and every other in bed.readings {
+      other.minute <= reading.minute or other.minute > max(outlook.from_reading else -1, -1)
+    }
   }
 
-  claim if result is some(start) and not bed.reads_at_most(bed.damage + 2) and not has_early_call {
+  claim if result is some(start) and not has_call {
     outlook.danger_at is some(minute) and 60 * (start + 1) + bed.startup > 60 * (minute - 1)
   }
 
@@ -63,7 +66,7 @@ pub proof fn tender_buds_never_start_later(
   tender_outlook: Outlook,
 ) {
   require tender == Bed { ..hardy, damage: tender.damage }, tender.damage >= hardy.damage
-  require tender_outlook.is_from_reading == hardy_outlook.is_from_reading
+  require tender_outlook.from_reading == hardy_outlook.from_reading
   require if hardy_outlook.danger_at is some(minute) {
     tender_outlook.danger_at is some(sooner) and sooner <= minute
   }

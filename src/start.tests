@@ -3,7 +3,8 @@ import ./samples { falling_curves, north }
 import ./units { Reading, Temperature }
 
 fn start_of(bed: Bed) -> Minute? {
-  start_minute(bed, falling_curves().outlook(bed.damage + margin))
+  outlook = falling_curves().outlook(bed.damage + margin)
+  start_minute(bed, Outlook { ..outlook, from_reading: 100 })
 }
 
 // The cold curve reaches 31.5°F, which is North's damage temperature and the margin, at minute 185.
@@ -23,4 +24,11 @@ test "a cold reading overrules the curves, until a later one replaces it" {
   earlier = Reading { minute: 90, temperature: 20 }
   expect start_of(Bed { ..north, readings: [tie, cold, tie] }) == 88
   expect start_of(Bed { ..north, readings: [tie, earlier] }) == 172
+}
+
+// The curves start at minute 100, so any reading after that is too warm to believe.
+test "a cold reading still calls for water after any that are too warm to believe" {
+  cold = Reading { minute: each(100, 105), temperature: 31.5 }
+  slip = Reading { minute: 110, temperature: each(Temperature(31.5), 83) }
+  expect start_of(Bed { ..north, readings: [slip, cold] }) == cold.minute - 12
 }
