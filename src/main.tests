@@ -1110,3 +1110,14 @@ test "a slip doesn't cancel START NOW" with scenarios {
 
   with_tool(() => expect_urgent_plan(forecast + bed_lines("North", "32") + log, "22:23", plan))
 }
+
+// A few of the usual nights match 50.1, which gets the bed its 65,536. None of those does.
+test "a slip that brings the extra nights doesn't delay a start" with scenarios {
+  text = may_forecast + bed_lines("North", "24") + "reading North 19:55 50.0\n"
+  with_tool(() => {
+    expect run_command("- --now 20:42", input: text).stdout.contains("\nNorth  02:29  ")
+    slipped = run_command("- --now 20:42", input: text + "reading North 20:42 50.1")
+    expect slipped.stdout.contains("CHECK NOW  North: no simulated night matches 50.1°F at 20:42.")
+    expect slipped.stdout.contains("\nNorth  02:29  NOW")
+  })
+}
