@@ -263,10 +263,28 @@ fn watering(bed: Bed, curves: Curves, start: Minute, sunrise: Minute, now: Minut
   Watering { until, gallons: gallons_pumped(bed, Run { start, stop: until }), is_complete }
 }
 
-pub fn plan_bed(forecast: Forecast, bed: Bed, count: Int, now: Minute) -> Plan {
-  curves = simulate_bed(forecast, bed.readings, count, minute => is_spraying(bed, minute))
-  if count < 65_536 and curves.surprising.size > 0 { return plan_bed(forecast, bed, 65_536, now) }
+fn curves_of(forecast: Forecast, bed: Bed, count: Int) -> Curves {
+  simulate_bed(forecast, bed.readings, count, minute => is_spraying(bed, minute))
+}
 
+pub fn plan_bed(forecast: Forecast, bed: Bed, count: Int, now: Minute) -> Plan {
+  usual = curves_of(forecast, bed, count)
+  if count >= 65_536 or usual.surprising.is_empty() {
+    return plan_along(usual, forecast, bed, none, now)
+  }
+
+  // The start is no later than it would be without the readings that are too warm to believe.
+  curves = curves_of(forecast, bed, 65_536)
+  readings = bed.readings.filter(reading => reading.minute < 0 or curves.believed.has(reading))
+  var start_by: Minute? = none
+  if readings != bed.readings {
+    start_by = plan_bed(forecast, Bed { ..bed, readings }, count, now).start
+  }
+
+  plan_along(curves, forecast, bed, start_by, now)
+}
+
+fn plan_along(curves: Curves, forecast: Forecast, bed: Bed, start_by: Minute?, now: Minute) -> Plan {
   outlook = curves.outlook(bed.damage + 2)
   var due = outlook.danger_at.map(minute => minute - 1)
   var pump_alarm: Reading? = none, thawed: Reading? = none
@@ -288,7 +306,7 @@ pub fn plan_bed(forecast: Forecast, bed: Bed, count: Int, now: Minute) -> Plan {
     }
   }
 
-  start = due.map(minute => minute - bed.startup.ceil_div(60))
+  start = [due.map(minute => minute - bed.startup.ceil_div(60)), start_by].filter_map(at => at).min()
   running_from: Minute? = bed.started else start.map(at => max(at, now))
   var water = running_from.map(at => watering(bed, curves, at, forecast.sunrise, now))
   if water is none and bed.finished.map(run => run.stop).max() is some(until) {

@@ -1,7 +1,9 @@
 import sim
 import ./bed { Run }
+import ./evidence { follow }
 import ./generated { any_bed, any_early_readings, any_forecast, any_rare_reading, any_ties }
 import ./plain
+import ./ranks { ranked }
 import ./samples { north, spring_forecast }
 import ./units { Range, Reading, Temperature, celsius }
 
@@ -190,6 +192,46 @@ test "on any night, a reading that's warmer than every night is reported, and de
   if plans[0].start is some(start) {
     expect plans[1].start is some(new_start) and new_start <= start
   }
+}
+
+// The warmest of 32,768 nights is often warmer than any of 65,536 others.
+test "a reading that only the warmest nights match delays no start if it's then unmatched" (
+  _run: u16,
+) {
+  set_time_limit(120s)
+  (forecast, count) = (Forecast { ..spring_forecast, sunrise: 60 }, 32_768)
+  first = Reading { minute: Sim.below(5), temperature: 45 + Degrees.units(Sim.below(50)) }
+  now = 10 + Sim.below(20)
+  common = common_for(forecast, count, 1)
+  var nights = follow(common, [first], []).0
+  nights.pass(common, now)
+  slip = Reading { minute: now, temperature: ranked(nights.temperatures(), count, 50) + 1.5 }
+  trace((first, slip))
+
+  without = List.filled_by(100, tenths => {
+    Bed { ..north, damage: 28 + Degrees.units(tenths), readings: [first] }
+  })
+
+  beds = without.map(bed => Bed { ..bed, readings: [first, slip] })
+  before = plan_beds(forecast, without, count, now)
+  more = plan_beds(forecast, beds, 65_536, now)
+  for place, plan in plan_beds(forecast, beds, count, now) {
+    if plan.check is :now(:unmatched(_))
+        and before[place].start is some(start)
+        and (more[place].start else start + 1) > start {
+      expect plan == Plan { ..more[place], start, watering: plan.watering }
+    } else {
+      expect plan == more[place]
+    }
+  }
+}
+
+test "a slip that brings the extra nights gets exactly the plain version's plan" {
+  set_time_limit(120s)
+  forecast = Forecast { ..spring_forecast, sunrise: 60 }
+  readings = [Reading { minute: 0, temperature: 45 }, Reading { minute: 10, temperature: 47.2 }]
+  bed = Bed { ..north, damage: 28, readings }
+  expect plan_beds(forecast, [bed], 32_768, 10) == [plain.plan_bed(forecast, bed, 32_768, 10)]
 }
 
 // Spray chills the nights in dry air, so a reading can be near damage and yet too warm to believe.
