@@ -1,5 +1,12 @@
 # Notes
 
+## Open questions
+- **Is it right that a slip can leave a start earlier than `--nights 65536` has it?** A reading can be
+  surprising among 4,096 nights, and yet too warm to believe among 65,536. If it's the bed's only surprise,
+  then "just the plan that `--nights 65536` gives" can have a later start than the bed had before the slip,
+  against rule 6. So the rule is kept: on just those inputs, the bed keeps its earlier start, and its water
+  is counted from there. The rest of its plan is that of 65,536 nights.
+
 ## Rules that must always hold
 1. A start time is a whole minute, rounded earlier, and leaves the pump its full startup time.
 2. Raising a bed's damage temperature never makes its start later, or takes it away.

@@ -155,3 +155,12 @@ pub fn unmatched_among(readings: [Reading], fits: [Fit]) -> List<Reading> {
 
   unmatched
 }
+
+pub fn too_warm_among(readings: [Reading], fits: [Fit]) -> List<Reading> {
+  var too_warm = List<Reading>()
+  for index, fit in fits {
+    if fit is :too_warm { too_warm.push(readings[index]) }
+  }
+
+  too_warm
+}

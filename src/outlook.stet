@@ -5,7 +5,7 @@
 // points of them, so those are all that's worked out here.
 import ./bed { Spray }
 import ./course { Course, Danger, Excess, higher_dangers_come_first }
-import ./evidence { are_unmatched, follow, in_time_order, unmatched_among }
+import ./evidence { are_unmatched, follow, in_time_order, too_warm_among, unmatched_among }
 import ./nights { Common, NightCount }
 import ./ranks { is_at_most, is_ranked, lesser_ranked, lower, lower_and_rank, ranked }
 import ./rows { Row }
@@ -56,6 +56,7 @@ pub type Future {
   from: Minute,  // where the curves start
   excess: Excess,
   pub readonly unmatched: List<Reading>,
+  pub readonly too_warm: List<Reading>,
   is_from_reading: Bool,
   pub readonly surprised_at: Minute?,
 
@@ -152,6 +153,7 @@ pub fn Future.after(common: Common, readings: [Reading], sprays: [Spray]) -> Fut
     from,
     excess,
     unmatched,
+    too_warm: too_warm_among(in_order, fits),
     is_from_reading,
     surprised_at,
     lows,
@@ -159,6 +161,19 @@ pub fn Future.after(common: Common, readings: [Reading], sprays: [Spray]) -> Fut
     morning: if from >= common.forecast.sunrise { [middle] } else { [] },
     course,
   }
+}
+
+// The future that a bed would have without its `slips`. That's none if it has no slips, or would
+// still have a surprising reading.
+pub fn Future.without(
+  slips: [Reading],
+  common: Common,
+  readings: [Reading],
+  sprays: [Spray],
+) -> Future? {
+  if slips.is_empty() { return none }
+  future = try Future.after(common, readings.filter(reading => not slips.has(reading)), sprays)
+  if future.surprised_at is none { future } else { none }
 }
 
 pub fn Future.minute(self) -> Minute { @stretch.nights.minute }

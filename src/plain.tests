@@ -284,7 +284,13 @@ pub fn plan_bed(forecast: Forecast, bed: Bed, count: Int, now: Minute) -> Plan {
   plan_along(curves, forecast, bed, start_by, now)
 }
 
-fn plan_along(curves: Curves, forecast: Forecast, bed: Bed, start_by: Minute?, now: Minute) -> Plan {
+fn plan_along(
+  curves: Curves,
+  forecast: Forecast,
+  bed: Bed,
+  start_by: Minute?,
+  now: Minute,
+) -> Plan {
   outlook = curves.outlook(bed.damage + 2)
   var due = outlook.danger_at.map(minute => minute - 1)
   var pump_alarm: Reading? = none, thawed: Reading? = none
@@ -306,7 +312,8 @@ fn plan_along(curves: Curves, forecast: Forecast, bed: Bed, start_by: Minute?, n
     }
   }
 
-  start = [due.map(minute => minute - bed.startup.ceil_div(60)), start_by].filter_map(at => at).min()
+  start =
+    [due.map(minute => minute - bed.startup.ceil_div(60)), start_by].filter_map(at => at).min()
   running_from: Minute? = bed.started else start.map(at => max(at, now))
   var water = running_from.map(at => watering(bed, curves, at, forecast.sunrise, now))
   if water is none and bed.finished.map(run => run.stop).max() is some(until) {

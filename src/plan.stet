@@ -6,11 +6,12 @@ import ./course { Danger }
 import ./nights { Common, NightCount }
 import ./outlook { Future, Outlook, common_for }
 import ./rules {
-  alarms_if_freezing, covers_water_used, follows_course, is_check_for, is_plan_for,
-  is_pump_alarm_for, is_stop_for, is_stopped_at, plans_with_early_readings_start_no_later,
-  stopped_plans_have_no_start, tender_plans_start_no_later,
+  alarms_if_freezing, covers_water_used, follows_course, follows_future, is_check_for, is_plan_for,
+  is_pump_alarm_for, is_start_for, is_stop_for, is_stopped_at,
+  plans_with_early_readings_start_no_later, stopped_plans_have_no_start,
+  tender_plans_start_no_later,
 }
-import ./start { margin, start_minute }
+import ./start { margin, sooner, start_minute }
 import ./stop { stop_reading }
 import ./units { Degrees, Forecast, Minute, Reading }
 import ./water { Watering, watering_in, watering_so_far }
@@ -82,9 +83,8 @@ pub proof fn raising_damage_never_delays_a_start(
         plan_beds(forecast, changed, count, now)[place],
         beds[place],
         changed[place],
-        forecast,
         future,
-        now,
+        second_future(beds[place], usual, common, future) else future,
       )
     }
   }
@@ -123,9 +123,8 @@ pub proof fn early_readings_never_delay_a_start(
         plan_beds(forecast, beds, count, now)[place],
         without[place],
         beds[place],
-        forecast,
         future,
-        now,
+        second_future(beds[place], usual, common, future) else future,
       )
     }
   }
@@ -165,9 +164,8 @@ pub proof fn a_pump_that_is_told_to_stop_has_no_start(
         plan_beds(forecast, changed, count, now)[place],
         beds[place],
         changed[place],
-        forecast,
         future,
-        now,
+        second_future(beds[place], usual, common, future) else future,
       )
     }
   }
@@ -188,8 +186,24 @@ spec fn common_of(bed: Bed, usual: Common) -> Common? {
 // Only claims use this.
 fn more_nights(forecast: Forecast) -> Common? { common_for(forecast, 65_536, 1) }
 
+// A bed that gets more nights than usual must also start in time for those that it would have had
+// without its slips.
+spec fn second_future(bed: Bed, usual: Common, common: Common, future: Future) -> Future? {
+  if common.count == usual.count { return none }
+  Future.without(future.too_warm, usual, bed.night_readings(), bed.sprays())
+}
+
 spec fn is_own_plan(plan: Plan, bed: Bed, usual: Common, now: Minute) -> Bool {
-  common_of(bed, usual) is some(common) and is_plan_for(plan, bed, usual.forecast, common, now)
+  common_of(bed, usual) is some(common)
+    and Future.after(common, bed.night_readings(), bed.sprays()) is some(future)
+    and is_plan_for(
+      plan,
+      bed,
+      usual.forecast,
+      common,
+      second_future(bed, usual, common, future),
+      now,
+    )
 }
 
 // Beds with the same readings since sunset and the same water have the same nights.
@@ -226,39 +240,69 @@ fn plan_group(common: Common, beds: [Bed], group: [Int], now: Minute) -> List<(I
   }
 
   claim if has_one_history { are_plans_for(result, beds, common, now) }
-  claim every (place, _) in result { group.has(place) }
 
-  var future = Future.after(common, beds[group[0]].night_readings(), beds[group[0]].sprays())
-    else panic("a file has no reading after its watch")
-  if future.surprised_at is not none and common.count < nights_after_surprise {
-    more = common_for(common.forecast, nights_after_surprise, 1)
-    prove every place in group {
-      if has_one_history { identical(common_of(beds[place], common), some(more)) }
-    } by {
-      prove if has_one_history {
-        identical(beds[place].night_readings(), beds[group[0]].night_readings())
-      }
+  (readings, sprays) = (beds[group[0]].night_readings(), beds[group[0]].sprays())
+  prove every place in group {
+    if has_one_history {
+      identical(beds[place].night_readings(), readings) and identical(beds[place].sprays(), sprays)
     }
+  }
 
-    return plan_group(more, beds, group, now)
+  future = Future.after(common, readings, sprays) else panic("no reading is after the watch")
+  if future.surprised_at is none or common.count >= nights_after_surprise {
+    return plan_along(future, none, common.forecast, beds, group, now)
+  }
+
+  more = common_for(common.forecast, nights_after_surprise, 1)
+  closer = Future.after(more, readings, sprays) else panic("no reading is after the watch")
+
+  // The surprise may turn out to be too warm to believe, and then it mustn't delay a start.
+  second = Future.without(closer.too_warm, common, readings, sprays)
+  plan_along(closer, second, common.forecast, beds, group, now)
+}
+
+// The plans follow `future`, but start no later than they would with the `second`.
+fn plan_along(
+  take future: Future,
+  take second: Future?,
+  forecast: Forecast,
+  beds: [Bed],
+  group: [Int],
+  now: Minute,
+) -> List<(Int, Plan)> {
+  claim every (place, plan) in result {
+    group.has(place)
+      and 0 <= place < beds.size
+      and follows_future(plan, beds[place], forecast, old future, old second, now)
   }
 
   spec begun = future
+  spec other = second
   tender_first = group.sorted_by(place => -beds[place].damage.units)
-  outlooks = future.outlooks(tender_first.map(place => Danger(beds[place].damage + margin)))
+  dangers = tender_first.map(place => Danger(beds[place].damage + margin))
+  outlooks = future.outlooks(dangers)
+  second_outlooks = if edit second is some(also) { also.outlooks(dangers) } else { [] }
   spec until = future.minute()
   var planned = List<(Int, Plan)>()
   for index, place in tender_first {
     invariant identical(future.course, begun.course)
-    invariant if has_one_history { are_plans_for(planned, beds, common, now) }
-
-    plan = plan_from(common.forecast, beds[place], outlooks[index], edit future, now)
-    prove follows_course(plan, beds[place], common.forecast, begun.course, until, now)
-    prove if has_one_history { is_own_plan(plan, beds[place], common, now) } by {
-      prove group.has(place)
-      prove identical(beds[place].night_readings(), beds[group[0]].night_readings())
+    invariant every (done, plan) in planned {
+      group.has(done)
+        and 0 <= done < beds.size
+        and follows_future(plan, beds[done], forecast, begun, other, now)
     }
 
+    bed = beds[place]
+    start_by: Minute? = if second_outlooks.get(index) is some(also) {
+      start_minute(bed, also)
+    } else {
+      none
+    }
+
+    plan = plan_from(forecast, bed, outlooks[index], start_by, edit future, now)
+    prove follows_course(plan, bed, forecast, begun.course, until, now)
+    prove is_start_for(plan.start, bed, begun, other else begun)
+    prove follows_future(plan, bed, forecast, begun, other, now)
     planned.push((place, plan))
   }
 
@@ -269,6 +313,7 @@ fn plan_from(
   forecast: Forecast,
   bed: Bed,
   outlook: Outlook,
+  start_by: Minute?,
   edit future: Future,
   now: Minute,
 ) -> Plan {
@@ -281,7 +326,7 @@ fn plan_from(
   claim alarms_if_freezing(result.pump_alarm, bed), covers_water_used(result, bed, now)
 
   // The rules of `start_minute`, `next_check`, `pump_alarm` and `stop_reading` hold for the plan.
-  claim result.start == start_minute(bed, outlook)
+  claim result.start == sooner(start_minute(bed, outlook), start_by)
   claim result.check == next_check(bed, outlook, result.start, now)
   claim is_check_for(result.check, bed, outlook.unmatched, result.start, now)
   claim is_pump_alarm_for(result.pump_alarm, bed, outlook.unmatched)
@@ -294,7 +339,7 @@ fn plan_from(
     }
   }
 
-  start = start_minute(bed, outlook)
+  start = sooner(start_minute(bed, outlook), start_by)
   stop = stop_reading(bed, outlook, start, forecast.sunrise, now)
   running_from: Minute? = bed.started else start.map(at => max(at, now))
   watering: Watering? = match running_from {

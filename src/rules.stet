@@ -10,12 +10,14 @@ import ./plan { Plan }
 import ./units { Forecast, Minute, Reading }
 import ./water { gallons_for, gallons_used }
 
-// Whether this is the plan that the bed's own readings, water and damage temperature call for.
+// Whether this is the plan that the bed's own readings, water and damage temperature call for. Its
+// start is in time for the `second` future too, if there is one.
 pub spec fn is_plan_for(
   plan: Plan,
   bed: Bed,
   forecast: Forecast,
   common: Common,
+  second: Future?,
   now: Minute,
 ) -> Bool {
   opaque
@@ -23,6 +25,19 @@ pub spec fn is_plan_for(
   future = Future.after(common, compared, bed.sprays()) else return false
   are_unmatched(future.unmatched, common, in_time_order(compared), bed.sprays())
     and future.starts_from(compared)
+    and follows_future(plan, bed, forecast, future, second, now)
+}
+
+pub spec fn follows_future(
+  plan: Plan,
+  bed: Bed,
+  forecast: Forecast,
+  future: Future,
+  second: Future?,
+  now: Minute,
+) -> Bool {
+  opaque
+  is_start_for(plan.start, bed, future, second else future)
     and follows_course(plan, bed, forecast, future.course, future.past_lows().minute(), now)
     and starts_now_if_freezing(plan.start, bed, now)
     and is_check_for(plan.check, bed, future.unmatched, plan.start, now)
@@ -42,8 +57,7 @@ pub spec fn follows_course(
   now: Minute,
 ) -> Bool {
   opaque
-  is_start_for(plan.start, bed, course, until)
-    and is_watering_for(plan, bed, forecast, course, now)
+  is_watering_for(plan, bed, forecast, course, now)
     and course.is_cold_low(plan.cold_low, until)
     and course.is_likely_low(plan.likely_low, until)
 }
@@ -75,17 +89,29 @@ proof fn tender_buds_need_water_too(hardy: Bed, tender: Bed, course: Course, unt
   }
 }
 
-// A start is the last whole minute that leaves the pump its full startup time before water is
-// needed.
-pub spec fn is_start_for(start: Minute?, bed: Bed, course: Course, until: Minute) -> Bool {
-  is_in_time = every due: Minute {
+// Whether the start leaves the pump its full startup time before water is needed.
+pub spec fn is_in_time(start: Minute?, bed: Bed, course: Course, until: Minute) -> Bool {
+  every due: Minute {
     if needs_water_by(due, bed, course, until) {
       start is some(at) and 60 * at + bed.startup <= 60 * due
     }
   }
+}
 
-  minute = start else return is_in_time
-  is_in_time and needs_water_by(minute + bed.startup.ceil_div(60), bed, course, until)
+// Whether a whole minute later would be too late, if there's a start at all.
+pub spec fn is_last_chance(start: Minute?, bed: Bed, course: Course, until: Minute) -> Bool {
+  minute = start else return true
+  needs_water_by(minute + bed.startup.ceil_div(60), bed, course, until)
+}
+
+// A start is the last whole minute that's in time for both futures, which are nearly always the
+// same.
+pub spec fn is_start_for(start: Minute?, bed: Bed, first: Future, second: Future) -> Bool {
+  (first_until, second_until) = (first.past_lows().minute(), second.past_lows().minute())
+  is_in_time(start, bed, first.course, first_until)
+    and is_in_time(start, bed, second.course, second_until)
+    and (is_last_chance(start, bed, first.course, first_until)
+      or is_last_chance(start, bed, second.course, second_until))
 }
 
 // A bed that reads as cold as its buds can stand is never told to wait.
@@ -257,21 +283,19 @@ pub proof fn tender_plans_start_no_later(
   after: Plan,
   hardy: Bed,
   tender: Bed,
-  forecast: Forecast,
-  future: Future,
-  now: Minute,
+  first: Future,
+  second: Future,
 ) {
-  spec until = future.past_lows().minute()
-
   require tender == Bed { ..hardy, damage: tender.damage }, tender.damage >= hardy.damage
 
-  claim if follows_course(before, hardy, forecast, future.course, until, now)
-      and follows_course(after, tender, forecast, future.course, until, now)
+  claim if is_start_for(before.start, hardy, first, second)
+      and is_start_for(after.start, tender, first, second)
       and before.start is some(start) {
     after.start is some(new_start) and new_start <= start
   }
 
-  tender_buds_need_water_too(hardy, tender, future.course, until)
+  tender_buds_need_water_too(hardy, tender, first.course, first.past_lows().minute())
+  tender_buds_need_water_too(hardy, tender, second.course, second.past_lows().minute())
 }
 
 pub proof fn plans_with_early_readings_start_no_later(
@@ -279,24 +303,19 @@ pub proof fn plans_with_early_readings_start_no_later(
   after: Plan,
   without: Bed,
   bed: Bed,
-  forecast: Forecast,
-  future: Future,
-  now: Minute,
+  first: Future,
+  second: Future,
 ) {
-  spec until = future.past_lows().minute()
-
   require without == Bed { ..bed, readings: bed.readings.filter(reading => reading.minute >= 0) }
 
-  claim if follows_course(before, without, forecast, future.course, until, now)
-      and follows_course(after, bed, forecast, future.course, until, now)
+  claim if is_start_for(before.start, without, first, second)
+      and is_start_for(after.start, bed, first, second)
       and before.start is some(start) {
     after.start is some(new_start) and new_start <= start
   }
 
-  prove every due: Minute {
-    if needs_water_by(due, without, future.course, until) {
-      needs_water_by(due, bed, future.course, until)
-    }
+  prove every due: Minute, course: Course, until: Minute {
+    if needs_water_by(due, without, course, until) { needs_water_by(due, bed, course, until) }
   }
 }
 
@@ -316,23 +335,18 @@ pub proof fn stopped_plans_have_no_start(
   after: Plan,
   bed: Bed,
   stopped: Bed,
-  forecast: Forecast,
-  future: Future,
-  now: Minute,
+  first: Future,
+  second: Future,
 ) {
-  spec until = future.past_lows().minute()
-
   require stopped.readings == bed.readings, stopped.damage == bed.damage
 
-  claim if follows_course(before, bed, forecast, future.course, until, now)
-      and follows_course(after, stopped, forecast, future.course, until, now)
+  claim if is_start_for(before.start, bed, first, second)
+      and is_start_for(after.start, stopped, first, second)
       and before.start is none {
     after.start is none
   }
 
-  prove every due: Minute {
-    if needs_water_by(due, stopped, future.course, until) {
-      needs_water_by(due, bed, future.course, until)
-    }
+  prove every due: Minute, course: Course, until: Minute {
+    if needs_water_by(due, stopped, course, until) { needs_water_by(due, bed, course, until) }
   }
 }

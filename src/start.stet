@@ -1,10 +1,18 @@
 // When to start a bed's pump.
 import ./bed { Bed, latest }
+import ./course { Course }
 import ./outlook { Outlook }
+import ./rules { is_in_time, is_last_chance }
 import ./units { Degrees, Minute }
 
 // Buds can be colder than the thermometer, and the first spray chills them as it evaporates.
 pub const margin: Degrees = 2
+
+// None means never.
+pub fn sooner(first: Minute?, second: Minute?) -> Minute? {
+  minute = first else return second
+  min(minute, second else minute)
+}
 
 // The first reading that's within the margin of damage, and has no later one that's believed.
 fn first_call(bed: Bed, outlook: Outlook) -> Minute? {
@@ -24,9 +32,7 @@ fn first_call(bed: Bed, outlook: Outlook) -> Minute? {
 // The last minute that's known to be safe without water, or none if the whole night is.
 fn water_due(bed: Bed, outlook: Outlook) -> Minute? {
   // The curve crosses at some time in the minute before it's first seen to be cold.
-  predicted = outlook.danger_at.map(minute => minute - 1)
-  called = first_call(bed, outlook) else return predicted
-  min(called, predicted else called)
+  sooner(outlook.danger_at.map(minute => minute - 1), first_call(bed, outlook))
 }
 
 // The outlook's `danger_at` is the first minute at which the cold curve is within the margin of
@@ -52,6 +58,12 @@ pub fn start_minute(bed: Bed, outlook: Outlook) -> Minute? {
   // Whatever the simulation says, a bed that reads too cold has no time to wait.
   claim if bed.reads_at_most(bed.damage + 2) {
     result is some(start) and any reading in bed.readings { start <= reading.minute }
+  }
+
+  claim every course: Course, until: Minute {
+    if outlook.is_of(course, bed.damage + 2, until) {
+      is_in_time(result, bed, course, until) and is_last_chance(result, bed, course, until)
+    }
   }
 
   due = try water_due(bed, outlook)
