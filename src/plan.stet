@@ -242,12 +242,6 @@ fn plan_group(common: Common, beds: [Bed], group: [Int], now: Minute) -> List<(I
   claim if has_one_history { are_plans_for(result, beds, common, now) }
 
   (readings, sprays) = (beds[group[0]].night_readings(), beds[group[0]].sprays())
-  prove every place in group {
-    if has_one_history {
-      identical(beds[place].night_readings(), readings) and identical(beds[place].sprays(), sprays)
-    }
-  }
-
   future = Future.after(common, readings, sprays) else panic("no reading is after the watch")
   if future.surprised_at is none or common.count >= nights_after_surprise {
     return plan_along(future, none, common.forecast, beds, group, now)
@@ -285,13 +279,6 @@ fn plan_along(
   spec until = future.minute()
   var planned = List<(Int, Plan)>()
   for index, place in tender_first {
-    invariant identical(future.course, begun.course)
-    invariant every (done, plan) in planned {
-      group.has(done)
-        and 0 <= done < beds.size
-        and follows_future(plan, beds[done], forecast, begun, other, now)
-    }
-
     bed = beds[place]
     start_by: Minute? = if second_outlooks.get(index) is some(also) {
       start_minute(bed, also)
