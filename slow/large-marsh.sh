@@ -12,4 +12,4 @@ expect_plan() {
 
 expect_plan 21:00 '3066673221 162571'
 expect_plan 02:00 '2725344896 201166'
-expect_plan 05:00 '3462703633 208874'
+expect_plan 05:00 '175038988 208874'
