@@ -1,4 +1,6 @@
 # Reviews
+Each review describes the commit that it names. Bugs 1, 3, 4 and 5 have since been fixed, and the owner has
+settled the questions numbered 1 to 3.
 
 ## 2027-01-09, of ed95306
 I found two bugs. "The example" is examples/may-night.txt, and every run here has `TZ=UTC`.
