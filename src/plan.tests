@@ -128,9 +128,10 @@ test "a bed gets the plan of 65,536 nights just if any of its readings is surpri
     curves = plain.simulate_bed(forecast, own.readings, count, at => plain.is_spraying(own, at))
     if curves.surprising.is_empty() {
       expect plan == plain.plan_bed(forecast, own, count, now)
-    } else if plan != plan_beds(forecast, [own], 65_536, now)[0] {
-      // Only a slip can explain that, and it's rare enough to leave to the plain version.
-      expect plan.check is :now(:unmatched(_)) and plan == plain.plan_bed(forecast, own, count, now)
+    } else {
+      // Only a slip can make them differ, and that's rare enough to leave to the plain version.
+      expect plan == plan_beds(forecast, [own], 65_536, now)[0]
+        or (plan.check is :now(:unmatched(_)) and plan == plain.plan_bed(forecast, own, count, now))
     }
   }
 }
