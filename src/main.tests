@@ -83,7 +83,6 @@ test "bad input is refused, with no plan" with scenarios {
     expect run_at("9pm", north_file) == refusal("--now: '9pm' isn't a 24-hour time, such as 21:30")
     expect run_command("-", input: [0xff]) == refusal("-: it isn't UTF-8 text")
     expect run_command("missing") == refusal("\"missing\": no such file or folder")
-    expect run_command("night.txt --nights 1000").stderr.contains("a multiple of 16")
   })
 }
 
@@ -1114,10 +1113,198 @@ test "a slip doesn't cancel START NOW" with scenarios {
 // A few of the usual nights match 50.1, which gets the bed its 65,536. None of those does.
 test "a slip that brings the extra nights doesn't delay a start" with scenarios {
   text = may_forecast + bed_lines("North", "24") + "reading North 19:55 50.0\n"
+  plan = """
+    Wed 12 May 2027, 20:42
+
+    CHECK NOW  North: no simulated night matches 50.1°F at 20:42. Correct it, or widen the forecast.
+
+                         Latest         Damage  Likely  1-in-20  Water   Likely
+    Bed    Start  Check  reading         at °F     low      low  until  gallons
+    North  02:29  NOW    50.1 at 20:42    24.0    30.7     24.5  05:56   51,800
+
+    Next start:   02:29, in 5 h 47 min (North)
+    Next check:   now (North)
+    Likely water: 51,800 gallons
+
+    """
+
   with_tool(() => {
     expect run_command("- --now 20:42", input: text).stdout.contains("\nNorth  02:29  ")
-    slipped = run_command("- --now 20:42", input: text + "reading North 20:42 50.1")
-    expect slipped.stdout.contains("CHECK NOW  North: no simulated night matches 50.1°F at 20:42.")
-    expect slipped.stdout.contains("\nNorth  02:29  NOW")
+    expect_urgent_plan(text + "reading North 20:42 50.1", "20:42", plan)
+  })
+}
+
+test "a bed that won't thaw before the watch ends has a + on its water" with scenarios {
+  forecast = may_forecast
+    .replace("air 52", "air 30")
+    .replace("37 to 41", "2 to 6")
+    .replace("29 to 33", "-5 to 0")
+  setup = bed_lines("North") + bed_lines("Hardy", "-20", "5m").replace("flow 250", "flow 180")
+  log = "reading North 20:00 26.0\nreading Hardy 20:00 26.0"
+  plan = """
+    Wed 12 May 2027, 20:00
+
+    START NOW  North: its start was due at 19:47.
+
+                         Latest         Damage  Likely  1-in-20  Water     Likely
+    Bed    Start  Check  reading         at °F     low      low  until    gallons
+    North  NOW    20:10  26.0 at 20:00    29.5    -2.8     -9.4  08:25+  186,300+
+    Hardy  none   21:00  26.0 at 20:00   -20.0    -2.8     -9.4  -              0
+
+    Next start:   now (North)
+    Next check:   20:10, in 10 min (North)
+    Likely water: at least 186,300 gallons
+
+    """
+
+  with_tool(() => expect_urgent_plan(forecast + setup + log, "20:00", plan))
+}
+
+test "a bed with no reading at sunset is planned from a forecast that reaches the air"
+    with scenarios {
+  forecast = may_forecast.replace("air 52", "air 41").replace("29 to 33", "33 to 41")
+  setup = bed_lines("North") + bed_lines("South", "27", "7m30s").replace("flow 250", "flow 400")
+  plan = """
+    Wed 12 May 2027, 19:55
+
+    START NOW  North: its start was due at 19:42.
+    CHECK NOW  North: it has no reading yet.
+
+                         Latest         Damage  Likely  1-in-20  Water   Likely
+    Bed    Start  Check  reading         at °F     low      low  until  gallons
+    North  NOW    NOW    none             29.5    32.0     24.5  05:54  149,800
+    South  21:14  20:34  38.0 at 19:55    27.0    32.0     24.7  05:54  208,000
+
+    Next start:   now (North)
+    Next check:   now (North)
+    Likely water: 357,800 gallons
+
+    """
+
+  with_tool(() => expect_urgent_plan(forecast + setup + "reading South 19:55 38.0", "19:55", plan))
+}
+
+test "a file can have CR LF, comments, any case and any order" with scenarios {
+  lines = [
+    "# Tonight",
+    "NIGHT 2027-05-12",
+    "Sunset 19:55 # by the almanac",
+    "sunrise 5:25",
+    "air 52",
+    "low 37 to 41",
+    "dew-point 29 to 33",
+    "cloud 20",
+    "wind 0 to 6",
+    "",
+    "reading bog  #3 21:45 38.2 # by the flume",
+    "bed Bog #3",
+    "\tflow 250",
+    "\tstartup 7m31s",
+    "\tdamage 29.5",
+    "#reading Bog #3 21:50 20",
+    "reading BOG #3 20:00 46.5",
+    "reading Bog #3 20:55 41.3",
+  ]
+
+  plan = """
+    Wed 12 May 2027, 22:00
+
+                          Latest         Damage  Likely  1-in-20  Water   Likely
+    Bed     Start  Check  reading         at °F     low      low  until  gallons
+    Bog #3  23:21  22:33  38.2 at 21:45    29.5    30.6     25.8  05:57   99,000
+
+    Next start:   23:21, in 1 h 21 min (Bog #3)
+    Next check:   22:33, in 33 min (Bog #3)
+    Likely water: 99,000 gallons
+
+    """
+
+  with_tool(() => {
+    expect run_command("- --now 22:00", input: lines.join("\r\n") + "\r\n")
+      == CommandResult { exit_code: 0, stdout: plan }
+  })
+}
+
+test "--bed keeps the other beds' alarms in their usual order" with scenarios {
+  setup = bed_lines("Idle")
+    + bed_lines("Failed", "31")
+    + bed_lines("Stale", "20")
+    + bed_lines("Slip", "20")
+    + bed_lines("Upland", "20", "5m").replace("flow 250", "flow 180")
+  log = """
+    reading Idle 01:00 30.5
+    reading Failed 01:00 30.9
+    reading Stale 00:00 38.0
+    reading Slip 00:55 38.0
+    reading Slip 01:00 83.0
+    reading Upland 01:00 38.0
+    started Failed 22:30
+    """
+
+  plan = """
+    Thu 13 May 2027, 01:00
+
+    START NOW  Idle: its start was due at 00:47.
+    CHECK PUMP  Failed: it read 30.9°F at 01:00 under the sprinklers.
+    CHECK NOW  Stale: its last reading is stale (1 h 0 min old).
+    CHECK NOW  Slip: no simulated night matches 83.0°F at 01:00. Correct it, or widen the forecast.
+
+                          Latest         Damage  Likely  1-in-20  Water   Likely
+    Bed     Start  Check  reading         at °F     low      low  until  gallons
+    Upland  none   02:00  38.0 at 01:00    20.0    33.4     29.1  -            0
+
+    Next start:   none expected
+    Next check:   02:00, in 1 h 0 min (Upland)
+    Likely water: 0 gallons
+    Other beds:   check by 01:10, in 10 min (Failed)
+
+    """
+
+  text = may_forecast + setup + evening_log("Idle") + evening_log("Failed") + log
+  with_tool(() => {
+    expect run_command("- --now 01:00 --bed Upland", input: text)
+      == CommandResult { exit_code: 1, stdout: plan }
+  })
+}
+
+test "Other beds leaves out a running pump's start" with scenarios {
+  log = "started North 21:50\nreading North 22:10 35.0\nreading Upland 22:10 42.0"
+  plan = """
+    Wed 12 May 2027, 22:10
+
+                          Latest         Damage  Likely  1-in-20  Water   Likely
+    Bed     Start  Check  reading         at °F     low      low  until  gallons
+    Upland  none   23:10  42.0 at 22:10    20.0    32.4     27.5  -            0
+
+    Next start:   none expected
+    Next check:   23:10, in 1 h 0 min (Upland)
+    Likely water: 0 gallons
+    Other beds:   check by 22:50, in 40 min (Mill Pond)
+
+    """
+
+  with_tool(() => {
+    expect run_example("--now 22:10", log).stdout.contains("Next check:   22:23, in 13 min (North)")
+    expect run_example("--now 22:10 --bed Upland", log)
+      == CommandResult { exit_code: 0, stdout: plan }
+  })
+}
+
+test "a misspelled key is refused, with the file's name and the line" with scenarios {
+  text = may_forecast + bed_lines("North") + evening_log("North") + "raeding North 21:58 29\n"
+  keys = "night, sunset, sunrise, air, low, dew-point, cloud, wind, bed, damage, startup, flow, "
+    + "reading, started, stopped"
+  with_tool(() => {
+    scenarios.write_file("night.txt", text)
+    expect run_command("night.txt --now 22:00")
+      == refusal("night.txt:16: 'raeding' isn't one of {keys}")
+  })
+}
+
+test "the nights have to be a multiple of 16" with scenarios {
+  with_tool(() => {
+    result = run_command("night.txt --now 22:00 --nights 1000")
+    expect result.exit_code == 2 and result.stdout == ""
+    expect result.stderr.contains("a multiple of 16")
   })
 }
