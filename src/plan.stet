@@ -1,15 +1,15 @@
 // All the advice for one bed.
+part comparisons
+
 import parallel
 import ./bed { Bed, Spray }
 import ./check { Check, next_check, pump_alarm }
-import ./course { Danger }
+import ./course { Course, Danger, higher_dangers_come_first }
 import ./nights { Common, NightCount }
 import ./outlook { Future, Outlook, common_for }
 import ./rules {
   alarms_if_freezing, covers_water_used, follows_course, follows_future, is_check_for, is_plan_for,
-  is_pump_alarm_for, is_start_for, is_stop_for, is_stopped_at,
-  plans_with_early_readings_start_no_later, stopped_plans_have_no_start,
-  tender_plans_start_no_later,
+  is_pump_alarm_for, is_start_for, is_stop_for, needs_water_by,
 }
 import ./start { margin, sooner, start_minute }
 import ./stop { stop_reading }
@@ -53,122 +53,6 @@ pub fn plan_beds(forecast: Forecast, beds: [Bed], count: NightCount, now: Minute
   }
 
   plans.map(plan => plan else panic("each bed is in a group"))
-}
-
-// This covers the simulation too, whatever it computes. The other beds' damage temperatures may
-// change as well, in either direction.
-pub proof fn raising_damage_never_delays_a_start(
-  forecast: Forecast,
-  beds: [Bed],
-  changed: [Bed],
-  place: Size,
-  count: NightCount,
-  now: Minute,
-) {
-  require place < beds.size, changed.size == beds.size, changed[place].damage >= beds[place].damage
-  require every at, bed in beds { changed[at] == Bed { ..bed, damage: changed[at].damage } }
-
-  claim if plan_beds(forecast, beds, count, now) returns before
-      and plan_beds(forecast, changed, count, now) returns after
-      and before[place].start is some(start) {
-    after[place].start is some(new_start) and new_start <= start
-  } by {
-    prove identical(histories(changed), histories(beds))
-    if common_to(forecast, beds, count) is some(usual)
-        and common_of(beds[place], usual) is some(common)
-        and Future.after(common, beds[place].night_readings(), beds[place].sprays())
-          is some(future) {
-      tender_plans_start_no_later(
-        plan_beds(forecast, beds, count, now)[place],
-        plan_beds(forecast, changed, count, now)[place],
-        beds[place],
-        changed[place],
-        future,
-        second_future(beds[place], usual, common, future) else future,
-      )
-    }
-  }
-}
-
-// This also covers the simulation. `without` is the same marsh with no readings from before sunset.
-pub proof fn early_readings_never_delay_a_start(
-  forecast: Forecast,
-  beds: [Bed],
-  without: [Bed],
-  place: Size,
-  count: NightCount,
-  now: Minute,
-) {
-  require place < beds.size, without.size == beds.size
-  require every at, bed in beds {
-    without[at] == Bed { ..bed, readings: bed.readings.filter(reading => reading.minute >= 0) }
-  }
-
-  claim if plan_beds(forecast, without, count, now) returns before
-      and plan_beds(forecast, beds, count, now) returns after
-      and before[place].start is some(start) {
-    after[place].start is some(new_start) and new_start <= start
-  } by {
-    prove every at in 0..beds.size {
-      identical(without[at].night_readings(), beds[at].night_readings())
-    }
-
-    prove identical(histories(without), histories(beds))
-    if common_to(forecast, beds, count) is some(usual)
-        and common_of(beds[place], usual) is some(common)
-        and Future.after(common, beds[place].night_readings(), beds[place].sprays())
-          is some(future) {
-      plans_with_early_readings_start_no_later(
-        plan_beds(forecast, without, count, now)[place],
-        plan_beds(forecast, beds, count, now)[place],
-        without[place],
-        beds[place],
-        future,
-        second_future(beds[place], usual, common, future) else future,
-      )
-    }
-  }
-}
-
-// This covers the simulation too. Any of the other running pumps may be stopped at this minute as
-// well.
-pub proof fn a_pump_that_is_told_to_stop_has_no_start(
-  forecast: Forecast,
-  beds: [Bed],
-  changed: [Bed],
-  place: Size,
-  count: NightCount,
-  now: Minute,
-) {
-  require place < beds.size,
-    changed.size == beds.size,
-    is_stopped_at(now, beds[place], changed[place])
-  require every at, bed in beds { changed[at] == bed or is_stopped_at(now, bed, changed[at]) }
-  require every bed in beds {
-    every reading in bed.readings { reading.minute <= now }
-  }
-
-  claim if plan_beds(forecast, beds, count, now) returns before
-      and plan_beds(forecast, changed, count, now) returns after
-      and before[place].stop is not none {
-    after[place].start is none
-  } by {
-    prove every at in 0..beds.size { identical(changed[at].sprays(), beds[at].sprays()) }
-    prove identical(histories(changed), histories(beds))
-    if common_to(forecast, beds, count) is some(usual)
-        and common_of(beds[place], usual) is some(common)
-        and Future.after(common, beds[place].night_readings(), beds[place].sprays())
-          is some(future) {
-      stopped_plans_have_no_start(
-        plan_beds(forecast, beds, count, now)[place],
-        plan_beds(forecast, changed, count, now)[place],
-        beds[place],
-        changed[place],
-        future,
-        second_future(beds[place], usual, common, future) else future,
-      )
-    }
-  }
 }
 
 // Only claims use this.

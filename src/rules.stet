@@ -2,7 +2,7 @@
 // number, so that one slip can't change both them and the code.
 import ./bed { Bed }
 import ./check { Check }
-import ./course { Course, higher_dangers_come_first }
+import ./course { Course }
 import ./evidence { are_unmatched, in_time_order }
 import ./nights { Common }
 import ./outlook { Future }
@@ -65,7 +65,7 @@ pub spec fn follows_course(
 // Whether the water has to be on by this minute. Either the cold curve is within 2°F of damage a
 // minute later, or a reading that was taken then is already that cold, and no later one is
 // believed. Those before sunset are, and so is the one that the curves start from.
-spec fn needs_water_by(minute: Minute, bed: Bed, course: Course, until: Minute) -> Bool {
+pub spec fn needs_water_by(minute: Minute, bed: Bed, course: Course, until: Minute) -> Bool {
   is_replaced = any reading in bed.readings {
     minute < reading.minute
       and (reading.minute < 0 or (course.is_from_reading and reading.minute <= course.from))
@@ -77,16 +77,6 @@ spec fn needs_water_by(minute: Minute, bed: Bed, course: Course, until: Minute) 
 
   (reads_cold and not is_replaced)
     or (course.from <= minute + 1 <= until and course.cold_is_down_to(bed.damage + 2, minute + 1))
-}
-
-proof fn tender_buds_need_water_too(hardy: Bed, tender: Bed, course: Course, until: Minute) {
-  require tender.readings == hardy.readings, tender.damage >= hardy.damage
-
-  claim every due: Minute {
-    if needs_water_by(due, hardy, course, until) { needs_water_by(due, tender, course, until) }
-  } by {
-    higher_dangers_come_first(course, hardy.damage + 2, tender.damage + 2, due + 1)
-  }
 }
 
 // Whether the start leaves the pump its full startup time before water is needed.
@@ -275,78 +265,5 @@ pub spec fn is_check_for(
         and not skips_sunset
         and not leaves_wet_vines(minute, bed)
     }
-  }
-}
-
-pub proof fn tender_plans_start_no_later(
-  before: Plan,
-  after: Plan,
-  hardy: Bed,
-  tender: Bed,
-  first: Future,
-  second: Future,
-) {
-  require tender == Bed { ..hardy, damage: tender.damage }, tender.damage >= hardy.damage
-
-  claim if is_start_for(before.start, hardy, first, second)
-      and is_start_for(after.start, tender, first, second)
-      and before.start is some(start) {
-    after.start is some(new_start) and new_start <= start
-  }
-
-  tender_buds_need_water_too(hardy, tender, first.course, first.past_lows().minute())
-  tender_buds_need_water_too(hardy, tender, second.course, second.past_lows().minute())
-}
-
-pub proof fn plans_with_early_readings_start_no_later(
-  before: Plan,
-  after: Plan,
-  without: Bed,
-  bed: Bed,
-  first: Future,
-  second: Future,
-) {
-  require without == Bed { ..bed, readings: bed.readings.filter(reading => reading.minute >= 0) }
-
-  claim if is_start_for(before.start, without, first, second)
-      and is_start_for(after.start, bed, first, second)
-      and before.start is some(start) {
-    after.start is some(new_start) and new_start <= start
-  }
-
-  prove every due: Minute, course: Course, until: Minute {
-    if needs_water_by(due, without, course, until) { needs_water_by(due, bed, course, until) }
-  }
-}
-
-// Whether `stopped` is this bed once the run that's under way has been stopped at `now`.
-pub spec fn is_stopped_at(now: Minute, bed: Bed, stopped: Bed) -> Bool {
-  bed.started is some(start)
-    and stopped == Bed { ..bed, finished: stopped.finished, started: none }
-    and stopped.finished.size == bed.finished.size + 1
-    and bed.finished.is_prefix_of(stopped.finished)
-    and stopped.finished.last() is some(run)
-    and run.start == start
-    and run.stop == now
-}
-
-pub proof fn stopped_plans_have_no_start(
-  before: Plan,
-  after: Plan,
-  bed: Bed,
-  stopped: Bed,
-  first: Future,
-  second: Future,
-) {
-  require stopped.readings == bed.readings, stopped.damage == bed.damage
-
-  claim if is_start_for(before.start, bed, first, second)
-      and is_start_for(after.start, stopped, first, second)
-      and before.start is none {
-    after.start is none
-  }
-
-  prove every due: Minute, course: Course, until: Minute {
-    if needs_water_by(due, stopped, course, until) { needs_water_by(due, bed, course, until) }
   }
 }
