@@ -124,17 +124,14 @@ proof fn needier_beds_start_no_later(
       and before[place].start is some(start) {
     after[place].start is some(new_start) and new_start <= start
   } by {
-    if common_to(forecast, beds, count) is some(usual)
-        and common_of(beds[place], usual) is some(common)
-        and Future.after(common, beds[place].night_readings(), beds[place].sprays())
-          is some(future) {
+    if usual_nights(forecast, beds, count) is some(usual)
+        and futures_of(usual, beds[place].night_readings(), beds[place].sprays()) is some(futures) {
       needier_starts_are_no_later(
         plan_beds(forecast, beds, count, now)[place].start,
         plan_beds(forecast, needier, count, now)[place].start,
         beds[place],
         needier[place],
-        future,
-        second_future(beds[place], usual, common, future) else future,
+        futures,
       )
     }
   }
@@ -145,13 +142,12 @@ proof fn needier_starts_are_no_later(
   after: Minute?,
   bed: Bed,
   needier: Bed,
-  first: Future,
-  second: Future,
+  futures: Futures,
 ) {
   require needier.startup == bed.startup, is_as_needy(needier, bed)
 
-  claim if is_start_for(before, bed, first, second)
-      and is_start_for(after, needier, first, second)
+  claim if is_start_for(before, bed, futures)
+      and is_start_for(after, needier, futures)
       and before is some(start) {
     after is some(new_start) and new_start <= start
   }

@@ -163,19 +163,6 @@ pub fn Future.after(common: Common, readings: [Reading], sprays: [Spray]) -> Fut
   }
 }
 
-// The future that a bed would have without its `slips`. That's none if it has no slips, or would
-// still have a surprising reading.
-pub fn Future.without(
-  slips: [Reading],
-  common: Common,
-  readings: [Reading],
-  sprays: [Spray],
-) -> Future? {
-  if slips.is_empty() { return none }
-  future = try Future.after(common, readings.filter(reading => not slips.has(reading)), sprays)
-  if future.surprised_at is none { future } else { none }
-}
-
 pub fn Future.minute(self) -> Minute { @stretch.nights.minute }
 
 fn Future.middle_rank(self) -> Int { @stretch.nights.count() / 2 }

@@ -1,43 +1,61 @@
 // What's proved of each bed's plan. These are only for claims, and have their own copy of each
 // number, so that one slip can't change both them and the code.
-import ./bed { Bed }
+import ./bed { Bed, Spray }
 import ./check { Check }
 import ./course { Course }
 import ./evidence { are_unmatched, in_time_order }
+import ./extra_nights { Futures }
 import ./nights { Common }
-import ./outlook { Future }
+import ./outlook { Future, common_for }
 import ./plan { Plan }
 import ./units { Forecast, Minute, Reading }
 import ./water { gallons_for, gallons_used }
 
-// Whether this is the plan that the bed's own readings, water and damage temperature call for. Its
-// start is in time for the `second` future too, if there is one.
-pub spec fn is_plan_for(
-  plan: Plan,
-  bed: Bed,
-  forecast: Forecast,
-  common: Common,
-  second: Future?,
-  now: Minute,
-) -> Bool {
+// Whether this is the plan that the bed's own readings, water and damage temperature call for, in a
+// marsh that has the `usual` nights.
+pub spec fn is_plan_for(plan: Plan, bed: Bed, usual: Common, now: Minute) -> Bool {
   opaque
-  compared = bed.readings.filter(reading => reading.minute >= 0)
-  future = Future.after(common, compared, bed.sprays()) else return false
-  are_unmatched(future.unmatched, common, in_time_order(compared), bed.sprays())
-    and future.starts_from(compared)
-    and follows_future(plan, bed, forecast, future, second, now)
+  (compared, sprays) = (bed.readings.filter(reading => reading.minute >= 0), bed.sprays())
+  common = nights_after_readings(usual, compared, sprays) else return false
+  futures = futures_of(usual, compared, sprays) else return false
+  are_unmatched(futures.followed.unmatched, common, in_time_order(compared), sprays)
+    and futures.followed.starts_from(compared)
+    and follows_futures(plan, bed, usual.forecast, futures, now)
 }
 
-pub spec fn follows_future(
+// A bed gets 65,536 nights if fewer were asked for, and a reading is surprising among those.
+spec fn nights_after_readings(usual: Common, readings: [Reading], sprays: [Spray]) -> Common? {
+  future = try Future.after(usual, readings, sprays)
+  if future.surprised_at is not none and usual.count < 65_536 { return more_nights(usual.forecast) }
+  usual
+}
+
+// To a proof, this optional is none if the call would panic.
+fn more_nights(forecast: Forecast) -> Common? { common_for(forecast, 65_536, 1) }
+
+// A bed has a future without its slips if, but for them, it would have kept the usual nights.
+pub spec fn futures_of(usual: Common, readings: [Reading], sprays: [Spray]) -> Futures? {
+  common = try nights_after_readings(usual, readings, sprays)
+  followed = try Future.after(common, readings, sprays)
+  if common.count != usual.count and not followed.too_warm.is_empty() {
+    believed = readings.filter(reading => not followed.too_warm.has(reading))
+    without_slips = try Future.after(usual, believed, sprays)
+    if without_slips.surprised_at is none { return Futures { followed, without_slips } }
+  }
+
+  Futures { followed }
+}
+
+pub spec fn follows_futures(
   plan: Plan,
   bed: Bed,
   forecast: Forecast,
-  future: Future,
-  second: Future?,
+  futures: Futures,
   now: Minute,
 ) -> Bool {
   opaque
-  is_start_for(plan.start, bed, future, second else future)
+  future = futures.followed
+  is_start_for(plan.start, bed, futures)
     and follows_course(plan, bed, forecast, future.course, future.past_lows().minute(), now)
     and starts_now_if_freezing(plan.start, bed, now)
     and is_check_for(plan.check, bed, future.unmatched, plan.start, now)
@@ -94,14 +112,15 @@ pub spec fn is_last_chance(start: Minute?, bed: Bed, course: Course, until: Minu
   needs_water_by(minute + bed.startup.ceil_div(60), bed, course, until)
 }
 
-// A start is the last whole minute that's in time for both futures, which are nearly always the
-// same.
-pub spec fn is_start_for(start: Minute?, bed: Bed, first: Future, second: Future) -> Bool {
-  (first_until, second_until) = (first.past_lows().minute(), second.past_lows().minute())
-  is_in_time(start, bed, first.course, first_until)
-    and is_in_time(start, bed, second.course, second_until)
-    and (is_last_chance(start, bed, first.course, first_until)
-      or is_last_chance(start, bed, second.course, second_until))
+// A start is the last whole minute that's in time for the future that's followed, and for any
+// without slips.
+pub spec fn is_start_for(start: Minute?, bed: Bed, futures: Futures) -> Bool {
+  (followed, without_slips) = (futures.followed, futures.without_slips else futures.followed)
+  (until, until_without_slips) = (followed.past_lows().minute(), without_slips.past_lows().minute())
+  is_in_time(start, bed, followed.course, until)
+    and is_in_time(start, bed, without_slips.course, until_without_slips)
+    and (is_last_chance(start, bed, followed.course, until)
+      or is_last_chance(start, bed, without_slips.course, until_without_slips))
 }
 
 // A bed that reads as cold as its buds can stand is never told to wait.
