@@ -5,21 +5,28 @@ import tasks
 import server/scenarios { CommandResult, run_command }
 import ./bed { Bed, latest }
 import ./generated { any_bed, any_forecast }
-import ./samples { north_file }
+import ./samples {
+  bed_lines, evening_log, example_file, forecast_lines, night_log, north_file, started_log,
+}
 import ./units { Degrees, Reading }
 
-const example: [u8] = embed "../examples/may-night.txt"
-
-fn with_tool(scene: fn()) {
-  scenarios.run(main, autostart: false, files: [("night.txt", example)], scene)
+// Runs the command on a new machine. To have it read `input` as its file, give it `-`.
+pub fn run(arguments: Str, input: [u8] = []) -> CommandResult {
+  var result = CommandResult {}
+  scenarios.run(main, autostart: false, () => { result = run_command(arguments, input) })
+  result
 }
 
-fn run_at(now: Str, text: Str) -> CommandResult {
-  run_command("- --nights 64 --now {now}", input: text)
+// These are the three ways in which a run can end.
+pub fn calm(plan: Str) -> CommandResult { CommandResult { exit_code: 0, stdout: plan } }
+pub fn urgent(plan: Str) -> CommandResult { CommandResult { exit_code: 1, stdout: plan } }
+
+pub fn refusal(message: Str) -> CommandResult {
+  CommandResult { exit_code: 2, stderr: "sprinklers: {message}\n" }
 }
 
 test "the example night gets a plan, and the same one each time" with scenarios {
-  with_tool(() => {
+  scenarios.run(main, autostart: false, files: [("night.txt", example_file.bytes)], () => {
     first = run_command("night.txt --now 22:00")
     expect first.exit_code == 0 and first.stderr == ""
     expect first.stdout.starts_with("Wed 12 May 2027, 22:00\n")
@@ -36,71 +43,57 @@ test "a cold, stale or unmatched reading needs action" with scenarios {
     ("08:26", "08:25 60", "CHECK NOW  This file is stale, since its watch ended at 08:25"),
   )
 
-  with_tool(() => {
-    result = run_at(now, "{north_file}\nreading North {line}")
-    expect result.exit_code == 1 and result.stdout.contains(words)
-  })
+  result = run("- --nights 64 --now {now}", "{north_file}\nreading North {line}")
+  expect result.exit_code == 1 and result.stdout.contains(words)
 }
 
 test "a running pump needs no start, but a bed that cools under it needs a check" with scenarios {
   log = "{north_file}\nreading North 22:30 33\nstarted North 22:35\nreading North 01:00"
-  with_tool(() => {
-    working = run_at("01:00", "{log} 32")
-    expect working.exit_code == 0
-      and working.stdout.contains("North  running  01:30  32.0 at 01:00")
-    failed = run_at("01:00", "{log} 28")
-    expect failed.exit_code == 1 and failed.stdout.contains("CHECK NOW  North: no simulated night")
-  })
+  working = run("- --nights 64 --now 01:00", "{log} 32")
+  expect working.exit_code == 0 and working.stdout.contains("North  running  01:30  32.0 at 01:00")
+  failed = run("- --nights 64 --now 01:00", "{log} 28")
+  expect failed.exit_code == 1 and failed.stdout.contains("CHECK NOW  North: no simulated night")
 }
 
 test "a running pump's check is asked for when its time comes" with scenarios {
   log = "{north_file}\nreading North 22:30 35\nstarted North 22:35\nreading North 22:50 33.6"
-  with_tool(() => {
-    expect run_at("23:02", log).stdout.contains("Next check:   23:03, in 1 min (North)")
-    due = run_at("23:03", log)
-    expect due.exit_code == 1 and due.stdout.contains("CHECK NOW  North: its next reading is due.")
-  })
+  expect run("- --nights 64 --now 23:02", log).stdout
+    .contains("Next check:   23:03, in 1 min (North)")
+  due = run("- --nights 64 --now 23:03", log)
+  expect due.exit_code == 1 and due.stdout.contains("CHECK NOW  North: its next reading is due.")
 }
 
 test "without --now, the time is the machine's, in its own zone" with scenarios {
-  text = north_file.replace("2027-05-12", "2027-02-28") + "\nreading North 03:55 36"
-  with_tool(() => {
-    result = run_command("TZ=EST5 - --nights 64", input: text)
-    expect result.stdout.starts_with("Mon 1 Mar 2027, 04:00\n")
-    expect run_command("TZ=CST6 - --nights 64", input: text).stderr.contains("is still to come")
-  })
-}
-
-fn refusal(message: Str) -> CommandResult {
-  CommandResult { exit_code: 2, stderr: "sprinklers: {message}\n" }
+  text = forecast_lines(night: "2027-02-28") + bed_lines("North") + "reading North 03:55 36"
+  result = run("TZ=EST5 - --nights 64", text)
+  expect result.stdout.starts_with("Mon 1 Mar 2027, 04:00\n")
+  expect run("TZ=CST6 - --nights 64", text).stderr.contains("is still to come")
 }
 
 test "bad input is refused, with no plan" with scenarios {
-  with_tool(() => {
-    expect run_at("21:00", north_file + "\nreading South 21:00 40")
-      == refusal("-:13: no bed is named South")
-    expect run_at("21:00", "") == refusal("-: the forecast needs a line such as 'night 2027-05-12'")
-    expect run_at("9pm", north_file) == refusal("--now: '9pm' isn't a 24-hour time, such as 21:30")
-    expect run_command("-", input: [0xff]) == refusal("-: it isn't UTF-8 text")
-    expect run_command("missing") == refusal("\"missing\": no such file or folder")
-  })
+  expect run("- --nights 64 --now 21:00", north_file + "\nreading South 21:00 40")
+    == refusal("-:13: no bed is named South")
+  expect run("- --nights 64 --now 21:00", "")
+    == refusal("-: the forecast needs a line such as 'night 2027-05-12'")
+  expect run("- --nights 64 --now 9pm", north_file)
+    == refusal("--now: '9pm' isn't a 24-hour time, such as 21:30")
+  expect run("-", [0xff]) == refusal("-: it isn't UTF-8 text")
+  expect run("missing") == refusal("\"missing\": no such file or folder")
 }
 
 test "without --now, a file whose night hasn't begun is refused" with scenarios {
   date = each("2027-03-01", "2099-05-12")
-  text = north_file.replace("2027-05-12", date)
+  text = forecast_lines(night: date) + bed_lines("North")
   message = "-:1: the night of {date} doesn't begin until noon on that day. "
     + "The night under way is 2027-02-28. To plan ahead, use --now"
 
   // In this zone, it's 01:33 on 1 March.
-  with_tool(() => {
-    expect run_command("TZ=BOG7:27 - --nights 64", input: text) == refusal(message)
-    expect run_command("TZ=BOG7:27 - --nights 64 --now 19:00", input: text).exit_code == 0
-  })
+  expect run("TZ=BOG7:27 - --nights 64", text) == refusal(message)
+  expect run("TZ=BOG7:27 - --nights 64 --now 19:00", text).exit_code == 0
 }
 
 test "a damaged file is planned or refused, and never panics or hangs" (position: u16, byte: u8?) {
-  var input = copy example
+  var input = copy example_file.bytes
   index = Int(position) % input.size
   if byte is some(new_byte) { input[index] = new_byte } else { input.truncate(index) }
   text = input.utf8_lossy()
@@ -110,33 +103,8 @@ test "a damaged file is planned or refused, and never panics or hangs" (position
   })
 }
 
-// Whole plans, with the usual number of nights.
-const may_forecast = """
-  night 2027-05-12
-  sunset 19:55
-  sunrise 05:25
-  air 52
-  low 37 to 41
-  dew-point 29 to 33
-  cloud 0 to 40
-  wind 0 to 6
-
-  """
-
-fn bed_lines(name: Str, damage: Str = "29.5", startup: Str = "12m") -> Text {
-  "bed {name}\ndamage {damage}\nstartup {startup}\nflow 250\n"
-}
-
-fn evening_log(name: Str) -> Text {
-  "reading {name} 20:00 46.5\nreading {name} 20:55 41.3\nreading {name} 21:45 38.2\n"
-}
-
-fn expect_urgent_plan(text: Str, now: Str, stdout: Str) {
-  expect run_command("- --now {now}", input: text) == CommandResult { exit_code: 1, stdout }
-}
-
 test "a bed that freezes under a running pump sends the watcher to it" with scenarios {
-  text = may_forecast
+  text = forecast_lines()
     + bed_lines("North", "31")
     + evening_log("North")
     + "started North 22:30\nreading North 01:00 30.9"
@@ -156,7 +124,7 @@ test "a bed that freezes under a running pump sends the watcher to it" with scen
 
     """
 
-  with_tool(() => expect_urgent_plan(text, "01:00", plan))
+  expect run("- --now 01:00", text) == urgent(plan)
 }
 
 test "only a latest reading that's cold and under the sprinklers blames a pump" with scenarios {
@@ -216,14 +184,11 @@ test "only a latest reading that's cold and under the sprinklers blames a pump" 
 
     """
 
-  with_tool(() => expect_urgent_plan(may_forecast + setup.join("") + log, "01:00", plan))
+  expect run("- --now 01:00", forecast_lines() + setup.join("") + log) == urgent(plan)
 }
 
 test "a reading that's asked for before sunset is accepted" with scenarios {
-  forecast = may_forecast
-    .replace("air 52", "air 42")
-    .replace("37 to 41", "28 to 32")
-    .replace("29 to 33", "20 to 24")
+  forecast = forecast_lines(air: "42", low: "28 to 32", dew_point: "20 to 24")
   text = forecast + bed_lines("North")
   plan = """
     Wed 12 May 2027, 19:42
@@ -240,10 +205,8 @@ test "a reading that's asked for before sunset is accepted" with scenarios {
 
     """
 
-  with_tool(() => {
-    expect run_command("- --now 19:00", input: text).stdout.contains("Next check:   19:42")
-    expect_urgent_plan(text + "reading North 19:42 36.0", "19:42", plan)
-  })
+  expect run("- --now 19:00", text).stdout.contains("Next check:   19:42")
+  expect run("- --now 19:42", text + "reading North 19:42 36.0") == urgent(plan)
 }
 
 test "a reading before sunset is shown, goes stale, sets the check and can call for water"
@@ -275,15 +238,13 @@ test "a reading before sunset is shown, goes stale, sets the check and can call 
 
     """
 
-  with_tool(() => expect_urgent_plan(may_forecast + setup.join("") + log, "19:50", plan))
+  expect run("- --now 19:50", forecast_lines() + setup.join("") + log) == urgent(plan)
 }
 
 test "a reading at 12:30 isn't taken for one from the afternoon" with scenarios {
-  text = may_forecast + bed_lines("North") + evening_log("North") + "reading North 12:30 32.4"
-  with_tool(() => {
-    expect run_at("00:35", text)
-      == refusal("-:16: 12:30 is just after noon. The hour after midnight is 00:00 to 00:59")
-  })
+  text = forecast_lines() + bed_lines("North") + evening_log("North") + "reading North 12:30 32.4"
+  expect run("- --nights 64 --now 00:35", text)
+    == refusal("-:16: 12:30 is just after noon. The hour after midnight is 00:00 to 00:59")
 }
 
 test "a reading counts though it's at the last line's minute, or before it" with scenarios {
@@ -313,8 +274,8 @@ test "a reading counts though it's at the last line's minute, or before it" with
 
     """
 
-  text = may_forecast + bed_lines("Twice") + bed_lines("Backward") + log
-  with_tool(() => expect_urgent_plan(text, "22:00", plan))
+  text = forecast_lines() + bed_lines("Twice") + bed_lines("Backward") + log
+  expect run("- --now 22:00", text) == urgent(plan)
 }
 
 test "a reading after sunrise counts" with scenarios {
@@ -348,35 +309,21 @@ test "a reading after sunrise counts" with scenarios {
 
     """
 
-  with_tool(() => expect_urgent_plan(may_forecast + bed_lines("North", "27") + log, "05:30", plan))
+  expect run("- --now 05:30", forecast_lines() + bed_lines("North", "27") + log) == urgent(plan)
 }
 
 test "a stop that's before its start, or still to come, is refused" with scenarios {
-  text = may_forecast + bed_lines("North") + evening_log("North")
+  text = forecast_lines() + bed_lines("North") + evening_log("North")
   future = "01:06 on Thu 13 May 2027 is still to come, since it's 01:05 on Thu 13 May 2027"
-  with_tool(() => {
-    expect run_at("01:05", text + "stopped North 22:10\nstarted North 22:30\n")
-      == refusal("-:16: North wasn't running")
-    expect run_at("01:05", text + "started North 22:30\nstopped North 01:06\n")
-      == refusal("-:17: {future}")
-  })
-}
-
-// The evening's readings, and then a start at 23:10.
-fn started_log(name: Str) -> Text {
-  evening_log(name) + "reading {name} 23:10 33.6\nstarted {name} 23:10\n"
-}
-
-// That, and then the readings under the sprinklers until just before sunrise.
-fn night_log(name: Str) -> Text {
-  started_log(name)
-    + "reading {name} 01:00 33.2\nreading {name} 03:00 32.5\nreading {name} 05:00 32.2\n"
+  expect run("- --nights 64 --now 01:05", text + "stopped North 22:10\nstarted North 22:30\n")
+    == refusal("-:16: North wasn't running")
+  expect run("- --nights 64 --now 01:05", text + "started North 22:30\nstopped North 01:06\n")
+    == refusal("-:17: {future}")
 }
 
 test "a stopped pump with no start has its water until its last stop" with scenarios {
-  setup = bed_lines("North")
-    + bed_lines("Checked").replace("flow 250", "flow 333")
-    + bed_lines("Tested", "20").replace("flow 250", "flow 180")
+  setup =
+    bed_lines("North") + bed_lines("Checked", flow: 333) + bed_lines("Tested", "20", flow: 180)
   nights = night_log("North") + night_log("Checked") + evening_log("Tested")
   log = """
     reading North 06:10 36.0
@@ -408,10 +355,7 @@ test "a stopped pump with no start has its water until its last stop" with scena
 
     """
 
-  with_tool(() => {
-    expect run_command("- --now 06:20", input: may_forecast + setup + nights + log)
-      == CommandResult { exit_code: 0, stdout: plan }
-  })
+  expect run("- --now 06:20", forecast_lines() + setup + nights + log) == calm(plan)
 }
 
 test "a pump that's stopped in the night gets a new start, and a check soon" with scenarios {
@@ -451,7 +395,7 @@ test "a pump that's stopped in the night gets a new start, and a check soon" wit
 
     """
 
-  with_tool(() => expect_urgent_plan(may_forecast + setup.join("") + again + log, "01:05", plan))
+  expect run("- --now 01:05", forecast_lines() + setup.join("") + again + log) == urgent(plan)
 }
 
 test "a cold bed gets START NOW if its pump is stopped, and CHECK PUMP only under this run"
@@ -497,11 +441,11 @@ test "a cold bed gets START NOW if its pump is stopped, and CHECK PUMP only unde
 
     """
 
-  with_tool(() => expect_urgent_plan(may_forecast + setup.join("") + log, "01:05", plan))
+  expect run("- --now 01:05", forecast_lines() + setup.join("") + log) == urgent(plan)
 }
 
 test "a bed that has thawed gets STOP NOW" with scenarios {
-  text = may_forecast + bed_lines("North") + night_log("North") + "reading North 06:10 36.0"
+  text = forecast_lines() + bed_lines("North") + night_log("North") + "reading North 06:10 36.0"
   plan = """
     Thu 13 May 2027, 06:15
 
@@ -518,7 +462,7 @@ test "a bed that has thawed gets STOP NOW" with scenarios {
 
     """
 
-  with_tool(() => expect_urgent_plan(text, "06:15", plan))
+  expect run("- --now 06:15", text) == urgent(plan)
 }
 
 test "only a warm, fresh and matched reading under this run stops a pump" with scenarios {
@@ -569,7 +513,7 @@ test "only a warm, fresh and matched reading under this run stops a pump" with s
 
     """
 
-  with_tool(() => expect_urgent_plan(may_forecast + setup.join("") + log, "06:15", plan))
+  expect run("- --now 06:15", forecast_lines() + setup.join("") + log) == urgent(plan)
 }
 
 test "no pump is stopped on a reading before sunrise, or if its bed would have a start"
@@ -607,12 +551,7 @@ test "no pump is stopped on a reading before sunrise, or if its bed would have a
 
     """
 
-  with_tool(() => expect_urgent_plan(may_forecast + setup.join("") + log, "05:30", plan))
-}
-
-// Runs the example night, with more lines in its log.
-fn run_example(options: Str, log: Str = "") -> CommandResult {
-  run_command("- {options}", input: concat([example, log]))
+  expect run("- --now 05:30", forecast_lines() + setup.join("") + log) == urgent(plan)
 }
 
 test "--bed cuts the plan down to one bed, and the columns fit its row" with scenarios {
@@ -629,9 +568,7 @@ test "--bed cuts the plan down to one bed, and the columns fit its row" with sce
 
     """
 
-  with_tool(() => {
-    expect run_example("--now 22:00 --bed North") == CommandResult { exit_code: 0, stdout: plan }
-  })
+  expect run("- --now 22:00 --bed North", example_file) == calm(plan)
 }
 
 test "named beds are shown once each, in the file's order and spelling" with scenarios {
@@ -650,10 +587,7 @@ test "named beds are shown once each, in the file's order and spelling" with sce
 
     """
 
-  with_tool(() => {
-    expect run_example("--now 22:00 --bed '{name}' --bed NORTH --bed north")
-      == CommandResult { exit_code: 0, stdout: plan }
-  })
+  expect run("- --now 22:00 --bed '{name}' --bed NORTH --bed north", example_file) == calm(plan)
 }
 
 test "a named bed has its urgent line" with scenarios {
@@ -679,10 +613,7 @@ test "a named bed has its urgent line" with scenarios {
 
     """
 
-  with_tool(() => {
-    expect run_example("--now 23:02 --bed North", log)
-      == CommandResult { exit_code: 1, stdout: plan }
-  })
+  expect run("- --now 23:02 --bed North", example_file + log) == urgent(plan)
 }
 
 test "the summary's water is that of the named beds" with scenarios {
@@ -712,10 +643,7 @@ test "the summary's water is that of the named beds" with scenarios {
 
     """
 
-  with_tool(() => {
-    expect run_example("--now 02:00 --bed North --bed Upland", log)
-      == CommandResult { exit_code: 0, stdout: plan }
-  })
+  expect run("- --now 02:00 --bed North --bed Upland", example_file + log) == calm(plan)
 }
 
 test "there's no water used if only another bed's pump has been started" with scenarios {
@@ -740,28 +668,21 @@ test "there's no water used if only another bed's pump has been started" with sc
 
     """
 
-  with_tool(() => {
-    expect run_example("--now 23:10 --bed 'Mill Pond'", log)
-      == CommandResult { exit_code: 0, stdout: plan }
-  })
+  expect run("- --now 23:10 --bed 'Mill Pond'", example_file + log) == calm(plan)
 }
 
 test "a name that's no bed's is refused, even once the watch is over" with scenarios {
   (now, name) = (each("22:00", "08:26"), each("Mill", "North Pond", "Süd", ""))
-  with_tool(() => {
-    expect run_example("--now {now} --bed North --bed '{name}'")
-      == refusal("--bed: no bed is named '{name}'")
-  })
+  expect run("- --now {now} --bed North --bed '{name}'", example_file)
+    == refusal("--bed: no bed is named '{name}'")
 }
 
 test "with --bed, another bed's mistake or the watch's end still stops the plan" with scenarios {
   over = "CHECK NOW  This file is stale, since its watch ended at 08:25 on Thu 13 May 2027. "
     + "Write tonight's forecast.\n"
-  with_tool(() => {
-    expect run_example("--now 22:00 --bed {each("North", "Mill")}", "stopped Upland 21:58")
-      == refusal("-:36: Upland wasn't running")
-    expect run_example("--now 08:26 --bed North") == CommandResult { exit_code: 1, stdout: over }
-  })
+  expect run("- --now 22:00 --bed {each("North", "Mill")}", example_file + "stopped Upland 21:58")
+    == refusal("-:36: Upland wasn't running")
+  expect run("- --now 08:26 --bed North", example_file) == urgent(over)
 }
 
 test "naming every bed, in any order, is the same as naming none" with scenarios {
@@ -771,14 +692,11 @@ test "naming every bed, in any order, is the same as naming none" with scenarios
     "--bed upland --bed north --bed 'mill pond' --bed Upland",
   )
 
-  with_tool(() => expect run_example("--now {now} {beds}") == run_example("--now {now}"))
+  expect run("- --now {now} {beds}", example_file) == run("- --now {now}", example_file)
 }
 
 // Upland is warm and has just been read, so it has no urgent line of its own.
-fn run_beside_upland(now: Str, others: Str) -> CommandResult {
-  upland = bed_lines("Upland", "10") + "reading Upland {now} 38.0\n"
-  run_command("- --now {now} --bed Upland", input: may_forecast + upland + others)
-}
+fn warm_upland(now: Str) -> Text { bed_lines("Upland", "10") + "reading Upland {now} 38.0\n" }
 
 test "--bed never hides another bed's danger" with scenarios {
   (log, line) = each(
@@ -797,11 +715,10 @@ test "--bed never hides another bed's danger" with scenarios {
     ("", "CHECK NOW  North: it has no reading yet."),
   )
 
-  with_tool(() => {
-    result = run_beside_upland("01:00", bed_lines("North") + log)
-    expect result.exit_code == 1 and result.stdout.contains("\n{line}")
-    expect not result.stdout.contains("\nNorth ")
-  })
+  text = forecast_lines() + warm_upland("01:00") + bed_lines("North") + log
+  result = run("- --now 01:00 --bed Upland", text)
+  expect result.exit_code == 1 and result.stdout.contains("\n{line}")
+  expect not result.stdout.contains("\nNorth ")
 }
 
 test "--bed leaves out another bed's routine check and its stop" with scenarios {
@@ -811,12 +728,10 @@ test "--bed leaves out another bed's routine check and its stop" with scenarios 
   )
 
   north = bed_lines("North") + night_log("North") + log
-  with_tool(() => {
-    result = run_beside_upland("06:15", north)
-    expect result.exit_code == 0 and not result.stdout.contains("NOW")
-    named = run_command("- --now 06:15 --bed North", input: may_forecast + north)
-    expect named.exit_code == 1 and named.stdout.contains("\n{line}")
-  })
+  result = run("- --now 06:15 --bed Upland", forecast_lines() + warm_upland("06:15") + north)
+  expect result.exit_code == 0 and not result.stdout.contains("NOW")
+  named = run("- --now 06:15 --bed North", forecast_lines() + north)
+  expect named.exit_code == 1 and named.stdout.contains("\n{line}")
 }
 
 test "--bed says so if its next check would be too late for another bed" with scenarios {
@@ -834,9 +749,7 @@ test "--bed says so if its next check would be too late for another bed" with sc
 
     """
 
-  with_tool(() => {
-    expect run_example("--now 22:00 --bed Upland") == CommandResult { exit_code: 0, stdout: plan }
-  })
+  expect run("- --now 22:00 --bed Upland", example_file) == calm(plan)
 }
 
 // Its beds are named b0, b1 and so on, and it's soon after the last thing in any of their logs.
@@ -893,10 +806,7 @@ test "on any marsh, named beds are shown as in the whole plan, and summed up as 
 }
 
 test "a bed that cools very fast gets the start that more nights give it" with scenarios {
-  forecast = may_forecast
-    .replace("air 52", "air 58")
-    .replace("37 to 41", "44 to 48")
-    .replace("29 to 33", "36 to 40")
+  forecast = forecast_lines(air: "58", low: "44 to 48", dew_point: "36 to 40")
   log = """
     reading North 20:00 49
     reading North 20:30 40
@@ -925,9 +835,7 @@ test "a bed that cools very fast gets the start that more nights give it" with s
     """
 
   text = forecast + bed_lines("North") + bed_lines("South") + log
-  with_tool(() => {
-    expect run_command("- --now 22:00", input: text) == CommandResult { exit_code: 0, stdout: plan }
-  })
+  expect run("- --now 22:00", text) == calm(plan)
 }
 
 test "a bed keeps its extra nights for hours after its surprising reading" with scenarios {
@@ -955,10 +863,8 @@ test "a bed keeps its extra nights for hours after its surprising reading" with 
 
     """
 
-  text = may_forecast + bed_lines("North", "22") + log
-  with_tool(() => {
-    expect run_command("- --now 23:00", input: text) == CommandResult { exit_code: 0, stdout: plan }
-  })
+  text = forecast_lines() + bed_lines("North", "22") + log
+  expect run("- --now 23:00", text) == calm(plan)
 }
 
 test "a low or a dew point that's above the air is refused" with scenarios {
@@ -969,13 +875,22 @@ test "a low or a dew point that's above the air is refused" with scenarios {
     ("73", "92", "-:6: low can't be above air, but 73.0°F is above 52.0°F"),
   )
 
-  text = example.utf8_lossy().replace("37 to 41", low).replace("29 to 33", dew_point)
-  with_tool(() => expect run_at("22:00", text) == refusal(message))
+  text = "# The forecast\n" + forecast_lines(low: low, dew_point: dew_point) + bed_lines("North")
+  expect run("- --nights 64 --now 22:00", text) == refusal(message)
 }
 
-// Asks for Upland, while North is freezing and its pump has just been restarted.
-fn run_after_restart(now: Str) -> CommandResult {
+// The example's marsh, except that North is freezing and its pump has just been restarted.
+fn file_with_restart() -> Text {
+  setup = bed_lines("North", "31")
+    + bed_lines("Mill Pond", "27", "7m30s", 400)
+    + bed_lines("Upland", "20", "5m", 180)
   log = """
+    reading Mill Pond 20:05 48.0
+    reading Upland 20:10 49.2
+    reading Mill Pond 21:00 43.4
+    reading Upland 21:05 45.6
+    reading Mill Pond 21:50 40.6
+    reading Upland 21:55 43.1
     started North 22:30
     reading North 01:00 30.9
     stopped North 01:01
@@ -984,8 +899,7 @@ fn run_after_restart(now: Str) -> CommandResult {
     reading Upland 01:00 36
     """
 
-  text = example.utf8_lossy().replace("damage   29.5", "damage   31") + log
-  run_command("- --now {now} --bed Upland", input: text)
+  forecast_lines() + setup + evening_log("North") + log
 }
 
 test "--bed keeps a freezing bed's check when it's due" with scenarios {
@@ -1004,7 +918,7 @@ test "--bed keeps a freezing bed's check when it's due" with scenarios {
 
     """
 
-  with_tool(() => expect run_after_restart("01:30") == CommandResult { exit_code: 1, stdout: plan })
+  expect run("- --now 01:30 --bed Upland", file_with_restart()) == urgent(plan)
 }
 
 test "--bed gives a freezing bed's check while it's still ahead" with scenarios {
@@ -1022,7 +936,7 @@ test "--bed gives a freezing bed's check while it's still ahead" with scenarios 
 
     """
 
-  with_tool(() => expect run_after_restart("01:05") == CommandResult { exit_code: 0, stdout: plan })
+  expect run("- --now 01:05 --bed Upland", file_with_restart()) == calm(plan)
 }
 
 test "on any marsh, --bed never lets the watcher sleep past a freezing bed's check" (_run: u16) {
@@ -1071,17 +985,11 @@ test "a surprising reading keeps its 10-minute check beside another at its minut
 
     """
 
-  with_tool(() => {
-    expect run_command("- --now 22:27", input: may_forecast + setup + log)
-      == CommandResult { exit_code: 0, stdout: plan }
-  })
+  expect run("- --now 22:27", forecast_lines() + setup + log) == calm(plan)
 }
 
 test "a slip doesn't cancel START NOW" with scenarios {
-  forecast = may_forecast
-    .replace("air 52", "air 42")
-    .replace("29 to 33", "5 to 9")
-    .replace("0 to 6", "15 to 21")
+  forecast = forecast_lines(air: "42", dew_point: "5 to 9", wind: "15 to 21")
   log = """
     reading North 21:04 37
     started North 21:04
@@ -1107,12 +1015,12 @@ test "a slip doesn't cancel START NOW" with scenarios {
 
     """
 
-  with_tool(() => expect_urgent_plan(forecast + bed_lines("North", "32") + log, "22:23", plan))
+  expect run("- --now 22:23", forecast + bed_lines("North", "32") + log) == urgent(plan)
 }
 
 // A few of the usual nights match 50.1, which gets the bed its 65,536. None of those does.
 test "a slip that brings the extra nights doesn't delay a start" with scenarios {
-  text = may_forecast + bed_lines("North", "24") + "reading North 19:55 50.0\n"
+  text = forecast_lines() + bed_lines("North", "24") + "reading North 19:55 50.0\n"
   plan = """
     Wed 12 May 2027, 20:42
 
@@ -1128,18 +1036,13 @@ test "a slip that brings the extra nights doesn't delay a start" with scenarios 
 
     """
 
-  with_tool(() => {
-    expect run_command("- --now 20:42", input: text).stdout.contains("\nNorth  02:29  ")
-    expect_urgent_plan(text + "reading North 20:42 50.1", "20:42", plan)
-  })
+  expect run("- --now 20:42", text).stdout.contains("\nNorth  02:29  ")
+  expect run("- --now 20:42", text + "reading North 20:42 50.1") == urgent(plan)
 }
 
 test "a bed that won't thaw before the watch ends has a + on its water" with scenarios {
-  forecast = may_forecast
-    .replace("air 52", "air 30")
-    .replace("37 to 41", "2 to 6")
-    .replace("29 to 33", "-5 to 0")
-  setup = bed_lines("North") + bed_lines("Hardy", "-20", "5m").replace("flow 250", "flow 180")
+  forecast = forecast_lines(air: "30", low: "2 to 6", dew_point: "-5 to 0")
+  setup = bed_lines("North") + bed_lines("Hardy", "-20", "5m", flow: 180)
   log = "reading North 20:00 26.0\nreading Hardy 20:00 26.0"
   plan = """
     Wed 12 May 2027, 20:00
@@ -1157,13 +1060,13 @@ test "a bed that won't thaw before the watch ends has a + on its water" with sce
 
     """
 
-  with_tool(() => expect_urgent_plan(forecast + setup + log, "20:00", plan))
+  expect run("- --now 20:00", forecast + setup + log) == urgent(plan)
 }
 
 test "a bed with no reading at sunset is planned from a forecast that reaches the air"
     with scenarios {
-  forecast = may_forecast.replace("air 52", "air 41").replace("29 to 33", "33 to 41")
-  setup = bed_lines("North") + bed_lines("South", "27", "7m30s").replace("flow 250", "flow 400")
+  forecast = forecast_lines(air: "41", dew_point: "33 to 41")
+  setup = bed_lines("North") + bed_lines("South", "27", "7m30s", flow: 400)
   plan = """
     Wed 12 May 2027, 19:55
 
@@ -1181,7 +1084,7 @@ test "a bed with no reading at sunset is planned from a forecast that reaches th
 
     """
 
-  with_tool(() => expect_urgent_plan(forecast + setup + "reading South 19:55 38.0", "19:55", plan))
+  expect run("- --now 19:55", forecast + setup + "reading South 19:55 38.0") == urgent(plan)
 }
 
 test "a file can have CR LF, comments, any case and any order" with scenarios {
@@ -1219,10 +1122,7 @@ test "a file can have CR LF, comments, any case and any order" with scenarios {
 
     """
 
-  with_tool(() => {
-    expect run_command("- --now 22:00", input: lines.join("\r\n") + "\r\n")
-      == CommandResult { exit_code: 0, stdout: plan }
-  })
+  expect run("- --now 22:00", lines.join("\r\n") + "\r\n") == calm(plan)
 }
 
 test "--bed keeps the other beds' alarms in their usual order" with scenarios {
@@ -1230,7 +1130,7 @@ test "--bed keeps the other beds' alarms in their usual order" with scenarios {
     + bed_lines("Failed", "31")
     + bed_lines("Stale", "20")
     + bed_lines("Slip", "20")
-    + bed_lines("Upland", "20", "5m").replace("flow 250", "flow 180")
+    + bed_lines("Upland", "20", "5m", flow: 180)
   log = """
     reading Idle 01:00 30.5
     reading Failed 01:00 30.9
@@ -1260,11 +1160,8 @@ test "--bed keeps the other beds' alarms in their usual order" with scenarios {
 
     """
 
-  text = may_forecast + setup + evening_log("Idle") + evening_log("Failed") + log
-  with_tool(() => {
-    expect run_command("- --now 01:00 --bed Upland", input: text)
-      == CommandResult { exit_code: 1, stdout: plan }
-  })
+  text = forecast_lines() + setup + evening_log("Idle") + evening_log("Failed") + log
+  expect run("- --now 01:00 --bed Upland", text) == urgent(plan)
 }
 
 test "Other beds leaves out a running pump's start" with scenarios {
@@ -1283,28 +1180,23 @@ test "Other beds leaves out a running pump's start" with scenarios {
 
     """
 
-  with_tool(() => {
-    expect run_example("--now 22:10", log).stdout.contains("Next check:   22:23, in 13 min (North)")
-    expect run_example("--now 22:10 --bed Upland", log)
-      == CommandResult { exit_code: 0, stdout: plan }
-  })
+  expect run("- --now 22:10", example_file + log).stdout
+    .contains("Next check:   22:23, in 13 min (North)")
+  expect run("- --now 22:10 --bed Upland", example_file + log) == calm(plan)
 }
 
 test "a misspelled key is refused, with the file's name and the line" with scenarios {
-  text = may_forecast + bed_lines("North") + evening_log("North") + "raeding North 21:58 29\n"
+  text = forecast_lines() + bed_lines("North") + evening_log("North") + "raeding North 21:58 29\n"
   keys = "night, sunset, sunrise, air, low, dew-point, cloud, wind, bed, damage, startup, flow, "
     + "reading, started, stopped"
-  with_tool(() => {
-    scenarios.write_file("night.txt", text)
+  scenarios.run(main, autostart: false, files: [("night.txt", text.bytes)], () => {
     expect run_command("night.txt --now 22:00")
       == refusal("night.txt:16: 'raeding' isn't one of {keys}")
   })
 }
 
 test "the nights have to be a multiple of 16" with scenarios {
-  with_tool(() => {
-    result = run_command("night.txt --now 22:00 --nights 1000")
-    expect result.exit_code == 2 and result.stdout == ""
-    expect result.stderr.contains("a multiple of 16")
-  })
+  result = run("- --now 22:00 --nights 1000", example_file)
+  expect result.exit_code == 2 and result.stdout == ""
+  expect result.stderr.contains("a multiple of 16")
 }
