@@ -37,7 +37,7 @@ fn load(options: Options) -> Watch {
   watch
 }
 
-fn advise(watch: Watch, count: NightCount) -> Report {
+pub fn advise(watch: Watch, count: NightCount) -> Report {
   spec is_over = watch.now > watch.forecast.sunrise + 180
   claim if is_over {
     result.needs_action and result.text.starts_with("CHECK NOW")
