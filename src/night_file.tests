@@ -2,7 +2,7 @@ import sim
 import ./bed { Run }
 import ./plain
 import ./plan { plan_beds }
-import ./samples { eastern, north, north_file, spring_forecast }
+import ./samples { bed_lines, eastern, forecast_lines, north, north_file, spring_forecast }
 
 fn watch_in(text: Str) -> Watch { read_watch(text, eastern(), :given("23:00")) }
 
@@ -107,8 +107,7 @@ test mistake_after {
 }
 
 test "of two beds whose starts and stops don't alternate, the higher line is refused" {
-  south = "bed South\ndamage 29.5\nstartup 12m\nflow 250"
-  expect mistake_after("{south}\nstopped South 22:30\nstopped North 22:00")
+  expect mistake_after(bed_lines("South") + "stopped South 22:30\nstopped North 22:00")
     == "17: South wasn't running"
 }
 
@@ -119,13 +118,13 @@ test "a file needs a bed, and a bed's details come after it" {
 }
 
 test "a time in the wrong half of the day is refused at its line" {
-  october = north_file.replace("05-12", "10-20").replace("19:55", "17:55").replace("05:25", "07:00")
-  (text, line) = each(
-    (october.replace("17:55", "5:55"), 2),
-    (october.replace("07:00", "19:00"), 3),
-    (october + "\nstarted North 12:30", 13),
+  (sunset, sunrise, log, line) = each(
+    ("5:55", "07:00", "", 2),
+    ("17:55", "19:00", "", 3),
+    ("17:55", "07:00", "started North 12:30", 13),
   )
 
+  text = forecast_lines("2027-10-20", sunset, sunrise) + bed_lines("North") + log
   expect read_watch(text, eastern(), :given("00:31")) fails Mistake { line: some(at), .. }
     and at == line
 }
@@ -138,8 +137,9 @@ fn on_12_hour_clock(minute: Int) -> Text {
 }
 
 fn file_with(sunset: Str, sunrise: Str, reading: Str, started: Str) -> Text {
-  north_file.replace("sunset 19:55\nsunrise 05:25", "sunset {sunset}\nsunrise {sunrise}")
-    + "\nreading North {reading} 38\nstarted North {started}"
+  forecast_lines(sunset: sunset, sunrise: sunrise)
+    + bed_lines("North")
+    + "reading North {reading} 38\nstarted North {started}"
 }
 
 test "in any season, a time on the 12-hour clock is never taken for another" (_run: u16) {
@@ -174,10 +174,9 @@ test "in any season, a reading is accepted from 13:00 until the watch ends, and 
   edge = sim.one_of([13 * 60, sunset, sunrise + 180]) + Sim.below(3) - 1
   taken = sim.one_of([12 * 60 + Sim.below(24 * 60), edge]).clamp(12 * 60, 36 * 60 - 1)
   word = on_24_hour_clock(taken)
-  text = north_file
-      .replace("sunset 19:55", "sunset {on_24_hour_clock(sunset)}")
-      .replace("sunrise 05:25", "sunrise {on_24_hour_clock(sunrise)}")
-    + "\nreading North {word} 38"
+  text = forecast_lines(sunset: on_24_hour_clock(sunset), sunrise: on_24_hour_clock(sunrise))
+    + bed_lines("North")
+    + "reading North {word} 38"
   trace(text)
   if 13 * 60 <= taken <= sunrise + 180 {
     expect read_watch(text, eastern(), :given(word)).beds[0].readings
@@ -203,7 +202,7 @@ test "by the machine's clock, no file is planned until noon on its date" (_run: 
   now = sim.one_of([first + 1s * Sim.below((next - first).seconds()), first, next - 1ms])
 
   written = days_after(tonight, each(-1, 0, 1, 2, 365))
-  text = "# The forecast\n" + north_file.replace("2027-05-12", "{written}")
+  text = "# The forecast\n" + forecast_lines(night: "{written}") + bed_lines("North")
   trace((written, now))
   if written <= tonight {
     expect read_watch(text, local, :actual(now)) succeeds
@@ -222,49 +221,51 @@ fn any_reading() -> Reading {
   }
 }
 
+fn north_and_south() -> List<Bed> { [north, Bed { ..north, name: "South" }] }
+
+fn log_line(key: Str, bed: Bed, minute: Minute, rest: Str = "") -> Text {
+  "{key} {bed.name} {on_24_hour_clock(19 * 60 + 55 + minute)} {rest}"
+}
+
+// Scatters the log's lines through the file of North and South, and expects those beds to get the
+// plain version's plans for `beds`. Returns the beds as they were read.
+fn read_and_plan_scattered(log: [Text], beds: [Bed]) -> List<Bed> {
+  var lines = "{north_file}\n{bed_lines("South")}".lines().map(line => "{line}")
+  for line in log { lines.insert(Sim.below(lines.size + 1), line) }
+
+  text = lines.join("\n")
+  trace(text)
+  watch = read_watch(text, eastern(), :given("08:25"))
+  expect plan_beds(watch.forecast, watch.beds, 16, watch.now)
+    == beds.map(bed => plain.plan_bed(spring_forecast, bed, 16, 750))
+  watch.beds
+}
+
 test "every reading reaches its own bed's plan, wherever its line is" (_run: u16) {
-  var beds = [north, Bed { ..north, name: "South" }]
-  var lines =
-    "{north_file}\nbed South\ndamage 29.5\nstartup 12m\nflow 250".lines().map(line => "{line}")
+  var beds = north_and_south(), log = List<Text>()
   for _ in 0..Sim.below(30) {
     edit bed = beds[Sim.below(2)]
     reading = any_reading()
     bed.readings.push(reading)
-    when = on_24_hour_clock(19 * 60 + 55 + reading.minute)
-    lines.insert(Sim.below(lines.size + 1), "reading {bed.name} {when} {reading.temperature}")
+    log.push(log_line("reading", bed, reading.minute, "{reading.temperature}"))
   }
 
-  text = lines.join("\n")
-  trace(text)
-  watch = read_watch(text, eastern(), :given("08:25"))
-  expect watch.beds.map(bed => bed.readings.sorted()) == beds.map(bed => bed.readings.sorted())
-  expect plan_beds(watch.forecast, watch.beds, 16, watch.now)
-    == beds.map(bed => plain.plan_bed(spring_forecast, bed, 16, 750))
+  expect read_and_plan_scattered(log, beds).map(bed => bed.readings.sorted())
+    == beds.map(bed => bed.readings.sorted())
 }
 
 test "every start and stop reaches its own bed's plan, wherever its line is" (_run: u16) {
-  var beds = [north, Bed { ..north, name: "South" }]
-  var lines =
-    "{north_file}\nbed South\ndamage 29.5\nstartup 12m\nflow 250".lines().map(line => "{line}")
+  var beds = north_and_south(), log = List<Text>()
   for edit bed in beds {
-    bed.readings = [any_reading()]
-    var log = bed.readings.map(reading => ("reading", reading.minute, "{reading.temperature}"))
+    reading = any_reading()
+    bed.readings = [reading]
+    log.push(log_line("reading", bed, reading.minute, "{reading.temperature}"))
     for minute in List.filled_by(Sim.below(8), _ => any_reading().minute).sorted() {
-      log.push((if bed.started is none { "started" } else { "stopped" }, minute, ""))
+      log.push(log_line(if bed.started is none { "started" } else { "stopped" }, bed, minute))
       if bed.started is some(start) { bed.finished.push(Run { start, stop: minute }) }
       bed.started = if bed.started is none { minute } else { none }
     }
-
-    for (key, minute, rest) in log {
-      when = on_24_hour_clock(19 * 60 + 55 + minute)
-      lines.insert(Sim.below(lines.size + 1), "{key} {bed.name} {when} {rest}")
-    }
   }
 
-  text = lines.join("\n")
-  trace(text)
-  watch = read_watch(text, eastern(), :given("08:25"))
-  expect watch.beds == beds.list()
-  expect plan_beds(watch.forecast, watch.beds, 16, watch.now)
-    == beds.map(bed => plain.plan_bed(spring_forecast, bed, 16, 750))
+  expect read_and_plan_scattered(log, beds) == beds
 }

@@ -6,7 +6,7 @@ import ./units { Range, Temperature }
 
 // Returns the plain version's curves, after checking that the fast one finds the same points on
 // them.
-fn outlook_of(
+fn checked_curves(
   forecast: Forecast,
   readings: [Reading],
   count: NightCount,
@@ -28,18 +28,18 @@ fn outlook_of(
   curves
 }
 
-fn outlook_after(readings: [(Minute, Temperature)]) -> Curves {
+fn curves_after(readings: [(Minute, Temperature)]) -> Curves {
   taken = readings.map(((minute, temperature)) => Reading { minute, temperature })
-  outlook_of(spring_forecast, taken, 128)
+  checked_curves(spring_forecast, taken, 128)
 }
 
 test "the forecast alone gives curves from sunset until three hours after sunrise" {
-  outlook = outlook_after([])
-  expect outlook.from == 0 and outlook.cold.size == 751
-  expect outlook.cold.reversed().is_sorted()
-  expect every i in 0..751 { outlook.cold[i] <= outlook.likely[i] }
-  expect outlook.cold_at(570) < 27 and 27 < outlook.likely_at(570) < 34
-  expect outlook.likely_at(750) > 40
+  curves = curves_after([])
+  expect curves.from == 0 and curves.cold.size == 751
+  expect curves.cold.reversed().is_sorted()
+  expect every i in 0..751 { curves.cold[i] <= curves.likely[i] }
+  expect curves.cold_at(570) < 27 and 27 < curves.likely_at(570) < 34
+  expect curves.likely_at(750) > 40
 }
 
 test "an overcast, windy night stays near the forecast" {
@@ -49,13 +49,13 @@ test "an overcast, windy night stays near the forecast" {
     wind: Range { low: 10, high: 15 },
   }
 
-  expect outlook_of(forecast, [], 128).cold_at(570) > 33
+  expect checked_curves(forecast, [], 128).cold_at(570) > 33
 }
 
 test "readings narrow the outlook, and colder ones lower it" {
-  unknown = outlook_after([])
-  warm = outlook_after([(60, 43), (120, 40), (180, 38)])
-  cold = outlook_after([(60, 39), (120, 35), (180, 32)])
+  unknown = curves_after([])
+  warm = curves_after([(60, 43), (120, 40), (180, 38)])
+  cold = curves_after([(60, 39), (120, 35), (180, 32)])
   expect warm.unmatched == [] and cold.unmatched == []
   expect warm.from == 180 and (warm.likely_at(180) - 38).abs() < 1
   expect warm.likely_at(210) - warm.cold_at(210) < unknown.likely_at(210) - unknown.cold_at(210)
@@ -63,26 +63,26 @@ test "readings narrow the outlook, and colder ones lower it" {
 }
 
 test "the order in which readings were written doesn't matter" {
-  expect outlook_after([(120, 36), (60, 41), (120, 37)])
-    == outlook_after([(60, 41), (120, 37), (120, 36)])
+  expect curves_after([(120, 36), (60, 41), (120, 37)])
+    == curves_after([(60, 41), (120, 37), (120, 36)])
 }
 
 test "a reading that's too warm to believe is reported, and changes nothing else" {
   minute = each(30, 60, 200)
-  outlook = outlook_after([(60, 41), (minute, 83)])
-  expect outlook
-    == Curves { ..outlook_after([(60, 41)]), unmatched: [Reading { minute, temperature: 83 }] }
+  curves = curves_after([(60, 41), (minute, 83)])
+  expect curves
+    == Curves { ..curves_after([(60, 41)]), unmatched: [Reading { minute, temperature: 83 }] }
 }
 
 test "a reading that's colder than every night is reported, and the curves start from it" {
-  outlook = outlook_after([(60, 41), (90, 25)])
-  expect outlook.unmatched == [Reading { minute: 90, temperature: 25 }]
-  expect outlook.from == 90 and outlook.likely_at(90) == 25
-  expect 23 <= outlook.cold_at(90) <= 25 and outlook.cold_at(200) < 23
+  curves = curves_after([(60, 41), (90, 25)])
+  expect curves.unmatched == [Reading { minute: 90, temperature: 25 }]
+  expect curves.from == 90 and curves.likely_at(90) == 25
+  expect 23 <= curves.cold_at(90) <= 25 and curves.cold_at(200) < 23
 }
 
 test "a reading at the very last minute leaves curves of one minute" {
-  expect outlook_after([(750, 20)]).likely == [20]
+  expect curves_after([(750, 20)]).likely == [20]
 }
 
 type NightMinute = Minute where 0 <= it <= 750
@@ -91,16 +91,16 @@ test "the cold curve never starts above the latest reading" (
   minute: NightMinute,
   temperature: Temperature,
 ) {
-  outlook = outlook_of(spring_forecast, [Reading { minute, temperature }], 16)
-  expect outlook.cold_at(minute) <= temperature
+  curves = checked_curves(spring_forecast, [Reading { minute, temperature }], 16)
+  expect curves.cold_at(minute) <= temperature
 }
 
 test "under sprinklers, readings near freezing match, and a bed that goes on cooling doesn't" {
   before = [Reading { minute: 60, temperature: 39 }, Reading { minute: 150, temperature: 33 }]
   later = Reading { minute: 300, temperature: each(Temperature(27), 31, 32, 35) }
-  outlook = outlook_of(spring_forecast, before + [later], 256, [Spray { from: 165, until: 300 }])
-  expect outlook.unmatched.is_empty() == (later.temperature > 27)
-  expect outlook.cold_at(570) < 28
+  curves = checked_curves(spring_forecast, before + [later], 256, [Spray { from: 165, until: 300 }])
+  expect curves.unmatched.is_empty() == (later.temperature > 27)
+  expect curves.cold_at(570) < 28
 }
 
 test "a bed that goes on cooling matches if its spray soon stopped" {
@@ -110,8 +110,8 @@ test "a bed that goes on cooling matches if its spray soon stopped" {
   })
 
   until = each(167, 300)
-  outlook = outlook_of(spring_forecast, readings, 256, [Spray { from: 165, until }])
-  expect outlook.unmatched.is_empty() == (until == 167)
+  curves = checked_curves(spring_forecast, readings, 256, [Spray { from: 165, until }])
+  expect curves.unmatched.is_empty() == (until == 167)
 }
 
 test "the most extreme forecasts give curves that stay within reason" {
@@ -127,9 +127,8 @@ test "the most extreme forecasts give curves that stay within reason" {
   }
 
   reading = Reading { minute: forecast.sunrise + 170, temperature: 100 }
-  outlook = outlook_of(forecast, [reading], 16, [Spray { from: each(0, 2000), until: 2000 }])
-  expect outlook.cold.all(degrees => degrees > -100)
-    and outlook.likely.all(degrees => degrees < 180)
+  curves = checked_curves(forecast, [reading], 16, [Spray { from: each(0, 2000), until: 2000 }])
+  expect curves.cold.all(degrees => degrees > -100) and curves.likely.all(degrees => degrees < 180)
 }
 
 test "any bed gets exactly the plain version's outlook" (_run: u16) {
@@ -137,9 +136,14 @@ test "any bed gets exactly the plain version's outlook" (_run: u16) {
   bed = any_bed(forecast)
   count = sim.one_of([16, 48])
   trace((forecast, bed, count))
-  _ = outlook_of(forecast, bed.night_readings(), count, bed.sprays(), bed.damage + 2, sim.one_of([
-    1, 200,
-  ]))
+  _ = checked_curves(
+    forecast,
+    bed.night_readings(),
+    count,
+    bed.sprays(),
+    bed.damage + 2,
+    sim.one_of([1, 200]),
+  )
 }
 
 test "a spring night's lows are known within an hour of sunrise" {

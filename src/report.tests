@@ -1,13 +1,16 @@
 import ./night_file { read_watch }
-import ./samples { eastern, north_file }
+import ./samples { bed_lines, eastern, north_file }
 import ./water { Watering }
 
 const quiet = Plan { start: none, check: :at(240), watering: none, likely_low: 35, cold_low: 32.1 }
 
-// It's 23:00, which is minute 185.
+// North, which pumps 250 gallons a minute, and a second bed, which pumps 9. 23:00 is minute 185.
+fn two_beds(log: Str, second: Str = "South", now: Str = "23:00") -> Watch {
+  read_watch("{north_file}\n{bed_lines(second, "27", "5m", 9)}{log}", eastern(), :given(now))
+}
+
 fn report_for(north: Plan, south: Plan) -> Report {
-  more = "\nbed Süd\u{1b}\ndamage 27\nstartup 5m\nflow 9\nreading North 22:55 38.2"
-  report(read_watch(north_file + more, eastern(), :given("23:00")), [north, south])
+  report(two_beds("reading North 22:55 38.2", second: "Süd\u{1b}"), [north, south])
 }
 
 test "a plan with nothing to do yet" {
@@ -61,12 +64,9 @@ test "water is added up, and marked if a bed hasn't thawed by the end" {
 }
 
 fn last_line_after(log: Str) -> Text {
-  south = "bed South\ndamage 27\nstartup 5m\nflow 9"
-  watch = read_watch("{north_file}\n{south}\n{log}", eastern(), :given("23:00"))
-  report(watch, [quiet, quiet]).text.lines().last() else panic("a report has lines")
+  report(two_beds(log), [quiet, quiet]).text.lines().last() else panic("a report has lines")
 }
 
-// North pumps 250 gallons a minute, and South 9.
 test last_line_after {
   ""                                         => "Likely water: 0 gallons"
   "started North 23:00"                      => "Water used:   0 gallons"
@@ -142,8 +142,7 @@ fn first_of(minutes: [Soon?]) -> Text {
 
 // South's check is at 23:55, and North is hidden.
 fn last_line_beside_south(log: Str, start: Minute?) -> Text {
-  south = "bed South\ndamage 27\nstartup 5m\nflow 9"
-  var watch = read_watch("{north_file}\n{south}\n{log}", eastern(), :given("23:00"))
+  var watch = two_beds(log)
   watch.show_only(["South"])
   text = report(watch, [Plan { ..quiet, start }, quiet]).text
   text.lines().last() else panic("a report has lines")
@@ -167,8 +166,7 @@ test "a hidden bed is mentioned just if its start comes or it goes stale before 
 }
 
 test "a hidden bed with no reading is due by sunset" {
-  south = "bed South\ndamage 27\nstartup 5m\nflow 9"
-  var watch = read_watch("{north_file}\n{south}", eastern(), :given("19:50"))
+  var watch = two_beds("", now: "19:50")
   watch.show_only(["South"])
   text = report(watch, [Plan { ..quiet, check: :at(0) }, Plan { ..quiet, check: :at(5) }]).text
   expect text.ends_with("Other beds:   check by 19:55, in 5 min (North)\n")
