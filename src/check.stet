@@ -1,6 +1,6 @@
 // When to read a bed's thermometer again, and when to go to its pump.
 import ./bed { Bed, latest }
-import ./outlook { Outlook }
+import ./evidence { Evidence }
 import ./rules { is_stale, leaves_wet_vines }
 import ./units { Degrees, Minute, Reading }
 
@@ -15,8 +15,8 @@ pub type Reason = unmatched(Reading) | stale(Reading) | no_reading | due
 pub type Check = now(Reason) | at(Minute)
 
 // Halfway to the start, so that checks come closer together as it nears.
-fn wait_after(bed: Bed, reading: Reading, outlook: Outlook, start: Minute?) -> Int {
-  if outlook.surprised_at == reading.minute { return shortest_wait }
+fn wait_after(bed: Bed, reading: Reading, evidence: Evidence, start: Minute?) -> Int {
+  if evidence.surprised_at == reading.minute { return shortest_wait }
   if bed.water_on() is some(since) {
     is_protected = since <= reading.minute and reading.temperature > bed.damage
     if not is_protected { return shortest_wait }
@@ -33,15 +33,15 @@ fn wait_after(bed: Bed, reading: Reading, outlook: Outlook, start: Minute?) -> I
   ((at - reading.minute) / 2).clamp(shortest_wait, stale_minutes)
 }
 
-pub fn next_check(bed: Bed, outlook: Outlook, start: Minute?, now: Minute) -> Check {
+pub fn next_check(bed: Bed, evidence: Evidence, start: Minute?, now: Minute) -> Check {
   // A stale reading, an unmatched one, or none at all after sunset, means a check now.
   claim if (now >= 0 or bed.readings.size > 0)
       and every reading in bed.readings { now - reading.minute >= 60 } {
     result is :now(reason) and reason is not :due
   }
 
-  claim (outlook.unmatched.size > 0) == (result is :now(:unmatched(_)))
-  claim if result is :now(:unmatched(reading)) { outlook.unmatched.has(reading) }
+  claim (evidence.unmatched.size > 0) == (result is :now(:unmatched(_)))
+  claim if result is :now(:unmatched(reading)) { evidence.unmatched.has(reading) }
 
   // A later check is in the future, and comes by the time that a start does or the readings go
   // stale.
@@ -53,7 +53,7 @@ pub fn next_check(bed: Bed, outlook: Outlook, start: Minute?, now: Minute) -> Ch
   }
 
   // A watcher who has just taken a good reading isn't sent straight back.
-  claim if outlook.unmatched.is_empty()
+  claim if evidence.unmatched.is_empty()
       and any reading in bed.readings { now - reading.minute < 10 } {
     result is :at(_)
   }
@@ -67,12 +67,12 @@ pub fn next_check(bed: Bed, outlook: Outlook, start: Minute?, now: Minute) -> Ch
 
   claim if result is :at(minute) { not leaves_wet_vines(minute, bed) }
 
-  if outlook.unmatched.last() is some(reading) { return :now(:unmatched(reading)) }
+  if evidence.unmatched.last() is some(reading) { return :now(:unmatched(reading)) }
 
   var due = 0  // The first reading is due at sunset.
   if latest(bed.readings) is some(reading) {
     if now - reading.minute >= stale_minutes { return :now(:stale(reading)) }
-    due = reading.minute + wait_after(bed, reading, outlook, start)
+    due = reading.minute + wait_after(bed, reading, evidence, start)
 
     // The nights learn nothing from a reading before sunset, so another is still due then.
     if reading.minute < 0 { due = min(due, max(0, reading.minute + shortest_wait)) }
@@ -95,15 +95,15 @@ pub fn next_check(bed: Bed, outlook: Outlook, start: Minute?, now: Minute) -> Ch
 // sunset if there's no reading yet.
 pub proof fn checks_are_not_put_off(
   bed: Bed,
-  outlook: Outlook,
+  evidence: Evidence,
   start: Minute?,
   now: Minute,
   later: Minute,
 ) {
   require now <= later, every reading in bed.readings { reading.minute <= now }
 
-  claim if next_check(bed, outlook, start, later) is :at(minute) {
-    next_check(bed, outlook, start, now) is :at(promised)
+  claim if next_check(bed, evidence, start, later) is :at(minute) {
+    next_check(bed, evidence, start, now) is :at(promised)
       and (minute <= promised
         or (bed.readings.is_empty() and minute <= 0)
         or any reading in bed.readings { minute <= reading.minute + 10 })
@@ -132,10 +132,10 @@ pub fn deadline(bed: Bed, start: Minute?, check: Check, now: Minute) -> Minute? 
 }
 
 // The latest reading, if it shows that the pump has probably failed.
-pub fn pump_alarm(bed: Bed, outlook: Outlook) -> Reading? {
+pub fn pump_alarm(bed: Bed, evidence: Evidence) -> Reading? {
   reading = try latest(bed.readings)
   since = try bed.water_on()
   is_too_cold = reading.temperature <= bed.damage
-    or (reading.temperature < freezing and outlook.unmatched.has(reading))
+    or (reading.temperature < freezing and evidence.unmatched.has(reading))
   if since <= reading.minute and is_too_cold { reading } else { none }
 }

@@ -1,7 +1,7 @@
 import ./bed { Run }
 import ./samples { north }
 
-const usual = Outlook { danger_at: 185, cold_low: 20, likely_low: 20 }
+const usual = Evidence {}
 const reading = Reading { minute: 100, temperature: 40 }
 
 fn check_after_reading(start: Minute?, now: Minute) -> Check {
@@ -53,15 +53,15 @@ test "a reading before sunset sets a check by sunset, or 10 minutes after it if 
 
 test "an unmatched reading asks for a check, even after one that matched" {
   odd = Reading { minute: 70, temperature: 83 }
-  outlook = Outlook { ..usual, unmatched: [odd] }
-  expect next_check(Bed { ..north, readings: [odd, reading] }, outlook, none, 100)
+  evidence = Evidence { unmatched: [odd] }
+  expect next_check(Bed { ..north, readings: [odd, reading] }, evidence, none, 100)
     == :now(:unmatched(odd))
 }
 
 test "a surprising reading is soon checked again, unless there's a later one" {
   (surprised_at, check) = each((100, 110), (99, 160))
-  outlook = Outlook { ..usual, surprised_at }
-  expect next_check(Bed { ..north, readings: [reading] }, outlook, none, 100) == :at(check)
+  evidence = Evidence { surprised_at }
+  expect next_check(Bed { ..north, readings: [reading] }, evidence, none, 100) == :at(check)
 }
 
 test "a running pump is checked every 10 minutes until a reading shows that it's working, then 30" {
@@ -113,8 +113,8 @@ test "a restarted pump is checked as a running one" {
 
 fn has_alarm(started: Minute?, temperature: units.Temperature, is_matched: Bool) -> Bool {
   last = Reading { minute: 100, temperature }
-  outlook = Outlook { ..usual, unmatched: if is_matched { [] } else { [last] } }
-  pump_alarm(Bed { ..north, readings: [last], started }, outlook) == last
+  evidence = Evidence { unmatched: if is_matched { [] } else { [last] } }
+  pump_alarm(Bed { ..north, readings: [last], started }, evidence) == last
 }
 
 // North's damage temperature is 29.5°F, and its startup is 12 minutes.
@@ -129,12 +129,12 @@ test has_alarm {
 
 test "only the latest reading can blame the pump, and of two at one minute that's the colder" {
   cold = Reading { minute: 100, temperature: 25 }
-  outlook = Outlook { ..usual, unmatched: [cold] }
+  evidence = Evidence { unmatched: [cold] }
   running = Bed { ..north, readings: [reading, cold, reading], started: 50 }
-  expect pump_alarm(running, outlook) == cold
+  expect pump_alarm(running, evidence) == cold
 
   mended = Reading { minute: 101, temperature: 31 }
-  expect pump_alarm(Bed { ..running, readings: [mended, cold] }, outlook) is none
+  expect pump_alarm(Bed { ..running, readings: [mended, cold] }, evidence) is none
 }
 
 test "a reading under a finished run blames no pump" {

@@ -1,7 +1,7 @@
 // What the cold curve and the likely curve are, for claims. The program never holds them whole.
 import ./ranks { Level, higher_levels_rank_too, lowered, lows_never_rise, ranks_at_most, runaway }
 import ./rows { Row }
-import ./units { Degrees, Minute }
+import ./units { Degrees, Minute, Reading }
 
 // How much warmer the nights were than the thermometer, where the curves start.
 pub type Excess = Degrees where 0 <= it <= runaway
@@ -10,22 +10,23 @@ pub type Excess = Degrees where 0 <= it <= runaway
 pub type Danger = Degrees where -runaway <= it <= runaway
 
 pub spec data Course {
-  from: Minute,
-  is_from_reading: Bool,
+  origin: Reading?,  // where the curves begin, if that isn't sunset
   excess: Excess,
   count: Int,
-  temperatures: List<List<Row>>,  // of all the nights, at each minute from `from` on
+  temperatures: List<List<Row>>,  // of all the nights, at each minute from the origin on
 }
 
+pub spec fn Course.from(self) -> Minute { @origin?.minute else 0 }
+
 pub spec fn Course.temperatures_at(self, minute: Minute) -> [Row] {
-  @temperatures.get(minute - @from) else []
+  @temperatures.get(minute - @from()) else []
 }
 
 // The coldest that each night has been by this minute.
 pub spec fn Course.lows_by(self, minute: Minute) -> [Row] {
-  decreases minute - @from
+  decreases minute - @from()
 
-  if minute <= @from { return @temperatures_at(@from) }
+  if minute <= @from() { return @temperatures_at(@from()) }
   lowered(@lows_by(minute - 1), @temperatures_at(minute))
 }
 
@@ -41,7 +42,7 @@ pub spec fn Course.likely_is_down_to(self, danger: Danger, minute: Minute) -> Bo
 
 pub spec fn Course.is_likely_low(self, low: Degrees, until: Minute) -> Bool {
   every level: Danger {
-    (low <= level) == any minute in @from..=until { @likely_is_down_to(level, minute) }
+    (low <= level) == any minute in @from()..=until { @likely_is_down_to(level, minute) }
   }
 }
 
@@ -53,21 +54,21 @@ pub spec fn Course.is_cold_low(self, low: Degrees, until: Minute) -> Bool {
 // hasn't happened by `until`.
 pub spec fn Course.is_danger_at(self, found: Minute?, danger: Danger, until: Minute) -> Bool {
   minute = found else return not @cold_is_down_to(danger, until)
-  @from <= minute <= until
+  @from() <= minute <= until
     and @cold_is_down_to(danger, minute)
-    and every earlier in @from..minute { not @cold_is_down_to(danger, earlier) }
+    and every earlier in @from()..minute { not @cold_is_down_to(danger, earlier) }
 }
 
 pub proof fn cold_never_rises(course: Course, danger: Danger, minute: Minute) {
   about course.cold_is_down_to(danger, minute)
 
-  decreases minute - course.from
+  decreases minute - course.from()
 
   claim if not course.cold_is_down_to(danger, minute) {
-    every earlier in course.from..=minute { not course.cold_is_down_to(danger, earlier) }
+    every earlier in course.from()..=minute { not course.cold_is_down_to(danger, earlier) }
   }
 
-  if minute > course.from {
+  if minute > course.from() {
     cold_never_rises(course, danger, minute - 1)
     lows_never_rise(
       course.lows_by(minute - 1),

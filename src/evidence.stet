@@ -1,7 +1,28 @@
-// Takes a bed's nights through its readings, and finds those that no night matches.
+// Takes a bed's nights through its readings, and notes what they show.
 import ./bed { Spray }
 import ./nights { Common, Fit, Nights }
 import ./units { Minute, Reading }
+
+// What a bed's readings showed when they were compared with its nights.
+pub data Evidence {
+  unmatched: List<Reading> = [],
+  too_warm: List<Reading> = [],  // the unmatched ones that are too warm to believe
+  surprised_at: Minute? = none,  // the last minute at which a reading was surprising
+
+  // The latest reading that's believed. The curves begin there, or at sunset if there's none.
+  origin: Reading? = none,
+}
+
+pub fn Evidence.origin_minute(self) -> Minute { @origin?.minute else 0 }
+
+// The readings have to be noted in time order.
+fn Evidence.note(edit self, reading: Reading, fit: Fit) {
+  if not fit.is_match { @unmatched.push(reading) }
+  if fit is :too_warm { @too_warm.push(reading) } else { @origin = reading }
+}
+
+// Nights that have learned from a bed's readings, and what those showed.
+pub data Followed { nights: Nights, evidence: Evidence }
 
 spec fn are_in_order(readings: [Reading]) -> Bool {
   every later in 0..readings.size {
@@ -71,51 +92,40 @@ fn first_minute(readings: [Reading]) -> [Reading] {
   readings[..readings.partition_point(reading => reading.minute == readings[0].minute)]
 }
 
-// Takes the nights from sunset through the readings. It says how each one fit, and the last minute
-// at which one was surprising. The readings and the sprays are in time order.
-pub fn follow(
-  common: Common,
-  readings: [Reading],
-  sprays: [Spray],
-) -> (Nights, List<Fit>, Minute?) {
+// Takes the nights from sunset through the readings. Those and the sprays are in time order.
+pub fn follow(common: Common, readings: [Reading], sprays: [Spray]) -> Followed {
   proved require are_in_order(readings)
 
-  claim result.1.size == readings.size, result.0.minute == (readings.last()?.minute else 0)
-  claim every index in 0..readings.size { is_fit(result.1[index], common, readings, sprays, index) }
+  claim result.nights.minute == (readings.last()?.minute else 0)
+  claim are_unmatched(result.evidence.unmatched, common, readings, sprays)
+  claim result.evidence.has_origin_in(readings)
 
-  var nights = first_nights(common, readings, sprays), fits = List<Fit>()
-  var surprised_at: Minute? = none
+  var nights = first_nights(common, readings, sprays), evidence = Evidence {}
   for index, reading in readings {
-    invariant fits.size == index
     invariant identical(nights_after(common, readings, sprays, index), some(nights))
-
-    // Each fit so far is that of the nights which its own reading met.
-    invariant every done in 0..index { is_fit(fits[done], common, readings, sprays, done) }
+    invariant are_unmatched_so_far(evidence.unmatched, common, readings, sprays, index)
+    invariant evidence.has_origin_in(readings[..index])
 
     pass_until(edit nights, common, reading.minute, sprays)
 
     // A minute's readings are all judged before any weighs the nights, so none can hide another.
     if readings.get(index - 1)?.minute != reading.minute
         and first_minute(readings[index..]).any(tie => nights.are_surprised_by(tie.temperature)) {
-      surprised_at = reading.minute
+      evidence.surprised_at = reading.minute
     }
 
-    fits.push(nights.learn(reading.temperature))
+    evidence.note(reading, nights.learn(reading.temperature))
   }
 
-  (nights, fits, surprised_at)
+  Followed { nights, evidence }
 }
 
-spec fn is_fit(fit: Fit, common: Common, readings: [Reading], sprays: [Spray], index: Int) -> Bool {
-  require 0 <= index < readings.size
-
-  nights = nights_at(common, readings, sprays, index) else return false
-  temperature = readings[index].temperature
-  if fit.is_match {
-    nights.has_one_within(1.5001, temperature)
-  } else {
-    not nights.has_one_within(1.4999, temperature)
-  }
+// Whether the origin is one of these readings, and is no earlier than any that matched. There's
+// none only if none matched.
+pub spec fn Evidence.has_origin_in(self, readings: [Reading]) -> Bool {
+  origin = @origin else return every reading in readings { @unmatched.has(reading) }
+  readings.has(origin)
+    and every reading in readings { reading.minute <= origin.minute or @unmatched.has(reading) }
 }
 
 // Whether `unmatched` has each reading that no night was within 1.5°F of, and no other, give or
@@ -126,41 +136,29 @@ pub spec fn are_unmatched(
   readings: [Reading],
   sprays: [Spray],
 ) -> Bool {
-  (every index, reading in readings {
-    unmatched.has(reading)
+  are_unmatched_so_far(unmatched, common, readings, sprays, readings.size)
+}
+
+// The same, of the first `count` readings.
+spec fn are_unmatched_so_far(
+  unmatched: [Reading],
+  common: Common,
+  readings: [Reading],
+  sprays: [Spray],
+  count: Int,
+) -> Bool {
+  require 0 <= count <= readings.size
+
+  (every index in 0..count {
+    unmatched.has(readings[index])
       or (nights_at(common, readings, sprays, index) is some(nights)
-        and nights.has_one_within(1.5001, reading.temperature))
+        and nights.has_one_within(1.5001, readings[index].temperature))
   })
     and every odd in unmatched {
-      any index, reading in readings {
-        reading == odd
+      any index in 0..count {
+        readings[index] == odd
           and nights_at(common, readings, sprays, index) is some(nights)
-          and not nights.has_one_within(1.4999, reading.temperature)
+          and not nights.has_one_within(1.4999, odd.temperature)
       }
     }
-}
-
-pub fn unmatched_among(readings: [Reading], fits: [Fit]) -> List<Reading> {
-  require fits.size == readings.size
-
-  claim every index, fit in fits { fit.is_match or result.has(readings[index]) }
-  claim every odd in result {
-    any index, fit in fits { not fit.is_match and readings[index] == odd }
-  }
-
-  var unmatched = List<Reading>()
-  for index, fit in fits {
-    if not fit.is_match { unmatched.push(readings[index]) }
-  }
-
-  unmatched
-}
-
-pub fn too_warm_among(readings: [Reading], fits: [Fit]) -> List<Reading> {
-  var too_warm = List<Reading>()
-  for index, fit in fits {
-    if fit is :too_warm { too_warm.push(readings[index]) }
-  }
-
-  too_warm
 }

@@ -19,7 +19,7 @@ pub data Futures {
 
 // `future` is among the `usual` nights, which are those that were asked for.
 pub fn needs_extra_nights(future: Future, usual: Common) -> Bool {
-  future.surprised_at is not none and usual.count < nights_after_surprise
+  future.evidence.surprised_at is not none and usual.count < nights_after_surprise
 }
 
 pub fn extra_nights(forecast: Forecast) -> Common { common_for(forecast, nights_after_surprise, 1) }
@@ -31,9 +31,9 @@ pub fn Futures.with_extra_nights(
   sprays: [Spray],
 ) -> Futures {
   followed = Future.after(extra, readings, sprays) else panic("no reading is after the watch")
-  if followed.too_warm.is_empty() { return Futures { followed } }
+  if followed.evidence.too_warm.is_empty() { return Futures { followed } }
 
-  believed = readings.filter(reading => not followed.too_warm.has(reading))
+  believed = readings.filter(reading => not followed.evidence.too_warm.has(reading))
   without_slips = Future.after(usual, believed, sprays) else panic("no reading is after the watch")
 
   // If another reading is surprising, the bed would have had the extra nights anyway.

@@ -5,7 +5,7 @@
 // points of them, so those are all that's worked out here.
 import ./bed { Spray }
 import ./course { Course, Danger, Excess, higher_dangers_come_first }
-import ./evidence { are_unmatched, follow, in_time_order, too_warm_among, unmatched_among }
+import ./evidence { Evidence, Followed, are_unmatched, follow, in_time_order }
 import ./nights { Common, NightCount }
 import ./ranks { is_at_most, is_ranked, lesser_ranked, lower, lower_and_rank, ranked }
 import ./rows { Row }
@@ -22,9 +22,7 @@ pub data Outlook {
   danger_at: Minute?,  // the first minute at which the cold curve is down to the danger asked about
   cold_low: Degrees,
   likely_low: Degrees,
-  unmatched: List<Reading> = [],
-  from_reading: Minute? = none,  // when the reading that the curves start from was taken
-  surprised_at: Minute? = none,  // the last minute at which a reading was surprising
+  evidence: Evidence,
 }
 
 // Whether this is what the curves show by `until`, for a bed with this danger.
@@ -32,7 +30,7 @@ pub spec fn Outlook.is_of(self, course: Course, danger: Danger, until: Minute) -
   course.is_danger_at(@danger_at, danger, until)
     and course.is_cold_low(@cold_low, until)
     and course.is_likely_low(@likely_low, until)
-    and @from_reading == if course.is_from_reading { some(course.from) } else { none }
+    and @evidence.origin == course.origin
 }
 
 // Storing luck only pays if several beds use it, and if it fits in the processor's largest cache.
@@ -53,12 +51,8 @@ pub fn common_for(forecast: Forecast, count: NightCount, beds: Size) -> Common {
 pub type Future {
   common: read Common,
   stretch: Stretch,
-  from: Minute,  // where the curves start
+  pub readonly evidence: Evidence,
   excess: Excess,
-  pub readonly unmatched: List<Reading>,
-  pub readonly too_warm: List<Reading>,
-  is_from_reading: Bool,
-  pub readonly surprised_at: Minute?,
 
   // The coldest that each night has been so far, and that the middle one has.
   lows: List<Row>,
@@ -71,11 +65,11 @@ pub type Future {
   pub readonly course: ProofOnly<Course>,
 }
   // The course is that of these nights.
-  claim @course.from == @from, @course.excess == @excess, @course.count == @stretch.nights.count()
-  claim @course.is_from_reading == @is_from_reading
-  claim 0 <= @stretch.nights.minute - @from < @course.temperatures.size
+  claim @course.origin == @evidence.origin, @course.excess == @excess
+  claim @course.count == @stretch.nights.count()
+  claim 0 <= @stretch.nights.minute - @course.from() < @course.temperatures.size
   claim identical(
-    @course.temperatures[@stretch.nights.minute - @from + 1..],
+    @course.temperatures[@stretch.nights.minute - @course.from() + 1..],
     @stretch.ahead(@common),
   )
   claim identical(@lows, @course.lows_by(@stretch.nights.minute))
@@ -84,7 +78,7 @@ pub type Future {
 
 // Whether `morning` has the middle night's temperature at each minute from sunrise to `until`.
 spec fn is_morning(morning: [Degrees], course: Course, sunrise: Minute, until: Minute) -> Bool {
-  first = max(course.from, sunrise)
+  first = max(course.from(), sunrise)
   morning.size == max(until - first + 1, 0) and every index, middle in morning {
     is_ranked(course.temperatures_at(first + index), course.count / 2, middle)
   }
@@ -93,23 +87,18 @@ spec fn is_morning(morning: [Degrees], course: Course, sunrise: Minute, until: M
 // Whether the curves start no earlier than any reading that matched: at sunset, or else at a
 // reading and no warmer than it.
 pub spec fn Future.starts_from(self, readings: [Reading]) -> Bool {
-  is_at_reading = any reading in readings {
-    reading.minute == @course.from and @course.likely_is_down_to(reading.temperature, @course.from)
-  }
-
-  if not @course.is_from_reading {
-    return @course.from == 0 and every reading in readings { @unmatched.has(reading) }
-  }
-
-  is_at_reading
-    and every reading in readings { reading.minute <= @course.from or @unmatched.has(reading) }
+  @evidence.has_origin_in(readings)
+    and @course.origin == @evidence.origin
+    and if @course.origin is some(origin) {
+      @course.likely_is_down_to(origin.temperature, origin.minute)
+    }
 }
 
 // The sprays explain the readings. The curves still show what would happen with no more water,
 // which says how long it's needed. Returns none if a reading is outside the watch.
 pub fn Future.after(common: Common, readings: [Reading], sprays: [Spray]) -> Future? {
   claim if result is some(future) {
-    are_unmatched(future.unmatched, common, in_time_order(readings), sprays)
+    are_unmatched(future.evidence.unmatched, common, in_time_order(readings), sprays)
       and future.starts_from(readings)
   }
 
@@ -118,19 +107,20 @@ pub fn Future.after(common: Common, readings: [Reading], sprays: [Spray]) -> Fut
   }
 
   in_order = in_time_order(readings)
-  var (nights, fits, surprised_at) = follow(common, in_order, sprays)
-  unmatched = unmatched_among(in_order, fits)
+  Followed { nights: last_nights, evidence } = follow(common, in_order, sprays)
+  var nights = last_nights
 
   // The curves start from the latest reading that isn't too warm to believe, or else from sunset.
   // That's nearly always the last, so going back costs less than keeping a copy at each reading.
-  believed = fits.find_last_where(fit => fit is not :too_warm).map(index => index + 1) else 0
-  if believed < fits.size {
+  believed =
+    in_order.find_last_where(reading => reading == evidence.origin).map(index => index + 1) else 0
+  if believed < in_order.size {
     _ = take nights  // This frees them before the next are made.
-    nights = follow(common, in_order[..believed], sprays).0
+    nights = follow(common, in_order[..believed], sprays).nights
   }
 
   // If the bed is colder than every night, the coldest ones are the best guide that there is.
-  if fits.get(believed - 1) is some(:too_cold) {
+  if evidence.origin is some(origin) and evidence.unmatched.has(origin) {
     _ = nights.learn(ranked(nights.temperatures(), 1, 32))
   }
 
@@ -138,24 +128,20 @@ pub fn Future.after(common: Common, readings: [Reading], sprays: [Spray]) -> Fut
 
   // Where the thermometer is colder than the nights, it's the thermometer that is believed.
   lows = nights.temperatures()
-  thermometer = in_order.get(believed - 1)?.temperature
+  thermometer = evidence.origin?.temperature
   middle = ranked(lows, nights.count() / 2, thermometer else 32)
   excess: Excess = max(middle - (thermometer else middle), 0)
 
-  (from, is_from_reading, count) = (nights.minute, believed > 0, nights.count())
+  (from, count) = (nights.minute, nights.count())
   stretch = Stretch(nights)
   course: ProofOnly<Course> = proof_only(
-    Course { from, is_from_reading, excess, count, temperatures: [lows] + stretch.ahead(common) }
+    Course { origin: evidence.origin, excess, count, temperatures: [lows] + stretch.ahead(common) }
   )
   Future {
     common,
     stretch,
-    from,
+    evidence,
     excess,
-    unmatched,
-    too_warm: too_warm_among(in_order, fits),
-    is_from_reading,
-    surprised_at,
     lows,
     likely_low: middle,
     morning: if from >= common.forecast.sunrise { [middle] } else { [] },
@@ -165,6 +151,7 @@ pub fn Future.after(common: Common, readings: [Reading], sprays: [Spray]) -> Fut
 
 pub fn Future.minute(self) -> Minute { @stretch.nights.minute }
 
+fn Future.from(self) -> Minute { @evidence.origin_minute() }
 fn Future.middle_rank(self) -> Int { @stretch.nights.count() / 2 }
 fn Future.cold_rank(self) -> Int { @stretch.nights.count().ceil_div(cold_odds) }
 
@@ -194,7 +181,7 @@ fn Future.advance(edit self) {
     invariant every level: Danger {
       (@likely_low - @excess <= level)
         == (@course.likely_is_down_to(level, from + @stretch.minutes)
-          or any minute in @from..=from + index { @course.likely_is_down_to(level, minute) })
+          or any minute in @from()..=from + index { @course.likely_is_down_to(level, minute) })
     }
 
     temperatures = @stretch.after_minute(index)
@@ -242,16 +229,16 @@ fn Future.toward_lows(take self) -> Future? {
 // Looks for the curves' lows, and for when the cold curve comes down to each of the dangers, which
 // go from the highest to the lowest. Call it once.
 pub fn Future.outlooks(edit self, dangers: [Danger]) -> List<Outlook> {
-  require @minute() == @from, dangers.is_sorted_by(danger => -danger.units)
+  require @minute() == @from(), dangers.is_sorted_by(danger => -danger.units)
 
   claim identical(self, (old self).past_lows()), identical(@course, old @course)
-  claim @unmatched == old @unmatched, result.size == dangers.size
+  claim @evidence == old @evidence, result.size == dangers.size
   claim every index, outlook in result {
-    outlook.is_of(@course, dangers[index], @minute()) and outlook.unmatched == @unmatched
+    outlook.is_of(@course, dangers[index], @minute()) and outlook.evidence == @evidence
   }
 
   var reached = List<Minute>(), lows = copy @lows
-  @note_dangers(edit reached, dangers, lows, @from)
+  @note_dangers(edit reached, dangers, lows, @from())
   while not @is_past_lows() {
     invariant identical(@past_lows(), (old self).past_lows()), identical(@course, old @course)
     invariant are_reached(reached, @course, dangers, @minute())
@@ -278,9 +265,7 @@ pub fn Future.outlooks(edit self, dangers: [Danger]) -> List<Outlook> {
     danger_at: reached.get(index),
     cold_low: cold_low - @excess,
     likely_low: @likely_low - @excess,
-    unmatched: @unmatched,
-    from_reading: if @is_from_reading { @from } else { none },
-    surprised_at: @surprised_at,
+    evidence: @evidence,
   })
 }
 
@@ -304,8 +289,8 @@ fn Future.note_dangers(
   lows: [Row],
   minute: Minute,
 ) {
-  proved require go_down(dangers), identical(lows, @course.lows_by(minute)), minute >= @from
-  proved require if minute == @from {
+  proved require go_down(dangers), identical(lows, @course.lows_by(minute)), minute >= @from()
+  proved require if minute == @from() {
     reached.is_empty()
   } else {
     are_reached(reached, @course, dangers, minute - 1)
@@ -337,7 +322,7 @@ fn Future.has_reached(self, lows: [Row], danger: Danger?) -> Bool {
 pub fn Future.likely_at(edit self, minute: Minute) -> Degrees? {
   require @common.forecast.sunrise <= minute <= @common.forecast.last_minute()
 
-  claim identical(@course, old @course), (result is none) == (minute < @course.from)
+  claim identical(@course, old @course), (result is none) == (minute < @course.from())
   claim if result is some(likely) {
     every level: Danger {
       @course.likely_is_down_to(level, minute) == (likely <= level)
@@ -345,5 +330,5 @@ pub fn Future.likely_at(edit self, minute: Minute) -> Degrees? {
   }
 
   while @minute() < minute { @advance() }
-  (try @morning.get(minute - max(@from, @common.forecast.sunrise))) - @excess
+  (try @morning.get(minute - max(@from(), @common.forecast.sunrise))) - @excess
 }

@@ -8,6 +8,7 @@ import random
 import ./bed { Bed, Run }
 import ./chance { Night }
 import ./check { next_check }
+import ./evidence { Evidence }
 import ./heat { Hour, Traits, Vines, Weather }
 import ./nights { Fit }
 import ./outlook { Outlook }
@@ -174,9 +175,12 @@ pub fn Curves.outlook(self, danger: Degrees) -> Outlook {
     danger_at: @cold.find_where(low => low <= danger).map(index => @from + index),
     cold_low: @cold[@cold.size - 1],
     likely_low: @likely.min() else panic("a curve isn't empty"),
-    unmatched: @unmatched,
-    from_reading: @believed.last()?.minute,
-    surprised_at: @surprising.last()?.minute,
+    evidence: Evidence {
+      unmatched: @unmatched,
+      too_warm: @unmatched.filter(reading => not @believed.has(reading)),
+      surprised_at: @surprising.last()?.minute,
+      origin: @believed.last(),
+    },
   }
 }
 
@@ -328,7 +332,7 @@ fn plan_along(
 
   Plan {
     start,
-    check: next_check(bed, outlook, start, now),
+    check: next_check(bed, outlook.evidence, start, now),
     pump_alarm,
     stop,
     watering: water,

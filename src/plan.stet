@@ -165,10 +165,10 @@ fn plan_from(
 
   // The rules of `start_minute`, `next_check`, `pump_alarm` and `stop_reading` hold for the plan.
   claim result.start == sooner(start_minute(bed, outlook), start_without_slips)
-  claim result.check == next_check(bed, outlook, result.start, now)
-  claim is_check_for(result.check, bed, outlook.unmatched, result.start, now)
-  claim is_pump_alarm_for(result.pump_alarm, bed, outlook.unmatched)
-  claim is_stop_for(result, bed, forecast, outlook.unmatched, now)
+  claim result.check == next_check(bed, outlook.evidence, result.start, now)
+  claim is_check_for(result.check, bed, outlook.evidence.unmatched, result.start, now)
+  claim is_pump_alarm_for(result.pump_alarm, bed, outlook.evidence.unmatched)
+  claim is_stop_for(result, bed, forecast, outlook.evidence.unmatched, now)
 
   claim identical(future.course, old future.course)
   claim every until: Minute {
@@ -178,7 +178,7 @@ fn plan_from(
   }
 
   start = sooner(start_minute(bed, outlook), start_without_slips)
-  stop = stop_reading(bed, outlook, start, forecast.sunrise, now)
+  stop = stop_reading(bed, outlook.evidence, start, forecast.sunrise, now)
   running_from: Minute? = bed.started else start.map(at => max(at, now))
   watering: Watering? = match running_from {
     some(at) if stop is none => watering_in(edit future, forecast, bed, at, now)
@@ -187,8 +187,8 @@ fn plan_from(
 
   Plan {
     start,
-    check: next_check(bed, outlook, start, now),
-    pump_alarm: pump_alarm(bed, outlook),
+    check: next_check(bed, outlook.evidence, start, now),
+    pump_alarm: pump_alarm(bed, outlook.evidence),
     stop,
     watering,
     likely_low: outlook.likely_low,

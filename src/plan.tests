@@ -205,7 +205,7 @@ test "a reading that only the warmest nights match delays no start if it's then 
   first = Reading { minute: Sim.below(5), temperature: 45 + Degrees.units(Sim.below(50)) }
   now = 10 + Sim.below(20)
   common = common_for(forecast, count, 1)
-  var nights = follow(common, [first], []).0
+  var nights = follow(common, [first], []).nights
   nights.pass(common, now)
   slip = Reading { minute: now, temperature: ranked(nights.temperatures(), count, 50) + 1.5 }
   trace((first, slip))

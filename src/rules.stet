@@ -18,7 +18,7 @@ pub spec fn is_plan_for(plan: Plan, bed: Bed, usual: Common, now: Minute) -> Boo
   (compared, sprays) = (bed.readings.filter(reading => reading.minute >= 0), bed.sprays())
   common = nights_after_readings(usual, compared, sprays) else return false
   futures = futures_of(usual, compared, sprays) else return false
-  are_unmatched(futures.followed.unmatched, common, in_time_order(compared), sprays)
+  are_unmatched(futures.followed.evidence.unmatched, common, in_time_order(compared), sprays)
     and futures.followed.starts_from(compared)
     and follows_futures(plan, bed, usual.forecast, futures, now)
 }
@@ -26,7 +26,10 @@ pub spec fn is_plan_for(plan: Plan, bed: Bed, usual: Common, now: Minute) -> Boo
 // A bed gets 65,536 nights if fewer were asked for, and a reading is surprising among those.
 spec fn nights_after_readings(usual: Common, readings: [Reading], sprays: [Spray]) -> Common? {
   future = try Future.after(usual, readings, sprays)
-  if future.surprised_at is not none and usual.count < 65_536 { return more_nights(usual.forecast) }
+  if future.evidence.surprised_at is not none and usual.count < 65_536 {
+    return more_nights(usual.forecast)
+  }
+
   usual
 }
 
@@ -37,10 +40,10 @@ fn more_nights(forecast: Forecast) -> Common? { common_for(forecast, 65_536, 1) 
 pub spec fn futures_of(usual: Common, readings: [Reading], sprays: [Spray]) -> Futures? {
   common = try nights_after_readings(usual, readings, sprays)
   followed = try Future.after(common, readings, sprays)
-  if common.count != usual.count and not followed.too_warm.is_empty() {
-    believed = readings.filter(reading => not followed.too_warm.has(reading))
+  if common.count != usual.count and not followed.evidence.too_warm.is_empty() {
+    believed = readings.filter(reading => not followed.evidence.too_warm.has(reading))
     without_slips = try Future.after(usual, believed, sprays)
-    if without_slips.surprised_at is none { return Futures { followed, without_slips } }
+    if without_slips.evidence.surprised_at is none { return Futures { followed, without_slips } }
   }
 
   Futures { followed }
@@ -58,10 +61,10 @@ pub spec fn follows_futures(
   is_start_for(plan.start, bed, futures)
     and follows_course(plan, bed, forecast, future.course, future.past_lows().minute(), now)
     and starts_now_if_freezing(plan.start, bed, now)
-    and is_check_for(plan.check, bed, future.unmatched, plan.start, now)
-    and is_pump_alarm_for(plan.pump_alarm, bed, future.unmatched)
+    and is_check_for(plan.check, bed, future.evidence.unmatched, plan.start, now)
+    and is_pump_alarm_for(plan.pump_alarm, bed, future.evidence.unmatched)
     and alarms_if_freezing(plan.pump_alarm, bed)
-    and is_stop_for(plan, bed, forecast, future.unmatched, now)
+    and is_stop_for(plan, bed, forecast, future.evidence.unmatched, now)
     and covers_water_used(plan, bed, now)
 }
 
@@ -86,7 +89,8 @@ pub spec fn follows_course(
 pub spec fn needs_water_by(minute: Minute, bed: Bed, course: Course, until: Minute) -> Bool {
   is_replaced = any reading in bed.readings {
     minute < reading.minute
-      and (reading.minute < 0 or (course.is_from_reading and reading.minute <= course.from))
+      and (reading.minute < 0
+        or (course.origin is some(origin) and reading.minute <= origin.minute))
   }
 
   reads_cold = any reading in bed.readings {
@@ -94,7 +98,7 @@ pub spec fn needs_water_by(minute: Minute, bed: Bed, course: Course, until: Minu
   }
 
   (reads_cold and not is_replaced)
-    or (course.from <= minute + 1 <= until and course.cold_is_down_to(bed.damage + 2, minute + 1))
+    or (course.from() <= minute + 1 <= until and course.cold_is_down_to(bed.damage + 2, minute + 1))
 }
 
 // Whether the start leaves the pump its full startup time before water is needed.

@@ -1,6 +1,7 @@
 // When to start a bed's pump.
 import ./bed { Bed, latest }
 import ./course { Course }
+import ./evidence { Evidence }
 import ./outlook { Outlook }
 import ./rules { is_in_time, is_last_chance }
 import ./units { Degrees, Minute }
@@ -15,10 +16,10 @@ pub fn sooner(first: Minute?, second: Minute?) -> Minute? {
 }
 
 // The first reading that's within the margin of damage, and has no later one that's believed.
-fn first_call(bed: Bed, outlook: Outlook) -> Minute? {
+fn first_call(bed: Bed, evidence: Evidence) -> Minute? {
   // Those before sunset are always believed, and any after the curves start are too warm to be.
   believed = bed.readings.filter(reading => {
-    reading.minute < 0 or (outlook.from_reading is some(from) and reading.minute <= from)
+    reading.minute < 0 or (evidence.origin is some(origin) and reading.minute <= origin.minute)
   })
 
   since = latest(believed)?.minute
@@ -32,7 +33,7 @@ fn first_call(bed: Bed, outlook: Outlook) -> Minute? {
 // The last minute that's known to be safe without water, or none if the whole night is.
 fn water_due(bed: Bed, outlook: Outlook) -> Minute? {
   // The curve crosses at some time in the minute before it's first seen to be cold.
-  sooner(outlook.danger_at.map(minute => minute - 1), first_call(bed, outlook))
+  sooner(outlook.danger_at.map(minute => minute - 1), first_call(bed, outlook.evidence))
 }
 
 // The outlook's `danger_at` is the first minute at which the cold curve is within the margin of
@@ -47,7 +48,8 @@ pub fn start_minute(bed: Bed, outlook: Outlook) -> Minute? {
   // the curve calls for one, and a minute later would be too late.
   spec has_call = any reading in bed.readings {
     reading.temperature <= bed.damage + 2 and every other in bed.readings {
-      other.minute <= reading.minute or other.minute > max(outlook.from_reading else -1, -1)
+      other.minute <= reading.minute
+        or other.minute > max(outlook.evidence.origin?.minute else -1, -1)
     }
   }
 
@@ -78,7 +80,7 @@ pub proof fn tender_buds_never_start_later(
   tender_outlook: Outlook,
 ) {
   require tender == Bed { ..hardy, damage: tender.damage }, tender.damage >= hardy.damage
-  require tender_outlook.from_reading == hardy_outlook.from_reading
+  require tender_outlook.evidence.origin == hardy_outlook.evidence.origin
   require if hardy_outlook.danger_at is some(minute) {
     tender_outlook.danger_at is some(sooner) and sooner <= minute
   }

@@ -4,7 +4,8 @@ import ./units { Reading, Temperature }
 
 fn start_of(bed: Bed) -> Minute? {
   outlook = falling_curves().outlook(bed.damage + margin)
-  start_minute(bed, Outlook { ..outlook, from_reading: 100 })
+  evidence = Evidence { origin: Reading { minute: 100, temperature: 40 } }
+  start_minute(bed, Outlook { ..outlook, evidence })
 }
 
 // The cold curve reaches 31.5°F, which is North's damage temperature and the margin, at minute 185.

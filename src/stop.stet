@@ -1,6 +1,6 @@
 // When to stop a bed's pump.
 import ./bed { Bed, latest }
-import ./outlook { Outlook }
+import ./evidence { Evidence }
 import ./units { Minute, Reading }
 import ./water { safe_temperature }
 
@@ -10,7 +10,7 @@ const fresh_minutes = 30
 // bed would have with its pump off.
 pub fn stop_reading(
   bed: Bed,
-  outlook: Outlook,
+  evidence: Evidence,
   start: Minute?,
   sunrise: Minute,
   now: Minute,
@@ -18,6 +18,6 @@ pub fn stop_reading(
   reading = try latest(bed.readings)
   since = try bed.water_on()
   is_thawed = reading.minute >= max(since, sunrise) and reading.temperature > safe_temperature(bed)
-  is_trusted = now - reading.minute < fresh_minutes and not outlook.unmatched.has(reading)
+  is_trusted = now - reading.minute < fresh_minutes and not evidence.unmatched.has(reading)
   if start is none and is_thawed and is_trusted { reading } else { none }
 }

@@ -2,7 +2,7 @@ import ./bed { Run }
 import ./samples { north }
 import ./units { Temperature }
 
-const usual = Outlook { danger_at: none, cold_low: 35, likely_low: 36 }
+const usual = Evidence {}
 const thawed = Reading { minute: 600, temperature: 36 }
 const running = Bed { ..north, readings: [thawed], started: 200 }
 
@@ -35,7 +35,7 @@ test "a bed that would have a start keeps its water" {
 test "only the latest reading has to match, and of two at one minute that's the colder" {
   slip = Reading { minute: each(300, 600, 601), temperature: 63 }
   bed = Bed { ..running, readings: [thawed, slip] }
-  found = stop_reading(bed, Outlook { ..usual, unmatched: [slip] }, none, 570, 601)
+  found = stop_reading(bed, Evidence { unmatched: [slip] }, none, 570, 601)
   expect found == if slip.minute <= 600 { some(thawed) } else { none }
 }
 

@@ -26,7 +26,7 @@ spec fn may_stop(
   start: Minute,
   minute: Minute,
 ) -> Bool {
-  minute >= max(forecast.sunrise, course.from)
+  minute >= max(forecast.sunrise, course.from())
     and 60 * (minute - 1) >= 60 * start + bed.startup
     and not course.likely_is_down_to(33, minute)
     and not course.likely_is_down_to(bed.damage + 2, minute)
