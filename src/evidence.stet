@@ -1,6 +1,7 @@
 // Takes a bed's nights through its readings, and notes what they show.
 import ./bed { Spray }
 import ./nights { Common, Fit, Nights }
+import ./ranks { ranked }
 import ./units { Minute, Reading }
 
 // What a bed's readings showed when they were compared with its nights.
@@ -117,6 +118,33 @@ pub fn follow(common: Common, readings: [Reading], sprays: [Spray]) -> Followed 
     evidence.note(reading, nights.learn(reading.temperature))
   }
 
+  Followed { nights, evidence }
+}
+
+// Returns the nights that the curves begin with, and what all the readings showed.
+pub fn follow_to_origin(common: Common, readings: [Reading], sprays: [Spray]) -> Followed {
+  claim result.nights.minute == result.evidence.origin_minute()
+  claim are_unmatched(result.evidence.unmatched, common, in_time_order(readings), sprays)
+  claim result.evidence.has_origin_in(readings)
+
+  in_order = in_time_order(readings)
+  var Followed { nights, evidence } = follow(common, in_order, sprays)
+
+  // The origin is nearly always the last reading, so going back costs less than keeping a copy of
+  // the nights at each one.
+  believed =
+    in_order.find_last_where(reading => reading == evidence.origin).map(index => index + 1) else 0
+  if believed < in_order.size {
+    _ = take nights  // This frees them before the next are made.
+    nights = follow(common, in_order[..believed], sprays).nights
+  }
+
+  // If the bed is colder than every night, the coldest ones are the best guide that there is.
+  if evidence.origin is some(origin) and evidence.unmatched.has(origin) {
+    _ = nights.learn(ranked(nights.temperatures(), 1, 32))
+  }
+
+  nights.finish_learning()
   Followed { nights, evidence }
 }
 

@@ -30,11 +30,11 @@ pub fn Futures.with_extra_nights(
   readings: [Reading],
   sprays: [Spray],
 ) -> Futures {
-  followed = Future.after(extra, readings, sprays) else panic("no reading is after the watch")
+  followed = Future.after(extra, readings, sprays)
   if followed.evidence.too_warm.is_empty() { return Futures { followed } }
 
   believed = readings.filter(reading => not followed.evidence.too_warm.has(reading))
-  without_slips = Future.after(usual, believed, sprays) else panic("no reading is after the watch")
+  without_slips = Future.after(usual, believed, sprays)
 
   // If another reading is surprising, the bed would have had the extra nights anyway.
   if needs_extra_nights(without_slips, usual) { return Futures { followed } }

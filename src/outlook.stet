@@ -5,8 +5,8 @@
 // points of them, so those are all that's worked out here.
 import ./bed { Spray }
 import ./course { Course, Danger, Excess, higher_dangers_come_first }
-import ./evidence { Evidence, Followed, are_unmatched, follow, in_time_order }
-import ./nights { Common, NightCount }
+import ./evidence { Evidence, Followed, are_unmatched, follow_to_origin, in_time_order }
+import ./nights { Common, NightCount, Nights }
 import ./ranks { is_at_most, is_ranked, lesser_ranked, lower, lower_and_rank, ranked }
 import ./rows { Row }
 import ./stretch { Stretch }
@@ -95,44 +95,30 @@ pub spec fn Future.starts_from(self, readings: [Reading]) -> Bool {
 }
 
 // The sprays explain the readings. The curves still show what would happen with no more water,
-// which says how long it's needed. Returns none if a reading is outside the watch.
-pub fn Future.after(common: Common, readings: [Reading], sprays: [Spray]) -> Future? {
-  claim if result is some(future) {
-    are_unmatched(future.evidence.unmatched, common, in_time_order(readings), sprays)
-      and future.starts_from(readings)
-  }
+// which says how long it's needed.
+pub fn Future.after(common: Common, readings: [Reading], sprays: [Spray]) -> Future {
+  require readings.all(reading => 0 <= reading.minute <= common.forecast.last_minute())
 
-  if not readings.all(reading => 0 <= reading.minute <= common.forecast.last_minute()) {
-    return none
-  }
+  claim are_unmatched(result.evidence.unmatched, common, in_time_order(readings), sprays)
+  claim result.starts_from(readings)
 
-  in_order = in_time_order(readings)
-  Followed { nights: last_nights, evidence } = follow(common, in_order, sprays)
-  var nights = last_nights
+  Followed { nights, evidence } = follow_to_origin(common, readings, sprays)
+  Future.at_origin(common, nights, evidence)
+}
 
-  // The curves start from the latest reading that isn't too warm to believe, or else from sunset.
-  // That's nearly always the last, so going back costs less than keeping a copy at each reading.
-  believed =
-    in_order.find_last_where(reading => reading == evidence.origin).map(index => index + 1) else 0
-  if believed < in_order.size {
-    _ = take nights  // This frees them before the next are made.
-    nights = follow(common, in_order[..believed], sprays).nights
-  }
+// Where the thermometer is colder than the middle night, it's the thermometer that is believed.
+fn excess_over(origin: Reading?, middle: Degrees) -> Excess {
+  reading = origin else return 0
+  max(middle - reading.temperature, 0)
+}
 
-  // If the bed is colder than every night, the coldest ones are the best guide that there is.
-  if evidence.origin is some(origin) and evidence.unmatched.has(origin) {
-    _ = nights.learn(ranked(nights.temperatures(), 1, 32))
-  }
+fn Future.at_origin(common: Common, take nights: Nights, take evidence: Evidence) -> Future {
+  proved require nights.minute == evidence.origin_minute()
 
-  nights.finish_learning()
-
-  // Where the thermometer is colder than the nights, it's the thermometer that is believed.
   lows = nights.temperatures()
-  thermometer = evidence.origin?.temperature
-  middle = ranked(lows, nights.count() / 2, thermometer else 32)
-  excess: Excess = max(middle - (thermometer else middle), 0)
-
   (from, count) = (nights.minute, nights.count())
+  middle = ranked(lows, count / 2, evidence.origin?.temperature else 32)
+  excess = excess_over(evidence.origin, middle)
   stretch = Stretch(nights)
   course: ProofOnly<Course> = proof_only(
     Course { origin: evidence.origin, excess, count, temperatures: [lows] + stretch.ahead(common) }

@@ -19,7 +19,7 @@ fn checked_curves(
   })
 
   common = common_for(forecast, count, beds)
-  var future = Future.after(common, readings, sprays) else panic("they're inside the watch")
+  var future = Future.after(common, readings, sprays)
   expect future.outlooks([danger]) == [curves.outlook(danger)]
   for minute in forecast.sunrise..=forecast.last_minute() {
     expect future.likely_at(minute) == curves.likely.get(minute - curves.from)
@@ -148,14 +148,14 @@ test "any bed gets exactly the plain version's outlook" (_run: u16) {
 
 test "a spring night's lows are known within an hour of sunrise" {
   common = common_for(spring_forecast, 128, 1)
-  var future = Future.after(common, [], []) else panic("there are no readings")
+  var future = Future.after(common, [], [])
   _ = future.outlooks([29])
   expect 570 < future.minute() <= 630
 }
 
 test "a likely curve that has only just turned may still fall, though the cold one can't" {
   common = common_for(spring_forecast, 128, 1)
-  var future = Future.after(common, [], []) else panic("there are no readings")
+  var future = Future.after(common, [], [])
   middle = future.likely_at(570) else panic("the curve starts at sunset")
   future.lows.fill([F32(-19.0); rows.lanes])
   future.likely_low = middle - 0.2

@@ -93,7 +93,7 @@ fn plan_group(usual: Common, beds: [Bed], group: [Int], now: Minute) -> List<(In
   claim if has_one_history { are_plans_for(result, beds, usual, now) }
 
   (readings, sprays) = (beds[group[0]].night_readings(), beds[group[0]].sprays())
-  future = Future.after(usual, readings, sprays) else panic("no reading is after the watch")
+  future = Future.after(usual, readings, sprays)
   if not needs_extra_nights(future, usual) {
     return plan_along(Futures { followed: future }, usual.forecast, beds, group, now)
   }

@@ -25,7 +25,7 @@ pub spec fn is_plan_for(plan: Plan, bed: Bed, usual: Common, now: Minute) -> Boo
 
 // A bed gets 65,536 nights if fewer were asked for, and a reading is surprising among those.
 spec fn nights_after_readings(usual: Common, readings: [Reading], sprays: [Spray]) -> Common? {
-  future = try Future.after(usual, readings, sprays)
+  future = try future_after(usual, readings, sprays)
   if future.evidence.surprised_at is not none and usual.count < 65_536 {
     return more_nights(usual.forecast)
   }
@@ -33,16 +33,20 @@ spec fn nights_after_readings(usual: Common, readings: [Reading], sprays: [Spray
   usual
 }
 
-// To a proof, this optional is none if the call would panic.
+// Only claims use these two. To a proof, their optionals are none if the call would panic.
+fn future_after(common: Common, readings: [Reading], sprays: [Spray]) -> Future? {
+  Future.after(common, readings, sprays)
+}
+
 fn more_nights(forecast: Forecast) -> Common? { common_for(forecast, 65_536, 1) }
 
 // A bed has a future without its slips if, but for them, it would have kept the usual nights.
 pub spec fn futures_of(usual: Common, readings: [Reading], sprays: [Spray]) -> Futures? {
   common = try nights_after_readings(usual, readings, sprays)
-  followed = try Future.after(common, readings, sprays)
+  followed = try future_after(common, readings, sprays)
   if common.count != usual.count and not followed.evidence.too_warm.is_empty() {
     believed = readings.filter(reading => not followed.evidence.too_warm.has(reading))
-    without_slips = try Future.after(usual, believed, sprays)
+    without_slips = try future_after(usual, believed, sprays)
     if without_slips.evidence.surprised_at is none { return Futures { followed, without_slips } }
   }
 
