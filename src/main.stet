@@ -6,8 +6,9 @@ import ./entries { Mistake }
 import ./night_file { Now, UnknownBed, Watch, read_watch }
 import ./nights { NightCount }
 import ./plan { plan_beds }
-import ./report { Report, asks, report, watch_is_over }
+import ./report { Report, report, watch_is_over }
 import ./rules { is_priming, is_stale }
+import ./urgent { asks }
 import ./wall_clock { BadTime }
 
 // Tells a frost watcher when to check each cranberry bed, and when to start and stop its pump.
@@ -48,14 +49,14 @@ pub fn advise(watch: Watch, count: NightCount) -> Report {
   // Whatever the simulation says, nobody is left to sleep on a stale reading, or while a bed is as
   // cold as its buds can stand and its pump is off.
   claim is_over or every bed in watch.beds {
-    if is_stale(bed, watch.now) { result.needs_action and asks(result.text, "CHECK NOW", bed) }
+    if is_stale(bed, watch.now) { result.needs_action and asks(result.text, :check_now, bed) }
   }
 
   claim is_over or every bed in watch.beds {
     if bed.started is none
         and bed.reads_at_most(bed.damage)
         and (every reading in bed.readings { reading.minute <= watch.now }) {
-      result.needs_action and asks(result.text, "START NOW", bed)
+      result.needs_action and asks(result.text, :start_now, bed)
     }
   }
 

@@ -27,6 +27,11 @@ pub data Plan {
   cold_low: Degrees,
 }
 
+// A running pump's start only says when it would have to be started again.
+pub fn Plan.start_to_make(self, bed: Bed) -> Minute? {
+  if bed.started is none { @start } else { none }
+}
+
 // Returns a plan for each bed, in the same order.
 pub fn plan_beds(forecast: Forecast, beds: [Bed], count: NightCount, now: Minute) -> List<Plan> {
   claim result.size == beds.size

@@ -1,5 +1,7 @@
+import ./check { Reason }
 import ./night_file { read_watch }
 import ./samples { bed_lines, eastern, north_file }
+import ./units { Reading }
 import ./water { Watering }
 
 const quiet = Plan { start: none, check: :at(240), watering: none, likely_low: 35, cold_low: 32.1 }

@@ -72,3 +72,7 @@ pub fn WallClock.show(self, minute: Minute) -> Text {
 pub fn WallClock.show_date(self, minute: Minute) -> Text {
   @zone.format("%a %-d %b %Y", @sunset + 1m * minute)
 }
+
+pub fn show_span(minutes: Int) -> Text {
+  if minutes < 60 { "{minutes} min" } else { "{minutes / 60} h {minutes % 60} min" }
+}
