@@ -1,7 +1,7 @@
 // When to read a bed's thermometer again, and when to go to its pump.
 import ./bed { Bed, latest }
 import ./evidence { Evidence }
-import ./rules { is_stale, leaves_wet_vines }
+import ./rules { leaves_wet_vines }
 import ./units { Degrees, Minute, Reading }
 
 pub const stale_minutes = 60
@@ -13,6 +13,10 @@ const freezing: Degrees = 32
 pub type Reason = unmatched(Reading) | stale(Reading) | no_reading | due
 
 pub type Check = now(Reason) | at(Minute)
+
+pub fn Check.minute(self, now: Minute) -> Minute {
+  if self is :at(minute) { minute } else { now }
+}
 
 // Halfway to the start, so that checks come closer together as it nears.
 fn wait_after(bed: Bed, reading: Reading, evidence: Evidence, start: Minute?) -> Int {
@@ -108,27 +112,6 @@ pub proof fn checks_are_not_put_off(
         or (bed.readings.is_empty() and minute <= 0)
         or any reading in bed.readings { minute <= reading.minute + 10 })
   }
-}
-
-// The first minute after now at which this start comes, the bed's readings go stale, or its check
-// comes while it's freezing.
-pub fn deadline(bed: Bed, start: Minute?, check: Check, now: Minute) -> Minute? {
-  spec is_freezing = bed.reads_at_most(bed.damage)
-  claim if start is some(at) and at > now { result is some(minute) and minute <= at }
-  claim if not is_stale(bed, now) { result is some(minute) and not is_stale(bed, minute - 1) }
-  claim if is_freezing and check is :at(at) and at > now { result is some(minute) and minute <= at }
-  claim if result is some(minute) {
-    minute > now
-      and (start == minute
-        or (is_stale(bed, minute) and not is_stale(bed, now))
-        or (is_freezing and check == :at(minute)))
-  }
-
-  stale_at = latest(bed.readings).map(reading => reading.minute + stale_minutes) else 0
-  var times = [stale_at].list()
-  if start is some(at) { times.push(at) }
-  if check is :at(at) and bed.is_freezing() { times.push(at) }
-  times.filter(at => at > now).min()
 }
 
 // The latest reading, if it shows that the pump has probably failed.

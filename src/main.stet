@@ -3,7 +3,8 @@ import io
 import system
 import zone
 import ./entries { Mistake }
-import ./night_file { Now, UnknownBed, Watch, read_watch }
+import ./named_beds { Selection, UnknownBed, select_beds }
+import ./night_file { Now, Watch, read_watch }
 import ./nights { NightCount }
 import ./plan { plan_beds }
 import ./report { Report, report, watch_is_over }
@@ -29,21 +30,21 @@ table Exit      | code: u8 {
   output_lost   | 3
 }
 
-fn load(options: Options) -> Watch {
+fn load(options: Options) -> (Watch, Selection) {
   text = io.reader_or_stdin(options.file.path()).read_all().into_text()
     else fail Mistake { line: none, message: "it isn't UTF-8 text" }
   now: Now = if options.now is some(word) { :given(word) } else { :actual(Clock.now()) }
-  var watch = read_watch(text, zone.local(system.time_zone()), now)
-  watch.show_only(options.beds)
-  watch
+  watch = read_watch(text, zone.local(system.time_zone()), now)
+  selection = select_beds(watch.beds, options.beds)
+  (watch, selection)
 }
 
-pub fn advise(watch: Watch, count: NightCount) -> Report {
+pub fn advise(watch: Watch, selection: Selection, count: NightCount) -> Report {
   spec is_over = watch.now > watch.forecast.sunrise + 180
   claim if is_over {
     result.needs_action and result.text.starts_with("CHECK NOW")
   } else {
-    result.tells_of(watch, plan_beds(watch.forecast, watch.beds, count, watch.now))
+    result.tells_of(watch, selection, plan_beds(watch.forecast, watch.beds, count, watch.now))
   }
 
   // Whatever the simulation says, nobody is left to sleep on a stale reading, or while a bed is as
@@ -70,7 +71,7 @@ pub fn advise(watch: Watch, count: NightCount) -> Report {
   }
 
   if watch.now > watch.forecast.last_minute() { return watch_is_over(watch) }
-  report(watch, plan_beds(watch.forecast, watch.beds, count, watch.now))
+  report(watch, selection, plan_beds(watch.forecast, watch.beds, count, watch.now))
 }
 
 fn stop(exit: Exit, message: Str) -> u8 {
@@ -80,7 +81,10 @@ fn stop(exit: Exit, message: Str) -> u8 {
 fn main() -> u8 {
   // A file that can be read gets advice, and one that can't gets exit code 2.
   claim after load returned _ { advise returned _ }
-  claim before advise(given, _) { last load returned loaded and identical(given, loaded) }
+  claim before advise(given, selected, _) {
+    last load returned loaded and identical(given, loaded.0) and identical(selected, loaded.1)
+  }
+
   claim if load failed _ { result == 2 and io.printed() == "" }
 
   // All of the advice is printed, and the exit code says whether to act, or that output was lost.
@@ -93,7 +97,7 @@ fn main() -> u8 {
   }
 
   options = cli.read<Options>("sprinklers") catch e { return cli.report(e) }
-  watch = load(options) catch e {
+  (watch, selection) = load(options) catch e {
     return stop(:bad_input, match e {
       Mistake { line: some(line), message } => "{options.file.text()}:{line}: {message}"
       Mistake { line: none, message } => "{options.file.text()}: {message}"
@@ -104,7 +108,7 @@ fn main() -> u8 {
     })
   }
 
-  advice = advise(watch, options.nights)
+  advice = advise(watch, selection, options.nights)
   io.write_stdout(advice.text) catch e { return stop(:output_lost, "the plan was lost: {e}") }
   if advice.needs_action { Exit.act_now.code } else { Exit.nothing_to_do.code }
 }

@@ -3,6 +3,7 @@
 // src/pumps.tests, src/extra_nights.tests and src/named_beds.tests.
 import tasks
 import server/scenarios { CommandResult, run_command }
+import ./named_beds { every_bed }
 import ./samples { bed_lines, evening_log, example_file, forecast_lines, north_file }
 
 // Runs the command on a new machine. To have it read `input` as its file, give it `-`.
@@ -147,6 +148,6 @@ test "a damaged file is planned or refused, and never panics or hangs" (position
   text = input.utf8_lossy()
   _ = tasks.isolated(limits: tasks.Limits { cpu: :total(5s) }, () => {
     watch = read_watch(text, samples.eastern(), :given("22:00")) catch _ { return 0 }
-    advise(watch, 16).text.size
+    advise(watch, every_bed, 16).text.size
   })
 }

@@ -2,12 +2,11 @@
 // of generated marshes.
 import sim
 import server/scenarios
-import ./bed { Bed, latest }
 import ./generated { any_bed, any_forecast }
 import ./main { advise, calm, refusal, run, urgent }
-import ./night_file { Watch, read_watch }
+import ./night_file { read_watch }
 import ./plan { plan_beds }
-import ./report { Report }
+import ./report { Report, quiet, report, two_beds }
 import ./samples { bed_lines, evening_log, example_file, forecast_lines, night_log, north_file }
 import ./units { Degrees, Reading }
 
@@ -329,6 +328,39 @@ test "--bed gives a freezing bed's check while it's still ahead" with scenarios 
   expect run("- --now 01:05 --bed Upland", file_with_restart()) == calm(plan)
 }
 
+// South's check is at 23:55, and North is hidden.
+fn last_line_beside_south(log: Str, start: Minute?) -> Text {
+  watch = two_beds(log)
+  south = select_beds(watch.beds, ["South"])
+  text = report(watch, south, [Plan { ..quiet, start }, quiet]).text
+  text.lines().last() else panic("a report has lines")
+}
+
+test "a hidden bed is mentioned just if its start comes or it goes stale before the next check" {
+  (log, start, line) = each(
+    ("reading North 22:55 38", none, "Likely water: 0 gallons"),
+    ("reading North 22:54 38", none, "Other beds:   check by 23:54, in 54 min (North)"),
+    ("reading North 22:55 38", 240, "Likely water: 0 gallons"),
+    ("reading North 22:55 38", 239, "Other beds:   check by 23:54, in 54 min (North)"),
+    ("reading North 22:30 38", 186, "Other beds:   check by 23:01, in 1 min (North)"),
+    ("reading North 22:30 38", 239, "Other beds:   check by 23:30, in 30 min (North)"),
+    ("reading North 22:30 38", 185, "Other beds:   check by 23:30, in 30 min (North)"),
+    ("reading North 22:00 38", 239, "Other beds:   check by 23:54, in 54 min (North)"),
+    ("reading North 22:00 38", none, "Likely water: 0 gallons"),
+    ("reading North 22:55 38\nstarted North 22:00", 200, "Likely water: 0 gallons"),
+  )
+
+  expect last_line_beside_south(log, start) == line
+}
+
+test "a hidden bed with no reading is due by sunset" {
+  watch = two_beds("", now: "19:50")
+  south = select_beds(watch.beds, ["South"])
+  text =
+    report(watch, south, [Plan { ..quiet, check: :at(0) }, Plan { ..quiet, check: :at(5) }]).text
+  expect text.ends_with("Other beds:   check by 19:55, in 5 min (North)\n")
+}
+
 // Its beds are named b0, b1 and so on, and it's soon after the last thing in any of their logs.
 fn any_watch() -> Watch {
   var watch = read_watch(north_file, samples.eastern(), :given("22:00"))
@@ -360,10 +392,9 @@ test "on any marsh, named beds are shown as in the whole plan, and summed up as 
 ) {
   whole = any_watch()
   names = List.filled_by(1 + Sim.below(5), _ => whole.beds[Sim.below(whole.beds.size)].name)
-  var cut = copy whole
-  cut.show_only(names.map(name => sim.one_of([name, name.upper_ascii()])))
+  selection = select_beds(whole.beds, names.map(name => sim.one_of([name, name.upper_ascii()])))
   trace((whole.forecast, whole.beds, whole.now, names))
-  (all, shown) = (advise(whole, 16), advise(cut, 16))
+  (all, shown) = (advise(whole, every_bed, 16), advise(whole, selection, 16))
   for bed in whole.beds {
     lines = lines_of(bed.name, all)
     var alarms = ["START NOW", "CHECK PUMP", "stale", "no reading", "no simulated"].list()
@@ -377,7 +408,8 @@ test "on any marsh, named beds are shown as in the whole plan, and summed up as 
   }
 
   expect shown.needs_action == shown.text.lines().any(line => line.ends_with("."))
-  alone = advise(Watch { ..whole, beds: whole.beds.filter(bed => names.has(bed.name)) }, 16)
+  named = whole.beds.filter(bed => names.has(bed.name))
+  alone = advise(Watch { ..whole, beds: named }, every_bed, 16)
   expect table_and_summary(shown) == table_and_summary(alone)
   if whole.beds.all(bed => names.has(bed.name)) { expect shown == all }
 }
@@ -390,9 +422,8 @@ test "on any marsh, --bed never lets the watcher sleep past a freezing bed's che
   // The bed that's named has just been read, and seldom needs another look within the hour.
   fresh = Reading { ..last, minute: watch.now }
   watch.beds.push(Bed { ..samples.north, damage: -40, readings: [fresh] })
-  watch.show_only(["North"])
   trace((watch.forecast, watch.beds, watch.now))
-  advice = advise(watch, 16)
+  advice = advise(watch, select_beds(watch.beds, ["North"]), 16)
   match plan_beds(watch.forecast, watch.beds, 16, watch.now)[0].check {
     :now(_) => expect advice.needs_action and advice.text.contains("\nCHECK NOW  b0: ")
     :at(check) => {

@@ -10,15 +10,7 @@ import ./units {
 }
 import ./wall_clock { WallClock, night_at }
 
-pub data Watch {
-  clock: WallClock,
-  now: Minute,
-  forecast: Forecast,
-  beds: List<Bed>,
-  hidden: Set<Int> = Set(),  // the places of the beds that the watcher didn't ask to see
-}
-
-pub data UnknownBed { name: Text }
+pub data Watch { clock: WallClock, now: Minute, forecast: Forecast, beds: List<Bed> }
 
 // The time to plan from: the machine's, or one that the watcher gave as HH:MM.
 pub type Now = actual(Moment) | given(Text)
@@ -41,7 +33,7 @@ spec fn is_possible(forecast: Forecast) -> Bool {
 
 // Fails with a Mistake, or with a BadTime if the time that was given is at fault.
 pub fn read_watch(text: Str, local: Zone, at: Now) -> Watch {
-  claim if succeeds { result.has_possible_times() and result.hidden.is_empty() }
+  claim if succeeds { result.has_possible_times() }
   claim if succeeds { is_possible(result.forecast) }
 
   lines = read_entries(text, :setup)
@@ -80,51 +72,6 @@ pub fn read_watch(text: Str, local: Zone, at: Now) -> Watch {
   watch.set_runs(pumps)
   watch
 }
-
-spec fn is_name_of(name: Str, bed: Bed) -> Bool { typed_key(name) == unicode.name_key(bed.name) }
-
-// Hides every bed that isn't named, unless there are no names.
-pub fn Watch.show_only(edit self, names: [Text]) {
-  proved require @hidden.is_empty()
-
-  // What the plans are made from is left alone.
-  claim identical(self, Watch { ..old self, hidden: @hidden })
-
-  claim fails == any name in names {
-    every bed in @beds { not is_name_of(name, bed) }
-  }
-
-  claim if succeeds {
-    every place, bed in @beds {
-      @hidden.has(place) == (names.size > 0 and every name in names { not is_name_of(name, bed) })
-    }
-  }
-
-  // Naming every bed is the same as naming none.
-  claim if every bed in @beds {
-    any name in names { is_name_of(name, bed) }
-  } {
-    identical(self, old self)
-  }
-
-  if names.is_empty() { return }
-
-  keys = @beds.map(bed => unicode.name_key(bed.name))
-  known = Set.of(keys)
-  if names.first_where(name => not known.has(typed_key(name))) is some(name) {
-    fail UnknownBed { name }
-  }
-
-  named = Set.of(names.map(name => typed_key(name)))
-  for place, key in keys {
-    if not named.has(key) { @hidden.add(place) }
-  }
-}
-
-// As in the file's lines, any spaces between two words count as one.
-fn typed_key(name: Str) -> Text { unicode.name_key(name.words().list().join(" ")) }
-
-pub fn Watch.shows(self, place: Int) -> Bool { not @hidden.has(place) }
 
 fn read_clock(lines: [Entry], local: Zone, at: Now) -> WallClock {
   night = only(lines, :night, "the forecast")

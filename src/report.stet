@@ -2,7 +2,7 @@
 import printf
 import unicode
 import ./bed { Bed, latest }
-import ./check { deadline }
+import ./named_beds { Selection }
 import ./night_file { Watch }
 import ./plan { Plan }
 import ./units { Minute }
@@ -25,33 +25,35 @@ pub fn watch_is_over(watch: Watch) -> Report {
 
 // Whether this report has a line for each action that has to be told, and needs action just when
 // there is one.
-pub spec fn Report.tells_of(self, watch: Watch, plans: [Plan]) -> Bool {
+pub spec fn Report.tells_of(self, watch: Watch, selection: Selection, plans: [Plan]) -> Bool {
   if plans.size != watch.beds.size { return false }
 
   is_any_due = any action in Action.all {
-    any place, plan in plans { must_tell(action, watch, plan, place) }
+    any place, plan in plans { must_tell(action, watch, selection, plan, place) }
   }
 
   @needs_action == is_any_due and every action in Action.all {
     every place, plan in plans {
-      if must_tell(action, watch, plan, place) { asks(@text, action, watch.beds[place]) }
+      if must_tell(action, watch, selection, plan, place) { asks(@text, action, watch.beds[place]) }
     }
   }
 }
 
 // `plans` has one for each of the watch's beds.
-pub fn report(watch: Watch, plans: [Plan]) -> Report {
+pub fn report(watch: Watch, selection: Selection, plans: [Plan]) -> Report {
   require plans.size == watch.beds.size
 
-  claim result.tells_of(watch, plans)
+  claim result.tells_of(watch, selection, plans)
 
-  actions = urgent_lines(watch, plans)
+  actions = urgent_lines(watch, selection, plans)
   heading = "{watch.clock.show_date(watch.now)}, {watch.clock.show(watch.now)}\n"
   gap = if actions.is_empty() { "" } else { "\n" }
-  details = "{gap}\n{bed_table(watch, plans)}\n{as_lines(summary(watch, plans))}"
+  shown = selection.shown(watch.beds)
+  closing = summary(watch, shown, plans) + other_beds(watch, selection.missed_alarms(watch, plans))
+  details = "{gap}\n{bed_table(watch, shown, plans)}\n{as_lines(closing)}"
   text = "{heading}{actions}{details}"
-  prove every index in 0..plans.size { keeps_requests(actions, text, watch.beds[index]) } by {
-    requests_are_kept(heading, actions, details, watch.beds[index])
+  prove every place in 0..plans.size { keeps_requests(actions, text, watch.beds[place]) } by {
+    requests_are_kept(heading, actions, details, watch.beds[place])
   }
 
   Report { text, needs_action: not actions.is_empty() }
@@ -71,15 +73,14 @@ fn as_lines(lines: [Text]) -> Text {
   lines.map(line => "{printf.replace_control_chars(line)}\n").join("")
 }
 
-fn bed_table(watch: Watch, plans: [Plan]) -> Text {
+// `shown` has the places of the beds to show.
+fn bed_table(watch: Watch, shown: [Int], plans: [Plan]) -> Text {
   var rows: List<List<Text>> = [
     ["", "", "", "Latest", "Damage", "Likely", "1-in-20", "Water", "Likely"],
     ["Bed", "Start", "Check", "reading", "at °F", "low", "low", "until", "gallons"],
   ]
 
-  for index, plan in plans {
-    if watch.shows(index) { rows.push(bed_row(watch, watch.beds[index], plan)) }
-  }
+  for place in shown { rows.push(bed_row(watch, watch.beds[place], plans[place])) }
 
   unicode.format_table(rows, [:left, :left, :left, :left, :right, :right, :right, :left, :right])
 }
@@ -107,11 +108,10 @@ fn bed_row(watch: Watch, bed: Bed, plan: Plan) -> List<Text> {
 // The estimate isn't good to the gallon, so it isn't shown that way.
 fn round_gallons(gallons: Int) -> Int { gallons.round_up(100) }
 
-fn summary(watch: Watch, plans: [Plan]) -> List<Text> {
-  shown = List.filled_by(plans.size, index => index).filter(index => watch.shows(index))
-  starts = shown.filter_map(index => (try plans[index].start_to_make(watch.beds[index]), index))
-  checks = shown.map(index => (if plans[index].check is :at(at) { at } else { watch.now }, index))
-  waterings = shown.filter_map(index => plans[index].watering)
+fn summary(watch: Watch, shown: [Int], plans: [Plan]) -> List<Text> {
+  starts = shown.filter_map(place => (try plans[place].start_to_make(watch.beds[place]), place))
+  checks = shown.map(place => (plans[place].check.minute(watch.now), place))
+  waterings = shown.filter_map(place => plans[place].watering)
   gallons = waterings.sum(watering => round_gallons(watering.gallons))
   at_least = if waterings.all(watering => watering.is_complete) { "" } else { "at least " }
   var lines: List<Text> = [
@@ -120,26 +120,17 @@ fn summary(watch: Watch, plans: [Plan]) -> List<Text> {
     "Likely water: {at_least}{gallons.with_commas()} gallons",
   ]
 
-  used = shown.filter_map(index => watering_so_far(watch.beds[index], watch.now)?.gallons)
+  used = shown.filter_map(place => watering_so_far(watch.beds[place], watch.now)?.gallons)
   if not used.is_empty() {
     lines.push("Water used:   {used.sum(round_gallons).with_commas()} gallons")
-  }
-
-  // The named beds' next check mustn't let the watcher sleep through another bed's trouble.
-  wake = checks.map(((at, _)) => at).min() else watch.now
-  missed = hidden_deadlines(watch, plans).filter(((at, _)) => at < wake)
-  if not missed.is_empty() {
-    lines.push("Other beds:   check by {soonest(watch, missed)}")
   }
 
   lines
 }
 
-fn hidden_deadlines(watch: Watch, plans: [Plan]) -> List<(Minute, Int)> {
-  watch.hidden.filter_map(index => {
-    (bed, plan) = (watch.beds[index], plans[index])
-    (try deadline(bed, plan.start_to_make(bed), plan.check, watch.now), index)
-  })
+// One line, or none if no hidden bed's alarm would be missed.
+fn other_beds(watch: Watch, missed: [(Minute, Int)]) -> List<Text> {
+  if missed.is_empty() { [] } else { ["Other beds:   check by {soonest(watch, missed)}"] }
 }
 
 // The first of these times, and the beds that it's for. Each comes with its bed's place.
@@ -147,8 +138,8 @@ fn soonest(watch: Watch, times: [(Minute, Int)]) -> Text {
   earliest = times.map(((at, _)) => at).min() else return "none expected"
   first = max(earliest, watch.now)
   var names = List<Text>()
-  for (at, index) in times {
-    if at <= first { names.push(watch.beds[index].name) }
+  for (at, place) in times {
+    if at <= first { names.push(watch.beds[place].name) }
   }
 
   when: Text = if first == watch.now {

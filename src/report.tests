@@ -1,18 +1,25 @@
 import ./check { Reason }
+import ./named_beds { every_bed }
 import ./night_file { read_watch }
 import ./samples { bed_lines, eastern, north_file }
 import ./units { Reading }
 import ./water { Watering }
 
-const quiet = Plan { start: none, check: :at(240), watering: none, likely_low: 35, cold_low: 32.1 }
+pub const quiet = Plan {
+  start: none,
+  check: :at(240),
+  watering: none,
+  likely_low: 35,
+  cold_low: 32.1,
+}
 
 // North, which pumps 250 gallons a minute, and a second bed, which pumps 9. 23:00 is minute 185.
-fn two_beds(log: Str, second: Str = "South", now: Str = "23:00") -> Watch {
+pub fn two_beds(log: Str, second: Str = "South", now: Str = "23:00") -> Watch {
   read_watch("{north_file}\n{bed_lines(second, "27", "5m", 9)}{log}", eastern(), :given(now))
 }
 
 fn report_for(north: Plan, south: Plan) -> Report {
-  report(two_beds("reading North 22:55 38.2", second: "Süd\u{1b}"), [north, south])
+  report(two_beds("reading North 22:55 38.2", second: "Süd\u{1b}"), every_bed, [north, south])
 }
 
 test "a plan with nothing to do yet" {
@@ -66,7 +73,8 @@ test "water is added up, and marked if a bed hasn't thawed by the end" {
 }
 
 fn last_line_after(log: Str) -> Text {
-  report(two_beds(log), [quiet, quiet]).text.lines().last() else panic("a report has lines")
+  report(two_beds(log), every_bed, [quiet, quiet]).text.lines().last()
+    else panic("a report has lines")
 }
 
 test last_line_after {
@@ -100,7 +108,7 @@ test "the table and the summary never show a later time than the plans have" (al
     }
   })
 
-  lines = report(watch, plans).text.lines().map(line => line.words().list().join(" "))
+  lines = report(watch, every_bed, plans).text.lines().map(line => line.words().list().join(" "))
   for index, times in all {
     start: Text = if times.is_running { "running" } else { times.start.map(cell_for) else "none" }
     expect lines.any(line => line.starts_with("b{index} {start} {cell_for(times.check)} "))
@@ -140,36 +148,4 @@ fn first_of(minutes: [Soon?]) -> Text {
   }
 
   "none expected"
-}
-
-// South's check is at 23:55, and North is hidden.
-fn last_line_beside_south(log: Str, start: Minute?) -> Text {
-  var watch = two_beds(log)
-  watch.show_only(["South"])
-  text = report(watch, [Plan { ..quiet, start }, quiet]).text
-  text.lines().last() else panic("a report has lines")
-}
-
-test "a hidden bed is mentioned just if its start comes or it goes stale before the next check" {
-  (log, start, line) = each(
-    ("reading North 22:55 38", none, "Likely water: 0 gallons"),
-    ("reading North 22:54 38", none, "Other beds:   check by 23:54, in 54 min (North)"),
-    ("reading North 22:55 38", 240, "Likely water: 0 gallons"),
-    ("reading North 22:55 38", 239, "Other beds:   check by 23:54, in 54 min (North)"),
-    ("reading North 22:30 38", 186, "Other beds:   check by 23:01, in 1 min (North)"),
-    ("reading North 22:30 38", 239, "Other beds:   check by 23:30, in 30 min (North)"),
-    ("reading North 22:30 38", 185, "Other beds:   check by 23:30, in 30 min (North)"),
-    ("reading North 22:00 38", 239, "Other beds:   check by 23:54, in 54 min (North)"),
-    ("reading North 22:00 38", none, "Likely water: 0 gallons"),
-    ("reading North 22:55 38\nstarted North 22:00", 200, "Likely water: 0 gallons"),
-  )
-
-  expect last_line_beside_south(log, start) == line
-}
-
-test "a hidden bed with no reading is due by sunset" {
-  var watch = two_beds("", now: "19:50")
-  watch.show_only(["South"])
-  text = report(watch, [Plan { ..quiet, check: :at(0) }, Plan { ..quiet, check: :at(5) }]).text
-  expect text.ends_with("Other beds:   check by 19:55, in 5 min (North)\n")
 }

@@ -2,9 +2,10 @@
 import printf
 import ./bed { Bed }
 import ./check { Reason }
+import ./named_beds { Selection }
 import ./night_file { Watch }
 import ./plan { Plan }
-import ./units { Minute, Reading }
+import ./units { Reading }
 import ./wall_clock { show_span }
 
 // The lines come in this order.
@@ -33,9 +34,15 @@ fn shown_name(bed: Bed) -> Text? { printf.replace_control_chars(bed.name) }
 
 // Whether the watcher has to be told to do this for the bed at `place`. A hidden bed's stop is left
 // out, and so is its check if that's a routine one, which a freezing bed's never is.
-pub spec fn must_tell(action: Action, watch: Watch, plan: Plan, place: Int) -> Bool {
+pub spec fn must_tell(
+  action: Action,
+  watch: Watch,
+  selection: Selection,
+  plan: Plan,
+  place: Int,
+) -> Bool {
   bed = watch.beds.get(place) else return false
-  is_hidden = watch.hidden.has(place)
+  is_hidden = selection.hidden.has(place)
   match action {
     :start_now => bed.started is none and plan.start is some(start) and start <= watch.now
     :check_pump => plan.pump_alarm is not none
@@ -46,16 +53,18 @@ pub spec fn must_tell(action: Action, watch: Watch, plan: Plan, place: Int) -> B
 }
 
 // `plans` has one for each of the watch's beds. A newline comes before each line.
-pub fn urgent_lines(watch: Watch, plans: [Plan]) -> Text {
+pub fn urgent_lines(watch: Watch, selection: Selection, plans: [Plan]) -> Text {
   require plans.size == watch.beds.size
 
   claim result.is_empty() == every action in Action.all {
-    every place, plan in plans { not must_tell(action, watch, plan, place) }
+    every place, plan in plans { not must_tell(action, watch, selection, plan, place) }
   }
 
   claim every action in Action.all {
     every place, plan in plans {
-      if must_tell(action, watch, plan, place) { asks(result, action, watch.beds[place]) }
+      if must_tell(action, watch, selection, plan, place) {
+        asks(result, action, watch.beds[place])
+      }
     }
   }
 
@@ -63,7 +72,7 @@ pub fn urgent_lines(watch: Watch, plans: [Plan]) -> Text {
   for action in Action.all {
     for place, plan in plans {
       bed = watch.beds[place]
-      if (watch.shows(place) or warns_of_danger(action, bed, plan))
+      if selection.keeps_line(action, place, bed, plan)
           and reason_for(action, watch, bed, plan) is some(reason) {
         add_line(edit lines, action, bed, reason)
       }
@@ -71,15 +80,6 @@ pub fn urgent_lines(watch: Watch, plans: [Plan]) -> Text {
   }
 
   lines
-}
-
-// A hidden bed has only the lines that warn of danger to its buds.
-fn warns_of_danger(action: Action, bed: Bed, plan: Plan) -> Bool {
-  match action {
-    :start_now | :check_pump => true
-    :check_now => plan.check is not :now(:due) or bed.is_freezing()
-    :stop_now => false
-  }
 }
 
 // Why the bed's plan calls for this action, or none if it doesn't.
