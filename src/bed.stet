@@ -78,7 +78,8 @@ pub spec fn Bed.reads_at_most(self, limit: Degrees) -> Bool {
   }
 }
 
-pub fn Bed.is_freezing(self) -> Bool {
+// Whether the latest reading is at or below the damage temperature.
+pub fn Bed.is_down_to_damage(self) -> Bool {
   claim result == @reads_at_most(@damage)
 
   latest(@readings) is some(reading) and reading.temperature <= @damage

@@ -72,7 +72,7 @@ pub fn Selection.keeps_line(self, action: Action, place: Int, bed: Bed, plan: Pl
   if @shows(place) { return true }
   match action {
     :start_now | :check_pump => true
-    :check_now => plan.check is not :now(:due) or bed.is_freezing()
+    :check_now => plan.check is not :now(:due) or bed.is_down_to_damage()
     :stop_now => false
   }
 }
@@ -90,22 +90,25 @@ pub fn Selection.missed_alarms(self, watch: Watch, plans: [Plan]) -> List<(Minut
 }
 
 // When a hidden bed will next have an urgent line. That's the first minute after now at which this
-// start comes, its readings go stale, or its check comes while it's freezing.
+// start comes, its readings go stale, or its check comes while it's down to damage.
 fn next_alarm(bed: Bed, start: Minute?, check: Check, now: Minute) -> Minute? {
-  spec is_freezing = bed.reads_at_most(bed.damage)
+  spec is_down_to_damage = bed.reads_at_most(bed.damage)
   claim if start is some(at) and at > now { result is some(minute) and minute <= at }
   claim if not is_stale(bed, now) { result is some(minute) and not is_stale(bed, minute - 1) }
-  claim if is_freezing and check is :at(at) and at > now { result is some(minute) and minute <= at }
+  claim if is_down_to_damage and check is :at(at) and at > now {
+    result is some(minute) and minute <= at
+  }
+
   claim if result is some(minute) {
     minute > now
       and (start == minute
         or (is_stale(bed, minute) and not is_stale(bed, now))
-        or (is_freezing and check == :at(minute)))
+        or (is_down_to_damage and check == :at(minute)))
   }
 
   stale_at = latest(bed.readings).map(reading => reading.minute + stale_minutes) else 0
   var times = [stale_at].list()
   if start is some(at) { times.push(at) }
-  if check is :at(at) and bed.is_freezing() { times.push(at) }
+  if check is :at(at) and bed.is_down_to_damage() { times.push(at) }
   times.filter(at => at > now).min()
 }

@@ -268,7 +268,7 @@ test "Other beds leaves out a running pump's start" with scenarios {
   expect run("- --now 22:10 --bed Upland", example_file + log) == calm(plan)
 }
 
-// The example's marsh, except that North is freezing and its pump has just been restarted.
+// The example's marsh, except that North is down to damage and has just been restarted.
 fn file_with_restart() -> Text {
   setup = bed_lines("North", "31")
     + bed_lines("Mill Pond", "27", "7m30s", 400)
@@ -291,7 +291,7 @@ fn file_with_restart() -> Text {
   forecast_lines() + setup + evening_log("North") + log
 }
 
-test "--bed keeps a freezing bed's check when it's due" with scenarios {
+test "--bed keeps the check of a bed that's down to damage when it's due" with scenarios {
   plan = """
     Thu 13 May 2027, 01:30
 
@@ -310,7 +310,7 @@ test "--bed keeps a freezing bed's check when it's due" with scenarios {
   expect run("- --now 01:30 --bed Upland", file_with_restart()) == urgent(plan)
 }
 
-test "--bed gives a freezing bed's check while it's still ahead" with scenarios {
+test "--bed gives the check of a bed that's down to damage while it's still ahead" with scenarios {
   plan = """
     Thu 13 May 2027, 01:05
 
@@ -414,7 +414,7 @@ test "on any marsh, named beds are shown as in the whole plan, and summed up as 
   if whole.beds.all(bed => names.has(bed.name)) { expect shown == all }
 }
 
-test "on any marsh, --bed never lets the watcher sleep past a freezing bed's check" (_run: u16) {
+test "on any marsh, --bed never hides the check of a bed that's down to damage" (_run: u16) {
   var watch = any_watch()
   last = latest(watch.beds[0].readings) else return
   watch.beds[0].damage = min(last.temperature + sim.one_of([Degrees(0), 0.1, 5]), 100)

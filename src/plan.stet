@@ -9,8 +9,8 @@ import ./extra_nights { Futures, extra_nights, needs_extra_nights }
 import ./nights { Common, NightCount }
 import ./outlook { Future, Outlook, common_for }
 import ./rules {
-  alarms_if_freezing, covers_water_used, follows_course, follows_futures, futures_of, is_check_for,
-  is_plan_for, is_pump_alarm_for, is_start_for, is_stop_for, needs_water_by,
+  alarms_if_down_to_damage, covers_water_used, follows_course, follows_futures, futures_of,
+  is_check_for, is_plan_for, is_pump_alarm_for, is_start_for, is_stop_for, needs_water_by,
 }
 import ./start { margin, sooner, start_minute }
 import ./stop { stop_reading }
@@ -166,7 +166,7 @@ fn plan_from(
     result.start is some(start) and start <= now
   }
 
-  claim alarms_if_freezing(result.pump_alarm, bed), covers_water_used(result, bed, now)
+  claim alarms_if_down_to_damage(result.pump_alarm, bed), covers_water_used(result, bed, now)
 
   // The rules of `start_minute`, `next_check`, `pump_alarm` and `stop_reading` hold for the plan.
   claim result.start == sooner(start_minute(bed, outlook), start_without_slips)

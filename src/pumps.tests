@@ -22,7 +22,7 @@ test "a running pump's check is asked for when its time comes" {
   expect due.exit_code == 1 and due.stdout.contains("CHECK NOW  North: its next reading is due.")
 }
 
-test "a bed that freezes under a running pump sends the watcher to it" {
+test "a bed that's down to damage under a running pump sends the watcher to it" {
   text = forecast_lines()
     + bed_lines("North", "31")
     + evening_log("North")

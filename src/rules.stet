@@ -64,10 +64,10 @@ pub spec fn follows_futures(
   future = futures.followed
   is_start_for(plan.start, bed, futures)
     and follows_course(plan, bed, forecast, future.course, future.past_lows().minute(), now)
-    and starts_now_if_freezing(plan.start, bed, now)
+    and starts_now_if_down_to_damage(plan.start, bed, now)
     and is_check_for(plan.check, bed, future.evidence.unmatched, plan.start, now)
     and is_pump_alarm_for(plan.pump_alarm, bed, future.evidence.unmatched)
-    and alarms_if_freezing(plan.pump_alarm, bed)
+    and alarms_if_down_to_damage(plan.pump_alarm, bed)
     and is_stop_for(plan, bed, forecast, future.evidence.unmatched, now)
     and covers_water_used(plan, bed, now)
 }
@@ -132,7 +132,7 @@ pub spec fn is_start_for(start: Minute?, bed: Bed, futures: Futures) -> Bool {
 }
 
 // A bed that reads as cold as its buds can stand is never told to wait.
-pub spec fn starts_now_if_freezing(start: Minute?, bed: Bed, now: Minute) -> Bool {
+pub spec fn starts_now_if_down_to_damage(start: Minute?, bed: Bed, now: Minute) -> Bool {
   if bed.reads_at_most(bed.damage) and every reading in bed.readings { reading.minute <= now } {
     start is some(minute) and minute <= now
   }
@@ -172,7 +172,7 @@ pub spec fn is_pump_alarm_for(alarm: Reading?, bed: Bed, unmatched: [Reading]) -
 }
 
 // A bed that reads as cold as its buds can stand is never left to a pump that should be spraying.
-pub spec fn alarms_if_freezing(alarm: Reading?, bed: Bed) -> Bool {
+pub spec fn alarms_if_down_to_damage(alarm: Reading?, bed: Bed) -> Bool {
   if bed.reads_at_most(bed.damage) and bed.started is not none and not is_priming(bed) {
     alarm is not none
   }

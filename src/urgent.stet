@@ -33,7 +33,8 @@ pub spec fn asks(text: [u8], action: Action, bed: Bed) -> Bool {
 fn shown_name(bed: Bed) -> Text? { printf.replace_control_chars(bed.name) }
 
 // Whether the watcher has to be told to do this for the bed at `place`. A hidden bed's stop is left
-// out, and so is its check if that's a routine one, which a freezing bed's never is.
+// out, and so is its check if that's a routine one, which it never is for a bed that's down to
+// damage.
 pub spec fn must_tell(
   action: Action,
   watch: Watch,
