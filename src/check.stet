@@ -1,7 +1,7 @@
 // When to read a bed's thermometer again, and when to go to its pump.
 import ./bed { Bed, latest }
 import ./evidence { Evidence }
-import ./rules { leaves_wet_vines }
+import ./rules { is_stale, leaves_wet_vines }
 import ./units { Degrees, Minute, Reading }
 
 pub const stale_minutes = 60
@@ -39,11 +39,7 @@ fn wait_after(bed: Bed, reading: Reading, evidence: Evidence, start: Minute?) ->
 
 pub fn next_check(bed: Bed, evidence: Evidence, start: Minute?, now: Minute) -> Check {
   // A stale reading, an unmatched one, or none at all after sunset, means a check now.
-  claim if (now >= 0 or bed.readings.size > 0)
-      and every reading in bed.readings { now - reading.minute >= 60 } {
-    result is :now(reason) and reason is not :due
-  }
-
+  claim if is_stale(bed, now) { result is :now(reason) and reason is not :due }
   claim (evidence.unmatched.size > 0) == (result is :now(:unmatched(_)))
   claim if result is :now(:unmatched(reading)) { evidence.unmatched.has(reading) }
 

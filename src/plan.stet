@@ -11,6 +11,7 @@ import ./outlook { Future, Outlook, common_for }
 import ./rules {
   alarms_if_down_to_damage, covers_water_used, follows_course, follows_futures, futures_of,
   is_check_for, is_plan_for, is_pump_alarm_for, is_start_for, is_stop_for, needs_water_by,
+  starts_now_if_down_to_damage,
 }
 import ./start { margin, sooner, start_minute }
 import ./stop { stop_reading }
@@ -160,12 +161,7 @@ fn plan_from(
   edit future: Future,
   now: Minute,
 ) -> Plan {
-  // A bed that reads as cold as its buds can stand is never told to wait.
-  claim if bed.reads_at_most(bed.damage)
-      and every reading in bed.readings { reading.minute <= now } {
-    result.start is some(start) and start <= now
-  }
-
+  claim starts_now_if_down_to_damage(result.start, bed, now)
   claim alarms_if_down_to_damage(result.pump_alarm, bed), covers_water_used(result, bed, now)
 
   // The rules of `start_minute`, `next_check`, `pump_alarm` and `stop_reading` hold for the plan.
