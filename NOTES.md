@@ -29,15 +29,12 @@ These are the ones that neither SPEC.md nor README.md gives.
 Readings:
 - Of two readings at the same minute, both count, and the colder is the latest. The warmer weighs the
   nights first, and the colder is matched against those that are left.
-- A later reading doesn't clear one that no night matched. The request to check stays until that reading
-  is corrected or removed, or the forecast is widened.
 - If a reading is colder than every night, the plan follows the coldest nights down from that reading.
 - The start and the lows are for a bed that gets no water after its latest believed reading. So a stopped
   pump gets `START NOW` when its start is due, even if that was before the stop.
 
 Checks:
-- The first check is at sunset. If it's set for a start before sunset, it moves to sunset when that start
-  comes.
+- A first check that's set for a start before sunset moves to sunset when that start comes.
 - With the pump off, the next check is halfway from the latest reading to the start, but 10 to 60 minutes
   after that reading.
 - With the pump running, the wait is 30 minutes after a reading that was taken under the sprinklers and
@@ -58,14 +55,10 @@ Water:
 What's printed:
 - Urgent lines come in the order `START NOW`, `CHECK PUMP`, `CHECK NOW`, `STOP NOW`, and those of one kind
   in the beds' order, whether or not `--bed` names them. A bed can have several.
-- Once the watch is over, the file gets only a request to check now, and no plan.
 - The same file and time always give the same plan.
 
 The file:
-- Keys and bed names ignore case. A comment is a line that begins with #, or follows a # that stands
-  alone, so "Bog #3" is a name.
-- A time before noon is on the morning after the night's date. One that comes twice when the clocks
-  go back is written and shown with its zone, as in 01:30EST.
+- A time that comes twice when the clocks go back is written and shown with its zone, as in 01:30EST.
 - A temperature outside -40 to 100°F, or finer than a tenth, is a mistake.
 - So that a 12-hour time is never misread, it's a mistake to have a sunrise from noon on, or a reading, a
   start or a stop from 12:00 to 12:59.
