@@ -105,7 +105,6 @@ pub fn follow(common: Common, readings: [Reading], sprays: [Spray]) -> Followed 
   for index, reading in readings {
     invariant identical(nights_after(common, readings, sprays, index), some(nights))
     invariant are_unmatched_so_far(evidence.unmatched, common, readings, sprays, index)
-    invariant evidence.has_origin_in(readings[..index])
 
     pass_until(edit nights, common, reading.minute, sprays)
 

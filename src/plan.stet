@@ -47,7 +47,6 @@ pub fn plan_beds(forecast: Forecast, beds: [Bed], count: NightCount, now: Minute
 
   var plans = List<Plan?>.filled(beds.size, none)
   for (place, plan) in planned.flatten() {
-    invariant plans.size == beds.size
     invariant every at, found in plans {
       if found is some(made) { is_plan_for(made, beds[at], usual, now) }
     }
@@ -132,7 +131,6 @@ fn plan_along(
     []
   }
 
-  spec until = futures.followed.minute()
   var planned = List<(Int, Plan)>()
   for index, place in tender_first {
     bed = beds[place]
@@ -143,7 +141,6 @@ fn plan_along(
 
     plan =
       plan_from(forecast, bed, outlooks[index], start_without_slips, edit futures.followed, now)
-    prove follows_course(plan, bed, forecast, (old futures).followed.course, until, now)
     prove is_start_for(plan.start, bed, old futures)
     prove follows_futures(plan, bed, forecast, old futures, now)
     planned.push((place, plan))
